@@ -1,0 +1,101 @@
+// Puts an export's lines together into its components, such as events and time zones, and hands
+// them over one at a time.
+import ./content { Problem, Property }
+
+// `parts` are the components directly inside this one, such as an event's alarms.
+pub data Component {
+  name: Text,
+  line: Int,
+  properties: List<Property> = [],
+  parts: List<Component> = [],
+}
+
+pub fn Component.all(self, name: Str) -> List<Property> {
+  @properties.filter(property => property.name == name)
+}
+
+// Finds a property that may only be given once.
+pub fn Component.one(self, name: Str) -> Property? {
+  var found = @all(name)
+  if found.size > 1 { fail found[1].problem("is given twice") }
+  found.pop()
+}
+
+pub fn Component.required(self, name: Str) -> Property {
+  @one(name) else fail Problem { line: @line, message: "this {@name} has no {name}" }
+}
+
+pub type Reader {
+  lines_read: Int = 0,
+  unfolded: List<u8> = [],  // Bytes, because a fold may come in the middle of a character.
+  unfolded_from: Int = 0,   // The number of the line on which `unfolded` began.
+  open: List<Component> = [],
+  has_seen_calendar: Bool = false,
+}
+
+pub fn Reader.new() -> Reader { Reader {} }
+
+// Takes the next line, and returns a component of the calendar if one is now complete.
+pub fn Reader.add_line(edit self, line: [u8]) -> Component? {
+  @lines_read += 1
+  if line.is_empty() { return none }
+  if line[0] is ' ' | '\t' {
+    @unfolded.extend(line[1..])
+    return none
+  }
+
+  completed = @use_unfolded()
+  @unfolded = copy line
+  @unfolded_from = @lines_read
+  completed
+}
+
+// Fails unless the input was whole, since what's missing might have been private or busy.
+pub fn Reader.finish(edit self) {
+  _ = @use_unfolded()  // If this completes an event, its calendar is still open.
+  if @open.last() is some(unclosed) {
+    fail Problem {
+      line: unclosed.line,
+      message: "the export ends before this {unclosed.name} does",
+    }
+  }
+
+  if not @has_seen_calendar { fail not_a_calendar(1) }
+}
+
+fn not_a_calendar(line: Int) -> Problem { Problem { line, message: "expected BEGIN:VCALENDAR" } }
+
+fn Reader.use_unfolded(edit self) -> Component? {
+  if @unfolded.trim().is_empty() { return none }
+  line = @unfolded_from
+  if @open.is_empty() and not @unfolded.trim().equals_no_case_ascii("BEGIN:VCALENDAR") {
+    fail not_a_calendar(line)
+  }
+
+  text = @unfolded.utf8() else fail Problem { line, message: "the text isn't UTF-8" }
+  property = Property.parse(text, line) else fail Problem { line, message: "expected NAME:value" }
+  match property.name {
+    "BEGIN" => @begin(property.value.trim().upper_ascii(), line)
+    "END" => return @end(property.value.trim().upper_ascii(), line)
+    else => @open[@open.size - 1].properties.push(property)
+  }
+
+  none
+}
+
+fn Reader.begin(edit self, name: Str, line: Int) {
+  if name == "VEVENT" and @open.size > 1 {
+    fail Problem { line, message: "expected END:{@open[@open.size - 1].name}" }
+  }
+
+  @open.push(Component { name, line })
+  @has_seen_calendar = true
+}
+
+fn Reader.end(edit self, name: Str, line: Int) -> Component? {
+  closed = @open.pop() else panic("only BEGIN is accepted outside a calendar")
+  if closed.name != name { fail Problem { line, message: "expected END:{closed.name}" } }
+  if @open.size == 1 { return closed }
+  if @open.size == 2 { @open[1].parts.push(closed) }  // Nothing that's nested deeper is needed.
+  none
+}
