@@ -7,6 +7,12 @@ pub data Problem { line: Int, message: Text }
 // The name is in capitals. The value is as it was written, with any quotes.
 pub data Parameter { name: Text, value: Text }
 
+// Puts the value in quotes if it needs them.
+pub fn Parameter.quoting(name: Str, value: Str) -> Parameter {
+  needs_quotes = value.bytes.any(byte => byte is ';' | ':' | ',')
+  Parameter { name, value: if needs_quotes { "\"{value}\"" } else { value } }
+}
+
 // The name is in capitals. The value is as it was written, with any escapes. `line` is 0 for a
 // property that wasn't read from the export.
 pub data Property { name: Text, value: Text, parameters: List<Parameter> = [], line: Int = 0 }
