@@ -1,0 +1,129 @@
+// The days on which a repetition rule falls (RFC 5545, section 3.3.10).
+import time { Date, DayNumber }
+
+pub type Frequency = daily | weekly | monthly | yearly
+pub type Weekday = mo | tu | we | th | fr | sa | su
+pub type Interval = Int where it >= 1
+
+// Every such weekday, or with `nth`, just one of those in the month or the year.
+pub data NthWeekday { weekday: Weekday, nth: Int? = none }
+
+// A period is a day, a week, a month or a year, by the frequency. The lists choose days within a
+// period, and an empty one rules nothing out. A negative number counts from the end.
+pub data Pattern {
+  frequency: Frequency,
+  interval: Interval = 1,
+  week_start: Weekday = :mo,
+  months: List<Int> = [],
+  month_days: List<Int> = [],
+  year_days: List<Int> = [],
+  weekdays: List<NthWeekday> = [],
+  positions: List<Int> = [],  // Chooses among the days of a period that the other lists allow.
+}
+
+const first_day: DayNumber = -719_528  // January 1 of the year 0
+const last_day: DayNumber = 2_932_896  // December 31, 9999
+
+// A search for days may reach past the years that iCalendar can write, where there are none.
+pub fn nearest_day(day: Int) -> DayNumber { day.clamp(first_day, last_day) }
+
+fn weekday_of(day: DayNumber) -> Weekday { Weekday.all[(day + 3).floor_mod(7)] }
+
+// Spells out what a rule leaves to its start, such as a weekly meeting's weekday. After this, the
+// start only decides which periods the interval skips.
+pub fn Pattern.spelled_out(take self, start: DayNumber) -> Pattern {
+  if not (@weekdays.is_empty() and @month_days.is_empty() and @year_days.is_empty()) { return self }
+  date = Date.from_day_number(start)
+  match @frequency {
+    :daily => {}
+    :weekly => @weekdays.push(NthWeekday { weekday: weekday_of(start) })
+    :monthly | :yearly => @month_days.push(date.day)
+  }
+
+  if @frequency == :yearly and @months.is_empty() { @months.push(date.month) }
+  self
+}
+
+// Lists the days in `from..=to` of a series that repeats from `start`, at most `count` times.
+pub fn Pattern.days(
+  self,
+  start: DayNumber,
+  count: Int?,
+  from: DayNumber,
+  to: DayNumber,
+) -> List<DayNumber> {
+  // Only a count makes the days before `from` matter.
+  first = if count is none { max(start, from) } else { start }
+  var days = List<DayNumber>(), seen = 0
+  for day in first..to + 1 {
+    if count is some(limit) and seen >= limit { break }
+    if not @falls_on(start, day) { continue }
+    seen += 1
+    if day >= from { days.push(day) }
+  }
+
+  days
+}
+
+pub fn Pattern.falls_on(self, start: DayNumber, day: DayNumber) -> Bool {
+  @period(day).floor_mod(@interval) == @period(start).floor_mod(@interval) and @chooses(day)
+}
+
+// Numbers the periods in order.
+fn Pattern.period(self, day: DayNumber) -> Int {
+  match @frequency {
+    :daily => day
+    :weekly => (day + 3 - Int(@week_start)).floor_div(7)
+    :monthly => {
+      date = Date.from_day_number(day)
+      date.year * 12 + date.month
+    }
+    :yearly => Date.from_day_number(day).year
+  }
+}
+
+fn Pattern.chooses(self, day: DayNumber) -> Bool {
+  if not @allows(day) { return false }
+  @positions.is_empty()
+    or names_place(@positions, @allowed_beside(day, -1), @allowed_beside(day, 1))
+}
+
+// Counts the allowed days of the same period that come before `day`, or with a step of 1, after it.
+fn Pattern.allowed_beside(self, day: DayNumber, step: Int) -> Int {
+  period = @period(day)
+  var allowed = 0, at = day
+  while DayNumber.of(at + step) is some(next) and @period(next) == period {
+    if @allows(next) { allowed += 1 }
+    at = next
+  }
+
+  allowed
+}
+
+fn Pattern.allows(self, day: DayNumber) -> Bool {
+  date = Date.from_day_number(day)
+  if not (@months.is_empty() or @months.has(date.month)) { return false }
+
+  year_size = 337 + time.days_in_month(date.year, 2)
+  in_month: (Int, Int) = (date.day - 1, time.days_in_month(date.year, date.month) - date.day)
+  in_year: (Int, Int) = (date.day_of_year() - 1, year_size - date.day_of_year())
+  if not (@month_days.is_empty() or names_place(@month_days, in_month.0, in_month.1)) {
+    return false
+  }
+
+  if not (@year_days.is_empty() or names_place(@year_days, in_year.0, in_year.1)) { return false }
+
+  (before, after) = if @frequency == :yearly and @months.is_empty() { in_year } else { in_month }
+  @weekdays.is_empty() or @weekdays.any(wanted => wanted.matches(day, before, after))
+}
+
+fn NthWeekday.matches(self, day: DayNumber, days_before: Int, days_after: Int) -> Bool {
+  if @weekday != weekday_of(day) { return false }
+  nth = @nth else return true
+  names_place([nth], days_before / 7, days_after / 7)
+}
+
+// Whether one of the numbers names the place that has this many others before and after it.
+fn names_place(numbers: [Int], before: Int, after: Int) -> Bool {
+  numbers.has(before + 1) or numbers.has(-after - 1)
+}
