@@ -5,7 +5,7 @@ import ./content { Problem, Property }
 // `parts` are the components directly inside this one, such as an event's alarms.
 pub data Component {
   name: Text,
-  line: Int,
+  line: Int = 0,
   properties: List<Property> = [],
   parts: List<Component> = [],
 }
@@ -23,6 +23,12 @@ pub fn Component.one(self, name: Str) -> Property? {
 
 pub fn Component.required(self, name: Str) -> Property {
   @one(name) else fail Problem { line: @line, message: "this {@name} has no {name}" }
+}
+
+pub fn Component.written(self) -> Text {
+  properties = @properties.map(property => property.written()).join("")
+  parts = @parts.map(part => part.written()).join("")
+  "BEGIN:{@name}\r\n{properties}{parts}END:{@name}\r\n"
 }
 
 pub type Reader {

@@ -4,8 +4,14 @@ import ./content { Parameter, Property }
 
 pub const day_seconds = 86_400
 
+// Seconds since the start of 1970 in UTC.
+pub type Instant = Int
+
+// From `start` up to `end`, which isn't included.
+pub data Span { start: Instant, end: Instant }
+
 // What a clock on the wall shows, as seconds from when it showed the start of 1970. It takes a time
-// zone to turn this into a Moment.
+// zone to turn this into an Instant.
 pub type Wall = Int
 
 pub fn day_of(wall: Wall) -> Int { wall.floor_div(day_seconds) }
