@@ -34,7 +34,7 @@ pub fn Zones.of(edit self, frame: Frame, line: Int) -> TimeZone? {
   }
 
   if @loaded.get(name) is some(known) { return known }
-  found = @defined(name) else tzdata.load(name).map(rules => TimeZone(rules))
+  found = @defined(name) else tzdata.load(name).map(rules => TimeZone(copy rules))
   @loaded[name] = found else fail Problem { line, message: "unknown time zone \"{name}\"" }
   found
 }

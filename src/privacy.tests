@@ -1,0 +1,59 @@
+import ./samples { component_of }
+
+const ann = "ATTENDEE:mailto:ann@client.example"
+
+fn seen_by(client: Str, event: Str) -> Text? {
+  clients = [Client.read(client) else panic("not an address")]
+  details = try visible_details(component_of("VEVENT", event).properties, clients)
+  details.properties.map(property => property.written()).join("")
+}
+
+test "a client sees the meetings that they're part of" {
+  event = each(
+    ann,
+    "{ann}\nCLASS:public",
+    "ORGANIZER:MAILTO:Ann@Client.Example",
+    "ATTENDEE;EMAIL=ann@client.example:urn:uuid:1234",
+  )
+  expect seen_by(each("ANN@client.example", "@client.example"), event) is not none
+}
+
+test "a private label hides a meeting even from its attendees" {
+  label = each(
+    "CLASS:PRIVATE",
+    "class:confidential",
+    "CLASS:X-BOARD",
+    "CLASS:",
+    "CLASS:PUBLIC\nCLASS:PRIVATE",
+    "X-CALENDARSERVER-ACCESS:CONFIDENTIAL",
+  )
+  expect seen_by("ann@client.example", "{ann}\n{label}") is none
+}
+
+test "being mentioned, or having a similar address, isn't being invited" {
+  event = each(
+    "CLASS:PUBLIC",
+    "DESCRIPTION:ann@client.example",
+    "ATTENDEE;CN=ann@client.example:mailto:bob@rival.example",
+    "ATTENDEE:mailto:ann@client.example.org",
+    "ATTENDEE:mailto:ann@other-client.example",
+  )
+  expect seen_by(each("ann@client.example", "@client.example"), event) is none
+  expect seen_by("nn@client.example", ann) is none
+}
+
+test "only the listed properties and parameters are shown" {
+  event = """
+    SUMMARY:Review
+    CREATED:20200101T000000Z
+    CATEGORIES:Difficult clients
+    X-NOTE:Ask for more
+    ATTENDEE;CN=Ann;X-RESPONSE-COMMENT=Ugh:mailto:ann@client.example
+    """
+  expect seen_by("@client.example", event)
+    == "SUMMARY:Review\r\nATTENDEE;CN=Ann:mailto:ann@client.example\r\n"
+}
+
+test "a client has to be one address or domain" {
+  expect Client.read(each("", "@", "ann", "ann@", "a@b,c@d", "Ann <a@b>")) is none
+}
