@@ -1,0 +1,40 @@
+// One occurrence of an event, and the part of it that a slice shows.
+import ./privacy { Details }
+import ./times { Instant, Span }
+
+// A private occurrence has no details.
+pub data Occurrence {
+  span: Span,
+  is_all_day: Bool = false,
+  is_busy: Bool = true,
+  details: Details? = none,
+}
+
+pub fn Occurrence.is_private(self) -> Bool { @details is none }
+
+pub spec fn Occurrence.is_busy_at(self, at: Instant) -> Bool {
+  @is_busy and @span.start <= at < @span.end
+}
+
+pub spec fn Occurrence.is_inside(self, window: Span) -> Bool {
+  window.start <= @span.start <= @span.end <= window.end and @span.start < window.end
+}
+
+// Cuts the occurrence at the window's edges. Returns none if nothing is left to show.
+pub fn Occurrence.clipped(self, window: Span) -> Occurrence? {
+  claim if result is some(shown) { shown.is_inside(window) and shown.details == @details }
+  claim every at: Instant {
+    (result is some(shown) and shown.is_busy_at(at))
+      == (window.start <= at < window.end and @is_busy_at(at))
+  }
+
+  span = Span { start: max(@span.start, window.start), end: min(@span.end, window.end) }
+  takes_time = span.start < span.end
+  is_shown = if @is_private() {
+    takes_time and @is_busy  // A block for anything else would add busy time.
+  } else {
+    takes_time or (@span.start == @span.end and window.start <= @span.start < window.end)
+  }
+
+  if is_shown { Occurrence { ..self, span } } else { none }
+}
