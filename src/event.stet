@@ -1,0 +1,124 @@
+// What's kept of a VEVENT: when it happens, and the details that the client may see.
+import ./components { Component }
+import ./content { Problem, Property }
+import ./privacy { Client, Details }
+import ./times { Length, Stamp, read_stamp }
+
+pub type Ending = at(Stamp) | after(Length)
+
+// An RDATE. Unless it has an ending of its own, it lasts as long as its event.
+pub data AddedDate { start: Stamp, ending: Ending? }
+
+pub data Timing {
+  start: Stamp,
+  ending: Ending,
+  rule: Text?,
+  added: List<AddedDate>,
+  removed: List<Stamp>,
+  is_canceled: Bool,
+  is_busy: Bool,
+}
+
+pub data Event {
+  line: Int,
+  revision: Int,
+  replaces: Stamp?,  // An exception names the start that its occurrence was planned for.
+  timing: Timing,
+  has_private_label: Bool,
+  details: Details?,
+}
+
+pub fn Event.read(source: Component, clients: [Client]) -> Event {
+  claim if succeeds {
+    result.details == privacy.visible_details(source.properties, clients)
+  }
+
+  Event {
+    line: source.line,
+    revision: read_revision(source),
+    replaces: source.one("RECURRENCE-ID").map(id => read_stamp(id, id.value)),
+    timing: read_timing(source),
+    has_private_label: privacy.has_private_label(source.properties),
+    details: privacy.visible_details(source.properties, clients),
+  }
+}
+
+fn read_revision(source: Component) -> Int {
+  sequence = source.one("SEQUENCE") else return 0
+  sequence.value.trim().to_int() else fail sequence.problem("isn't a number")
+}
+
+fn read_timing(source: Component) -> Timing {
+  if source.one("EXRULE") is some(rule) { fail rule.problem("isn't supported") }
+  first = source.required("DTSTART")
+  start = read_stamp(first, first.value)
+  Timing {
+    start,
+    ending: read_ending(source, start),
+    rule: source.one("RRULE")?.value,
+    added: source.all("RDATE")
+      .flat_map(dates => dates.value.split(',').map(text => read_added(dates, text))),
+    removed: source.all("EXDATE")
+      .flat_map(dates => dates.value.split(',').map(text => read_stamp(dates, text))),
+    is_canceled: source.one("STATUS") is some(status) and status.says("CANCELLED"),
+    is_busy: not (source.one("TRANSP") is some(shown_as) and shown_as.says("TRANSPARENT")),
+  }
+}
+
+fn read_ending(source: Component, start: Stamp) -> Ending {
+  if source.one("DTEND") is some(property) {
+    end = read_stamp(property, property.value)
+    if end != start { return :at(end) }  // Some programs end a one-day event on its own date.
+  } else if source.one("DURATION") is some(property) {
+    return :after(read_length(property, property.value))
+  }
+
+  :after(Length { days: if start.frame is :date { 1 } else { 0 } })
+}
+
+fn read_length(property: Property, text: Str) -> Length {
+  Length.parse(text.trim()) else fail property.problem("isn't a length of time")
+}
+
+// Reads START, START/END or START/DURATION.
+fn read_added(property: Property, text: Str) -> AddedDate {
+  (first, rest) = text.cut('/')
+  start = read_stamp(property, first)
+  end = rest else return AddedDate { start, ending: none }
+  ending: Ending = if end.has('P') {
+    :after(read_length(property, end))
+  } else {
+    :at(read_stamp(property, end))
+  }
+
+  AddedDate { start, ending }
+}
+
+// Chooses among the copies of one event or one exception. The highest revision counts. Copies that
+// share it have to agree on the time, and the event is private if any of them is.
+pub fn latest(copies: [Event]) -> Event? {
+  claim if succeeds and result is some(chosen) {
+    every other in copies {
+      other.revision <= chosen.revision
+        and if other.revision == chosen.revision and other.details is none {
+          chosen.details is none
+        }
+    }
+  }
+
+  var newest = copy try copies.max_by(event => event.revision)
+  for other in copies {
+    if other.revision < newest.revision { continue }
+    if other.timing != newest.timing {
+      fail Problem {
+        line: other.line,
+        message: "this event contradicts its copy at line {newest.line}",
+      }
+    }
+
+    if other.details is none { newest.details = none }
+    if other.has_private_label { newest.has_private_label = true }
+  }
+
+  newest
+}

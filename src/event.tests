@@ -1,0 +1,51 @@
+import ./samples { ann, component_of, with_ann }
+
+const at_nine = "DTSTART:20270201T090000Z"
+
+fn event(body: Str) -> Event { Event.read(component_of("VEVENT", body), [ann()]) }
+fn stamp(text: Str) -> Stamp { Stamp.parse(text) else panic("not a time") }
+
+test "an event with no end takes no time, or its whole day" {
+  expect event(at_nine).timing.ending == :after(Length {})
+  all_day = event("DTSTART;VALUE=DATE:20270201" + each("", "\nDTEND;VALUE=DATE:20270201"))
+  expect all_day.timing.ending == :after(Length { days: 1 })
+}
+
+test "dates may be listed on one line or on several" {
+  timing = event(
+    "{at_nine}\nEXDATE:20270202,20270203\nEXDATE:20270204\nRDATE:20270205T090000Z/PT1M,20270206"
+  ).timing
+  expect timing.removed == [stamp("20270202"), stamp("20270203"), stamp("20270204")]
+  expect timing.added.map(date => date.ending) == [:after(Length { seconds: 60 }), none]
+}
+
+test "an event may be canceled, or leave its time free" {
+  expect event("{at_nine}\nSTATUS:Cancelled").timing.is_canceled
+  expect event("{at_nine}\nSTATUS:TENTATIVE").timing.is_busy
+  expect not event("{at_nine}\nTRANSP:TRANSPARENT").timing.is_busy
+}
+
+test "timing that can't be read is refused" {
+  line = each(
+    "DTEND:soon",
+    "DURATION:-PT1H",
+    "EXDATE:",
+    "RDATE:20270205/",
+    "EXRULE:FREQ=DAILY",
+    "SEQUENCE:x",
+    at_nine,
+  )
+  expect event("{at_nine}\n{line}") fails Problem { line: 4, .. }
+}
+
+test "the latest revision counts, wherever it stands" {
+  (first, second) = (event(at_nine), event("DTSTART:20270202\nSEQUENCE:1"))
+  expect latest([first, second]) == second
+  expect latest([second, first]) == second
+}
+
+test "copies of one revision have to agree on the time, and any of them can hide it" {
+  (open, hidden) = (event("{at_nine}\n{with_ann}"), event("{at_nine}\n{with_ann}\nCLASS:PRIVATE"))
+  expect latest([open, hidden, open]) == hidden
+  expect latest([open, event("DTSTART:20270202")]) fails Problem { .. }
+}
