@@ -43,6 +43,8 @@ pub fn Event.read(source: Component, clients: [Client]) -> Event {
   }
 }
 
+pub fn Event.repeats(self) -> Bool { @timing.rule is not none or not @timing.added.is_empty() }
+
 fn read_revision(source: Component) -> Int {
   sequence = source.one("SEQUENCE") else return 0
   sequence.value.trim().to_int() else fail sequence.problem("isn't a number")

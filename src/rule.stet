@@ -23,6 +23,13 @@ pub fn Rule.read(property: Property, start: Stamp) -> Rule {
   rule
 }
 
+// Whether a rule's UNTIL is before this day in every time zone. Such a rule needn't be understood.
+pub fn ends_before(value: Str, day: Int) -> Bool {
+  parts_of(Property { name: "RRULE", value }).any(part => {
+    part.name == "UNTIL" and Stamp.parse(part.value) is some(until) and day_of(until.wall) + 1 < day
+  })
+}
+
 fn parts_of(property: Property) -> List<Part> {
   text = property.value.trim().upper_ascii()
   text.split(';').filter(part => not part.is_empty()).map(part => {

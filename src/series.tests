@@ -1,0 +1,88 @@
+import tzdata
+import zone
+import ./samples { ann, component_of, with_ann }
+
+// Lists the occurrences in the first week of February 2027 in UTC, for someone who lives in Berlin.
+// A shared one has a star.
+fn week(bodies: [Text]) -> Text {
+  start = (Stamp.parse("20270201") else panic("it's a date")).wall
+  window = Span { start, end: start + 7 * 86_400 }
+  home = TimeZone(tzdata.load("Europe/Berlin") else panic("it's built in"))
+  events = bodies.map(body => Event.read(component_of("VEVENT", body), [ann()]))
+  var zones = Zones(window)
+  schedule = Series.of(events, window, edit zones, home).schedule.trimmed(window)
+  found = schedule.singles + schedule.turns.filter_map(turn => turn.actual)
+  found.map(described).sorted().join(" ")
+}
+
+fn described(shown: Occurrence) -> Text {
+  start = zone.format("%a%H", Moment.from_seconds(shown.span.start))
+  "{start}+{(shown.span.end - shown.span.start) / 3600}{if shown.is_private() { "" } else { "*" }}"
+}
+
+fn hour(start: Str, rest: Str = "") -> Text { "DTSTART:2027{start}0000Z\nDURATION:PT1H\n{rest}" }
+
+fn moved(from: Str, to: Str, rest: Str = "") -> Text {
+  hour(to, "RECURRENCE-ID:2027{from}0000Z\n{rest}")
+}
+
+fn standup(rest: Str = "") -> Text { hour("0104T09", "RRULE:FREQ=WEEKLY;BYDAY=MO,WE,FR\n{rest}") }
+
+test "occurrences are moved in, moved out and canceled" {
+  expect week([
+    moved("0601T09", "0202T15"),
+    standup(),
+    moved("0201T09", "0301T09"),
+    moved("0203T09", "0203T09", "STATUS:CANCELLED"),
+  ]) == "Fri09+1 Tue15+1"
+}
+
+test "an occurrence may be named in any zone, or by its date" {
+  name =
+    each(":20270203T090000Z", ":20270203T090000", ";TZID=Asia/Tokyo:20270203T180000", ":20270203")
+  expect week([standup("EXDATE{name}")]) == "Fri09+1 Mon09+1"
+  expect week([standup(with_ann), hour("0203T09", "RECURRENCE-ID{name}")])
+    == "Fri09+1* Mon09+1* Wed09+1"
+}
+
+test "an all-day occurrence may be named by a time" {
+  name = each("20270203", "20270203T000000", "20270202T230000Z", "20270203T235959Z")
+  daily = "DTSTART:20270202\nRRULE:FREQ=DAILY;UNTIL={name}"
+  expect week([daily]) == "Mon23+24 Tue23+24"
+  expect week(["{daily}\nEXDATE:{name}"]) == "Mon23+24"
+}
+
+test "a start that the rule doesn't choose is the first occurrence" {
+  expect week([hour("0201T09", "RRULE:FREQ=WEEKLY;BYDAY=TU,WE;COUNT=2")]) == "Mon09+1 Tue09+1"
+}
+
+test "added dates count once, and can be replaced" {
+  added = hour("0201T09", "RDATE:20270201T090000Z,20270202T100000Z/PT3H,20270203T110000Z")
+  expect week([added, moved("0203T11", "0203T12")]) == "Mon09+1 Tue10+3 Wed12+1"
+}
+
+test "an exception counts without its series, and beside an EXDATE" {
+  expect week([moved("0101T09", "0202T09")]) == "Tue09+1"
+  expect week([standup("EXDATE:20270201"), moved("0201T09", "0201T10")])
+    == "Fri09+1 Mon10+1 Wed09+1"
+}
+
+test "a series' private label and its cancellation cover its exceptions" {
+  invited = moved("0201T09", "0201T09", "CLASS:PUBLIC\n{with_ann}")
+  expect week([standup(), invited]) == "Fri09+1 Mon09+1* Wed09+1"
+  expect week([standup("CLASS:PRIVATE"), invited]) == "Fri09+1 Mon09+1 Wed09+1"
+  expect week([standup("STATUS:CANCELLED"), invited]) == ""
+}
+
+test "what can't be understood is refused only if it could touch the window" {
+  expect week([hour("0101T09", "RRULE:FREQ=HOURLY")]) fails Problem { .. }
+  expect week([hour("0101T09", "RRULE:FREQ=HOURLY;UNTIL=20270110")]) == ""
+  expect week([hour("0301T09", "RRULE:FREQ=HOURLY")]) == ""
+  expect week(["DTSTART:20270203\nDTEND:20270102"]) fails Problem { .. }
+  expect week(["DTSTART:20270103\nDTEND:20270102"]) == ""
+}
+
+test "an event may outlast the calendar" {
+  expect week(["DTSTART:00000101\n" + each("DTEND:99991231", "DURATION:P2000000000W")])
+    == "Mon00+168"
+}

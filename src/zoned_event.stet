@@ -1,0 +1,87 @@
+// Turns the times that an event names into instants.
+import ./event { AddedDate, Ending, Event }
+import ./occurrence { Occurrence }
+import ./time_zone { TimeZone }
+import ./times { Instant, Length, Span, Stamp, Wall, day_of, day_seconds, second_of }
+import ./zones { Zones }
+
+// When an occurrence starts. Where the clocks change, neither field follows from the other.
+pub data Start { wall: Wall, at: Instant }
+
+pub data ZonedEvent { event: Event, zone: TimeZone, length: Length }
+
+// Dates and floating times are read in the `home` zone.
+pub fn ZonedEvent.new(take event: Event, edit zones: Zones, home: TimeZone) -> ZonedEvent {
+  zone = zones.of(event.timing.start.frame, event.line) else home
+  var zoned = ZonedEvent { event, zone, length: Length {} }
+  zoned.length = zoned.length_of(zoned.event.timing.start, zoned.event.timing.ending, edit zones)
+  zoned
+}
+
+fn ZonedEvent.length_of(self, start: Stamp, ending: Ending, edit zones: Zones) -> Length {
+  match ending {
+    :after(length) => length
+    :at(end) if start.frame is :date and second_of(end.wall) == 0 => Length {
+      days: day_of(end.wall - start.wall),
+    }
+    :at(end) => Length { seconds: @resolve(end, edit zones).at - @resolve(start, edit zones).at }
+  }
+}
+
+// A stamp with no zone of its own is in the event's.
+fn ZonedEvent.resolve(self, stamp: Stamp, edit zones: Zones) -> Start {
+  if stamp.frame != @event.timing.start.frame
+      and zones.of(stamp.frame, @event.line) is some(other) {
+    at = other.instant(stamp.wall)
+    return Start { wall: @zone.wall(at), at }
+  }
+
+  @start_at(stamp.wall)
+}
+
+pub fn ZonedEvent.start_at(self, wall: Wall) -> Start { Start { wall, at: @zone.instant(wall) } }
+pub fn ZonedEvent.start_on(self, day: Int) -> Start { @start_at(@event.timing.start.on(day).wall) }
+pub fn ZonedEvent.first_start(self) -> Start { @start_at(@event.timing.start.wall) }
+
+// Finds the start that an EXDATE, RDATE, RECURRENCE-ID or UNTIL means. Exports often give a date
+// where the event has a time, or a time where it has a date, and then it's the day that counts.
+pub fn ZonedEvent.named_start(self, stamp: Stamp, edit zones: Zones) -> Start {
+  if stamp.frame is not :date and @event.timing.start.frame is not :date {
+    return @resolve(stamp, edit zones)
+  }
+
+  // The first or the last second of a local day may be given in UTC, where the date differs.
+  local = @zone.wall(stamp.wall)
+  is_edge_of_day = stamp.frame is :utc and second_of(local + 1) <= 1
+  @start_on(day_of(if is_edge_of_day { local } else { stamp.wall }))
+}
+
+pub fn ZonedEvent.occurrence(self, start: Start) -> Occurrence { @lasting(start, @length) }
+
+// Returns the start that an RDATE names, and its occurrence.
+pub fn ZonedEvent.added(self, date: AddedDate, edit zones: Zones) -> (Start, Occurrence) {
+  if date.ending is some(ending) {
+    start = @resolve(date.start, edit zones)
+    (start, @lasting(start, @length_of(date.start, ending, edit zones)))
+  } else {
+    start = @named_start(date.start, edit zones)
+    (start, @occurrence(start))
+  }
+}
+
+fn ZonedEvent.lasting(self, start: Start, length: Length) -> Occurrence {
+  after_days = if length.days == 0 {
+    start.at
+  } else {
+    @zone.instant(start.wall + length.days * day_seconds)
+  }
+
+  Occurrence {
+    span: Span { start: start.at, end: after_days + length.seconds },
+    is_all_day: @event.timing.start.frame is :date
+      and second_of(start.wall) == 0
+      and length.seconds == 0,
+    is_busy: @event.timing.is_busy,
+    details: @event.details,
+  }
+}
