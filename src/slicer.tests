@@ -1,0 +1,94 @@
+import tzdata
+import ./samples { ann, block, with_ann }
+
+// Slices October 2027 for Ann. The owner lives in Berlin, where the clocks go back on the 31st.
+fn slice(events: [Text]) -> Text {
+  home = TimeZone(tzdata.load("Europe/Berlin") else panic("it's built in"))
+  first = Date { year: 2027, month: 10, day: 1 }
+  var slicer = Slicer(first, first.with_day(31), home, [ann()])
+  others = "X-WR-CALNAME:Secret\n" + block("VTODO", "SUMMARY:Secret\n{with_ann}")
+  export = block("VCALENDAR", others + events.map(body => block("VEVENT", body)).join(""))
+  for line in export.lines() { slicer.add_line(line) }
+  slicer.finish()
+}
+
+// The slice's events, each on one line, without the properties that most of them have.
+fn outline(events: [Text]) -> List<Text> {
+  slice(events).split_text("BEGIN:VEVENT\r\n").list()[1..].map(event => {
+    event.lines()
+      .filter(line => line.cut(':').0 is not "UID" | "DTSTAMP" | "END" and line != "TRANSP:OPAQUE")
+      .join(" ")
+  })
+}
+
+const mondays = "UID:1\nDTSTART:20270104T090000Z\nDURATION:PT1H\nRRULE:FREQ=WEEKLY"
+const shared = "SUMMARY:Sync\nATTENDEE:mailto:ann@client.example"
+const sync = "SUMMARY:Sync ATTENDEE:mailto:ann@client.example"
+
+fn moved(from: Str, to: Str, rest: Str) -> Text {
+  "UID:1\nRECURRENCE-ID:2027{from}T090000Z\nDTSTART:2027{to}T090000Z\nDURATION:PT1H\n{rest}"
+}
+
+test "a rule gets a new start and count, and keeps the exceptions inside the window" {
+  expect outline([
+    "{mondays}\n{shared}\nEXDATE:20270906T090000Z,20271011T090000Z",
+    moved("1018", "1019", shared),
+    moved("1025", "1102", shared),
+    moved("1101", "1029", shared),
+  ])
+    == [
+      "DTSTART:20271004T090000Z DTEND:20271004T100000Z RRULE:FREQ=WEEKLY;COUNT=3;BYDAY=MO "
+        + "EXDATE:20271011T090000Z {sync}",
+      "DTSTART:20271019T090000Z DTEND:20271019T100000Z RECURRENCE-ID:20271018T090000Z {sync}",
+      "DTSTART:20271029T090000Z DTEND:20271029T100000Z {sync}",
+    ]
+}
+
+test "a private occurrence of a shared series looks like any other busy block" {
+  hidden = moved("1011", "1011", "{shared}\nLOCATION:Secret\nCLASS:PRIVATE")
+  expect slice(["{mondays}\n{shared}", hidden])
+    == slice(["DTSTART:20271011T090000Z\nDURATION:PT1H", "{mondays}\n{shared}\nEXDATE:20271011"])
+}
+
+test "nothing of a private event is left but its times" {
+  event = """
+    UID:Secret
+    DTSTART;TZID=Asia/Tokyo:20271005T090000
+    DURATION:PT1H
+    SUMMARY:Secret
+    LOCATION:Secret
+    ATTENDEE:mailto:Secret@rival.example
+    """
+  written = slice([event + each("", "\nRRULE:FREQ=DAILY")])
+  expect written.contains("SUMMARY:Busy")
+  expect not written.contains("Secret") and not written.contains("Tokyo")
+}
+
+test "a shared series keeps its zone, with a definition" {
+  written = slice(["DTSTART;TZID=Europe/Paris:20200101T090000\nRRULE:FREQ=DAILY\n{shared}"])
+  expect written.contains("DTSTART;TZID=Europe/Paris:20271001T090000\r\n")
+  expect written.contains("TZID:Europe/Paris\r\n")
+  expect written.contains("DTSTART:20271031T030000\r\nTZOFFSETFROM:+0200\r\nTZOFFSETTO:+0100\r\n")
+}
+
+test "events are cut at the owner's midnight" {
+  expect outline(["DTSTART:20271031T220000\nDURATION:PT9H", "DTSTART:20270920\nDTEND:20271003"])
+    == [
+      "DTSTART;VALUE=DATE:20271001 DTEND;VALUE=DATE:20271003 SUMMARY:Busy",
+      "DTSTART:20271031T210000Z DTEND:20271031T230000Z SUMMARY:Busy",
+    ]
+}
+
+test "lengths stay right when the clocks go back" {
+  in_paris = "RRULE:FREQ=WEEKLY\n{shared}\nDTSTART;TZID=Europe/Paris"
+  expect slice(["{in_paris}:20271031T023000\nDURATION:PT1H"]).contains("DTEND:20271031T013000Z")
+  expect slice(["{in_paris}:20271023T120000\nDURATION:P1D"]).contains("DURATION:P1DT0H0M0S")
+}
+
+test "blocks that look alike have UIDs of their own" {
+  written = slice(["UID:1\nDTSTART:20271005", "UID:2\nDTSTART:20271005"])
+  expect Set.of(written.lines().filter(line => line.starts_with("UID:")).map(line => "{line}")).size
+    == 2
+}
+
+expect slice([]) == "BEGIN:VCALENDAR\r\nVERSION:2.0\r\nPRODID:-//calslice//EN\r\nEND:VCALENDAR\r\n"
