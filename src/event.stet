@@ -17,6 +17,7 @@ pub data Timing {
   removed: List<Stamp>,
   is_canceled: Bool,
   is_busy: Bool,
+  changes_later_ones: Bool,  // This is an exception for "this and all later occurrences".
 }
 
 pub data Event {
@@ -64,7 +65,15 @@ fn read_timing(source: Component) -> Timing {
       .flat_map(dates => dates.value.split(',').map(text => read_stamp(dates, text))),
     is_canceled: source.one("STATUS") is some(status) and status.says("CANCELLED"),
     is_busy: not (source.one("TRANSP") is some(shown_as) and shown_as.says("TRANSPARENT")),
+    changes_later_ones: changes_later_ones(source),
   }
+}
+
+fn changes_later_ones(source: Component) -> Bool {
+  id = source.one("RECURRENCE-ID") else return false
+  range = id.parameter("RANGE") else return false
+  if not range.equals_no_case_ascii("THISANDFUTURE") { fail id.problem("has an unknown RANGE") }
+  true
 }
 
 fn read_ending(source: Component, start: Stamp) -> Ending {

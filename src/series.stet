@@ -2,13 +2,13 @@
 import time { DayNumber }
 import ./content { Problem, Property }
 import ./event { Event, latest }
-import ./occurrence { Occurrence }
+import ./exceptions { Exceptions }
 import ./pattern { Pattern, nearest_day }
 import ./rule { Rule }
 import ./schedule { Schedule, Turn }
 import ./time_zone { TimeZone }
 import ./times { Instant, Length, Span, Stamp, day_of }
-import ./zoned_event { Start, ZonedEvent }
+import ./zoned_event { ZonedEvent }
 import ./zones { Zones }
 
 // What it takes to write a schedule's turns as a rule again.
@@ -16,16 +16,14 @@ pub data Repetition { pattern: Pattern, start: Stamp, zone: TimeZone, length: Le
 
 pub data Series { schedule: Schedule = Schedule {}, repetition: Repetition? = none }
 
-// Exceptions, by the instant at which the occurrence that they replace was planned to start.
-type Exceptions { by_start: Map<Instant, ZonedEvent> = Map() }
-
 // `events` are all those with one UID.
 pub fn Series.of(events: [Event], window: Span, edit zones: Zones, home: TimeZone) -> Series {
   main = latest(events.filter(event => event.replaces is none))
     .map(event => ZonedEvent(copy event, edit zones, home))
   if main is some(found) and found.event.timing.is_canceled { return Series {} }
 
-  var exceptions = Exceptions.of(events, main, edit zones, home), series = Series {}
+  exceptions = Exceptions.of(events, main, edit zones, home)
+  var series = Series {}
   if main is some(found) {
     check_length(found, window)
     series = planned_series(found, exceptions, window, edit zones)
@@ -53,39 +51,6 @@ fn check_length(zoned: ZonedEvent, window: Span) {
   }
 }
 
-fn Exceptions.of(
-  events: [Event],
-  main: ZonedEvent?,
-  edit zones: Zones,
-  home: TimeZone,
-) -> Exceptions {
-  var copies = Map<Instant, List<Event>>()
-  for event in events {
-    replaced = event.replaces else continue
-    planner = main else ZonedEvent(event, edit zones, home)
-    copies.get_or_insert(planner.named_start(replaced, edit zones).at, []).push(event)
-  }
-
-  var exceptions = Exceptions {}
-  for planned_at, revisions in copies {
-    var exception = latest(revisions) else panic("each list has an event")
-    if main is some(found) and found.event.has_private_label { exception.details = none }
-    exceptions.by_start[planned_at] = ZonedEvent(exception, edit zones, home)
-  }
-
-  exceptions
-}
-
-// Returns what became of a planned occurrence, or none if it was canceled.
-fn Exceptions.applied(self, start: Start, planned: Occurrence?) -> Occurrence? {
-  exception = @by_start.get(start.at) else return planned
-  if exception.event.timing.is_canceled {
-    none
-  } else {
-    exception.occurrence(exception.first_start())
-  }
-}
-
 // Lists the turns of the main event's rule, and those of its other dates that no exception
 // replaces.
 fn planned_series(
@@ -98,7 +63,7 @@ fn planned_series(
   removed = Set.of(timing.removed.map(stamp => main.named_start(stamp, edit zones).at))
   var series = Series {}, listed = Set<Instant>()
 
-  (from, to) = days_that_reach(window, main.length)
+  (from, to) = days_that_reach(window, main, exceptions)
   if timing.rule is some(value)
       and day_of(timing.start.wall) <= to
       and not rule.ends_before(value, from) {
@@ -126,20 +91,26 @@ fn planned_series(
       continue
     }
 
-    series.schedule.singles.push(planned)
+    if exceptions.applied(start, planned) is some(actual) { series.schedule.singles.push(actual) }
     listed.add(start.at)
   }
 
   series
 }
 
-// The first and the last day on which an occurrence of this length could start and still touch the
-// window, in any time zone.
-fn days_that_reach(window: Span, length: Length) -> (DayNumber, DayNumber) {
-  (
-    nearest_day(day_of(window.start - length.seconds) - length.days - 1),
-    nearest_day(day_of(window.end) + 1),
-  )
+// The first and the last day for which an occurrence could be planned and still touch the window.
+fn days_that_reach(
+  window: Span,
+  main: ZonedEvent,
+  exceptions: Exceptions,
+) -> (DayNumber, DayNumber) {
+  var earliest = window.start - main.length.rough_seconds(), last = window.end
+  for change in exceptions.lasting {
+    earliest = min(earliest, window.start - change.shift - change.exception.length.rough_seconds())
+    last = max(last, window.end - change.shift)
+  }
+
+  (nearest_day(day_of(earliest) - 1), nearest_day(day_of(last) + 1))  // No zone is a day from UTC.
 }
 
 fn rule_days(

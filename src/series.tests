@@ -1,6 +1,7 @@
 import tzdata
 import zone
 import ./samples { ann, component_of, with_ann }
+import ./occurrence
 
 // Lists the occurrences in the first week of February 2027 in UTC, for someone who lives in Berlin.
 // A shared one has a star.
@@ -15,7 +16,7 @@ fn week(bodies: [Text]) -> Text {
   found.map(described).sorted().join(" ")
 }
 
-fn described(shown: Occurrence) -> Text {
+fn described(shown: occurrence.Occurrence) -> Text {
   start = zone.format("%a%H", Moment.from_seconds(shown.span.start))
   "{start}+{(shown.span.end - shown.span.start) / 3600}{if shown.is_private() { "" } else { "*" }}"
 }
@@ -85,4 +86,33 @@ test "what can't be understood is refused only if it could touch the window" {
 test "an event may outlast the calendar" {
   expect week(["DTSTART:00000101\n" + each("DTEND:99991231", "DURATION:P2000000000W")])
     == "Mon00+168"
+}
+
+fn moved_for_good(from: Str, to: Str, rest: Str = "") -> Text {
+  moved(from, to, rest).replace("RECURRENCE-ID", "RECURRENCE-ID;RANGE=THISANDFUTURE")
+}
+
+test "a change to this and later occurrences moves them, however far" {
+  expect week([standup(), moved_for_good("0203T09", "0203T14")]) == "Fri14+1 Mon09+1 Wed14+1"
+  expect week([hour("0104T09", "RRULE:FREQ=DAILY;COUNT=2"), moved_for_good("0104T09", "0202T10")])
+    == "Tue10+1 Wed10+1"
+  expect week([hour("0601T09", "RRULE:FREQ=DAILY"), moved_for_good("0602T09", "0206T10")])
+    == "Sat10+1 Sun10+1"
+}
+
+test "a lasting change gives way to a later one, and to an occurrence's own exception" {
+  changes: List<Text> = [
+    moved_for_good("0118T09", "0118T11"),
+    moved_for_good("0111T09", "0111T10"),
+    moved("0205T09", "0205T07"),
+  ]
+  expect week(changes + [standup("EXDATE:20270203")]) == "Fri07+1 Mon11+1"
+}
+
+test "a lasting change can cancel or hide the rest of a series" {
+  expect week([standup(), moved_for_good("0203T09", "0203T09", "STATUS:CANCELLED")]) == "Mon09+1"
+
+  hidden = moved_for_good("0111T09", "0111T09", "CLASS:PRIVATE\n{with_ann}")
+  expect week([standup(with_ann), moved("0205T09", "0205T07", with_ann), hidden])
+    == "Fri07+1 Mon09+1 Wed09+1"
 }

@@ -109,6 +109,9 @@ fn total_of(text: [u8], units: [(u8, Int)]) -> Int? {
   if rest.is_empty() { total } else { none }
 }
 
+// The length if the clocks don't change.
+pub fn Length.rough_seconds(self) -> Int { @days * day_seconds + @seconds }
+
 pub fn Length.written(self) -> Text {
   "P{@days}DT{@seconds / 3600}H{@seconds / 60 % 60}M{@seconds % 60}S"
 }
