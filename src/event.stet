@@ -2,7 +2,7 @@
 import ./components { Component }
 import ./content { Problem, Property }
 import ./privacy { Client, Details }
-import ./times { Length, Stamp, read_stamp }
+import ./times { Length, Span, Stamp, day_seconds, read_stamp }
 
 pub type Ending = at(Stamp) | after(Length)
 
@@ -45,6 +45,18 @@ pub fn Event.read(source: Component, clients: [Client]) -> Event {
 }
 
 pub fn Event.repeats(self) -> Bool { @timing.rule is not none or not @timing.added.is_empty() }
+
+// False only if the event is surely outside the window, whichever time zones it turns out to have.
+pub fn Event.could_touch(self, window: Span) -> Bool {
+  if @repeats() or @timing.changes_later_ones { return true }
+  start = @timing.start.wall
+  end = match @timing.ending {
+    :at(stamp) => stamp.wall
+    :after(length) => start + length.rough_seconds()
+  }
+
+  min(start, end) - day_seconds < window.end and window.start < max(start, end) + day_seconds
+}
 
 fn read_revision(source: Component) -> Int {
   sequence = source.one("SEQUENCE") else return 0

@@ -50,7 +50,9 @@ fn Slicer.add_event(edit self, source: Component) {
     :line(source.line)
   }
 
-  event = Event.read(source, @clients)
+  // An event outside the window may still replace one inside it, but its text isn't needed.
+  var event = Event.read(source, @clients)
+  if not event.could_touch(@window) { event.details = none }
   @events.get_or_insert(identity, []).push(event)
 }
 
@@ -58,6 +60,7 @@ pub fn Slicer.finish(take self) -> Text {
   @reader.finish()
   var entries = List<Entry>()
   for _, events in @events {
+    if not events.any(event => event.could_touch(@window)) { continue }
     series = Series.of(events, @window, edit @zones, @home)
     shown = series.schedule.trimmed(@window)
     for single in shown.singles { entries.push(Entry.single(single, @home)) }

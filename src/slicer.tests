@@ -92,3 +92,8 @@ test "blocks that look alike have UIDs of their own" {
 }
 
 expect slice([]) == "BEGIN:VCALENDAR\r\nVERSION:2.0\r\nPRODID:-//calslice//EN\r\nEND:VCALENDAR\r\n"
+
+test "an unknown zone is refused only if its event could touch the window" {
+  expect slice(["DTSTART;TZID=Office:20270927T090000"]) == slice([])
+  expect slice(["DTSTART;TZID=Office:20270930T200000"]) fails content.Problem { .. }
+}
