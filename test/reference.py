@@ -1,0 +1,204 @@
+#!/usr/bin/env python3
+"""Checks the built program, $PROGRAM, against dateutil on random calendars.
+
+The occurrences that a slice should have are worked out as each calendar is made up. The slice is
+then read back and expanded in full, with no window, and has to have exactly those.
+"""
+import os
+import random
+import subprocess
+import sys
+from collections import Counter
+from datetime import datetime, timedelta, timezone
+
+try:
+    from dateutil.rrule import rrulestr
+    from zoneinfo import ZoneInfo
+    ZONES = [ZoneInfo(name) for name in (
+        "UTC", "Europe/Berlin", "America/New_York", "America/Santiago", "Australia/Lord_Howe",
+        "Pacific/Kiritimati", "Pacific/Pago_Pago")]
+except (ImportError, KeyError):
+    open(os.environ["SKIP_FILE"], "w").write("needs Python's dateutil and time zone data")
+    sys.exit()
+
+DAY = timedelta(days=1)
+WEEKDAYS = "MO TU WE TH FR SA SU".split()
+PATTERNS = [
+    "DAILY", "DAILY;BYDAY=MO,TU,WE,TH,FR", "WEEKLY", "WEEKLY;BYDAY=SU,TU,SA", "WEEKLY;BYMONTH=3,10",
+    "MONTHLY", "MONTHLY;BYMONTHDAY=1,15,31,-2", "MONTHLY;BYDAY=1MO,-1SU,5FR",
+    "MONTHLY;BYDAY=MO,TU,WE,TH,FR;BYSETPOS=2,-1", "YEARLY", "YEARLY;BYMONTH=3,4;BYDAY=-1SU"]
+
+
+def instant(wall, zone):
+    return int(wall.replace(tzinfo=zone).timestamp())
+
+
+class Series:
+    """A random event with exceptions: its `lines`, and its `occurrences` up to `horizon`."""
+
+    def __init__(self, rng, home, near, horizon):
+        self.rng, self.uid, self.lines, self.occurrences = rng, f"secret-{rng.random()}", [], []
+        self.kind = rng.choice(["zoned", "zoned", "zoned", "utc", "floating", "date"])
+        self.zone = {"zoned": rng.choice(ZONES), "utc": timezone.utc}.get(self.kind, home)
+        self.is_private = rng.random() < 0.15
+
+        start = self.time_on(near - rng.choice([-3, 0, 1, 9, 40, 400]) * DAY)
+        rule, planned = self.repeat(start, horizon)
+        nearby = [wall for wall in planned if wall > near - 20 * DAY]
+        changed = rng.sample(nearby, min(len(nearby), rng.randrange(8)))
+        removed = [self.stamp("EXDATE", wall) for wall in changed[:2]]
+        self.add(start, [wall for wall in planned if wall not in changed],
+                 [rule] + removed, self.is_private)
+        for wall in changed[2:]:
+            moved = rng.choice([wall, self.time_on(near + rng.randrange(-20, 50) * DAY)])
+            is_canceled = rng.random() < 0.2
+            lines = [self.stamp("RECURRENCE-ID", wall)] + ["STATUS:CANCELLED"] * is_canceled
+            self.add(moved, [] if is_canceled else [moved], lines, rng.random() < 0.3)
+
+    def time_on(self, day):
+        hours = 0 if self.kind == "date" else self.rng.choice([0, 1.5, 2.25, 9, 23.5])
+        return day + timedelta(hours=hours)
+
+    def stamp(self, name, wall):
+        if self.kind == "date":
+            return f"{name};VALUE=DATE:{wall:%Y%m%d}"
+        zone = f";TZID={self.zone}" if self.kind == "zoned" else ""
+        return f"{name}{zone}:{wall:%Y%m%dT%H%M%S}" + "Z" * (self.kind == "utc")
+
+    def repeat(self, start, horizon):
+        rng = self.rng
+        rule = (f"RRULE:FREQ={rng.choice(PATTERNS)};INTERVAL={rng.choice([1, 1, 2, 3])}"
+                f";WKST={rng.choice(WEEKDAYS)}")
+        planned = [start] + rrulestr(rule, dtstart=start).between(start, horizon)
+        count = rng.randint(1, len(planned))
+        until = planned[count - 1]
+        if self.kind == "zoned":
+            utc = datetime.fromtimestamp(instant(until, self.zone), timezone.utc)
+            until = f"{utc:%Y%m%dT%H%M%SZ}"
+        else:
+            until = self.stamp("", until).split(":")[1]
+        end = rng.choice(["", f";COUNT={count}", f";UNTIL={until}"])
+        return rule + end, planned[:count] if end else planned
+
+    def add(self, start, walls, lines, is_labeled):
+        """Adds a VEVENT that starts at `start`, and accounts for the occurrences at `walls`."""
+        rng = self.rng
+        days = rng.choice([1, 1, 3]) if self.kind == "date" else rng.choice([0, 0, 0, 1])
+        seconds = 0 if self.kind == "date" else rng.choice([0, 1800, 3600, 3600, 100_000])
+        end = start + timedelta(days, seconds)
+        exact = instant(end, self.zone) - instant(start, self.zone)
+        if rng.random() < 0.5 or exact < 0:
+            ending = f"DURATION:P{days}D" + f"T{seconds}S" * (seconds > 0)
+        else:
+            ending = self.stamp("DTEND", end)
+            days, seconds = (days, 0) if self.kind == "date" else (0, exact)
+
+        is_invited, is_busy = rng.random() < 0.7, rng.random() < 0.9
+        is_shared = is_invited and not is_labeled and not self.is_private
+        title = f"{'shared' if is_shared else 'secret'}-{rng.random()}"
+        self.lines.append([
+            "BEGIN:VEVENT", f"UID:{self.uid}", self.stamp("DTSTART", start), ending, *lines,
+            f"SUMMARY:{title}", f"LOCATION:{title}", f"ATTENDEE:mailto:{title}@office.example",
+            *["ATTENDEE:mailto:ann@client.example"] * is_invited, *["CLASS:PRIVATE"] * is_labeled,
+            *["TRANSP:TRANSPARENT"] * (not is_busy), "END:VEVENT"])
+        self.occurrences += [
+            (instant(wall, self.zone), instant(wall + days * DAY, self.zone) + seconds,
+             title if is_shared else "Busy", is_busy) for wall in walls]
+
+
+def clipped(occurrences, low, high):
+    for start, end, title, is_busy in occurrences:
+        is_shared = title != "Busy"
+        overlaps = max(start, low) < min(end, high)
+        if (overlaps and (is_busy or is_shared)) or (is_shared and low <= start == end < high):
+            yield max(start, low), min(end, high), title, is_busy
+
+
+def blocks(text, name):
+    """Reads each such component as a dict from a property's name to its (parameter, value)s."""
+    for block in text.replace("\n ", "").split(f"BEGIN:{name}\n")[1:]:
+        properties = {}
+        for line in block.split(f"END:{name}\n")[0].splitlines():
+            head, value = line.split(":", 1)
+            key, _, parameter = head.partition(";")
+            properties.setdefault(key, []).append((parameter, value))
+        yield properties
+
+
+def wall_of(value):
+    return datetime.strptime((value + "T000000")[:15], "%Y%m%dT%H%M%S")
+
+
+def expand(text, home, low, high):
+    """Yields all the occurrences of a slice."""
+    zones = {"TZID=" + zone["TZID"][0][1]: zone for zone in blocks(text, "VTIMEZONE")}
+
+    def resolve(stamp, wall=None):
+        wall = wall or wall_of(stamp[1])
+        if stamp[0] == "VALUE=DATE" or stamp[1].endswith("Z"):
+            return instant(wall, home if stamp[0] else timezone.utc)
+        zone = zones[stamp[0]]
+        for onset, *offsets in zip(zone["DTSTART"], zone["TZOFFSETFROM"], zone["TZOFFSETTO"]):
+            before, after = (datetime.strptime(value, "%z").utcoffset() for _, value in offsets)
+            if wall >= wall_of(onset[1]) + max(after - before, timedelta()):
+                offset = after
+        return instant(wall, timezone(offset))
+
+    events = list(blocks(text, "VEVENT"))
+    replaced = {(event["UID"][0], resolve(stamp)) for event in events
+                for stamp in event.get("RECURRENCE-ID", []) + event.get("EXDATE", [])}
+    for event in events:
+        first = event["DTSTART"][0]
+        if "DTEND" not in event:
+            units = event["DURATION"][0][1].translate(str.maketrans("PDTHMS", " " * 6))
+            days, hours, minutes, seconds = map(int, units.split())
+            seconds += hours * 3600 + minutes * 60
+        elif first[0] == "VALUE=DATE":
+            days, seconds = (wall_of(event["DTEND"][0][1]) - wall_of(first[1])).days, 0
+        else:
+            days, seconds = 0, resolve(event["DTEND"][0]) - resolve(first)
+
+        rule = event.get("RRULE", [("", "FREQ=DAILY;COUNT=1")])[0][1]
+        assert "COUNT=" in rule
+        for wall in rrulestr(rule, dtstart=wall_of(first[1])):
+            start, end = resolve(first, wall), resolve(first, wall + days * DAY) + seconds
+            assert low <= start <= end <= high, "even a replaced occurrence is inside the window"
+            if "RRULE" in event and (event["UID"][0], start) in replaced:
+                replaced.remove((event["UID"][0], start))
+            else:
+                yield start, end, event["SUMMARY"][0][1], event["TRANSP"][0][1] == "OPAQUE"
+
+    assert not replaced, "each exception replaces an occurrence"
+    kinds = {(event["UID"][0], event["SUMMARY"][0][1] == "Busy") for event in events}
+    assert len(kinds) == len(dict(kinds)), "no UID is both shared and private"
+
+
+def check(seed):
+    rng = random.Random(seed)
+    home = rng.choice(ZONES)
+    first = datetime(2027, rng.choice([2, 3, 4, 9, 10, 12]), 1) + rng.randrange(31) * DAY
+    last = first + rng.choice([0, 6, 30, 90]) * DAY
+    low, high = instant(first, home), instant(last + DAY, home)
+    calendar = [Series(rng, home, first, last + 30 * DAY) for _ in range(6)]
+    events = ["\n".join(lines) for series in calendar for lines in series.lines]
+    rng.shuffle(events)
+
+    text = subprocess.check_output(
+        [os.environ["PROGRAM"], "--from", f"{first:%F}", "--to", f"{last:%F}", "--zone", str(home),
+         "--client", "ann@client.example"],
+        input="\n".join(["BEGIN:VCALENDAR", *events, "END:VCALENDAR"]), text=True)
+
+    expected = Counter(each for series in calendar for each in clipped(series.occurrences, low, high))
+    found = Counter(expand(text, home, low, high))
+    assert found == expected, f"missing {expected - found}, and extra {found - expected}"
+    assert "secret" not in text
+    titles = {event["SUMMARY"][0][1] for event in blocks(text, "VEVENT")}
+    assert titles == {title for _, _, title, _ in expected}, "no title is from outside the window"
+
+
+for seed in range(int(os.environ.get("CALENDARS", 500))):
+    try:
+        check(seed)
+    except Exception:
+        print(f"calendar {seed} failed")
+        raise
