@@ -21,9 +21,36 @@ pub spec fn Schedule.is_busy_at(self, at: Instant) -> Bool {
 // Keeps a run of turns that lies inside the window. Whatever else shows in the window becomes a
 // single, which names neither its series nor the date that it was planned for.
 pub fn Schedule.trimmed(self, window: Span) -> Schedule {
+  // It has just the parts of the occurrences that show in the window, wherever they were planned.
+  claim every source: Occurrence {
+    if @has(source) and source.clipped(window) is some(shown) { result.has(shown) }
+  }
+
+  claim every shown: Occurrence {
+    if result.has(shown) {
+      any source: Occurrence { @has(source) and source.clipped(window) == shown }
+    }
+  }
+
+  // The turns are still consecutive, so that a start and a count describe them.
+  spec run = kept_run(@turns, window)
+  claim result.turns.size == run.1 - run.0
+  claim every index, turn in result.turns { turn.day == @turns[run.0 + index].day }
+
+  // Even a reader that ignores exceptions finds nothing outside the window.
+  claim every turn in result.turns { turn.planned.is_inside(window) }
+
+  // No series has both private and shared occurrences.
+  claim every turn in result.turns {
+    if turn.actual is some(actual) { actual.is_private() == turn.planned.is_private() }
+  }
+
   (first, end) = kept_run(@turns, window)
   var turns = List<Turn>(), singles = @singles.filter_map(single => single.clipped(window))
   for index, turn in @turns {
+    invariant turns.size == max(min(index, end) - first, 0)
+    invariant every at, kept in turns { kept.day == @turns[first + at].day }
+
     var shown = turn.shown(window)
     is_kept = first <= index < end
     if not (is_kept and turn.stays_in_series(window)) and shown.take() is some(single) {
@@ -36,8 +63,32 @@ pub fn Schedule.trimmed(self, window: Span) -> Schedule {
   Schedule { turns, singles }
 }
 
+pub proof fn busy_time_is_kept(schedule: Schedule, window: Span, at: Instant) {
+  claim schedule.trimmed(window).is_busy_at(at)
+    == (window.start <= at < window.end and schedule.is_busy_at(at))
+}
+
+pub proof fn nothing_outside_appears(schedule: Schedule, window: Span, shown: Occurrence) {
+  claim if schedule.trimmed(window).has(shown) { shown.is_inside(window) }
+}
+
+// Details are only ever shown at a time when an occurrence had those very details.
+pub proof fn details_stay_where_they_were(schedule: Schedule, window: Span, shown: Occurrence) {
+  claim if schedule.trimmed(window).has(shown) {
+    any source: Occurrence {
+      schedule.has(source)
+        and source.details == shown.details
+        and source.span.start <= shown.span.start
+        and shown.span.end <= source.span.end
+    }
+  }
+}
+
 // Chooses the turns, `first..end`, that the trimmed rule will have.
 fn kept_run(turns: [Turn], window: Span) -> (Size, Size) {
+  claim result.0 <= result.1 <= turns.size
+  claim every index in result.0..result.1 { turns[index].planned.is_inside(window) }
+
   first =
     turns.find_where(turn => turn.fits(window) and turn.stays_in_series(window)) else return (0, 0)
   var end = first
