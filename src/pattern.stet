@@ -52,11 +52,29 @@ pub fn Pattern.days(
   from: DayNumber,
   to: DayNumber,
 ) -> List<DayNumber> {
+  claim every day: DayNumber {
+    result.has(day) == (from <= day <= to and @occurs(start, count, day))
+  }
+
+  claim every index in 1..result.size { result[index - 1] < result[index] }
+
   // Only a count makes the days before `from` matter.
   first = if count is none { max(start, from) } else { start }
   var days = List<DayNumber>(), seen = 0
   for day in first..to + 1 {
-    if count is some(limit) and seen >= limit { break }
+    invariant if count is not none { seen == @times_before(start, day) }
+    invariant every other: DayNumber {
+      days.has(other) == (from <= other < day and @occurs(start, count, other))
+    }
+
+    if count is some(limit) and seen >= limit {
+      prove every later in day..to + 1 { @times_before(start, later) >= seen } by {
+        times_never_fall(self, start, day, later)
+      }
+
+      break
+    }
+
     if not @falls_on(start, day) { continue }
     seen += 1
     if day >= from { days.push(day) }
@@ -89,10 +107,15 @@ fn Pattern.chooses(self, day: DayNumber) -> Bool {
 }
 
 // Counts the allowed days of the same period that come before `day`, or with a step of 1, after it.
-fn Pattern.allowed_beside(self, day: DayNumber, step: Int) -> Int {
+fn Pattern.allowed_beside(self, day: DayNumber, step: Int) -> Size {
+  require step == 1 or step == -1
+
   period = @period(day)
   var allowed = 0, at = day
   while DayNumber.of(at + step) is some(next) and @period(next) == period {
+    invariant 0 <= allowed <= (at - day) * step
+    decreases if step == 1 { last_day - at } else { at - first_day }
+
     if @allows(next) { allowed += 1 }
     at = next
   }
@@ -126,4 +149,64 @@ fn NthWeekday.matches(self, day: DayNumber, days_before: Int, days_after: Int) -
 // Whether one of the numbers names the place that has this many others before and after it.
 fn names_place(numbers: [Int], before: Int, after: Int) -> Bool {
   numbers.has(before + 1) or numbers.has(-after - 1)
+}
+
+// Whether a series that repeats from `start`, at most `count` times, has this day.
+pub spec fn Pattern.occurs(self, start: DayNumber, count: Int?, day: DayNumber) -> Bool {
+  start <= day
+    and @falls_on(start, day)
+    and if count is some(limit) { @times_before(start, day) < limit }
+}
+
+pub spec fn Pattern.times_before(self, start: DayNumber, day: Int) -> Int {
+  decreases day - start
+  claim 0 <= result <= max(day - start, 0)
+
+  if day <= start { return 0 }
+  @times_before(start, day - 1)
+    + if day - 1 <= last_day and @falls_on(start, day - 1) { 1 } else { 0 }
+}
+
+proof fn times_never_fall(pattern: Pattern, start: DayNumber, day: Int, later: Int) {
+  require day <= later
+  decreases later - day
+  claim pattern.times_before(start, day) <= pattern.times_before(start, later)
+
+  if day < later { times_never_fall(pattern, start, day, later - 1) }
+}
+
+// A rule that's started again on one of its days, `first`, with a count of its days up to `last`,
+// has the same days as before from the one to the other, and no others.
+pub proof fn restarting_keeps_the_days(
+  pattern: Pattern,
+  start: DayNumber,
+  first: DayNumber,
+  last: DayNumber,
+  day: DayNumber,
+) {
+  require start <= first <= last, pattern.falls_on(start, first)
+
+  spec count = pattern.times_before(start, last + 1) - pattern.times_before(start, first)
+  claim pattern.occurs(first, count, day) == (first <= day <= last and pattern.falls_on(start, day))
+
+  restarting_keeps_the_count(pattern, start, first, max(day, first))
+  if day <= last {
+    times_never_fall(pattern, start, day + 1, last + 1)
+  } else {
+    times_never_fall(pattern, start, last + 1, day)
+  }
+}
+
+proof fn restarting_keeps_the_count(
+  pattern: Pattern,
+  start: DayNumber,
+  first: DayNumber,
+  day: Int,
+) {
+  require start <= first <= day, pattern.falls_on(start, first)
+  decreases day - first
+  claim pattern.times_before(first, day)
+    == pattern.times_before(start, day) - pattern.times_before(start, first)
+
+  if first < day { restarting_keeps_the_count(pattern, start, first, day - 1) }
 }
