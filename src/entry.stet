@@ -13,7 +13,23 @@ import ./times { Frame, Instant, Span, Stamp }
 // VEVENTs that will share a UID, and the VTIMEZONE that they need.
 pub data Entry { start: Instant, events: List<Component>, zone: Component? = none }
 
+// Whether a VEVENT says when it is, that it's busy, and nothing else.
+pub spec fn is_busy_block(event: Component) -> Bool {
+  event.parts.is_empty() and every property in event.properties {
+    is_about_time(property) or property == Property { name: "SUMMARY", value: "Busy" }
+  }
+}
+
+spec fn is_about_time(property: Property) -> Bool {
+  property.name is "DTSTART" | "DTEND" | "DURATION" | "RRULE" | "EXDATE" | "RECURRENCE-ID"
+    | "TRANSP"
+}
+
 pub fn Entry.single(occurrence: Occurrence, home: TimeZone) -> Entry {
+  claim if occurrence.is_private() {
+    every event in result.events { is_busy_block(event) }
+  }
+
   Entry {
     start: occurrence.span.start,
     events: [event_for(occurrence, start_and_end(occurrence, home))],
@@ -29,6 +45,11 @@ pub fn Entry.repeating(
 ) -> Entry {
   require not turns.is_empty()
 
+  spec is_private = turns.all(turn => turn.planned.is_private() and turn.actual?.details is none)
+  claim if is_private {
+    every event in result.events { is_busy_block(event) }
+  }
+
   first = turns[0].planned
   frame = frame_for(repetition, first, window)
   start = Stamp { ..repetition.start, frame }
@@ -40,6 +61,11 @@ pub fn Entry.repeating(
 
   var events = List<Component>()
   for turn in turns {
+    invariant every property in timing { is_about_time(property) }
+    invariant if is_private {
+      every event in events { is_busy_block(event) }
+    }
+
     planned_start = start.on(turn.day)
     match turn.actual {
       none => timing.push(planned_start.property("EXDATE"))
@@ -61,6 +87,10 @@ pub fn Entry.fingerprint(self) -> Text {
 }
 
 fn event_for(occurrence: Occurrence, take timing: List<Property>) -> Component {
+  proved require every property in timing { is_about_time(property) }
+
+  claim if occurrence.is_private() { is_busy_block(result) }
+
   var properties = timing
   properties.push(Property {
     name: "TRANSP",

@@ -23,6 +23,10 @@ pub fn Exceptions.of(
   edit zones: Zones,
   home: TimeZone,
 ) -> Exceptions {
+  claim if succeeds and main is some(series) and series.event.has_private_label {
+    every _, exception in result.by_start { exception.event.details is none }
+  }
+
   var copies = Map<Instant, List<Event>>()
   for event in events {
     replaced = event.replaces else continue
@@ -59,6 +63,11 @@ fn LastingChange.new(from: Instant, exception: ZonedEvent, zone: TimeZone) -> La
 // Returns what became of a planned occurrence, or none if it was canceled. `planned` is none if an
 // EXDATE removed it.
 pub fn Exceptions.applied(self, start: Start, planned: Occurrence?) -> Occurrence? {
+  // An exception never borrows details from its series.
+  claim if @by_start.get(start.at) is some(own) and result is some(actual) {
+    actual.details == own.event.details
+  }
+
   if @by_start.get(start.at) is some(own) { return unless_canceled(own, own.first_start()) }
   if planned is none { return none }
   change = @lasting.last_where(change => change.from < start.at) else return planned

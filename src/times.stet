@@ -56,6 +56,8 @@ pub fn Stamp.on(self, day: Int) -> Stamp {
 }
 
 pub fn Stamp.property(self, name: Str) -> Property {
+  claim result.name == name
+
   date = Date.from_day_number(DayNumber(day_of(@wall)))
   day = "{date.year.zero_pad(4)}{date.month.zero_pad(2)}{date.day.zero_pad(2)}"
   value = "{day}T{time_of_day_text(second_of(@wall))}"
