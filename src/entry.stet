@@ -56,7 +56,7 @@ pub fn Entry.repeating(
   var timing: List<Property> = [
     start.on(turns[0].day).property("DTSTART"),
     ending_for(repetition, first, frame),
-    counted_rule(repetition.pattern, turns.size),
+    counted_rule(repetition.pattern.narrowed_to(turns.map(turn => turn.day)), turns.size),
   ]
 
   var events = List<Component>()

@@ -87,6 +87,26 @@ pub fn Pattern.falls_on(self, start: DayNumber, day: DayNumber) -> Bool {
   @period(day).floor_mod(@interval) == @period(start).floor_mod(@interval) and @chooses(day)
 }
 
+// Drops the choices that none of these days of the pattern needs. In a window that ends on a
+// Wednesday, a rule for Mondays, Wednesdays and Fridays would otherwise tell of the Fridays.
+pub fn Pattern.narrowed_to(self, days: [DayNumber]) -> Pattern {
+  // Positions count among the days that the other lists allow, so those lists have to stay.
+  if not @positions.is_empty() {
+    positions = @positions.filter(n => Pattern { ..self, positions: [n] }.chooses_any(days))
+    return Pattern { ..self, positions }
+  }
+
+  Pattern {
+    ..self,
+    months: @months.filter(n => Pattern { ..self, months: [n] }.chooses_any(days)),
+    month_days: @month_days.filter(n => Pattern { ..self, month_days: [n] }.chooses_any(days)),
+    year_days: @year_days.filter(n => Pattern { ..self, year_days: [n] }.chooses_any(days)),
+    weekdays: @weekdays.filter(day => Pattern { ..self, weekdays: [day] }.chooses_any(days)),
+  }
+}
+
+fn Pattern.chooses_any(self, days: [DayNumber]) -> Bool { days.any(day => @chooses(day)) }
+
 // Numbers the periods in order.
 fn Pattern.period(self, day: DayNumber) -> Int {
   match @frequency {

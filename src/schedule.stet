@@ -97,6 +97,9 @@ fn kept_run(turns: [Turn], window: Span) -> (Size, Size) {
     if turns[index].stays_in_series(window) { end = index + 1 }
   }
 
+  // A rule for a single block would only tell that it also happens outside the window.
+  if end == first + 1 and turns[first].planned.is_private() { return (0, 0) }
+
   // If every turn was changed, the series' own title and time are only true outside the window.
   if turns[first..end].any(turn => turn.actual == turn.planned) { (first, end) } else { (0, 0) }
 }

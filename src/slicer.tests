@@ -97,3 +97,16 @@ test "an unknown zone is refused only if its event could touch the window" {
   expect slice(["DTSTART;TZID=Office:20270927T090000"]) == slice([])
   expect slice(["DTSTART;TZID=Office:20270930T200000"]) fails content.Problem { .. }
 }
+
+test "a rule names no day that's only outside the window" {
+  (original, trimmed) = each(
+    ("YEARLY;BYMONTH=4,10;BYMONTHDAY=4,20", "YEARLY;COUNT=2;BYMONTH=10;BYMONTHDAY=4,20"),
+    ("MONTHLY;BYDAY=1MO,5MO,5FR", "MONTHLY;COUNT=2;BYDAY=1MO,5FR"),
+    ("YEARLY;BYDAY=MO;BYSETPOS=1,40,41", "YEARLY;COUNT=2;BYDAY=MO;BYSETPOS=40,41"),
+  )
+  expect slice(["DTSTART:20200101\nRRULE:FREQ={original}"]).contains("RRULE:FREQ={trimmed}\r\n")
+}
+
+test "a private anniversary looks like any other busy day" {
+  expect slice(["DTSTART:19901004\nRRULE:FREQ=YEARLY"]) == slice(["DTSTART:20271004"])
+}

@@ -26,7 +26,8 @@ WEEKDAYS = "MO TU WE TH FR SA SU".split()
 PATTERNS = [
     "DAILY", "DAILY;BYDAY=MO,TU,WE,TH,FR", "WEEKLY", "WEEKLY;BYDAY=SU,TU,SA", "WEEKLY;BYMONTH=3,10",
     "MONTHLY", "MONTHLY;BYMONTHDAY=1,15,31,-2", "MONTHLY;BYDAY=1MO,-1SU,5FR",
-    "MONTHLY;BYDAY=MO,TU,WE,TH,FR;BYSETPOS=2,-1", "YEARLY", "YEARLY;BYMONTH=3,4;BYDAY=-1SU"]
+    "MONTHLY;BYDAY=MO,TU,WE,TH,FR;BYSETPOS=2,-1", "YEARLY", "YEARLY;BYMONTH=3,4;BYDAY=-1SU",
+    "YEARLY;BYYEARDAY=1,70,90,-90,-1", "MONTHLY;BYMONTHDAY=1,2,3,10,11,20;BYDAY=MO,TU,FR"]
 
 
 def instant(wall, zone):
