@@ -65,7 +65,11 @@ fn read_revision(source: Component) -> Int {
 
 fn read_timing(source: Component) -> Timing {
   if source.one("EXRULE") is some(rule) { fail rule.problem("isn't supported") }
-  first = source.required("DTSTART")
+  is_canceled = source.one("STATUS") is some(status) and status.says("CANCELLED")
+
+  // A cancellation only has to say which occurrence it's for.
+  canceled = if is_canceled { source.one("RECURRENCE-ID") } else { none }
+  first = canceled else source.required("DTSTART")
   start = read_stamp(first, first.value)
   Timing {
     start,
@@ -75,7 +79,7 @@ fn read_timing(source: Component) -> Timing {
       .flat_map(dates => dates.value.split(',').map(text => read_added(dates, text))),
     removed: source.all("EXDATE")
       .flat_map(dates => dates.value.split(',').map(text => read_stamp(dates, text))),
-    is_canceled: source.one("STATUS") is some(status) and status.says("CANCELLED"),
+    is_canceled,
     is_busy: not (source.one("TRANSP") is some(shown_as) and shown_as.says("TRANSPARENT")),
     changes_later_ones: changes_later_ones(source),
   }

@@ -116,3 +116,8 @@ test "a lasting change can cancel or hide the rest of a series" {
   expect week([standup(with_ann), moved("0205T09", "0205T07", with_ann), hidden])
     == "Fri07+1 Mon09+1 Wed09+1"
 }
+
+test "a cancellation needs no start of its own" {
+  expect week([standup(), "RECURRENCE-ID:20270203T090000Z\nSTATUS:CANCELLED"]) == "Fri09+1 Mon09+1"
+  expect week([standup(), "RECURRENCE-ID:20270203T090000Z"]) fails Problem { .. }
+}
