@@ -34,7 +34,7 @@ pub fn Component.written(self) -> Text {
 pub type Reader {
   lines_read: Int = 0,
   unfolded: List<u8> = [],  // Bytes, because a fold may come in the middle of a character.
-  unfolded_from: Int = 0,   // The number of the line on which `unfolded` began.
+  unfolded_from: Int = 1,   // The number of the line on which `unfolded` began.
   open: List<Component> = [],
   has_seen_calendar: Bool = false,
 }

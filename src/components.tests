@@ -35,6 +35,7 @@ fn complaint(export: [u8]) -> Text {
 test "a broken export is refused at the line that's at fault" {
   start = "BEGIN:VCALENDAR\nBEGIN:VEVENT\n"
   expect complaint("") == "1: expected BEGIN:VCALENDAR"
+  expect complaint(" indented") == "1: expected BEGIN:VCALENDAR"
   expect complaint("Subject,Start Date") == "1: expected BEGIN:VCALENDAR"
   expect complaint(start) == "2: the export ends before this VEVENT does"
   expect complaint("{start}END:VEVENT") == "1: the export ends before this VCALENDAR does"
