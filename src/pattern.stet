@@ -92,16 +92,16 @@ pub fn Pattern.falls_on(self, start: DayNumber, day: DayNumber) -> Bool {
 pub fn Pattern.narrowed_to(self, days: [DayNumber]) -> Pattern {
   // Positions count among the days that the other lists allow, so those lists have to stay.
   if not @positions.is_empty() {
-    positions = @positions.filter(n => Pattern { ..self, positions: [n] }.chooses_any(days))
+    positions = @positions.filter(n => Pattern { ..copy self, positions: [n] }.chooses_any(days))
     return Pattern { ..self, positions }
   }
 
   Pattern {
     ..self,
-    months: @months.filter(n => Pattern { ..self, months: [n] }.chooses_any(days)),
-    month_days: @month_days.filter(n => Pattern { ..self, month_days: [n] }.chooses_any(days)),
-    year_days: @year_days.filter(n => Pattern { ..self, year_days: [n] }.chooses_any(days)),
-    weekdays: @weekdays.filter(day => Pattern { ..self, weekdays: [day] }.chooses_any(days)),
+    months: @months.filter(n => Pattern { ..copy self, months: [n] }.chooses_any(days)),
+    month_days: @month_days.filter(n => Pattern { ..copy self, month_days: [n] }.chooses_any(days)),
+    year_days: @year_days.filter(n => Pattern { ..copy self, year_days: [n] }.chooses_any(days)),
+    weekdays: @weekdays.filter(day => Pattern { ..copy self, weekdays: [day] }.chooses_any(days)),
   }
 }
 
