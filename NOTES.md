@@ -17,3 +17,42 @@
 5. A private occurrence reveals no title, place or attendee, even within a shared series.
 6. A trimmed rule repeats on the same days of the window as the rule that it came from.
 7. An export that can't be understood gives an error and no slice, never a slice that's wrong.
+
+## Other rules
+What's shown:
+- A private label is a `CLASS` or an `X-CALENDARSERVER-ACCESS` other than `PUBLIC`.
+- An exception has only its own attendees, details and length. If it doesn't list the client, it's private.
+- A shared event keeps its title, place, description, URL, status, organizer and attendees, word for
+  word. Alarms, attachments, categories and all other properties are dropped.
+- Only events are read. Tasks, journals, free/busy lists and the calendar's name are dropped.
+- UIDs are new, so a slice never overwrites the client's own copy of a meeting. They and the order of
+  events come from what's shown, and `DTSTAMP` is the window's start. A later slice should therefore
+  replace an earlier one, and not be imported on top of it.
+- Events that don't repeat are written in UTC. A private series keeps its zone's offsets, but not its name.
+
+What's busy:
+- Every event is busy unless it's canceled or `TRANSP:TRANSPARENT`, even if it's tentative, declined or
+  all-day. One that's transparent or takes no time appears only if it's shared.
+- Canceling a series cancels its exceptions too.
+- An exception counts even if its series is missing, never had that occurrence or has an `EXDATE` for it.
+- Of an event's copies, the highest `SEQUENCE` counts. If several have it, any of them can make the event
+  private, and it's an error if their timing differs.
+- All-day events and times with no zone are in the owner's zone. All-day events stay all-day.
+- A zone that the export defines comes before the built-in one. A time that the clocks skip or repeat
+  has the offset from before the change.
+
+Series:
+- An occurrence leaves its series, and stands alone, if it crosses the window's edge, was moved in from
+  outside, or is private in a shared series or shared in a private one.
+- A trimmed rule drops the days, months and positions that the window doesn't use, except for those that
+  its `BYSETPOS` counts among.
+- No rule is written for a single busy block, or if every occurrence in the window was changed.
+- An event's start is its first occurrence, even on a day that its rule doesn't choose.
+- Yearly rules, `RDATE` and `RANGE=THISANDFUTURE` work too.
+
+What's refused:
+- An export that's cut short, isn't UTF-8, has a line or a time that can't be read, or has an `EXRULE` or
+  two rules for one event.
+- If its event could touch the window: an unknown time zone, an end before the start, `BYWEEKNO`, or a
+  rule that repeats within a day.
+- A window outside the years 1 to 9998.
