@@ -35,7 +35,7 @@ a wrong argument, or if reading or writing fails. [NOTES.md](NOTES.md) has the f
 - **New starts and counts.** A rule that's restarted on one of its days, with a count of its days up to
   a later one, falls on the same days between the two and on no others.
 - **Who sees what.** Details are taken from an event exactly when the client attends or organizes it
-  and it has no private label. They hold only the properties that NOTES.md lists. An exception never
+  and it has no private label. They hold only properties from a fixed list. An exception never
   borrows its series' details, and has none if the series is labeled private.
 - **Busy blocks.** A private occurrence or series is turned into events that have the title "Busy" and
   otherwise only properties about time.
@@ -43,9 +43,10 @@ a wrong argument, or if reading or writing fails. [NOTES.md](NOTES.md) has the f
 
 ## What's only tested
 
-Reading and writing the file, comparing addresses, which days a rule chooses, time zones, matching
-exceptions to occurrences, changes to "this and all later" occurrences, writing the trimmed rule, making
-UIDs, and the code that joins the proved steps. `test/reference.py` checks the whole program against
-Python's dateutil on 500 random calendars. The slices haven't been tried in a calendar application.
+Reading and writing the file, recognizing addresses and labels, what's on that fixed list, which days a
+rule chooses, time zones, matching exceptions to occurrences, changes to "this and all later"
+occurrences, dropping a rule's unused days and writing it out, making UIDs, and the code that joins the
+proved steps. `test/reference.py` checks the whole program against Python's dateutil on 500 random
+calendars. The slices haven't been tried in a calendar application.
 
 An export of 200,000 events (440 MB) takes about a second and 100 MB of memory.
