@@ -61,7 +61,6 @@ pub fn Entry.repeating(
 
   var events = List<Component>()
   for turn in turns {
-    invariant every property in timing { is_about_time(property) }
     invariant if is_private {
       every event in events { is_busy_block(event) }
     }

@@ -67,13 +67,7 @@ pub fn Pattern.days(
       days.has(other) == (from <= other < day and @occurs(start, count, other))
     }
 
-    if count is some(limit) and seen >= limit {
-      prove every later in day..to + 1 { @times_before(start, later) >= seen } by {
-        times_never_fall(self, start, day, later)
-      }
-
-      break
-    }
+    if count is some(limit) and seen >= limit { break }
 
     if not @falls_on(start, day) { continue }
     seen += 1
@@ -210,6 +204,8 @@ pub proof fn restarting_keeps_the_days(
   claim pattern.occurs(first, count, day) == (first <= day <= last and pattern.falls_on(start, day))
 
   restarting_keeps_the_count(pattern, start, first, max(day, first))
+
+  // The count hasn't run out by `last`, and it has on every day after.
   if day <= last {
     times_never_fall(pattern, start, day + 1, last + 1)
   } else {

@@ -49,7 +49,6 @@ pub fn Schedule.trimmed(self, window: Span) -> Schedule {
   var turns = List<Turn>(), singles = @singles.filter_map(single => single.clipped(window))
   for index, turn in @turns {
     invariant turns.size == max(min(index, end) - first, 0)
-    invariant every at, kept in turns { kept.day == @turns[first + at].day }
 
     var shown = turn.shown(window)
     is_kept = first <= index < end
