@@ -26,7 +26,7 @@ spec fn is_about_time(property: Property) -> Bool {
 }
 
 pub fn Entry.single(occurrence: Occurrence, home: TimeZone) -> Entry {
-  claim if occurrence.is_private() {
+  claim if occurrence.details is none {
     every event in result.events { is_busy_block(event) }
   }
 
@@ -45,7 +45,7 @@ pub fn Entry.repeating(
 ) -> Entry {
   require not turns.is_empty()
 
-  spec is_private = turns.all(turn => turn.planned.is_private() and turn.actual?.details is none)
+  spec is_private = turns.all(turn => turn.planned.details is none and turn.actual?.details is none)
   claim if is_private {
     every event in result.events { is_busy_block(event) }
   }
@@ -88,7 +88,7 @@ pub fn Entry.fingerprint(self) -> Text {
 fn event_for(occurrence: Occurrence, take timing: List<Property>) -> Component {
   proved require every property in timing { is_about_time(property) }
 
-  claim if occurrence.is_private() { is_busy_block(result) }
+  claim if occurrence.details is none { is_busy_block(result) }
 
   var properties = timing
   properties.push(Property {

@@ -31,7 +31,9 @@ pub data Event {
 
 pub fn Event.read(source: Component, clients: [Client]) -> Event {
   claim if succeeds {
-    result.details == privacy.visible_details(source.properties, clients)
+    result.has_private_label == privacy.is_labeled_private(source.properties)
+      and (result.details is not none) == privacy.is_open_to(source.properties, clients)
+      and if result.details is some(details) { details.quotes(source.properties) }
   }
 
   Event {

@@ -1,6 +1,6 @@
 // Decides what the client may see of an event. An event's text reaches the slice only as Details,
 // which no other module can make.
-import ./content { Property }
+import ./content { Parameter, Property }
 
 // An e-mail address in lower case. With no user, it stands for everyone at the domain.
 pub type Client { user: Text, domain: Text }
@@ -24,22 +24,24 @@ pub Client is Shown {
 }
 
 fn Client.owns(self, address: Str) -> Bool {
+  claim result == @is_named_by(address.trim().lower_ascii().trim_prefix("mailto:"))
+
   lower = address.trim().lower_ascii()
   (user, domain) = lower.trim_prefix("mailto:").cut('@')
   domain == @domain and (@user.is_empty() or user == @user)
 }
 
 pub type Details { pub readonly properties: Frozen<List<Property>> }
-  claim every property in @properties { is_shareable(property.name) }
+  claim every property in @properties { may_be_shown(property) }
 
 // Returns none if the event is private.
 pub fn visible_details(event: [Property], clients: [Client]) -> Details? {
-  claim (result is not none)
-    == (event.any(property => invites(property, clients)) and not has_private_label(event))
+  claim (result is not none) == is_open_to(event, clients)
+  claim if result is some(details) { details.quotes(event) }
 
   // Whoever attends, a class other than public hides the event. So does having nobody else in it.
   claim every property in event {
-    if property.name == "CLASS" and not property.says("PUBLIC") { result is none }
+    if property.name == "CLASS" and not says_public(property) { result is none }
   }
 
   claim if event.all(property => property.name != "ATTENDEE" and property.name != "ORGANIZER") {
@@ -56,6 +58,8 @@ pub fn visible_details(event: [Property], clients: [Client]) -> Details? {
 
 // RFC 5545 says to treat an unknown class as private. The second label is Apple's.
 pub fn has_private_label(event: [Property]) -> Bool {
+  claim result == is_labeled_private(event)
+
   event.any(label => label.name is "CLASS" | "X-CALENDARSERVER-ACCESS" and not label.says("PUBLIC"))
 }
 
@@ -81,4 +85,59 @@ fn without_extras(property: Property) -> Property {
 
 fn is_shareable_parameter(name: Str) -> Bool {
   name is "CN" | "EMAIL" | "CUTYPE" | "ROLE" | "PARTSTAT" | "LANGUAGE"
+}
+
+// The rest of this file states the rules of NOTES.md for the claims. It repeats the code's lists
+// and calls none of its helpers, so that a slip in the code can't change the rules too.
+
+pub spec fn is_open_to(event: [Property], clients: [Client]) -> Bool {
+  not is_labeled_private(event) and any person in event {
+    (person.name == "ATTENDEE" or person.name == "ORGANIZER")
+      and any client in clients { client.is_named_by(mailbox(person)) }
+  }
+}
+
+pub spec fn is_labeled_private(event: [Property]) -> Bool {
+  any label in event {
+    (label.name == "CLASS" or label.name == "X-CALENDARSERVER-ACCESS") and not says_public(label)
+  }
+}
+
+spec fn says_public(label: Property) -> Bool { label.value.trim().equals_no_case_ascii("PUBLIC") }
+
+spec fn mailbox(person: Property) -> [u8] {
+  email = person.parameters.first_where(parameter => parameter.name == "EMAIL")
+  if not person.value.has('@') and email is some(parameter) {
+    return parameter.value.trim_chars("\"").trim().lower_ascii().trim_prefix("mailto:")
+  }
+
+  person.value.trim().lower_ascii().trim_prefix("mailto:")
+}
+
+spec fn Client.is_named_by(self, address: [u8]) -> Bool {
+  at = address.find('@') else return false
+  address[at + 1..] == @domain.bytes and (@user.is_empty() or address[..at] == @user.bytes)
+}
+
+// Whether these details are the event's listed properties: all of them, in order and word for word.
+pub spec fn Details.quotes(self, event: [Property]) -> Bool {
+  listed = event.filter(property => is_listed(property))
+  @properties.size == listed.size and every index, shown in @properties {
+    shown.name == listed[index].name
+      and shown.value == listed[index].value
+      and shown.parameters == listed[index].parameters.filter(each => is_listed_parameter(each))
+  }
+}
+
+pub spec fn may_be_shown(property: Property) -> Bool {
+  is_listed(property) and every parameter in property.parameters { is_listed_parameter(parameter) }
+}
+
+spec fn is_listed(property: Property) -> Bool {
+  property.name is "ATTENDEE" | "DESCRIPTION" | "LOCATION" | "ORGANIZER" | "STATUS" | "SUMMARY"
+    | "URL"
+}
+
+spec fn is_listed_parameter(parameter: Parameter) -> Bool {
+  parameter.name is "CN" | "CUTYPE" | "EMAIL" | "LANGUAGE" | "PARTSTAT" | "ROLE"
 }

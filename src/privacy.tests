@@ -54,6 +54,31 @@ test "only the listed properties and parameters are shown" {
     == "SUMMARY:Review\r\nATTENDEE;CN=Ann:mailto:ann@client.example\r\n"
 }
 
+// These are the properties and parameters that RFC 5545 and RFC 7986 allow in an event.
+const standard_properties = """
+  ATTACH ATTENDEE CATEGORIES CLASS COLOR COMMENT CONFERENCE CONTACT CREATED DESCRIPTION DTEND
+  DTSTAMP DTSTART DURATION EXDATE GEO IMAGE LAST-MODIFIED LOCATION ORGANIZER PRIORITY RDATE
+  RECURRENCE-ID RELATED-TO REQUEST-STATUS RESOURCES RRULE SEQUENCE STATUS SUMMARY TRANSP UID URL
+  """
+
+const standard_parameters = """
+  ALTREP CN CUTYPE DELEGATED-FROM DELEGATED-TO DIR DISPLAY EMAIL ENCODING FBTYPE FEATURE FMTTYPE
+  LABEL LANGUAGE MEMBER PARTSTAT RANGE RELATED RELTYPE ROLE RSVP SENT-BY TZID VALUE
+  """
+
+test "just seven of the standard properties are shown" {
+  event = standard_properties.words().map(name => "{name}:public\n").join("")
+  shown = seen_by("@client.example", event + ann) else panic("Ann attends")
+  expect shown.replace(":public\r\n", " ")
+    == "ATTENDEE DESCRIPTION LOCATION ORGANIZER STATUS SUMMARY URL {ann}\r\n"
+}
+
+test "just six of the standard parameters are shown" {
+  parameters = standard_parameters.words().map(name => ";{name}=x").join("")
+  expect seen_by("a@b", "ATTENDEE{parameters}:a@b")
+    == "ATTENDEE;CN=x;CUTYPE=x;EMAIL=x;LANGUAGE=x;PARTSTAT=x;ROLE=x:a@b\r\n"
+}
+
 test "a client has to be one address or domain" {
   expect Client.read(each("", "@", "ann", "ann@", "a@b,c@d", "Ann <a@b>")) is none
 }

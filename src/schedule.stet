@@ -42,7 +42,7 @@ pub fn Schedule.trimmed(self, window: Span) -> Schedule {
 
   // No series has both private and shared occurrences.
   claim every turn in result.turns {
-    if turn.actual is some(actual) { actual.is_private() == turn.planned.is_private() }
+    if turn.actual is some(actual) { (actual.details is none) == (turn.planned.details is none) }
   }
 
   (first, end) = kept_run(@turns, window)
