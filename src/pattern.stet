@@ -1,4 +1,6 @@
 // The days on which a repetition rule falls (RFC 5545, section 3.3.10).
+part pattern_lemmas
+
 import time { Date, DayNumber }
 
 pub type Frequency = daily | weekly | monthly | yearly
@@ -84,6 +86,22 @@ pub fn Pattern.falls_on(self, start: DayNumber, day: DayNumber) -> Bool {
 // Drops the choices that none of these days of the pattern needs. In a window that ends on a
 // Wednesday, a rule for Mondays, Wednesdays and Fridays would otherwise tell of the Fridays.
 pub fn Pattern.narrowed_to(self, days: [DayNumber]) -> Pattern {
+  spec are_chosen = not days.is_empty() and every day in days { @chooses(day) }
+
+  // No list is emptied, since a reader would fill it in from the rule's start.
+  claim if are_chosen { result.has_the_form_of(self) }
+
+  // It loses none of these days, and gains no other.
+  claim if are_chosen {
+    every day in days { result.chooses(day) }
+  }
+
+  claim every day: DayNumber {
+    if are_chosen and result.chooses(day) { @chooses(day) }
+  }
+
+  prove if are_chosen { @chooses(days[0]) and @lists_name(days[0]) }
+
   // Positions count among the days that the other lists allow, so those lists have to stay.
   if not @positions.is_empty() {
     positions = @positions.filter(n => Pattern { ..copy self, positions: [n] }.chooses_any(days))
@@ -124,10 +142,15 @@ fn Pattern.chooses(self, day: DayNumber) -> Bool {
 fn Pattern.allowed_beside(self, day: DayNumber, step: Int) -> Size {
   require step == 1 or step == -1
 
+  spec lists = Pattern { ..self, positions: [] }
+  claim result == lists.allowed_from(day, step)
+
   period = @period(day)
   var allowed = 0, at = day
   while DayNumber.of(at + step) is some(next) and @period(next) == period {
     invariant 0 <= allowed <= (at - day) * step
+    invariant @period(at) == period
+    invariant allowed + lists.allowed_from(at, step) == lists.allowed_from(day, step)
     decreases if step == 1 { last_day - at } else { at - first_day }
 
     if @allows(next) { allowed += 1 }
@@ -138,6 +161,8 @@ fn Pattern.allowed_beside(self, day: DayNumber, step: Int) -> Size {
 }
 
 fn Pattern.allows(self, day: DayNumber) -> Bool {
+  claim result == @lists_name(day)
+
   date = Date.from_day_number(day)
   if not (@months.is_empty() or @months.has(date.month)) { return false }
 
@@ -181,12 +206,74 @@ pub spec fn Pattern.times_before(self, start: DayNumber, day: Int) -> Int {
     + if day - 1 <= last_day and @falls_on(start, day - 1) { 1 } else { 0 }
 }
 
-proof fn times_never_fall(pattern: Pattern, start: DayNumber, day: Int, later: Int) {
-  require day <= later
-  decreases later - day
-  claim pattern.times_before(start, day) <= pattern.times_before(start, later)
+// Whether the patterns have the same periods, and use the same lists.
+spec fn Pattern.has_the_form_of(self, other: Pattern) -> Bool {
+  (@frequency, @interval, @week_start) == (other.frequency, other.interval, other.week_start)
+    and @months.is_empty() == other.months.is_empty()
+    and @month_days.is_empty() == other.month_days.is_empty()
+    and @year_days.is_empty() == other.year_days.is_empty()
+    and @weekdays.is_empty() == other.weekdays.is_empty()
+    and @positions.is_empty() == other.positions.is_empty()
+}
 
-  if day < later { times_never_fall(pattern, start, day, later - 1) }
+// Whether each list that isn't empty, apart from the positions, has an item that names this day.
+spec fn Pattern.lists_name(self, day: DayNumber) -> Bool {
+  by_year = @frequency == :yearly and @months.is_empty()
+  (@months.is_empty() or any month in @months { is_month(month, day) })
+    and (@month_days.is_empty() or any number in @month_days { is_month_day(number, day) })
+    and (@year_days.is_empty() or any number in @year_days { is_year_day(number, day) })
+    and (@weekdays.is_empty() or any weekday in @weekdays { is_weekday(weekday, by_year, day) })
+}
+
+spec fn is_month(month: Int, day: DayNumber) -> Bool {
+  opaque
+  month == Date.from_day_number(day).month
+}
+
+spec fn is_month_day(number: Int, day: DayNumber) -> Bool {
+  opaque
+  (place, size) = place_of(day, false)
+  number == place or number == place - size - 1
+}
+
+spec fn is_year_day(number: Int, day: DayNumber) -> Bool {
+  opaque
+  (place, size) = place_of(day, true)
+  number == place or number == place - size - 1
+}
+
+spec fn is_weekday(wanted: NthWeekday, by_year: Bool, day: DayNumber) -> Bool {
+  opaque
+  (place, size) = place_of(day, by_year)
+  wanted.weekday == weekday_of(day)
+    and if wanted.nth is some(nth) {
+      nth == (place - 1) / 7 + 1 or nth == -((size - place) / 7) - 1
+    }
+}
+
+// The day's number in its year or its month, and how many days that has.
+spec fn place_of(day: DayNumber, by_year: Bool) -> (Int, Int) {
+  date = Date.from_day_number(day)
+  if not by_year { return (date.day, time.days_in_month(date.year, date.month)) }
+  (date.day_of_year(), if time.days_in_month(date.year, 2) == 29 { 366 } else { 365 })
+}
+
+// How many allowed days the period has beyond `day`, in the direction of `step`.
+spec fn Pattern.allowed_from(self, day: DayNumber, step: Int) -> Int {
+  decreases if step == 1 { last_day - day } else { day - first_day }
+
+  next = DayNumber.of(if step == 1 { day + 1 } else { day - 1 }) else return 0
+  if @period(next) != @period(day) { return 0 }
+  @allowed_from(next, step) + if @allows(next) { 1 } else { 0 }
+}
+
+// Whether these days of a series that repeats from `start` follow one another, with none left out.
+pub spec fn Pattern.has_run(self, start: DayNumber, days: [DayNumber]) -> Bool {
+  (every day in days { @falls_on(start, day) }) and every index in 1..days.size {
+    days[index - 1] < days[index] and every day: DayNumber {
+      if days[index - 1] < day < days[index] { not @falls_on(start, day) }
+    }
+  }
 }
 
 // A rule that's started again on one of its days, `first`, with a count of its days up to `last`,
@@ -213,16 +300,28 @@ pub proof fn restarting_keeps_the_days(
   }
 }
 
-proof fn restarting_keeps_the_count(
+// The rule that's written for a run of days, which has the narrowed pattern, starts on the first of
+// them and counts them, falls on those days and on no others.
+pub proof fn trimmed_rule_has_the_days(
   pattern: Pattern,
   start: DayNumber,
-  first: DayNumber,
-  day: Int,
+  days: [DayNumber],
+  day: DayNumber,
 ) {
-  require start <= first <= day, pattern.falls_on(start, first)
-  decreases day - first
-  claim pattern.times_before(first, day)
-    == pattern.times_before(start, day) - pattern.times_before(start, first)
+  require not days.is_empty(), pattern.has_run(start, days)
+  claim pattern.narrowed_to(days).occurs(days[0], days.size, day) == days.has(day)
 
-  if first < day { restarting_keeps_the_count(pattern, start, first, day - 1) }
+  // Its count is the one that `restarting_keeps_the_days` is about.
+  spec last = days[days.size - 1]
+  claim if start <= days[0] {
+    days.size == pattern.times_before(start, last + 1) - pattern.times_before(start, days[0])
+  }
+
+  narrowed = pattern.narrowed_to(days)
+  prove narrowed.has_run(days[0], days)
+  counting_gives_the_run(narrowed, days, day)
+  run_is_counted(pattern, days, days.size - 1)
+  if start <= days[0] {
+    restarting_keeps_the_count(pattern, start, days[0], last + 1)
+  }
 }

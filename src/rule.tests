@@ -66,8 +66,51 @@ test "a rule is written as it was read" {
   value = each(
     "FREQ=DAILY;COUNT=2",
     "FREQ=WEEKLY;COUNT=2;INTERVAL=2;BYDAY=TU,SU;WKST=SU",
+    "FREQ=WEEKLY;COUNT=2;BYDAY=TU,SU;BYSETPOS=1;WKST=SU",
     "FREQ=MONTHLY;COUNT=2;BYDAY=1SU,-1SU;BYSETPOS=-1",
     "FREQ=YEARLY;COUNT=2;BYMONTH=1,2;BYMONTHDAY=-1;BYYEARDAY=31",
   )
   expect counted_rule(read_rule(value).pattern, 2).value == value
+}
+
+type Month = Int where 1 <= it <= 12
+type Place = Int where -31 <= it <= 31 and it != 0
+
+// The parts of any rule that can be read, with numbers that all of its lists allow.
+data Choices {
+  months: List<Month>,
+  month_days: List<Place>,
+  year_days: List<Place>,
+  weekdays: List<(Weekday, Place?)>,
+  positions: List<Place>,
+}
+
+test "a written rule is read back with the same count and days" (
+  frequency: Frequency,
+  interval: Interval,
+  week_start: Weekday,
+  choices: Choices,
+  count: Interval,
+) {
+  start = DayNumber(day_of(stamp("20270201").wall))
+  pattern = Pattern {
+    frequency,
+    interval,
+    week_start,
+    months: choices.months.map(month => Int(month)),
+    month_days: choices.month_days.map(place => Int(place)),
+    year_days: choices.year_days.map(place => Int(place)),
+    weekdays: choices.weekdays.map(((weekday, nth)) => NthWeekday {
+      weekday,
+      nth: if frequency is :monthly | :yearly { nth } else { none },
+    }),
+    positions: choices.positions.map(place => Int(place)),
+  }.spelled_out(start)
+
+  read = read_rule(counted_rule(pattern, count).value)
+  expect read == Rule { pattern: Pattern { ..pattern, week_start: read.pattern.week_start }, count }
+
+  // The start of the week may be left out, but only where it changes nothing.
+  expect read.pattern.days(start, none, start, start + 60)
+    == pattern.days(start, none, start, start + 60)
 }
