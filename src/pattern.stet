@@ -59,6 +59,7 @@ pub fn Pattern.days(
   }
 
   claim every index in 1..result.size { result[index - 1] < result[index] }
+  claim @has_run(start, result) by { listed_days_are_a_run(self, start, count, from, to, result) }
 
   // Only a count makes the days before `from` matter.
   first = if count is none { max(start, from) } else { start }
@@ -324,4 +325,15 @@ pub proof fn trimmed_rule_has_the_days(
   if start <= days[0] {
     restarting_keeps_the_count(pattern, start, days[0], last + 1)
   }
+}
+
+pub proof fn part_of_a_run(
+  pattern: Pattern,
+  start: DayNumber,
+  days: [DayNumber],
+  from: Int,
+  to: Int,
+) {
+  require 0 <= from <= to <= days.size, pattern.has_run(start, days)
+  claim if from < to { pattern.has_run(days[from], days[from..to]) }
 }

@@ -63,3 +63,29 @@ proof fn a_gap_adds_nothing(pattern: Pattern, start: DayNumber, from: Int, to: I
 
   if from < to { a_gap_adds_nothing(pattern, start, from, to - 1) }
 }
+
+proof fn listed_days_are_a_run(
+  pattern: Pattern,
+  start: DayNumber,
+  count: Int?,
+  from: DayNumber,
+  to: DayNumber,
+  days: [DayNumber],
+) {
+  require every day: DayNumber {
+    days.has(day) == (from <= day <= to and pattern.occurs(start, count, day))
+  }
+
+  require every index in 1..days.size { days[index - 1] < days[index] }
+  claim pattern.has_run(start, days)
+
+  prove every index in 1..days.size {
+    every day: DayNumber {
+      if days[index - 1] < day < days[index] { not pattern.falls_on(start, day) }
+    }
+  } by {
+    prove days.has(days[index - 1]) and days.has(days[index])
+    times_never_fall(pattern, start, day, days[index])
+    prove not days.has(day)
+  }
+}

@@ -3,21 +3,45 @@ import time { DayNumber }
 import ./content { Problem, Property }
 import ./event { Event, latest }
 import ./exceptions { Exceptions }
-import ./pattern { Pattern, nearest_day }
+import ./occurrence { Occurrence }
+import ./pattern { Pattern, nearest_day, part_of_a_run }
 import ./rule { Rule }
 import ./schedule { Schedule, Turn }
 import ./time_zone { TimeZone }
-import ./times { Instant, Length, Span, Stamp, day_of }
+import ./times { Instant, Length, Span, Stamp, day_of, day_seconds }
 import ./zoned_event { ZonedEvent }
 import ./zones { Zones }
 
 // What it takes to write a schedule's turns as a rule again.
 pub data Repetition { pattern: Pattern, start: Stamp, zone: TimeZone, length: Length }
 
+// Whether repeating the first of these turns gives just what was planned for each of them.
+pub spec fn Repetition.plans(self, turns: [Turn]) -> Bool {
+  first = turns.first() else return true
+  @pattern.has_run(first.day, turns.map(turn => turn.day)) and every turn in turns {
+    @has_span(turn.day, turn.planned.span)
+      and turn.planned == Occurrence { ..first.planned, span: turn.planned.span }
+  }
+}
+
+// An occurrence starts at the same time on the wall clock each day, and has the same length.
+pub spec fn Repetition.has_span(self, day: DayNumber, span: Span) -> Bool {
+  wall = day * day_seconds + @start.wall.floor_mod(day_seconds)
+  @zone.reads(wall, span.start)
+    and @zone.reads(wall + @length.days * day_seconds, span.end - @length.seconds)
+}
+
 pub data Series { schedule: Schedule = Schedule {}, repetition: Repetition? = none }
+
+pub spec fn Series.follows_its_rule(self) -> Bool {
+  @schedule.turns.is_empty()
+    or (@repetition is some(repetition) and repetition.plans(@schedule.turns))
+}
 
 // `events` are all those with one UID.
 pub fn Series.of(events: [Event], window: Span, edit zones: Zones, home: TimeZone) -> Series {
+  claim if succeeds { result.follows_its_rule() }
+
   main = latest(events.filter(event => event.replaces is none))
     .map(event => ZonedEvent(copy event, edit zones, home))
   if main is some(found) and found.event.timing.is_canceled { return Series {} }
@@ -30,7 +54,7 @@ pub fn Series.of(events: [Event], window: Span, edit zones: Zones, home: TimeZon
   }
 
   // An exception counts wherever it came from, even if the rule never had such an occurrence.
-  turn_starts = Set.of(series.schedule.turns.map(turn => turn.planned.span.start))
+  turn_starts = series.turn_starts()
   for planned_at, exception in exceptions.by_start {
     if exception.event.timing.is_canceled { continue }
     check_length(exception, window)
@@ -59,9 +83,11 @@ fn planned_series(
   window: Span,
   edit zones: Zones,
 ) -> Series {
+  claim if succeeds { result.follows_its_rule() }
+
   timing = main.event.timing
   removed = Set.of(timing.removed.map(stamp => main.named_start(stamp, edit zones).at))
-  var series = Series {}, listed = Set<Instant>()
+  var series = Series {}
 
   (from, to) = days_that_reach(window, main, exceptions)
   if timing.rule is some(value)
@@ -75,15 +101,13 @@ fn planned_series(
       length: main.length,
     }
 
-    for day in rule_days(main, repeat, from, to, edit zones) {
-      start = main.start_on(day)
-      planned = main.occurrence(start)
-      actual = exceptions.applied(start, if removed.has(start.at) { none } else { planned })
-      series.schedule.turns.push(Turn { day, planned, actual })
-      listed.add(start.at)
-    }
+    days = rule_days(main, repeat, from, to, edit zones)
+    series.schedule.turns = days.map(day => turn_on(day, main, exceptions, removed))
+    prove series.schedule.turns.map(turn => turn.day) == days
+    prove series.follows_its_rule()
   }
 
+  var listed = series.turn_starts()
   var dates = timing.added.map(date => main.added(date, edit zones))
   dates.push((main.first_start(), main.occurrence(main.first_start())))
   for (start, planned) in dates {
@@ -96,6 +120,22 @@ fn planned_series(
   }
 
   series
+}
+
+fn turn_on(
+  day: DayNumber,
+  main: ZonedEvent,
+  exceptions: Exceptions,
+  removed: Set<Instant>,
+) -> Turn {
+  start = main.start_on(day)
+  planned = main.occurrence(start)
+  actual = exceptions.applied(start, if removed.has(start.at) { none } else { planned })
+  Turn { day, planned, actual }
+}
+
+fn Series.turn_starts(self) -> Set<Instant> {
+  Set.of(@schedule.turns.map(turn => turn.planned.span.start))
 }
 
 // The first and the last day for which an occurrence could be planned and still touch the window.
@@ -120,10 +160,13 @@ fn rule_days(
   to: DayNumber,
   edit zones: Zones,
 ) -> List<DayNumber> {
+  claim if succeeds and result.first() is some(day) { repeat.pattern.has_run(day, result) }
+
   // An event's start counts as its first occurrence, even on a day that its rule doesn't choose.
   first = DayNumber(day_of(main.event.timing.start.wall))
   count = repeat.count.map(all => if repeat.pattern.falls_on(first, first) { all } else { all - 1 })
   days = repeat.pattern.days(first, count, from, to)
+  proof part_of_a_run(repeat.pattern, first, days, 0, days.size)
   last = main.named_start(repeat.until else return days, edit zones)
-  days.filter(day => main.start_on(day).at <= last.at)
+  days[..days.find_where(day => main.start_on(day).at > last.at) else days.size]
 }

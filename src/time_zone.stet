@@ -26,6 +26,11 @@ pub fn TimeZone.instant(self, wall: Wall) -> Instant {
   wall - (shown - moment).seconds()
 }
 
+// Whether this time on the wall clock means this instant.
+pub spec fn TimeZone.reads(self, wall: Int, instant: Int) -> Bool {
+  Int.min_value() <= wall <= Int.max_value() and @instant(wall) == instant
+}
+
 fn TimeZone.offset_at(self, instant: Instant) -> Int {
   @rules.offset_at(Moment.from_seconds(instant)).seconds
 }
