@@ -1,6 +1,7 @@
 // What's kept of a VEVENT: when it happens, and the details that the client may see.
 import ./components { Component }
 import ./content { Problem, Property }
+import ./occurrence { Occurrence }
 import ./privacy { Client, Details }
 import ./times { Length, Span, Stamp, day_seconds, read_stamp }
 
@@ -135,6 +136,9 @@ pub fn latest(copies: [Event]) -> Event? {
     }
   }
 
+  claim if succeeds { (result is none) == copies.is_empty() }
+  claim if succeeds and result is some(chosen) { chosen.is_latest_of(copies) }
+
   var newest = copy try copies.max_by(event => event.revision)
   for other in copies {
     if other.revision < newest.revision { continue }
@@ -150,4 +154,31 @@ pub fn latest(copies: [Event]) -> Event? {
   }
 
   newest
+}
+
+pub spec fn Event.is_latest_of(self, copies: [Event]) -> Bool {
+  @is_one_of(copies) and every other in copies { @overrides(other) }
+}
+
+// Whether this is one of these events, perhaps made private.
+pub spec fn Event.is_one_of(self, events: [Event]) -> Bool {
+  any source in events {
+    (@revision, @replaces, @timing) == (source.revision, source.replaces, source.timing)
+      and (@details is none or @details == source.details)
+  }
+}
+
+// Whether this is a later revision than the other, or else is at its time and as private as it.
+pub spec fn Event.overrides(self, other: Event) -> Bool {
+  if @revision != other.revision { return @revision > other.revision }
+  @timing == other.timing
+    and (@details is none or other.details is not none)
+    and (@has_private_label or not other.has_private_label)
+}
+
+// Whether an occurrence has its details, and is busy or free, as this event says.
+pub spec fn Event.gives(self, occurrence: Occurrence) -> Bool {
+  not @timing.is_canceled
+    and occurrence.details == @details
+    and occurrence.is_busy == @timing.is_busy
 }

@@ -2,7 +2,7 @@
 import ./event { Event, latest }
 import ./occurrence { Occurrence }
 import ./time_zone { TimeZone }
-import ./times { Instant }
+import ./times { Instant, Stamp }
 import ./zoned_event { Start, ZonedEvent }
 import ./zones { Zones }
 
@@ -11,6 +11,19 @@ pub type Exceptions {
   pub readonly by_start: Map<Instant, ZonedEvent> = Map(),
   pub readonly lasting: List<LastingChange> = [],  // The earliest is first.
 }
+  claim every index in 1..@lasting.size { @lasting[index - 1].from < @lasting[index].from }
+  claim every change in @lasting {
+    @by_start.get(change.from)?.event == change.exception.event
+      and change.exception.event.timing.changes_later_ones
+  }
+  // A private label on one covers every later exception.
+  claim every change in @lasting {
+    every at, later in @by_start {
+      if change.exception.event.has_private_label and change.from < at {
+        later.event.details is none
+      }
+    }
+  }
 
 // An exception that also applies to later occurrences, and moves each by `shift` seconds on the
 // wall clock. It's held in the series' time zone.
@@ -27,20 +40,52 @@ pub fn Exceptions.of(
     every _, exception in result.by_start { exception.event.details is none }
   }
 
-  var copies = Map<Instant, List<Event>>()
-  for event in events {
-    replaced = event.replaces else continue
-    planned = match main {
-      some(series) => series.named_start(replaced, edit zones)
-      none => ZonedEvent(event, edit zones, home).named_start(replaced, edit zones)
+  // None is made up, and none is dropped except for a later revision.
+  claim if succeeds {
+    every _, kept in result.by_start {
+      kept.event.replaces is not none and kept.event.is_one_of(events)
     }
-
-    copies.get_or_insert(planned.at, []).push(event)
   }
 
+  claim if succeeds {
+    every event in events {
+      if event.replaces is some(stamp) {
+        any at, kept in result.by_start {
+          kept.event.overrides(event) and may_mean(stamp, at, main)
+        }
+      }
+    }
+  }
+
+  claim if succeeds and main is not none { result.lists_lasting_changes() }
+
+  copies = by_planned_start(events, main, edit zones, home)
   var exceptions = Exceptions {}
   var is_series_private = main is some(series) and series.event.has_private_label
-  for planned_at in copies.keys().sorted() {
+  starts = copies.keys().sorted()
+  prove every j in 0..starts.size {
+    every i in 0..j { starts[i] < starts[j] }
+  }
+
+  prove every at, _ in copies { starts.has(at) }
+  for index, planned_at in starts {
+    invariant every at: Instant { exceptions.by_start.has(at) == starts[..index].has(at) }
+    invariant every at, kept in exceptions.by_start {
+      copies.get(at) is some(group) and kept.event.is_latest_of(group)
+    }
+
+    invariant if main is some(series) and series.event.has_private_label {
+      is_series_private and every _, kept in exceptions.by_start { kept.event.details is none }
+    }
+
+    invariant every change in exceptions.lasting {
+      is_series_private or not change.exception.event.has_private_label
+    }
+
+    invariant if main is not none { exceptions.lists_lasting_changes() }
+
+    prove every at, _ in exceptions.by_start { at < planned_at }
+    prove every change in exceptions.lasting { change.from < planned_at }
     var exception =
       ZonedEvent(latest(copies[planned_at]) else panic("no list is empty"), edit zones, home)
     if is_series_private { exception.event.details = none }
@@ -52,7 +97,59 @@ pub fn Exceptions.of(
     exceptions.by_start[planned_at] = exception
   }
 
+  prove every at, group in copies {
+    exceptions.by_start.get(at) is some(kept)
+      and every event in group { kept.event.overrides(event) }
+  }
+
   exceptions
+}
+
+pub spec fn Exceptions.lists_lasting_changes(self) -> Bool {
+  every at, kept in @by_start {
+    if kept.event.timing.changes_later_ones {
+      any change in @lasting { change.from == at }
+    }
+  }
+}
+
+fn by_planned_start(
+  events: [Event],
+  main: ZonedEvent?,
+  edit zones: Zones,
+  home: TimeZone,
+) -> Map<Instant, List<Event>> {
+  claim if succeeds {
+    every _, group in result {
+      every event in group { event.replaces is not none and events.has(event) }
+    }
+  }
+
+  claim if succeeds {
+    every event in events {
+      if event.replaces is some(stamp) {
+        any at, group in result { group.has(event) and may_mean(stamp, at, main) }
+      }
+    }
+  }
+
+  var copies = Map<Instant, List<Event>>()
+  for event in events {
+    replaced = event.replaces else continue
+    planned = match main {
+      some(series) => series.named_start(replaced, edit zones)
+      none => ZonedEvent(event, edit zones, home).named_start(replaced, edit zones)
+    }
+
+    copies.get_or_insert(planned.at, []).push(event)
+  }
+
+  copies
+}
+
+// A RECURRENCE-ID in another zone or form than the series' start is left to the tests.
+pub spec fn may_mean(stamp: Stamp, at: Instant, main: ZonedEvent?) -> Bool {
+  if main is some(series) and series.is_own_form(stamp) { series.zone.reads(stamp.wall, at) }
 }
 
 fn LastingChange.new(from: Instant, exception: ZonedEvent, zone: TimeZone) -> LastingChange {
@@ -68,10 +165,22 @@ pub fn Exceptions.applied(self, start: Start, planned: Occurrence?) -> Occurrenc
     actual.details == own.event.details
   }
 
+  claim match @governing(start.at) {
+    some(source) => if result is some(actual) { source.gives(actual) }
+    none => result == planned
+  }
+
   if @by_start.get(start.at) is some(own) { return unless_canceled(own, own.first_start()) }
   if planned is none { return none }
   change = @lasting.last_where(change => change.from < start.at) else return planned
   unless_canceled(change.exception, change.exception.start_at(start.wall + change.shift))
+}
+
+// The exception that decides about the occurrence planned for this instant: its own, or else the
+// last lasting change before it.
+pub spec fn Exceptions.governing(self, at: Instant) -> Event? {
+  if @by_start.get(at) is some(own) { return own.event }
+  (try @lasting.last_where(change => change.from < at)).exception.event
 }
 
 fn unless_canceled(exception: ZonedEvent, start: Start) -> Occurrence? {

@@ -12,6 +12,8 @@ pub data ZonedEvent { event: Event, zone: TimeZone, length: Length }
 
 // Dates and floating times are read in the `home` zone.
 pub fn ZonedEvent.new(take event: Event, edit zones: Zones, home: TimeZone) -> ZonedEvent {
+  claim if succeeds { result.event == event }
+
   zone = zones.of(event.timing.start.frame, event.line) else home
   var zoned = ZonedEvent { event, zone, length: Length {} }
   zoned.length = zoned.length_of(zoned.event.timing.start, zoned.event.timing.ending, edit zones)
@@ -46,6 +48,8 @@ pub fn ZonedEvent.first_start(self) -> Start { @start_at(@event.timing.start.wal
 // Finds the start that an EXDATE, RDATE, RECURRENCE-ID or UNTIL means. Exports often give a date
 // where the event has a time, or a time where it has a date, and then it's the day that counts.
 pub fn ZonedEvent.named_start(self, stamp: Stamp, edit zones: Zones) -> Start {
+  claim if succeeds and @is_own_form(stamp) { @zone.reads(stamp.wall, result.at) }
+
   if stamp.frame is not :date and @event.timing.start.frame is not :date {
     return @resolve(stamp, edit zones)
   }
@@ -54,6 +58,13 @@ pub fn ZonedEvent.named_start(self, stamp: Stamp, edit zones: Zones) -> Start {
   local = @zone.wall(stamp.wall)
   is_edge_of_day = stamp.frame is :utc and second_of(local + 1) <= 1
   @start_on(day_of(if is_edge_of_day { local } else { stamp.wall }))
+}
+
+// Whether a stamp names an occurrence as RFC 5545 asks: like the event's start, on some day.
+pub spec fn ZonedEvent.is_own_form(self, stamp: Stamp) -> Bool {
+  start = @event.timing.start
+  stamp.frame == start.frame
+    and stamp.wall.floor_mod(day_seconds) == start.wall.floor_mod(day_seconds)
 }
 
 pub fn ZonedEvent.occurrence(self, start: Start) -> Occurrence { @lasting(start, @length) }
