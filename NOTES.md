@@ -22,6 +22,8 @@
 What's shown:
 - A private label is a `CLASS` or an `X-CALENDARSERVER-ACCESS` other than `PUBLIC`.
 - An exception has only its own attendees, details and length. If it doesn't list the client, it's private.
+- A private label on a change to "this and all later" occurrences also covers the later exceptions, even
+  if the series is missing.
 - A shared event keeps its title, place, description, URL, status, organizer and attendees, word for
   word. Alarms, attachments, categories and all other properties are dropped.
 - Only events are read. Tasks, journals, free/busy lists and the calendar's name are dropped.

@@ -16,12 +16,10 @@ pub type Exceptions {
     @by_start.get(change.from)?.event == change.exception.event
       and change.exception.event.timing.changes_later_ones
   }
-  // A private label on one covers every later exception.
-  claim every change in @lasting {
-    every at, later in @by_start {
-      if change.exception.event.has_private_label and change.from < at {
-        later.event.details is none
-      }
+  // A private label for "this and all later occurrences" covers every later exception.
+  claim every from, earlier in @by_start {
+    if earlier.event.timing.changes_later_ones and earlier.event.has_private_label {
+      every at, later in @by_start { at <= from or later.event.details is none }
     }
   }
 
@@ -78,8 +76,8 @@ pub fn Exceptions.of(
       is_series_private and every _, kept in exceptions.by_start { kept.event.details is none }
     }
 
-    invariant every change in exceptions.lasting {
-      is_series_private or not change.exception.event.has_private_label
+    invariant every _, kept in exceptions.by_start {
+      if kept.event.timing.changes_later_ones and kept.event.has_private_label { is_series_private }
     }
 
     invariant if main is not none { exceptions.lists_lasting_changes() }
@@ -89,9 +87,11 @@ pub fn Exceptions.of(
     var exception =
       ZonedEvent(latest(copies[planned_at]) else panic("no list is empty"), edit zones, home)
     if is_series_private { exception.event.details = none }
-    if exception.event.timing.changes_later_ones and main is some(series) {
-      exceptions.lasting.push(LastingChange(planned_at, exception, series.zone))
+    if exception.event.timing.changes_later_ones {
       if exception.event.has_private_label { is_series_private = true }
+      if main is some(series) {
+        exceptions.lasting.push(LastingChange(planned_at, exception, series.zone))
+      }
     }
 
     exceptions.by_start[planned_at] = exception

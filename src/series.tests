@@ -117,6 +117,12 @@ test "a lasting change can cancel or hide the rest of a series" {
     == "Fri07+1 Mon09+1 Wed09+1"
 }
 
+test "a lasting private label covers later exceptions even if the series is missing" {
+  hidden = moved_for_good("0203T09", "0203T09", "CLASS:PRIVATE")
+  (before, after) = (moved("0201T09", "0201T07", with_ann), moved("0205T09", "0205T07", with_ann))
+  expect week([after, hidden, before]) == "Fri07+1 Mon07+1* Wed09+1"
+}
+
 test "a cancellation needs no start of its own" {
   expect week([standup(), "RECURRENCE-ID:20270203T090000Z\nSTATUS:CANCELLED"]) == "Fri09+1 Mon09+1"
   expect week([standup(), "RECURRENCE-ID:20270203T090000Z"]) fails Problem { .. }
