@@ -28,7 +28,7 @@ pub data Event {
   timing: Timing,
   has_private_label: Bool,
   details: Details?,
-}
+} where details is none or not has_private_label
 
 pub fn Event.read(source: Component, clients: [Client]) -> Event {
   claim if succeeds {

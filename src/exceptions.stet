@@ -38,21 +38,9 @@ pub fn Exceptions.of(
     every _, exception in result.by_start { exception.event.details is none }
   }
 
-  // None is made up, and none is dropped except for a later revision.
+  claim if succeeds { result.come_from(events) }
   claim if succeeds {
-    every _, kept in result.by_start {
-      kept.event.replaces is not none and kept.event.is_one_of(events)
-    }
-  }
-
-  claim if succeeds {
-    every event in events {
-      if event.replaces is some(stamp) {
-        any at, kept in result.by_start {
-          kept.event.overrides(event) and may_mean(stamp, at, main)
-        }
-      }
-    }
+    every event in events { result.account_for(event, main) }
   }
 
   claim if succeeds and main is not none { result.lists_lasting_changes() }
@@ -105,7 +93,20 @@ pub fn Exceptions.of(
   exceptions
 }
 
-pub spec fn Exceptions.lists_lasting_changes(self) -> Bool {
+// Whether none was made up.
+pub spec fn Exceptions.come_from(self, events: [Event]) -> Bool {
+  every _, kept in @by_start {
+    kept.event.replaces is not none and kept.event.is_one_of(events)
+  }
+}
+
+// Whether this event, if it's an exception, was kept or gave way to a later revision.
+pub spec fn Exceptions.account_for(self, event: Event, main: ZonedEvent?) -> Bool {
+  stamp = event.replaces else return true
+  any at, kept in @by_start { kept.event.overrides(event) and may_mean(stamp, at, main) }
+}
+
+spec fn Exceptions.lists_lasting_changes(self) -> Bool {
   every at, kept in @by_start {
     if kept.event.timing.changes_later_ones {
       any change in @lasting { change.from == at }
@@ -148,7 +149,7 @@ fn by_planned_start(
 }
 
 // A RECURRENCE-ID in another zone or form than the series' start is left to the tests.
-pub spec fn may_mean(stamp: Stamp, at: Instant, main: ZonedEvent?) -> Bool {
+spec fn may_mean(stamp: Stamp, at: Instant, main: ZonedEvent?) -> Bool {
   if main is some(series) and series.is_own_form(stamp) { series.zone.reads(stamp.wall, at) }
 }
 

@@ -1,6 +1,7 @@
 // The occurrences of one event, and how they're trimmed to the window.
 import time { DayNumber }
 import ./occurrence { Occurrence }
+import ./privacy { Details }
 import ./times { Instant, Span }
 
 // A day on which an event's rule falls. `actual` is what the exceptions made of the occurrence that
@@ -16,6 +17,13 @@ pub spec fn Schedule.has(self, occurrence: Occurrence) -> Bool {
 
 pub spec fn Schedule.is_busy_at(self, at: Instant) -> Bool {
   any occurrence: Occurrence { @has(occurrence) and occurrence.is_busy_at(at) }
+}
+
+// Whether these details would be written. A rule is written with those that were planned.
+pub spec fn Schedule.reveals(self, details: Details) -> Bool {
+  (any single in @singles { single.details == details }) or any turn in @turns {
+    turn.planned.details == details or turn.actual?.details == details
+  }
 }
 
 // Keeps a run of turns that lies inside the window. Whatever else shows in the window becomes a

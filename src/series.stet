@@ -1,10 +1,13 @@
 // Works out the occurrences of one event and its exceptions, in and around the window.
+part series_rules
+
 import time { DayNumber }
 import ./content { Problem, Property }
 import ./event { Event, latest }
 import ./exceptions { Exceptions }
 import ./occurrence { Occurrence }
 import ./pattern { Pattern, nearest_day, part_of_a_run }
+import ./privacy { Details }
 import ./rule { Rule }
 import ./schedule { Schedule, Turn }
 import ./time_zone { TimeZone }
@@ -42,11 +45,54 @@ pub spec fn Series.follows_its_rule(self) -> Bool {
 pub fn Series.of(events: [Event], window: Span, edit zones: Zones, home: TimeZone) -> Series {
   claim if succeeds { result.follows_its_rule() }
 
+  // Unless the series is canceled, its exceptions are matched and every one of them is obeyed.
+  claim if succeeds {
+    (any event in events { event.replaces is none and event.timing.is_canceled })
+      or Exceptions.of(events, _, _, _) returned _
+  }
+
+  claim if succeeds {
+    every Exceptions.of(_, main, _, _) returned exceptions {
+      result.obeys(main, exceptions) and result.carries(exceptions)
+    }
+  }
+
+  claim if succeeds { result.has_details_only_from(events) }
+  claim if succeeds {
+    every event in events { result.keeps_private(event, events) }
+  }
+
+  // A private label on the series' latest revision hides all of it.
+  claim if succeeds and is_labeled_private(events) {
+    every details: Details { not result.schedule.reveals(details) }
+  }
+
   main = latest(events.filter(event => event.replaces is none))
     .map(event => ZonedEvent(copy event, edit zones, home))
   if main is some(found) and found.event.timing.is_canceled { return Series {} }
 
   exceptions = Exceptions.of(events, main, edit zones, home)
+  series = with_exceptions(main, exceptions, window, edit zones)
+  proof details_have_a_source(series, main, exceptions)
+  prove every event in events { series.keeps_private(event, events) } by {
+    private_turn_stays_private(series, main, exceptions, event, events)
+  }
+
+  series
+}
+
+fn with_exceptions(
+  main: ZonedEvent?,
+  exceptions: Exceptions,
+  window: Span,
+  edit zones: Zones,
+) -> Series {
+  proved require if main is some(found) { not found.event.timing.is_canceled }
+
+  claim if succeeds { result.follows_its_rule() and result.repeats_from(main) }
+  claim if succeeds { result.obeys(main, exceptions) }
+  claim if succeeds { result.carries(exceptions) }
+
   var series = Series {}
   if main is some(found) {
     check_length(found, window)
@@ -55,11 +101,28 @@ pub fn Series.of(events: [Event], window: Span, edit zones: Zones, home: TimeZon
 
   // An exception counts wherever it came from, even if the rule never had such an occurrence.
   turn_starts = series.turn_starts()
+  spec planned = series
   for planned_at, exception in exceptions.by_start {
+    invariant series.schedule.turns == planned.schedule.turns
+    invariant identical(series.repetition, planned.repetition)
+    invariant every single in series.schedule.singles { single_obeys(single, main, exceptions) }
+    invariant every at, own in exceptions.by_start {
+      _rest.has(at)
+        or own.event.timing.is_canceled
+        or turn_starts.has(at)
+        or any single in series.schedule.singles { own.starts(single) }
+    }
+
     if exception.event.timing.is_canceled { continue }
     check_length(exception, window)
     if not turn_starts.has(planned_at) {
       series.schedule.singles.push(exception.occurrence(exception.first_start()))
+    }
+  }
+
+  prove every at, own in exceptions.by_start {
+    if turn_starts.has(at) and not own.event.timing.is_canceled {
+      any turn in series.schedule.turns { turn.actual is some(actual) and own.starts(actual) }
     }
   }
 
@@ -83,7 +146,10 @@ fn planned_series(
   window: Span,
   edit zones: Zones,
 ) -> Series {
-  claim if succeeds { result.follows_its_rule() }
+  proved require not main.event.timing.is_canceled
+
+  claim if succeeds { result.follows_its_rule() and result.repeats_from(main) }
+  claim if succeeds { result.obeys(main, exceptions) }
 
   timing = main.event.timing
   removed = Set.of(timing.removed.map(stamp => main.named_start(stamp, edit zones).at))
@@ -105,12 +171,16 @@ fn planned_series(
     series.schedule.turns = days.map(day => turn_on(day, main, exceptions, removed))
     prove series.schedule.turns.map(turn => turn.day) == days
     prove series.follows_its_rule()
+    prove every turn in series.schedule.turns { turn_obeys(turn, main, exceptions) }
   }
 
   var listed = series.turn_starts()
   var dates = timing.added.map(date => main.added(date, edit zones))
   dates.push((main.first_start(), main.occurrence(main.first_start())))
+  prove every date in dates { main.event.gives(date.1) and date.1.span.start == date.0.at }
   for (start, planned) in dates {
+    invariant every single in series.schedule.singles { single_obeys(single, main, exceptions) }
+
     if listed.has(start.at) or removed.has(start.at) or exceptions.by_start.has(start.at) {
       continue
     }
@@ -128,6 +198,9 @@ fn turn_on(
   exceptions: Exceptions,
   removed: Set<Instant>,
 ) -> Turn {
+  claim main.event.timing.is_canceled or turn_obeys(result, main, exceptions)
+  claim result.day == day and is_planned(main, day, result.planned)
+
   start = main.start_on(day)
   planned = main.occurrence(start)
   actual = exceptions.applied(start, if removed.has(start.at) { none } else { planned })
@@ -135,6 +208,10 @@ fn turn_on(
 }
 
 fn Series.turn_starts(self) -> Set<Instant> {
+  claim every at: Instant {
+    result.has(at) == any turn in @schedule.turns { turn.planned.span.start == at }
+  }
+
   Set.of(@schedule.turns.map(turn => turn.planned.span.start))
 }
 

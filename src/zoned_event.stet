@@ -69,8 +69,20 @@ pub spec fn ZonedEvent.is_own_form(self, stamp: Stamp) -> Bool {
 
 pub fn ZonedEvent.occurrence(self, start: Start) -> Occurrence { @lasting(start, @length) }
 
+// Whether this is the occurrence at the event's own start.
+pub spec fn ZonedEvent.starts(self, occurrence: Occurrence) -> Bool {
+  wall = @event.timing.start.wall
+  @event.gives(occurrence)
+    and @zone.reads(wall, occurrence.span.start)
+    and @zone.reads(wall + @length.days * day_seconds, occurrence.span.end - @length.seconds)
+}
+
 // Returns the start that an RDATE names, and its occurrence.
 pub fn ZonedEvent.added(self, date: AddedDate, edit zones: Zones) -> (Start, Occurrence) {
+  claim if succeeds and not @event.timing.is_canceled {
+    @event.gives(result.1) and result.1.span.start == result.0.at
+  }
+
   if date.ending is some(ending) {
     start = @resolve(date.start, edit zones)
     (start, @lasting(start, @length_of(date.start, ending, edit zones)))
