@@ -1,6 +1,7 @@
 // Turns a trimmed schedule back into VEVENTs.
 import codec
 import sha256
+import ./busy_block { is_bare_time, is_bare_zone, is_busy_block, is_nameless }
 import ./components { Component }
 import ./content { Property }
 import ./occurrence { Occurrence }
@@ -13,22 +14,13 @@ import ./times { Frame, Instant, Span, Stamp }
 // VEVENTs that will share a UID, and the VTIMEZONE that they need.
 pub data Entry { start: Instant, events: List<Component>, zone: Component? = none }
 
-// Whether a VEVENT says when it is, that it's busy, and nothing else.
-pub spec fn is_busy_block(event: Component) -> Bool {
-  event.parts.is_empty() and every property in event.properties {
-    is_about_time(property) or property == Property { name: "SUMMARY", value: "Busy" }
-  }
-}
-
-spec fn is_about_time(property: Property) -> Bool {
-  property.name is "DTSTART" | "DTEND" | "DURATION" | "RRULE" | "EXDATE" | "RECURRENCE-ID"
-    | "TRANSP"
+pub spec fn Entry.is_only_busy(self) -> Bool {
+  (every event in @events { is_busy_block(event) })
+    and if @zone is some(zone) { is_bare_zone(zone) }
 }
 
 pub fn Entry.single(occurrence: Occurrence, home: TimeZone) -> Entry {
-  claim if occurrence.details is none {
-    every event in result.events { is_busy_block(event) }
-  }
+  claim if occurrence.details is none { result.is_only_busy() }
 
   Entry {
     start: occurrence.span.start,
@@ -46,9 +38,7 @@ pub fn Entry.repeating(
   require not turns.is_empty()
 
   spec is_private = turns.all(turn => turn.planned.details is none and turn.actual?.details is none)
-  claim if is_private {
-    every event in result.events { is_busy_block(event) }
-  }
+  claim if is_private { result.is_only_busy() }
 
   first = turns[0].planned
   frame = frame_for(repetition, first, window)
@@ -62,7 +52,8 @@ pub fn Entry.repeating(
   var events = List<Component>()
   for turn in turns {
     invariant if is_private {
-      every event in events { is_busy_block(event) }
+      (every event in events { is_busy_block(event) })
+        and every property in timing { is_bare_time(property) }
     }
 
     planned_start = start.on(turn.day)
@@ -86,9 +77,9 @@ pub fn Entry.fingerprint(self) -> Text {
 }
 
 fn event_for(occurrence: Occurrence, take timing: List<Property>) -> Component {
-  proved require every property in timing { is_about_time(property) }
-
-  claim if occurrence.details is none { is_busy_block(result) }
+  claim if occurrence.details is none and every property in old timing { is_bare_time(property) } {
+    is_busy_block(result)
+  }
 
   var properties = timing
   properties.push(Property {
@@ -116,6 +107,8 @@ fn start_and_end(occurrence: Occurrence, home: TimeZone) -> List<Property> {
 // A rule needs its zone, to follow the clocks when they change. A private one gets a name for it
 // that's made from the offsets alone.
 fn frame_for(repetition: Repetition, first: Occurrence, window: Span) -> Frame {
+  claim if first.details is none and result is :zoned(name) { is_nameless(name) }
+
   if first.is_all_day { return :date }
   match repetition.start.frame {
     :utc => :utc

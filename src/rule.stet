@@ -93,6 +93,8 @@ fn Part.weekday(self, name: Str) -> Weekday {
 
 // Makes the RRULE that repeats a pattern `count` times.
 pub fn counted_rule(pattern: Pattern, count: Int) -> Property {
+  claim result.name == "RRULE" and result.parameters.is_empty()
+
   var value = "FREQ={pattern.frequency.name};COUNT={count}"
   if pattern.interval > 1 { value.add(";INTERVAL={pattern.interval}") }
   value.add(list_part("BYMONTH", pattern.months))
@@ -107,6 +109,10 @@ pub fn counted_rule(pattern: Pattern, count: Int) -> Property {
   }
 
   Property { name: "RRULE", value: value.upper_ascii() }
+}
+
+pub spec fn is_counted_rule(property: Property, pattern: Pattern, count: Size) -> Bool {
+  counted_rule(pattern, count) returns _ and property == counted_rule(pattern, count)
 }
 
 fn list_part<T: Shown>(name: Str, items: [T]) -> Text {

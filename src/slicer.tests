@@ -64,6 +64,12 @@ test "nothing of a private event is left but its times" {
   expect not written.contains("Secret") and not written.contains("Tokyo")
 }
 
+test "a private series looks the same in every zone that has its offsets" {
+  daily = "20271025T090000\nDURATION:PT1H\nRRULE:FREQ=DAILY\nEXDATE:20271027"
+  zone = each("Europe/Paris", "Africa/Ceuta")
+  expect slice(["DTSTART;TZID={zone}:{daily}"]) == slice(["DTSTART:{daily}"])
+}
+
 test "a shared series keeps its zone, with a definition" {
   written = slice(["DTSTART;TZID=Europe/Paris:20200101T090000\nRRULE:FREQ=DAILY\n{shared}"])
   expect written.contains("DTSTART;TZID=Europe/Paris:20271001T090000\r\n")

@@ -1,6 +1,7 @@
 // Converts between wall clocks and instants, and reads and writes VTIMEZONE components.
 import time { DayNumber }
 import zone { LocalTime, Offset, Zone }
+import ./busy_block { has_only_offsets, is_bare_change, is_bare_zone, is_nameless }
 import ./components { Component }
 import ./content { Property }
 import ./pattern { nearest_day }
@@ -82,6 +83,9 @@ fn read_offset(property: Property) -> Int {
 
 // Makes a VTIMEZONE that's right for the times in a window.
 pub fn TimeZone.definition(self, name: Str, window: Span) -> Component {
+  claim has_only_offsets(result)
+  claim if is_nameless(name) { is_bare_zone(result) }
+
   // A change just before the window decides what a skipped time at its start means.
   var at = window.start - day_seconds
   first = @offset_at(at)
@@ -99,6 +103,8 @@ pub fn TimeZone.definition(self, name: Str, window: Span) -> Component {
 }
 
 fn Change.observance(self) -> Component {
+  claim is_bare_change(result)
+
   Component {
     name: if @to > @from { "DAYLIGHT" } else { "STANDARD" },
     properties: [

@@ -1,5 +1,6 @@
 // Dates, times and lengths of time, as iCalendar writes them.
 import time { Date, DayNumber }
+import ./busy_block { is_bare_stamp, is_length_text, is_nameless, is_offset_text }
 import ./content { Parameter, Property }
 
 pub const day_seconds = 86_400
@@ -57,6 +58,8 @@ pub fn Stamp.on(self, day: Int) -> Stamp {
 
 pub fn Stamp.property(self, name: Str) -> Property {
   claim result.name == name
+  claim is_bare_stamp(result) or (@frame is :zoned(zone) and not is_nameless(zone))
+  claim if @frame is :floating | :utc { result.parameters.is_empty() }
 
   date = Date.from_day_number(DayNumber(day_of(@wall)))
   day = "{date.year.zero_pad(4)}{date.month.zero_pad(2)}{date.day.zero_pad(2)}"
@@ -70,6 +73,10 @@ pub fn Stamp.property(self, name: Str) -> Property {
 }
 
 fn time_of_day_text(seconds: Int) -> Text {
+  claim if seconds >= 0 {
+    every byte in result.bytes { byte is '0'..='9' }
+  }
+
   "{(seconds / 3600).zero_pad(2)}{(seconds / 60 % 60).zero_pad(2)}{(seconds % 60).zero_pad(2)}"
 }
 
@@ -81,6 +88,8 @@ pub fn parse_offset(text: Str) -> Int? {
 }
 
 pub fn offset_text(seconds: Int) -> Text {
+  claim is_offset_text(result)
+
   sign = if seconds < 0 { "-" } else { "+" }
   "{sign}{time_of_day_text(seconds.abs()).trim_suffix("00")}"
 }
@@ -115,5 +124,7 @@ fn total_of(text: [u8], units: [(u8, Int)]) -> Int? {
 pub fn Length.rough_seconds(self) -> Int { @days * day_seconds + @seconds }
 
 pub fn Length.written(self) -> Text {
+  claim is_length_text(result)
+
   "P{@days}DT{@seconds / 3600}H{@seconds / 60 % 60}M{@seconds % 60}S"
 }

@@ -10,6 +10,14 @@ test "each kind of time is written as it was read" {
   expect read_stamp(property, property.value).property("DTSTART") == property
 }
 
+test "any time is read as it was written" (day: DayNumber, seconds: u32) {
+  frame: Frame = each(:date, :floating, :utc, :zoned("a; b"))
+  second = if frame is :date { 0 } else { Int(seconds) % day_seconds }
+  stamp = Stamp { wall: day * day_seconds + second, frame }
+  property = stamp.property("DTSTART")
+  expect read_stamp(property, property.value) == stamp
+}
+
 expect Stamp.parse("19700102T000130Z", "Asia/Tokyo") == Stamp { wall: 86_490, frame: :utc }
 
 test "times that don't exist are refused" {
