@@ -1,11 +1,15 @@
 // Turns a trimmed schedule back into VEVENTs.
+part entry_rules
+
 import codec
 import sha256
+import time { DayNumber }
 import ./busy_block { is_bare_time, is_bare_zone, is_busy_block, is_nameless }
 import ./components { Component }
 import ./content { Property }
 import ./occurrence { Occurrence }
-import ./rule { counted_rule }
+import ./pattern { Pattern, trimmed_rule_has_the_days }
+import ./rule { counted_rule, is_counted_rule }
 import ./schedule { Turn }
 import ./series { Repetition }
 import ./time_zone { TimeZone }
@@ -14,12 +18,8 @@ import ./times { Frame, Instant, Span, Stamp }
 // VEVENTs that will share a UID, and the VTIMEZONE that they need.
 pub data Entry { start: Instant, events: List<Component>, zone: Component? = none }
 
-pub spec fn Entry.is_only_busy(self) -> Bool {
-  (every event in @events { is_busy_block(event) })
-    and if @zone is some(zone) { is_bare_zone(zone) }
-}
-
 pub fn Entry.single(occurrence: Occurrence, home: TimeZone) -> Entry {
+  claim result.states_single(occurrence, home)
   claim if occurrence.details is none { result.is_only_busy() }
 
   Entry {
@@ -37,6 +37,8 @@ pub fn Entry.repeating(
 ) -> Entry {
   require not turns.is_empty()
 
+  claim if repetition.plans(turns) { result.states_run(turns, repetition, window, home) }
+
   spec is_private = turns.all(turn => turn.planned.details is none and turn.actual?.details is none)
   claim if is_private { result.is_only_busy() }
 
@@ -46,11 +48,14 @@ pub fn Entry.repeating(
   var timing: List<Property> = [
     start.on(turns[0].day).property("DTSTART"),
     ending_for(repetition, first, frame),
-    counted_rule(repetition.pattern.narrowed_to(turns.map(turn => turn.day)), turns.size),
+    rule_for(turns.map(turn => turn.day), repetition.pattern),
   ]
 
   var events = List<Component>()
-  for turn in turns {
+  spec opening = timing
+  for index, turn in turns {
+    invariant lists_removals(timing, opening, turns[..index], start)
+    invariant lists_changes(events, turns[..index], start, home)
     invariant if is_private {
       (every event in events { is_busy_block(event) })
         and every property in timing { is_bare_time(property) }
@@ -66,9 +71,26 @@ pub fn Entry.repeating(
     }
   }
 
+  prove lists_removals(timing, opening, turns, start) and lists_changes(events, turns, start, home)
   events.insert(0, event_for(first, timing))
   zone = if frame is :zoned(name) { repetition.zone.definition(name, window) } else { none }
   Entry { start: first.span.start, events, zone }
+}
+
+fn rule_for(days: [DayNumber], pattern: Pattern) -> Property {
+  require not days.is_empty()
+
+  claim is_bare_time(result)
+  claim if pattern.has_run(days[0], days) { falls_just_on(result, days) }
+
+  narrowed = pattern.narrowed_to(days)
+  prove every day: DayNumber {
+    if pattern.has_run(days[0], days) { narrowed.occurs(days[0], days.size, day) == days.has(day) }
+  } by {
+    trimmed_rule_has_the_days(pattern, days[0], days, day)
+  }
+
+  counted_rule(narrowed, days.size)
 }
 
 // A digest of all that the entry shows.
@@ -77,6 +99,7 @@ pub fn Entry.fingerprint(self) -> Text {
 }
 
 fn event_for(occurrence: Occurrence, take timing: List<Property>) -> Component {
+  claim is_event(result, old timing, occurrence)
   claim if occurrence.details is none and every property in old timing { is_bare_time(property) } {
     is_busy_block(result)
   }
@@ -97,6 +120,9 @@ fn event_for(occurrence: Occurrence, take timing: List<Property>) -> Component {
 
 // Times are in UTC, since a time zone would say where a private meeting is.
 fn start_and_end(occurrence: Occurrence, home: TimeZone) -> List<Property> {
+  claim result.size == 2 and starts_with_span(result, occurrence, home)
+  claim every property in result { is_bare_time(property) }
+
   frame: Frame = if occurrence.is_all_day { :date } else { :utc }
   [
     stamp_at(occurrence.span.start, frame, home).property("DTSTART"),
@@ -108,6 +134,7 @@ fn start_and_end(occurrence: Occurrence, home: TimeZone) -> List<Property> {
 // that's made from the offsets alone.
 fn frame_for(repetition: Repetition, first: Occurrence, window: Span) -> Frame {
   claim if first.details is none and result is :zoned(name) { is_nameless(name) }
+  claim suits(result, repetition, first)
 
   if first.is_all_day { return :date }
   match repetition.start.frame {
@@ -122,6 +149,9 @@ fn frame_for(repetition: Repetition, first: Occurrence, window: Span) -> Frame {
 
 // A DTEND gives every turn the same number of seconds, so a length in days stays a DURATION.
 fn ending_for(repetition: Repetition, first: Occurrence, frame: Frame) -> Property {
+  claim states_length(result, repetition, first, frame)
+  claim is_bare_time(result) or (frame is :zoned(name) and not is_nameless(name))
+
   if repetition.length.days > 0 and not first.is_all_day {
     return Property { name: "DURATION", value: repetition.length.written() }
   }

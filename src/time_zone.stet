@@ -29,7 +29,16 @@ pub fn TimeZone.instant(self, wall: Wall) -> Instant {
 
 // Whether this time on the wall clock means this instant.
 pub spec fn TimeZone.reads(self, wall: Int, instant: Int) -> Bool {
-  Int.min_value() <= wall <= Int.max_value() and @instant(wall) == instant
+  Int.min_value() <= wall <= Int.max_value()
+    and @instant(wall) returns _
+    and @instant(wall) == instant
+}
+
+// Whether the wall clock shows this time at this instant.
+pub spec fn TimeZone.shows(self, instant: Int, wall: Int) -> Bool {
+  Int.min_value() <= instant <= Int.max_value()
+    and @wall(instant) returns _
+    and @wall(instant) == wall
 }
 
 fn TimeZone.offset_at(self, instant: Instant) -> Int {

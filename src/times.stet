@@ -72,6 +72,12 @@ pub fn Stamp.property(self, name: Str) -> Property {
   }
 }
 
+pub spec fn Stamp.is_written_as(self, property: Property, name: Str) -> Bool {
+  property.name == name
+    and @property(property.name) returns _
+    and property == @property(property.name)
+}
+
 fn time_of_day_text(seconds: Int) -> Text {
   claim if seconds >= 0 {
     every byte in result.bytes { byte is '0'..='9' }
