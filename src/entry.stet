@@ -4,23 +4,59 @@ part entry_rules
 import codec
 import sha256
 import time { DayNumber }
-import ./busy_block { is_bare_time, is_bare_zone, is_busy_block, is_nameless }
+import ./busy_block { has_only_offsets, is_bare_time, is_bare_zone, is_busy_block, is_nameless }
 import ./components { Component }
 import ./content { Property }
 import ./occurrence { Occurrence }
-import ./pattern { Pattern, trimmed_rule_has_the_days }
+import ./pattern { Pattern, part_of_a_run, trimmed_rule_has_the_days }
+import ./privacy { Details }
 import ./rule { counted_rule, is_counted_rule }
-import ./schedule { Turn }
-import ./series { Repetition }
+import ./schedule { Schedule, Turn, kept_run }
+import ./series { Repetition, Series }
 import ./time_zone { TimeZone }
 import ./times { Frame, Instant, Span, Stamp }
 
 // VEVENTs that will share a UID, and the VTIMEZONE that they need.
 pub data Entry { start: Instant, events: List<Component>, zone: Component? = none }
 
-pub fn Entry.single(occurrence: Occurrence, home: TimeZone) -> Entry {
+// Trims a series to the window, and makes an entry for each single and one for the turns.
+pub fn entries_of(series: Series, window: Span, home: TimeZone) -> List<Entry> {
+  proved require series.follows_its_rule()
+
+  spec left = series.schedule.trimmed(window)
+  claim result.size == left.singles.size + if left.turns.is_empty() { 0 } else { 1 }
+  claim every index, single in left.singles { result[index].states_single(single, home) }
+  claim if not left.turns.is_empty() {
+    series.repetition is some(repetition)
+      and result[left.singles.size].states_run(left.turns, repetition, window, home)
+  }
+
+  // Whatever isn't a bare busy block has only the details of an occurrence in the window.
+  claim every entry in result { entry.is_only_busy() or entry.shares_only(left) }
+
+  shown = series.schedule.trimmed(window)
+  var entries = shown.singles.map(single => Entry.single(single, home))
+  prove every entry in entries { entry.is_only_busy() or entry.shares_only(shown) }
+  if not shown.turns.is_empty() {
+    repetition = series.repetition else panic("turns come from a rule")
+    proof trimmed_turns_follow_the_rule(series.schedule, repetition, window)
+    prove any turn in shown.turns {
+      shown.has(turn.planned) and turn.planned.details == shown.turns[0].planned.details
+    }
+
+    entries.push(Entry.repeating(shown.turns, repetition, window, home))
+  }
+
+  entries
+}
+
+fn Entry.single(occurrence: Occurrence, home: TimeZone) -> Entry {
   claim result.states_single(occurrence, home)
-  claim if occurrence.details is none { result.is_only_busy() }
+  claim if occurrence.details is none {
+    result.is_only_busy()
+  } else {
+    shares(result.events[0], occurrence)
+  }
 
   Entry {
     start: occurrence.span.start,
@@ -29,18 +65,18 @@ pub fn Entry.single(occurrence: Occurrence, home: TimeZone) -> Entry {
 }
 
 // Writes consecutive turns as a rule that starts with the first and counts to the last.
-pub fn Entry.repeating(
-  turns: [Turn],
-  repetition: Repetition,
-  window: Span,
-  home: TimeZone,
-) -> Entry {
+fn Entry.repeating(turns: [Turn], repetition: Repetition, window: Span, home: TimeZone) -> Entry {
   require not turns.is_empty()
 
   claim if repetition.plans(turns) { result.states_run(turns, repetition, window, home) }
 
   spec is_private = turns.all(turn => turn.planned.details is none and turn.actual?.details is none)
   claim if is_private { result.is_only_busy() }
+
+  claim if result.zone is some(zone) { has_only_offsets(zone) }
+  claim result.events.size > 0
+    and (turns[0].planned.details is none or shares(result.events[0], turns[0].planned))
+  claim every index in 1..result.events.size { is_from_a_turn(result.events[index], turns) }
 
   first = turns[0].planned
   frame = frame_for(repetition, first, window)
@@ -55,6 +91,8 @@ pub fn Entry.repeating(
   spec opening = timing
   for index, turn in turns {
     invariant lists_removals(timing, opening, turns[..index], start)
+    invariant every property in timing { is_about_time(property) }
+    invariant every event in events { is_from_a_turn(event, turns) }
     invariant lists_changes(events, turns[..index], start, home)
     invariant if is_private {
       (every event in events { is_busy_block(event) })
@@ -100,6 +138,11 @@ pub fn Entry.fingerprint(self) -> Text {
 
 fn event_for(occurrence: Occurrence, take timing: List<Property>) -> Component {
   claim is_event(result, old timing, occurrence)
+  claim if occurrence.details is not none
+      and every property in old timing { is_about_time(property) } {
+    shares(result, occurrence)
+  }
+
   claim if occurrence.details is none and every property in old timing { is_bare_time(property) } {
     is_busy_block(result)
   }

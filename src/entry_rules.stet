@@ -7,6 +7,34 @@ pub spec fn Entry.is_only_busy(self) -> Bool {
     and if @zone is some(zone) { is_bare_zone(zone) }
 }
 
+// Whether each event has only times, and the details of one of the schedule's occurrences.
+pub spec fn Entry.shares_only(self, schedule: Schedule) -> Bool {
+  (if @zone is some(zone) { has_only_offsets(zone) }) and every event in @events {
+    any shown: Occurrence { schedule.has(shown) and shares(event, shown) }
+  }
+}
+
+spec fn is_from_a_turn(event: Component, turns: [Turn]) -> Bool {
+  any turn in turns {
+    turn.actual is some(actual) and (actual.details is none or shares(event, actual))
+  }
+}
+
+spec fn shares(event: Component, occurrence: Occurrence) -> Bool {
+  occurrence.details is some(details) and has_only(event, details)
+}
+
+pub spec fn has_only(event: Component, details: Details) -> Bool {
+  event.name == "VEVENT" and event.parts.is_empty() and every property in event.properties {
+    is_about_time(property) or details.properties.has(property)
+  }
+}
+
+spec fn is_about_time(property: Property) -> Bool {
+  property.name is "DTSTART" | "DTEND" | "DURATION" | "RRULE" | "EXDATE" | "RECURRENCE-ID"
+    | "TRANSP"
+}
+
 pub spec fn Entry.states_single(self, occurrence: Occurrence, home: TimeZone) -> Bool {
   @zone is none
     and @events.size == 1
@@ -157,4 +185,16 @@ spec fn states_change(event: Component, turn: Turn, start: Stamp, home: TimeZone
     and is_event(event, event.properties[..3], actual)
     and starts_with_span(event.properties, actual, home)
     and names_turn(event.properties[2], "RECURRENCE-ID", start, turn.day)
+}
+
+proof fn trimmed_turns_follow_the_rule(schedule: Schedule, repetition: Repetition, window: Span) {
+  require repetition.plans(schedule.turns)
+  claim repetition.plans(schedule.trimmed(window).turns)
+
+  (first, end) = kept_run(schedule.turns, window)
+  days = schedule.turns.map(turn => turn.day)
+  if first < end {
+    part_of_a_run(repetition.pattern, days[0], days, first, end)
+    prove schedule.trimmed(window).turns.map(turn => turn.day) == days[first..end]
+  }
 }

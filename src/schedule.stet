@@ -43,7 +43,12 @@ pub fn Schedule.trimmed(self, window: Span) -> Schedule {
   // The turns are still consecutive, so that a start and a count describe them.
   spec run = kept_run(@turns, window)
   claim result.turns.size == run.1 - run.0
-  claim every index, turn in result.turns { turn.day == @turns[run.0 + index].day }
+  claim every index, turn in result.turns {
+    turn.day == @turns[run.0 + index].day and turn.planned == @turns[run.0 + index].planned
+  }
+
+  // The series' own title and time are those of an occurrence in the window.
+  claim result.turns.is_empty() or any turn in result.turns { turn.actual == turn.planned }
 
   // Even a reader that ignores exceptions finds nothing outside the window.
   claim every turn in result.turns { turn.planned.is_inside(window) }
@@ -57,6 +62,11 @@ pub fn Schedule.trimmed(self, window: Span) -> Schedule {
   var turns = List<Turn>(), singles = @singles.filter_map(single => single.clipped(window))
   for index, turn in @turns {
     invariant turns.size == max(min(index, end) - first, 0)
+    invariant every at in first..min(index, end) {
+      if @turns[at].actual == @turns[at].planned and @turns[at].fits(window) {
+        turns[at - first] == @turns[at]
+      }
+    }
 
     var shown = turn.shown(window)
     is_kept = first <= index < end
@@ -92,9 +102,12 @@ pub proof fn details_stay_where_they_were(schedule: Schedule, window: Span, show
 }
 
 // Chooses the turns, `first..end`, that the trimmed rule will have.
-fn kept_run(turns: [Turn], window: Span) -> (Size, Size) {
+pub fn kept_run(turns: [Turn], window: Span) -> (Size, Size) {
   claim result.0 <= result.1 <= turns.size
   claim every index in result.0..result.1 { turns[index].planned.is_inside(window) }
+  claim result.0 == result.1 or any index in result.0..result.1 {
+    turns[index].actual == turns[index].planned and turns[index].fits(window)
+  }
 
   first =
     turns.find_where(turn => turn.fits(window) and turn.stays_in_series(window)) else return (0, 0)

@@ -4,7 +4,7 @@ import time { Date }
 import uuid
 import ./components { Component, Reader }
 import ./content { Property }
-import ./entry { Entry }
+import ./entry { Entry, entries_of }
 import ./event { Event }
 import ./privacy { Client }
 import ./series { Series }
@@ -62,12 +62,7 @@ pub fn Slicer.finish(take self) -> Text {
   for _, events in @events {
     if not events.any(event => event.could_touch(@window)) { continue }
     series = Series.of(events, @window, edit @zones, @home)
-    shown = series.schedule.trimmed(@window)
-    for single in shown.singles { entries.push(Entry.single(single, @home)) }
-    if not shown.turns.is_empty() {
-      repetition = series.repetition else panic("turns come from a rule")
-      entries.push(Entry.repeating(shown.turns, repetition, @window, @home))
-    }
+    entries.append(entries_of(series, @window, @home))
   }
 
   calendar_of(entries, @window).written()
