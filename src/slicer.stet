@@ -1,15 +1,13 @@
 // Takes an export's lines, and gives the slice.
-import sha256
 import time { Date }
-import uuid
+import ./calendar { calendar_of }
 import ./components { Component, Reader }
-import ./content { Property }
 import ./entry { Entry, entries_of }
 import ./event { Event }
 import ./privacy { Client }
 import ./series { Series }
 import ./time_zone { TimeZone }
-import ./times { Span, Stamp, day_seconds }
+import ./times { Span, day_seconds }
 import ./zones { Zones }
 
 pub type Slicer {
@@ -66,36 +64,4 @@ pub fn Slicer.finish(take self) -> Text {
   }
 
   calendar_of(entries, @window).written()
-}
-
-// The order and the UIDs depend only on what's shown. If they came from the export, they could tie
-// a busy block to a series that the client knows.
-fn calendar_of(take entries: List<Entry>, window: Span) -> Component {
-  var order = List.filled_by(
-    entries.size,
-    index => (entries[index].start, entries[index].fingerprint(), index),
-  )
-  order.sort()
-
-  stamp = Stamp { wall: window.start, frame: :utc }.property("DTSTAMP")
-  var zones = List<Component>(), events = List<Component>(), copies = Map<Text, Int>()
-  for (_, fingerprint, index) in order {
-    edit entry = entries[index]
-    if entry.zone is some(zone) { zones.push_unique(zone) }
-    copies.increment(fingerprint)
-    uid = uuid.of_version(8, sha256.sha256("{fingerprint} {copies[fingerprint]}"))
-    for event in replace(edit entry.events, []) {
-      identity: List<Property> = [Property { name: "UID", value: "{uid}" }, stamp]
-      events.push(Component { name: event.name, properties: identity + event.properties })
-    }
-  }
-
-  Component {
-    name: "VCALENDAR",
-    properties: [
-      Property { name: "VERSION", value: "2.0" },
-      Property { name: "PRODID", value: "-//calslice//EN" },
-    ],
-    parts: zones + events,
-  }
 }

@@ -1,5 +1,6 @@
 import tzdata
 import ./samples { ann, block, with_ann }
+import ./content
 
 // Slices October 2027 for Ann. The owner lives in Berlin, where the clocks go back on the 31st.
 fn slice(events: [Text]) -> Text {
