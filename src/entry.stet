@@ -7,6 +7,7 @@ import time { DayNumber }
 import ./busy_block { has_only_offsets, is_bare_time, is_bare_zone, is_busy_block, is_nameless }
 import ./components { Component }
 import ./content { Property }
+import ./event { Event }
 import ./occurrence { Occurrence }
 import ./pattern { Pattern, part_of_a_run, trimmed_rule_has_the_days }
 import ./privacy { Details }
@@ -33,6 +34,15 @@ pub fn entries_of(series: Series, window: Span, home: TimeZone) -> List<Entry> {
 
   // Whatever isn't a bare busy block has only the details of an occurrence in the window.
   claim every entry in result { entry.is_only_busy() or entry.shares_only(left) }
+  claim every sources: List<Event> {
+    every entry in result {
+      if series.has_details_only_from(sources) {
+        entry.is_only_busy() or entry.quotes_only(sources)
+      }
+    }
+  } by {
+    shared_details_are_quoted(series, left, sources, entry)
+  }
 
   shown = series.schedule.trimmed(window)
   var entries = shown.singles.map(single => Entry.single(single, home))

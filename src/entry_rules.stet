@@ -14,6 +14,13 @@ pub spec fn Entry.shares_only(self, schedule: Schedule) -> Bool {
   }
 }
 
+// Whether each event has only times, and the details of one of these events of the export.
+pub spec fn Entry.quotes_only(self, sources: [Event]) -> Bool {
+  (if @zone is some(zone) { has_only_offsets(zone) }) and every event in @events {
+    any source in sources { source.details is some(details) and has_only(event, details) }
+  }
+}
+
 spec fn is_from_a_turn(event: Component, turns: [Turn]) -> Bool {
   any turn in turns {
     turn.actual is some(actual) and (actual.details is none or shares(event, actual))
@@ -24,7 +31,7 @@ spec fn shares(event: Component, occurrence: Occurrence) -> Bool {
   occurrence.details is some(details) and has_only(event, details)
 }
 
-pub spec fn has_only(event: Component, details: Details) -> Bool {
+spec fn has_only(event: Component, details: Details) -> Bool {
   event.name == "VEVENT" and event.parts.is_empty() and every property in event.properties {
     is_about_time(property) or details.properties.has(property)
   }
@@ -196,5 +203,15 @@ proof fn trimmed_turns_follow_the_rule(schedule: Schedule, repetition: Repetitio
   if first < end {
     part_of_a_run(repetition.pattern, days[0], days, first, end)
     prove schedule.trimmed(window).turns.map(turn => turn.day) == days[first..end]
+  }
+}
+
+proof fn shared_details_are_quoted(series: Series, left: Schedule, sources: [Event], entry: Entry) {
+  require every shown: Occurrence {
+    if left.has(shown) and shown.details is some(details) { series.schedule.reveals(details) }
+  }
+
+  claim if series.has_details_only_from(sources) and entry.shares_only(left) {
+    entry.quotes_only(sources)
   }
 }

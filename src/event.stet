@@ -51,6 +51,12 @@ pub fn Event.repeats(self) -> Bool { @timing.rule is not none or not @timing.add
 
 // False only if the event is surely outside the window, whichever time zones it turns out to have.
 pub fn Event.could_touch(self, window: Span) -> Bool {
+  claim if not result {
+    @timing.rule is none and @timing.added.is_empty() and not @timing.changes_later_ones
+  }
+
+  claim if not result { @timing.is_a_day_clear_of(window) }
+
   if @repeats() or @timing.changes_later_ones { return true }
   start = @timing.start.wall
   end = match @timing.ending {
@@ -181,4 +187,15 @@ pub spec fn Event.gives(self, occurrence: Occurrence) -> Bool {
   not @timing.is_canceled
     and occurrence.details == @details
     and occurrence.is_busy == @timing.is_busy
+}
+
+// Whether both ends are a day or more to the same side of the window. No zone is a day from UTC.
+spec fn Timing.is_a_day_clear_of(self, window: Span) -> Bool {
+  end = match @ending {
+    :at(stamp) => stamp.wall
+    :after(length) => @start.wall + length.days * 86_400 + length.seconds
+  }
+
+  (@start.wall <= window.start - 86_400 and end <= window.start - 86_400)
+    or (@start.wall >= window.end + 86_400 and end >= window.end + 86_400)
 }

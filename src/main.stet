@@ -50,6 +50,9 @@ fn main() -> u8 {
 fn print_slice(options: Options) {
   // Nothing is printed unless the whole export was understood.
   claim before io.with_stdout(_) { Slicer.finish returned _ }
+  claim if succeeds {
+    any Slicer.finish(_) returned slice { io.printed() == slice.bytes }
+  }
 
   var slicer = Slicer(options.from, options.to, home_zone(options.zone), options.clients)
   io.reader_or_stdin(options.file?.path()).each_line(line => slicer.add_line(line))

@@ -42,6 +42,14 @@ pub fn Slicer.add_line(edit self, line: [u8]) {
 }
 
 fn Slicer.add_event(edit self, source: Component) {
+  // The event is kept beside the others. It loses only its details, and only far from the window.
+  claim if succeeds {
+    any kept: Event {
+      is_record_of(kept, Event.read(source, @clients), @window)
+        and every event: Event { @holds(event) == ((old self).holds(event) or event == kept) }
+    }
+  }
+
   identity: Identity = if source.one("UID") is some(uid) and not uid.value.is_blank() {
     :uid(uid.value.trim())
   } else {
@@ -51,17 +59,81 @@ fn Slicer.add_event(edit self, source: Component) {
   // An event outside the window may still replace one inside it, but its text isn't needed.
   var event = Event.read(source, @clients)
   if not event.could_touch(@window) { event.details = none }
+  spec added = event
   @events.get_or_insert(identity, []).push(event)
+  prove @events.get(identity) is some(group) and group.has(added)
+  prove every other: Event { @holds(other) == ((old self).holds(other) or other == added) }
 }
 
 pub fn Slicer.finish(take self) -> Text {
+  // Each event that could touch the window is made a series, with all of its exceptions.
+  claim before Series.of(events, window, _, home) {
+    (any _, group in @events { group == events }) and window == @window and identical(home, @home)
+  }
+
+  claim if succeeds {
+    every _, group in @events {
+      if group.any(event => event.could_touch(@window)) { Series.of(group, _, _, _) returned _ }
+    }
+  }
+
+  // Each series is trimmed and made into entries, just as it was returned.
+  claim before entries_of(series, window, home) {
+    last Series.of returned made
+      and identical(made, series)
+      and window == @window
+      and identical(home, @home)
+  }
+
+  claim if succeeds { entries_of.calls.size == Series.of.calls.size }
+
+  // The slice is the calendar of those entries, all of them and no others.
+  claim before calendar_of(entries, window) {
+    window == @window and every entry: Entry {
+      entries.has(entry) == any entries_of(_, _, _) returned made { made.has(entry) }
+    }
+  }
+
+  claim if succeeds {
+    any calendar_of(_, _) returned slice { result == slice.written() }
+  }
+
+  // Whatever those steps do, each entry is a bare busy block, or has only details that were kept.
+  claim before calendar_of(entries, _) {
+    every entry in entries { is_discreet(entry, @events) }
+  }
+
   @reader.finish()
   var entries = List<Entry>()
   for _, events in @events {
+    invariant every entry in entries { is_discreet(entry, @events) }
+    invariant every entry: Entry {
+      entries.has(entry) == any entries_of(_, _, _) returned made { made.has(entry) }
+    }
+
+    invariant entries_of.calls.size == Series.of.calls.size
+    invariant every identity, group in @events {
+      if not _rest.has(identity) and group.any(event => event.could_touch(@window)) {
+        Series.of(group, _, _, _) returned _
+      }
+    }
+
     if not events.any(event => event.could_touch(@window)) { continue }
     series = Series.of(events, @window, edit @zones, @home)
     entries.append(entries_of(series, @window, @home))
   }
 
   calendar_of(entries, @window).written()
+}
+
+spec fn Slicer.holds(self, event: Event) -> Bool {
+  any _, group in @events { group.has(event) }
+}
+
+spec fn is_record_of(kept: Event, read: Event, window: Span) -> Bool {
+  kept == read or (not read.could_touch(window) and kept == Event { ..read, details: none })
+}
+
+spec fn is_discreet(entry: Entry, events: Map<Identity, List<Event>>) -> Bool {
+  entry.is_only_busy() or any _, group in events { entry.quotes_only(group) }
 }
