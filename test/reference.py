@@ -1,5 +1,5 @@
 #!/usr/bin/env python3
-"""Checks the built program, $PROGRAM, against dateutil on random calendars.
+"""Checks the built program, $PROGRAM, against plain.py on random calendars.
 
 The occurrences that a slice should have are worked out as each calendar is made up. The slice is
 then read back and expanded in full, with no window, and has to have exactly those.
@@ -7,31 +7,10 @@ then read back and expanded in full, with no window, and has to have exactly tho
 import os
 import random
 import subprocess
-import sys
 from collections import Counter
-from datetime import datetime, timedelta, timezone
+from datetime import datetime, timedelta
 
-try:
-    from dateutil.rrule import rrulestr
-    from zoneinfo import ZoneInfo
-    ZONES = [ZoneInfo(name) for name in (
-        "UTC", "Europe/Berlin", "America/New_York", "America/Santiago", "Australia/Lord_Howe",
-        "Pacific/Kiritimati", "Pacific/Pago_Pago")]
-except (ImportError, KeyError):
-    open(os.environ["SKIP_FILE"], "w").write("needs Python's dateutil and time zone data")
-    sys.exit()
-
-DAY = timedelta(days=1)
-WEEKDAYS = "MO TU WE TH FR SA SU".split()
-PATTERNS = [
-    "DAILY", "DAILY;BYDAY=MO,TU,WE,TH,FR", "WEEKLY", "WEEKLY;BYDAY=SU,TU,SA", "WEEKLY;BYMONTH=3,10",
-    "MONTHLY", "MONTHLY;BYMONTHDAY=1,15,31,-2", "MONTHLY;BYDAY=1MO,-1SU,5FR",
-    "MONTHLY;BYDAY=MO,TU,WE,TH,FR;BYSETPOS=2,-1", "YEARLY", "YEARLY;BYMONTH=3,4;BYDAY=-1SU",
-    "YEARLY;BYYEARDAY=1,70,90,-90,-1", "MONTHLY;BYMONTHDAY=1,2,3,10,11,20;BYDAY=MO,TU,FR"]
-
-
-def instant(wall, zone):
-    return int(wall.replace(tzinfo=zone).timestamp())
+from plain import DAY, EPOCH, PATTERNS, UTC, WEEKDAYS, ZONES, Zone, repeats
 
 
 class Series:
@@ -40,7 +19,7 @@ class Series:
     def __init__(self, rng, home, near, horizon):
         self.rng, self.uid, self.lines, self.occurrences = rng, f"secret-{rng.random()}", [], []
         self.kind = rng.choice(["zoned", "zoned", "zoned", "utc", "floating", "date"])
-        self.zone = {"zoned": rng.choice(ZONES), "utc": timezone.utc}.get(self.kind, home)
+        self.zone = {"zoned": rng.choice(ZONES), "utc": UTC}.get(self.kind, home)
         self.is_private = rng.random() < 0.15
 
         start = self.time_on(near - rng.choice([-3, 0, 1, 9, 40, 400]) * DAY)
@@ -63,23 +42,23 @@ class Series:
     def stamp(self, name, wall):
         if self.kind == "date":
             return f"{name};VALUE=DATE:{wall:%Y%m%d}"
-        zone = f";TZID={self.zone}" if self.kind == "zoned" else ""
+        zone = f";TZID={self.zone.name}" if self.kind == "zoned" else ""
         return f"{name}{zone}:{wall:%Y%m%dT%H%M%S}" + "Z" * (self.kind == "utc")
 
     def repeat(self, start, horizon):
         rng = self.rng
-        rule = (f"RRULE:FREQ={rng.choice(PATTERNS)};INTERVAL={rng.choice([1, 1, 2, 3])}"
+        rule = (f"FREQ={rng.choice(PATTERNS)};INTERVAL={rng.choice([1, 1, 2, 3])}"
                 f";WKST={rng.choice(WEEKDAYS)}")
-        planned = [start] + rrulestr(rule, dtstart=start).between(start, horizon)
+        planned = sorted({start, *repeats(rule, start, horizon)})
         count = rng.randint(1, len(planned))
         until = planned[count - 1]
         if self.kind == "zoned":
-            utc = datetime.fromtimestamp(instant(until, self.zone), timezone.utc)
+            utc = EPOCH + timedelta(seconds=self.zone.instant(until))
             until = f"{utc:%Y%m%dT%H%M%SZ}"
         else:
             until = self.stamp("", until).split(":")[1]
         end = rng.choice(["", f";COUNT={count}", f";UNTIL={until}"])
-        return rule + end, planned[:count] if end else planned
+        return "RRULE:" + rule + end, planned[:count] if end else planned
 
     def add(self, start, walls, lines, is_labeled):
         """Adds a VEVENT that starts at `start`, and accounts for the occurrences at `walls`."""
@@ -87,7 +66,7 @@ class Series:
         days = rng.choice([1, 1, 3]) if self.kind == "date" else rng.choice([0, 0, 0, 1])
         seconds = 0 if self.kind == "date" else rng.choice([0, 1800, 3600, 3600, 100_000])
         end = start + timedelta(days, seconds)
-        exact = instant(end, self.zone) - instant(start, self.zone)
+        exact = self.zone.instant(end) - self.zone.instant(start)
         if rng.random() < 0.5 or exact < 0:
             ending = f"DURATION:P{days}D" + f"T{seconds}S" * (seconds > 0)
         else:
@@ -103,7 +82,7 @@ class Series:
             *["ATTENDEE:mailto:ann@client.example"] * is_invited, *["CLASS:PRIVATE"] * is_labeled,
             *["TRANSP:TRANSPARENT"] * (not is_busy), "END:VEVENT"])
         self.occurrences += [
-            (instant(wall, self.zone), instant(wall + days * DAY, self.zone) + seconds,
+            (self.zone.instant(wall), self.zone.instant(wall + days * DAY) + seconds,
              title if is_shared else "Busy", is_busy) for wall in walls]
 
 
@@ -130,20 +109,20 @@ def wall_of(value):
     return datetime.strptime((value + "T000000")[:15], "%Y%m%dT%H%M%S")
 
 
+def zone_of(block):
+    changes = [
+        (wall_of(onset[1]), *(datetime.strptime(value, "%z").utcoffset() for _, value in offsets))
+        for onset, *offsets in zip(block["DTSTART"], block["TZOFFSETFROM"], block["TZOFFSETTO"])]
+    return Zone(block["TZID"][0][1], changes)
+
+
 def expand(text, home, low, high):
     """Yields all the occurrences of a slice."""
-    zones = {"TZID=" + zone["TZID"][0][1]: zone for zone in blocks(text, "VTIMEZONE")}
+    zones = {"TZID=" + zone.name: zone for zone in map(zone_of, blocks(text, "VTIMEZONE"))}
 
     def resolve(stamp, wall=None):
-        wall = wall or wall_of(stamp[1])
-        if stamp[0] == "VALUE=DATE" or stamp[1].endswith("Z"):
-            return instant(wall, home if stamp[0] else timezone.utc)
-        zone = zones[stamp[0]]
-        for onset, *offsets in zip(zone["DTSTART"], zone["TZOFFSETFROM"], zone["TZOFFSETTO"]):
-            before, after = (datetime.strptime(value, "%z").utcoffset() for _, value in offsets)
-            if wall >= wall_of(onset[1]) + max(after - before, timedelta()):
-                offset = after
-        return instant(wall, timezone(offset))
+        zone = home if stamp[0] == "VALUE=DATE" else UTC if stamp[1].endswith("Z") else zones[stamp[0]]
+        return zone.instant(wall or wall_of(stamp[1]))
 
     events = list(blocks(text, "VEVENT"))
     replaced = {(event["UID"][0], resolve(stamp)) for event in events
@@ -160,8 +139,9 @@ def expand(text, home, low, high):
             days, seconds = 0, resolve(event["DTEND"][0]) - resolve(first)
 
         rule = event.get("RRULE", [("", "FREQ=DAILY;COUNT=1")])[0][1]
-        assert "COUNT=" in rule
-        for wall in rrulestr(rule, dtstart=wall_of(first[1])):
+        walls = repeats(rule, wall_of(first[1]), wall_of(first[1]) + 400 * DAY)
+        assert walls[0] == wall_of(first[1]) and f"COUNT={len(walls)}" in rule.split(";")
+        for wall in walls:
             start, end = resolve(first, wall), resolve(first, wall + days * DAY) + seconds
             assert low <= start <= end <= high, "even a replaced occurrence is inside the window"
             if "RRULE" in event and (event["UID"][0], start) in replaced:
@@ -179,13 +159,13 @@ def check(seed):
     home = rng.choice(ZONES)
     first = datetime(2027, rng.choice([2, 3, 4, 9, 10, 12]), 1) + rng.randrange(31) * DAY
     last = first + rng.choice([0, 6, 30, 90]) * DAY
-    low, high = instant(first, home), instant(last + DAY, home)
+    low, high = home.instant(first), home.instant(last + DAY)
     calendar = [Series(rng, home, first, last + 30 * DAY) for _ in range(6)]
     events = ["\n".join(lines) for series in calendar for lines in series.lines]
     rng.shuffle(events)
 
     text = subprocess.check_output(
-        [os.environ["PROGRAM"], "--from", f"{first:%F}", "--to", f"{last:%F}", "--zone", str(home),
+        [os.environ["PROGRAM"], "--from", f"{first:%F}", "--to", f"{last:%F}", "--zone", home.name,
          "--client", "ann@client.example"],
         input="\n".join(["BEGIN:VCALENDAR", *events, "END:VCALENDAR"]), text=True)
 
