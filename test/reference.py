@@ -7,33 +7,75 @@ then read back and expanded in full, with no window, and has to have exactly tho
 import os
 import random
 import subprocess
-from collections import Counter
+from collections import Counter, namedtuple
 from datetime import datetime, timedelta
 
-from plain import DAY, EPOCH, PATTERNS, UTC, WEEKDAYS, ZONES, Zone, repeats
+from plain import DAY, EPOCH, PATTERNS, UTC, WEEKDAYS, ZONES, Zone, repeats, zone_with
+
+
+# These zones are defined in the export. The last overrides a built-in one.
+OWN_ZONES = [
+    zone_with("Head office, north", 5.75, (6.75, (3, "1FR", 0), (10, "3SA", 2))),
+    zone_with("Ship's time", -9.5),
+    zone_with("Asia/Tokyo", -3, (-1, (9, "-1SU", 1), (2, "3SU", 3)))]
+
+# What a VEVENT says of each occurrence that it stands for.
+Look = namedtuple("Look", "days seconds title is_busy")
+
+
+def definition(rng, zone):
+    """Writes a VTIMEZONE, whose changes either follow a rule or are listed."""
+    def offset(length):
+        minutes = int(length.total_seconds()) // 60
+        return f"{'-' if minutes < 0 else '+'}{abs(minutes) // 60:02}{abs(minutes) % 60:02}"
+
+    lines = ["BEGIN:VTIMEZONE", "TZID:" + zone.name.replace(",", "\\,"), "X-LIC-LOCATION:secret"]
+    for rule, onsets, before, after in zone.rules or [(None, [EPOCH], *zone.changes[0][1:])]:
+        kind = "DAYLIGHT" if after > before else "STANDARD"
+        times = [f"{onset:%Y%m%dT%H%M%S}" for onset in onsets]
+        lines += [
+            f"BEGIN:{kind}", f"DTSTART:{times[0]}", "TZNAME:secret",
+            f"TZOFFSETFROM:{offset(before)}", f"TZOFFSETTO:{offset(after)}",
+            f"RRULE:{rule}" if rule and rng.random() < 0.5 else "RDATE:" + ",".join(times),
+            f"END:{kind}"]
+    return lines + ["END:VTIMEZONE"]
 
 
 class Series:
     """A random event with exceptions: its `lines`, and its `occurrences` up to `horizon`."""
 
-    def __init__(self, rng, home, near, horizon):
+    def __init__(self, rng, home, near, horizon, has_rule):
         self.rng, self.uid, self.lines, self.occurrences = rng, f"secret-{rng.random()}", [], []
         self.kind = rng.choice(["zoned", "zoned", "zoned", "utc", "floating", "date"])
-        self.zone = {"zoned": rng.choice(ZONES), "utc": UTC}.get(self.kind, home)
-        self.is_private = rng.random() < 0.15
+        self.zone = {"zoned": rng.choice(ZONES + OWN_ZONES), "utc": UTC}.get(self.kind, home)
+        self.is_private = False
 
-        start = self.time_on(near - rng.choice([-3, 0, 1, 9, 40, 400]) * DAY)
-        rule, planned = self.repeat(start, horizon)
+        if has_rule:
+            start = self.time_on(near - rng.choice([-3, 0, 1, 9, 40, 400]) * DAY)
+            rule, planned = self.repeat(start, horizon)
+        else:
+            start = self.time_on(rng.choice([near, horizon - 30 * DAY]) + rng.randint(-2, 2) * DAY)
+            rule, planned = [], [start]
         nearby = [wall for wall in planned if wall > near - 20 * DAY]
-        changed = rng.sample(nearby, min(len(nearby), rng.randrange(8)))
-        removed = [self.stamp("EXDATE", wall) for wall in changed[:2]]
-        self.add(start, [wall for wall in planned if wall not in changed],
-                 [rule] + removed, self.is_private)
-        for wall in changed[2:]:
-            moved = rng.choice([wall, self.time_on(near + rng.randrange(-20, 50) * DAY)])
-            is_canceled = rng.random() < 0.2
-            lines = [self.stamp("RECURRENCE-ID", wall)] + ["STATUS:CANCELLED"] * is_canceled
-            self.add(moved, [] if is_canceled else [moved], lines, rng.random() < 0.3)
+        changed = rng.sample(nearby, min(len(nearby), rng.randrange(8 if has_rule else 2)))
+        removed = changed[:rng.randrange(3)]
+        look, self.is_private = self.add(
+            start, rule + [self.naming("EXDATE", wall) for wall in removed], rng.random() < 0.15)
+
+        for wall in planned:
+            if wall not in changed:
+                self.occurs(wall, look)
+            elif wall not in removed:
+                moved = rng.choice([wall, self.time_on(near + rng.randrange(-20, 50) * DAY)])
+                is_canceled = rng.random() < 0.2
+                lines = [self.naming("RECURRENCE-ID", wall)] + ["STATUS:CANCELLED"] * is_canceled
+                own_look, _ = self.add(moved, lines, rng.random() < 0.3)
+                if not is_canceled:
+                    self.occurs(moved, own_look)
+
+    def occurs(self, wall, look):
+        end = self.zone.instant(wall + look.days * DAY) + look.seconds
+        self.occurrences.append((self.zone.instant(wall), end, look.title, look.is_busy))
 
     def time_on(self, day):
         hours = 0 if self.kind == "date" else self.rng.choice([0, 1.5, 2.25, 9, 23.5])
@@ -42,8 +84,17 @@ class Series:
     def stamp(self, name, wall):
         if self.kind == "date":
             return f"{name};VALUE=DATE:{wall:%Y%m%d}"
-        zone = f";TZID={self.zone.name}" if self.kind == "zoned" else ""
+        zone = f';TZID="{self.zone.name}"' if self.kind == "zoned" else ""
         return f"{name}{zone}:{wall:%Y%m%dT%H%M%S}" + "Z" * (self.kind == "utc")
+
+    def in_utc(self, wall):
+        return f"{EPOCH + timedelta(seconds=self.zone.instant(wall)):%Y%m%dT%H%M%SZ}"
+
+    def naming(self, name, wall):
+        """Names an occurrence as the series' start is named, or in UTC."""
+        if self.kind == "zoned" and self.rng.random() < 0.3:
+            return f"{name}:{self.in_utc(wall)}"
+        return self.stamp(name, wall)
 
     def repeat(self, start, horizon):
         rng = self.rng
@@ -52,16 +103,12 @@ class Series:
         planned = sorted({start, *repeats(rule, start, horizon)})
         count = rng.randint(1, len(planned))
         until = planned[count - 1]
-        if self.kind == "zoned":
-            utc = EPOCH + timedelta(seconds=self.zone.instant(until))
-            until = f"{utc:%Y%m%dT%H%M%SZ}"
-        else:
-            until = self.stamp("", until).split(":")[1]
+        until = self.in_utc(until) if self.kind == "zoned" else self.stamp("", until).split(":")[1]
         end = rng.choice(["", f";COUNT={count}", f";UNTIL={until}"])
-        return "RRULE:" + rule + end, planned[:count] if end else planned
+        return [f"RRULE:{rule}{end}"], planned[:count] if end else planned
 
-    def add(self, start, walls, lines, is_labeled):
-        """Adds a VEVENT that starts at `start`, and accounts for the occurrences at `walls`."""
+    def add(self, start, lines, is_labeled):
+        """Adds a VEVENT and some copies of it. Returns its Look, and if it counts as labeled."""
         rng = self.rng
         days = rng.choice([1, 1, 3]) if self.kind == "date" else rng.choice([0, 0, 0, 1])
         seconds = 0 if self.kind == "date" else rng.choice([0, 1800, 3600, 3600, 100_000])
@@ -73,17 +120,34 @@ class Series:
             ending = self.stamp("DTEND", end)
             days, seconds = (days, 0) if self.kind == "date" else (0, exact)
 
-        is_invited, is_busy = rng.random() < 0.7, rng.random() < 0.9
-        is_shared = is_invited and not is_labeled and not self.is_private
+        # Any copy of the latest revision can hide the event, by its label or by leaving Ann out.
+        copies = [(rng.random() < 0.7, is_labeled)]
+        if rng.random() < 0.2:
+            copies.append((rng.random() < 0.7, rng.random() < 0.3))
+        is_shared = not self.is_private and all(each == (True, False) for each in copies)
         title = f"{'shared' if is_shared else 'secret'}-{rng.random()}"
+        revision, is_busy = rng.choice([0, 0, 1, 10]), rng.random() < 0.9
+        timing = [self.stamp("DTSTART", start), ending, *lines, *["TRANSP:TRANSPARENT"] * (not is_busy)]
+        for each in copies:
+            self.write(revision, timing, title, *each)
+
+        # An earlier revision counts for nothing, whatever it says.
+        if revision and rng.random() < 0.6:
+            earlier = [self.stamp("DTSTART", start + rng.choice([-35, -1, 0, 2, 35]) * DAY), "DURATION:P1D"]
+            earlier += [line for line in lines if line.startswith(("RECURRENCE-ID", "RRULE"))]
+            earlier += ["STATUS:CANCELLED"] * (rng.random() < 0.2)
+            self.write(rng.randrange(revision), earlier, "secret", True, rng.random() < 0.3)
+
+        look = Look(days, seconds, title if is_shared else "Busy", is_busy)
+        return look, any(has_label for _, has_label in copies)
+
+    def write(self, revision, timing, title, is_invited, is_labeled):
         self.lines.append([
-            "BEGIN:VEVENT", f"UID:{self.uid}", self.stamp("DTSTART", start), ending, *lines,
+            "BEGIN:VEVENT", f"UID:{self.uid}", *[f"SEQUENCE:{revision}"] * (revision > 0), *timing,
             f"SUMMARY:{title}", f"LOCATION:{title}", f"ATTENDEE:mailto:{title}@office.example",
+            "COMMENT:secret", "ATTACH:https://secret.example", "LAST-MODIFIED;X-BY=secret:20200101T000000Z",
             *["ATTENDEE:mailto:ann@client.example"] * is_invited, *["CLASS:PRIVATE"] * is_labeled,
-            *["TRANSP:TRANSPARENT"] * (not is_busy), "END:VEVENT"])
-        self.occurrences += [
-            (self.zone.instant(wall), self.zone.instant(wall + days * DAY) + seconds,
-             title if is_shared else "Busy", is_busy) for wall in walls]
+            "END:VEVENT"])
 
 
 def clipped(occurrences, low, high):
@@ -101,7 +165,7 @@ def blocks(text, name):
         for line in block.split(f"END:{name}\n")[0].splitlines():
             head, value = line.split(":", 1)
             key, _, parameter = head.partition(";")
-            properties.setdefault(key, []).append((parameter, value))
+            properties.setdefault(key, []).append((parameter.replace('"', ""), value))
         yield properties
 
 
@@ -113,7 +177,7 @@ def zone_of(block):
     changes = [
         (wall_of(onset[1]), *(datetime.strptime(value, "%z").utcoffset() for _, value in offsets))
         for onset, *offsets in zip(block["DTSTART"], block["TZOFFSETFROM"], block["TZOFFSETTO"])]
-    return Zone(block["TZID"][0][1], changes)
+    return Zone(block["TZID"][0][1].replace("\\,", ","), changes)
 
 
 def expand(text, home, low, high):
@@ -160,8 +224,9 @@ def check(seed):
     first = datetime(2027, rng.choice([2, 3, 4, 9, 10, 12]), 1) + rng.randrange(31) * DAY
     last = first + rng.choice([0, 6, 30, 90]) * DAY
     low, high = home.instant(first), home.instant(last + DAY)
-    calendar = [Series(rng, home, first, last + 30 * DAY) for _ in range(6)]
+    calendar = [Series(rng, home, first, last + 30 * DAY, has_rule=n < 6) for n in range(9)]
     events = ["\n".join(lines) for series in calendar for lines in series.lines]
+    events += ["\n".join(definition(rng, zone)) for zone in OWN_ZONES]
     rng.shuffle(events)
 
     text = subprocess.check_output(
