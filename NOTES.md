@@ -51,6 +51,7 @@ Series:
 - No rule is written for a single busy block, or if every occurrence in the window was changed.
 - An event's start is its first occurrence, even on a day that its rule doesn't choose.
 - Yearly rules, `RDATE` and `RANGE=THISANDFUTURE` work too.
+- An `RDATE` with a length of its own replaces the occurrence that starts then, and stands alone.
 
 What's refused:
 - An export that's cut short, isn't UTF-8, has a line or a time that can't be read, or has an `EXRULE` or

@@ -3,7 +3,7 @@ part series_rules
 
 import time { DayNumber }
 import ./content { Problem, Property }
-import ./event { Event, latest }
+import ./event { AddedDate, Event, latest }
 import ./exceptions { Exceptions }
 import ./occurrence { Occurrence }
 import ./pattern { Pattern, nearest_day, part_of_a_run }
@@ -12,7 +12,7 @@ import ./rule { Rule }
 import ./schedule { Schedule, Turn }
 import ./time_zone { TimeZone }
 import ./times { Instant, Length, Span, Stamp, day_of, day_seconds }
-import ./zoned_event { ZonedEvent }
+import ./zoned_event { Start, ZonedEvent }
 import ./zones { Zones }
 
 // What it takes to write a schedule's turns as a rule again.
@@ -153,8 +153,14 @@ fn planned_series(
 
   timing = main.event.timing
   removed = Set.of(timing.removed.map(stamp => main.named_start(stamp, edit zones).at))
-  var series = Series {}
 
+  // An RDATE with a length of its own takes the place of any other occurrence at that time.
+  var dates = placed(timing.added.filter(date => date.ending is not none), main, edit zones)
+  resized = Set.of(dates.map(((start, _)) => start.at))
+  dates.append(placed(timing.added.filter(date => date.ending is none), main, edit zones))
+  dates.push((main.first_start(), main.occurrence(main.first_start())))
+
+  var series = Series {}
   (from, to) = days_that_reach(window, main, exceptions)
   if timing.rule is some(value)
       and day_of(timing.start.wall) <= to
@@ -168,15 +174,14 @@ fn planned_series(
     }
 
     days = rule_days(main, repeat, from, to, edit zones)
-    series.schedule.turns = days.map(day => turn_on(day, main, exceptions, removed))
+    vacated = removed.union(resized)
+    series.schedule.turns = days.map(day => turn_on(day, main, exceptions, vacated))
     prove series.schedule.turns.map(turn => turn.day) == days
     prove series.follows_its_rule()
     prove every turn in series.schedule.turns { turn_obeys(turn, main, exceptions) }
   }
 
-  var listed = series.turn_starts()
-  var dates = timing.added.map(date => main.added(date, edit zones))
-  dates.push((main.first_start(), main.occurrence(main.first_start())))
+  var listed = series.turn_starts().difference(resized)
   prove every date in dates { main.event.gives(date.1) and date.1.span.start == date.0.at }
   for (start, planned) in dates {
     invariant every single in series.schedule.singles { single_obeys(single, main, exceptions) }
@@ -190,6 +195,14 @@ fn planned_series(
   }
 
   series
+}
+
+fn placed(dates: [AddedDate], main: ZonedEvent, edit zones: Zones) -> List<(Start, Occurrence)> {
+  claim if succeeds and not main.event.timing.is_canceled {
+    every date in result { main.event.gives(date.1) and date.1.span.start == date.0.at }
+  }
+
+  dates.map(date => main.added(date, edit zones))
 }
 
 fn turn_on(

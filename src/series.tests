@@ -62,6 +62,11 @@ test "added dates count once, and can be replaced" {
   expect week([added, moved("0203T11", "0203T12")]) == "Mon09+1 Tue10+3 Wed12+1"
 }
 
+test "an added period changes the length of the occurrence at its start" {
+  longer = each("", "20270203T090000Z,") + "20270203T090000Z/PT3H"
+  expect week([standup("RDATE:{longer}")]) == "Fri09+1 Mon09+1 Wed09+3"
+}
+
 test "an exception counts without its series, and beside an EXDATE" {
   expect week([moved("0101T09", "0202T09")]) == "Tue09+1"
   expect week([standup("EXDATE:20270201"), moved("0201T09", "0201T10")])

@@ -56,15 +56,17 @@ class Series:
         else:
             start = self.time_on(rng.choice([near, horizon - 30 * DAY]) + rng.randint(-2, 2) * DAY)
             rule, planned = [], [start]
+        dates, lengths = self.added_dates(near, planned)
+        planned = sorted({*planned, *lengths})
         nearby = [wall for wall in planned if wall > near - 20 * DAY]
         changed = rng.sample(nearby, min(len(nearby), rng.randrange(8 if has_rule else 2)))
         removed = changed[:rng.randrange(3)]
-        look, self.is_private = self.add(
-            start, rule + [self.naming("EXDATE", wall) for wall in removed], rng.random() < 0.15)
+        dates += [self.naming("EXDATE", wall) for wall in removed]
+        look, self.is_private = self.add(start, rule + dates, rng.random() < 0.15)
 
         for wall in planned:
             if wall not in changed:
-                self.occurs(wall, look)
+                self.occurs(wall, look._replace(**lengths.get(wall, {})))
             elif wall not in removed:
                 moved = rng.choice([wall, self.time_on(near + rng.randrange(-20, 50) * DAY)])
                 is_canceled = rng.random() < 0.2
@@ -106,6 +108,22 @@ class Series:
         until = self.in_utc(until) if self.kind == "zoned" else self.stamp("", until).split(":")[1]
         end = rng.choice(["", f";COUNT={count}", f";UNTIL={until}"])
         return [f"RRULE:{rule}{end}"], planned[:count] if end else planned
+
+    def added_dates(self, near, planned):
+        """Returns some RDATE lines, and for each one's time, any length of its own."""
+        rng, lines, lengths = self.rng, [], {}
+        for _ in range(rng.choice([0, 0, 1, 4])):
+            wall = self.time_on(near + rng.randrange(-4, 34) * DAY)
+            if rng.random() < 0.3:
+                wall = min(planned, key=lambda other: abs(other - wall))
+            lines.append(self.naming("RDATE", wall))
+            if not lengths.setdefault(wall, {}) and self.kind != "date" and rng.random() < 0.4:
+                end = wall + timedelta(hours=rng.choice([5, 60]))
+                seconds = self.zone.instant(end) - self.zone.instant(wall)
+                ending = rng.choice([f"PT{seconds}S", self.in_utc(end)])
+                lines[-1] = f"{self.naming('RDATE;VALUE=PERIOD', wall)}/{ending}"
+                lengths[wall] = {"days": 0, "seconds": seconds}
+        return lines, lengths
 
     def add(self, start, lines, is_labeled):
         """Adds a VEVENT and some copies of it. Returns its Look, and if it counts as labeled."""
