@@ -50,7 +50,8 @@ Series:
   its `BYSETPOS` counts among.
 - No rule is written for a single busy block, or if every occurrence in the window was changed.
 - An event's start is its first occurrence, even on a day that its rule doesn't choose.
-- Yearly rules, `RDATE` and `RANGE=THISANDFUTURE` work too.
+- Yearly rules, `RDATE` and `RANGE=THISANDFUTURE` work too. Such a change moves later occurrences by the
+  series' wall clock. If it's all-day, they take the owner's whole days.
 - An `RDATE` with a length of its own replaces the occurrence that starts then, and stands alone.
 
 What's refused:

@@ -24,7 +24,8 @@ pub type Exceptions {
   }
 
 // An exception that also applies to later occurrences, and moves each by `shift` seconds on the
-// wall clock. It's held in the series' time zone.
+// wall clock. It's held in the series' time zone, unless it takes whole days, which are the
+// owner's.
 pub data LastingChange { from: Instant, shift: Int, exception: ZonedEvent }
 
 // `main` is none if the export has exceptions without their event.
@@ -78,7 +79,7 @@ pub fn Exceptions.of(
     if exception.event.timing.changes_later_ones {
       if exception.event.has_private_label { is_series_private = true }
       if main is some(series) {
-        exceptions.lasting.push(LastingChange(planned_at, exception, series.zone))
+        exceptions.lasting.push(LastingChange(planned_at, exception, series))
       }
     }
 
@@ -153,9 +154,17 @@ spec fn may_mean(stamp: Stamp, at: Instant, main: ZonedEvent?) -> Bool {
   if main is some(series) and series.is_own_form(stamp) { series.zone.reads(stamp.wall, at) }
 }
 
-fn LastingChange.new(from: Instant, exception: ZonedEvent, zone: TimeZone) -> LastingChange {
-  shift = zone.wall(exception.first_start().at) - zone.wall(from)
-  LastingChange { from, shift, exception: ZonedEvent { ..exception, zone } }
+fn LastingChange.new(from: Instant, exception: ZonedEvent, series: ZonedEvent) -> LastingChange {
+  claim result.from == from and result.exception.event == exception.event
+
+  // A time is taken as it was written where it can be, since the clocks may skip it that day.
+  to = exception.event.timing.start
+  if to.frame is :date or to.frame == series.event.timing.start.frame {
+    return LastingChange { from, shift: to.wall - series.planned_wall(from), exception }
+  }
+
+  shift = series.zone.wall(exception.first_start().at) - series.planned_wall(from)
+  LastingChange { from, shift, exception: ZonedEvent { ..exception, zone: series.zone } }
 }
 
 // Returns what became of a planned occurrence, or none if it was canceled. `planned` is none if an

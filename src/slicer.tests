@@ -92,6 +92,21 @@ test "lengths stay right when the clocks go back" {
   expect slice(["{in_paris}:20271023T120000\nDURATION:P1D"]).contains("DURATION:P1DT0H0M0S")
 }
 
+// Sydney's clocks skip from 2:00 to 3:00 on October 3.
+test "a lasting change from or to a skipped time moves later occurrences by the wall clock" {
+  (from, to) = each(("0230", "0900"), ("0900", "0230"))
+  sydney = "TZID=Australia/Sydney:20271003T"
+  weekly = "UID:1\nDURATION:PT1H\nRRULE:FREQ=WEEKLY;COUNT=2\nDTSTART;{sydney}{from}00"
+  change = "UID:1\nDURATION:PT1H\nDTSTART;{sydney}{to}00"
+  expect slice([weekly, "{change}\nRECURRENCE-ID;RANGE=THISANDFUTURE;{sydney}{from}00"])
+    == slice(["{change}\nRDATE:20271010"])
+}
+
+test "a series that became all-day in winter still takes the owner's whole days in summer" {
+  change = "UID:1\nRECURRENCE-ID;RANGE=THISANDFUTURE:20270111T090000Z\nDTSTART:20270111"
+  expect slice([mondays, change]) == slice(["DTSTART:20271004\nRDATE:20271011,20271018,20271025"])
+}
+
 test "blocks that look alike have UIDs of their own" {
   written = slice(["UID:1\nDTSTART:20271005", "UID:2\nDTSTART:20271005"])
   expect Set.of(written.lines().filter(line => line.starts_with("UID:")).map(line => "{line}")).size

@@ -45,6 +45,14 @@ pub fn ZonedEvent.start_at(self, wall: Wall) -> Start { Start { wall, at: @zone.
 pub fn ZonedEvent.start_on(self, day: Int) -> Start { @start_at(@event.timing.start.on(day).wall) }
 pub fn ZonedEvent.first_start(self) -> Start { @start_at(@event.timing.start.wall) }
 
+// The time on the wall clock that an occurrence was planned for, even if the clocks skipped it.
+pub fn ZonedEvent.planned_wall(self, at: Instant) -> Wall {
+  (first, shown) = (@event.timing.start, @zone.wall(at))
+  starts = @event.timing.added.map(date => date.start) + [first.on(day_of(shown))]
+  starts.last_where(start => start.frame == first.frame and @zone.instant(start.wall) == at)?.wall
+    else shown
+}
+
 // Finds the start that an EXDATE, RDATE, RECURRENCE-ID or UNTIL means. Exports often give a date
 // where the event has a time, or a time where it has a date, and then it's the day that counts.
 pub fn ZonedEvent.named_start(self, stamp: Stamp, edit zones: Zones) -> Start {

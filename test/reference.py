@@ -52,28 +52,34 @@ class Series:
 
         if has_rule:
             start = self.time_on(near - rng.choice([-3, 0, 1, 9, 40, 400]) * DAY)
-            rule, planned = self.repeat(start, horizon)
+            rule, planned = self.repeat(start, horizon + 150 * DAY)  # Later ones may be moved in.
         else:
             start = self.time_on(rng.choice([near, horizon - 30 * DAY]) + rng.randint(-2, 2) * DAY)
             rule, planned = [], [start]
         dates, lengths = self.added_dates(near, planned)
         planned = sorted({*planned, *lengths})
-        nearby = [wall for wall in planned if wall > near - 20 * DAY]
+        nearby = [wall for wall in planned if near - 20 * DAY < wall < horizon]
         changed = rng.sample(nearby, min(len(nearby), rng.randrange(8 if has_rule else 2)))
         removed = changed[:rng.randrange(3)]
         dates += [self.naming("EXDATE", wall) for wall in removed]
         look, self.is_private = self.add(start, rule + dates, rng.random() < 0.15)
 
+        shift = timedelta()
         for wall in planned:
             if wall not in changed:
-                self.occurs(wall, look._replace(**lengths.get(wall, {})))
+                if look:
+                    self.occurs(wall + shift, look._replace(**lengths.get(wall, {})))
             elif wall not in removed:
                 moved = rng.choice([wall, self.time_on(near + rng.randrange(-20, 50) * DAY)])
-                is_canceled = rng.random() < 0.2
-                lines = [self.naming("RECURRENCE-ID", wall)] + ["STATUS:CANCELLED"] * is_canceled
-                own_look, _ = self.add(moved, lines, rng.random() < 0.3)
+                is_canceled, is_lasting = rng.random() < 0.2, rng.random() < 0.15
+                name = "RECURRENCE-ID" + ";RANGE=THISANDFUTURE" * is_lasting
+                lines = [self.naming(name, wall)] + ["STATUS:CANCELLED"] * is_canceled
+                own_look, is_labeled = self.add(moved, lines, rng.random() < 0.3)
                 if not is_canceled:
                     self.occurs(moved, own_look)
+                if is_lasting:
+                    shift, look, lengths = moved - wall, None if is_canceled else own_look, {}
+                    self.is_private |= is_labeled
 
     def occurs(self, wall, look):
         end = self.zone.instant(wall + look.days * DAY) + look.seconds
