@@ -39,7 +39,8 @@ What's busy:
 - An exception counts even if its series is missing, never had that occurrence or has an `EXDATE` for it.
 - Of an event's copies, the highest `SEQUENCE` counts. If several have it, any of them can make the event
   private, and it's an error if their timing differs.
-- All-day events and times with no zone are in the owner's zone. All-day events stay all-day.
+- All-day events and times with no zone are in the owner's zone. All-day events stay all-day, unless
+  they take no time.
 - A zone that the export defines comes before the built-in one. A time that the clocks skip or repeat
   has the offset from before the change.
 

@@ -61,7 +61,11 @@ spec fn is_planned(main: ZonedEvent, day: DayNumber, planned: Occurrence) -> Boo
       day * day_seconds + second + main.length.days * day_seconds,
       planned.span.end - main.length.seconds,
     )
-    and planned.is_all_day == (start.frame is :date and second == 0 and main.length.seconds == 0)
+    and planned.is_all_day
+      == (start.frame is :date
+        and second == 0
+        and main.length.days > 0
+        and main.length.seconds == 0)
     and planned.is_busy == main.event.timing.is_busy
     and planned.details == main.event.details
 }

@@ -107,6 +107,11 @@ test "a series that became all-day in winter still takes the owner's whole days 
   expect slice([mondays, change]) == slice(["DTSTART:20271004\nRDATE:20271011,20271018,20271025"])
 }
 
+test "a shared date that takes no time isn't written as a day" {
+  expect outline(["DTSTART:20271005\nDURATION:P0D\n{shared}"])
+    == ["DTSTART:20271004T220000Z DTEND:20271004T220000Z {sync}"]
+}
+
 test "blocks that look alike have UIDs of their own" {
   written = slice(["UID:1\nDTSTART:20271005", "UID:2\nDTSTART:20271005"])
   expect Set.of(written.lines().filter(line => line.starts_with("UID:")).map(line => "{line}")).size

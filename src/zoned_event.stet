@@ -111,6 +111,7 @@ fn ZonedEvent.lasting(self, start: Start, length: Length) -> Occurrence {
     span: Span { start: start.at, end: after_days + length.seconds },
     is_all_day: @event.timing.start.frame is :date
       and second_of(start.wall) == 0
+      and length.days > 0
       and length.seconds == 0,
     is_busy: @event.timing.is_busy,
     details: @event.details,
