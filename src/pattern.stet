@@ -101,6 +101,9 @@ pub fn Pattern.narrowed_to(self, days: [DayNumber]) -> Pattern {
     if are_chosen and result.chooses(day) { @chooses(day) }
   }
 
+  // Nothing that's left tells only of other days.
+  claim if are_chosen and @positions.is_empty() { result.needs_every_item_for(days) }
+
   prove if are_chosen { @chooses(days[0]) and @lists_name(days[0]) }
 
   // Positions count among the days that the other lists allow, so those lists have to stay.
@@ -224,6 +227,14 @@ spec fn Pattern.lists_name(self, day: DayNumber) -> Bool {
     and (@month_days.is_empty() or any number in @month_days { is_month_day(number, day) })
     and (@year_days.is_empty() or any number in @year_days { is_year_day(number, day) })
     and (@weekdays.is_empty() or any weekday in @weekdays { is_weekday(weekday, by_year, day) })
+}
+
+spec fn Pattern.needs_every_item_for(self, days: [DayNumber]) -> Bool {
+  by_year = @frequency == :yearly and @months.is_empty()
+  @months.all(month => days.any(day => is_month(month, day)))
+    and @month_days.all(number => days.any(day => is_month_day(number, day)))
+    and @year_days.all(number => days.any(day => is_year_day(number, day)))
+    and @weekdays.all(weekday => days.any(day => is_weekday(weekday, by_year, day)))
 }
 
 spec fn is_month(month: Int, day: DayNumber) -> Bool {
