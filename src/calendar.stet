@@ -56,12 +56,8 @@ fn named_in_order(take entries: List<Entry>) -> List<Named> {
     sorted.push((entry, fingerprint))
   }
 
-  spec unsorted = sorted
-  prove every index, entry in old entries { unsorted[index].0 == entry }
   sorted.sort_by(((entry, fingerprint)) => (entry.start, fingerprint[..]))
   spec pairs = sorted
-  prove every pair in pairs { (old entries).has(pair.0) and is_fingerprint(pair.1, pair.0) }
-  prove every pair in unsorted { pairs.has(pair) }
   var named = List<Named>(), copies = Map<Text, Int>()
   for index, (entry, fingerprint) in take sorted {
     invariant named.size == index

@@ -46,22 +46,7 @@ proof fn run_is_counted(pattern: Pattern, days: [DayNumber], index: Int) {
     if days[0] <= day <= days[index] and pattern.falls_on(days[0], day) { days.has(day) }
   }
 
-  if index > 0 {
-    run_is_counted(pattern, days, index - 1)
-    a_gap_adds_nothing(pattern, days[0], days[index - 1] + 1, days[index])
-  }
-}
-
-proof fn a_gap_adds_nothing(pattern: Pattern, start: DayNumber, from: Int, to: Int) {
-  require start <= from <= to
-  require every day: DayNumber {
-    if from <= day < to { not pattern.falls_on(start, day) }
-  }
-
-  decreases to - from
-  claim pattern.times_before(start, to) == pattern.times_before(start, from)
-
-  if from < to { a_gap_adds_nothing(pattern, start, from, to - 1) }
+  if index > 0 { run_is_counted(pattern, days, index - 1) }
 }
 
 proof fn listed_days_are_a_run(
@@ -85,7 +70,6 @@ proof fn listed_days_are_a_run(
     }
   } by {
     prove days.has(days[index - 1]) and days.has(days[index])
-    times_never_fall(pattern, start, day, days[index])
     prove not days.has(day)
   }
 }

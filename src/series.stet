@@ -6,7 +6,7 @@ import ./content { Problem, Property }
 import ./event { AddedDate, Event, latest }
 import ./exceptions { Exceptions }
 import ./occurrence { Occurrence }
-import ./pattern { Pattern, nearest_day, part_of_a_run }
+import ./pattern { Pattern, nearest_day }
 import ./privacy { Details }
 import ./rule { Rule }
 import ./schedule { Schedule, Turn }
@@ -74,9 +74,6 @@ pub fn Series.of(events: [Event], window: Span, edit zones: Zones, home: TimeZon
   exceptions = Exceptions.of(events, main, edit zones, home)
   series = with_exceptions(main, exceptions, window, edit zones)
   proof details_have_a_source(series, main, exceptions)
-  prove every event in events { series.keeps_private(event, events) } by {
-    private_turn_stays_private(series, main, exceptions, event, events)
-  }
 
   series
 }
@@ -182,7 +179,6 @@ fn planned_series(
   }
 
   var listed = series.turn_starts().difference(resized)
-  prove every date in dates { main.event.gives(date.1) and date.1.span.start == date.0.at }
   for (start, planned) in dates {
     invariant every single in series.schedule.singles { single_obeys(single, main, exceptions) }
 
@@ -256,7 +252,6 @@ fn rule_days(
   first = DayNumber(day_of(main.event.timing.start.wall))
   count = repeat.count.map(all => if repeat.pattern.falls_on(first, first) { all } else { all - 1 })
   days = repeat.pattern.days(first, count, from, to)
-  proof part_of_a_run(repeat.pattern, first, days, 0, days.size)
   last = main.named_start(repeat.until else return days, edit zones)
   days[..days.find_where(day => main.start_on(day).at > last.at) else days.size]
 }

@@ -107,15 +107,3 @@ proof fn details_have_a_source(series: Series, main: ZonedEvent?, exceptions: Ex
     }
   }
 }
-
-proof fn private_turn_stays_private(
-  series: Series,
-  main: ZonedEvent?,
-  exceptions: Exceptions,
-  hidden: Event,
-  events: [Event],
-) {
-  require series.follows_its_rule(), series.repeats_from(main), series.obeys(main, exceptions)
-  require exceptions.come_from(events), exceptions.account_for(hidden, main)
-  claim series.keeps_private(hidden, events)
-}

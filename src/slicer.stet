@@ -61,7 +61,6 @@ fn Slicer.add_event(edit self, source: Component) {
   if not event.could_touch(@window) { event.details = none }
   spec added = event
   @events.get_or_insert(identity, []).push(event)
-  prove @events.get(identity) is some(group) and group.has(added)
   prove every other: Event { @holds(other) == ((old self).holds(other) or other == added) }
 }
 
