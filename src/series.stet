@@ -210,6 +210,11 @@ fn turn_on(
   claim main.event.timing.is_canceled or turn_obeys(result, main, exceptions)
   claim result.day == day and is_planned(main, day, result.planned)
 
+  // A turn that no exception governs is missing exactly when it was removed.
+  claim if exceptions.governing(result.planned.span.start) is none {
+    (result.actual is none) == removed.has(result.planned.span.start)
+  }
+
   start = main.start_on(day)
   planned = main.occurrence(start)
   actual = exceptions.applied(start, if removed.has(start.at) { none } else { planned })
