@@ -8,6 +8,9 @@
 - **Does a public label alone show an event to the client?** No, since that would reveal other
   business. The client also has to be an attendee or the organizer.
 - **Can an exception be public in a series that's labeled private?** No. The series' label wins.
+- **What does an exception's own `RRULE`, `RDATE` or `EXDATE` mean?** RFC 5545 doesn't say. They're taken
+  for copies of the series' and ignored. If an export used one to change the rule for "this and all
+  later" occurrences, the slice would follow the old rule.
 
 ## Rules that must always hold
 1. Inside the window, I'm busy in the slice exactly when I'm busy in my calendar.
@@ -25,7 +28,8 @@ What's shown:
 - A private label on a change to "this and all later" occurrences also covers the later exceptions, even
   if the series is missing.
 - A shared event keeps its title, place, description, URL, status, organizer and attendees, word for
-  word. Alarms, attachments, categories and all other properties are dropped.
+  word. Alarms, attachments, categories and all other properties are dropped. So are all parameters,
+  except `CN`, `EMAIL`, `CUTYPE`, `ROLE`, `PARTSTAT` and `LANGUAGE`.
 - Only events are read. Tasks, journals, free/busy lists and the calendar's name are dropped.
 - UIDs are new, so a slice never overwrites the client's own copy of a meeting. They and the order of
   events come from what's shown, and `DTSTAMP` is the window's start. A later slice should therefore
@@ -45,8 +49,8 @@ What's busy:
   has the offset from before the change.
 
 Series:
-- An occurrence leaves its series, and stands alone, if it crosses the window's edge, was moved in from
-  outside, or is private in a shared series or shared in a private one.
+- An occurrence leaves its series, and stands alone, if it was planned across the window's edge, was moved
+  in from outside, or is private in a shared series or shared in a private one.
 - A trimmed rule drops the days, months and positions that the window doesn't use, except for those that
   its `BYSETPOS` counts among.
 - No rule is written for a single busy block, or if every occurrence in the window was changed.

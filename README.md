@@ -29,24 +29,61 @@ a wrong argument, or if reading or writing fails. [NOTES.md](NOTES.md) has the f
 
 ## What's proved
 
+The proofs start from an event's properties, once they've been read, and end at the slice's properties,
+before they're turned into text. They cover the runs that give a slice.
+
+- **Who sees what.** An event has details exactly when the client attends or organizes it and it has no
+  private label. They're its title, place, description, URL, status, organizer and attendees, word for
+  word, with only the parameters that NOTES.md lists. The claims have their own copy of those lists.
+  Reading `--client` is only tested.
+- **Exceptions.** The latest revision counts, and is private if any copy of it is. A private exception
+  stays private, and never borrows its series' details. A private label on the series, or on "this and
+  all later" occurrences, covers the exceptions under it. An exception that isn't canceled is among the
+  occurrences, wherever it was moved from, unless a copy of its series is canceled. Which occurrence it
+  replaces is proved only for a rule's occurrences, and only if it's named in the same zone and form as
+  the series' start.
 - **Trimming.** Given an event's occurrences, what's left after trimming is busy at exactly the same
-  seconds of the window, and has nothing outside it. That holds wherever an occurrence was first
-  planned. No occurrence gets another's details, and no series is left both private and shared.
-- **New starts and counts.** A rule that's restarted on one of its days, with a count of its days up to
-  a later one, falls on the same days between the two and on no others.
-- **Who sees what.** Details are taken from an event exactly when the client attends or organizes it
-  and it has no private label. They hold only properties from a fixed list. An exception never
-  borrows its series' details, and has none if the series is labeled private.
-- **Busy blocks.** A private occurrence or series is turned into events that have the title "Busy" and
-  otherwise only properties about time.
-- The slice is printed only after the whole export has been read and sliced without an error.
+  seconds of the window, and has nothing outside it. No occurrence gets another's details, and no series
+  is left both private and shared. That every occurrence was found is only tested.
+- **New starts and counts.** The rule that's written, with its narrowed lists, its new start and its count,
+  falls on the original's days from the first that's kept to the last, and on no others. Unless it has a
+  `BYSETPOS`, it names no month or day that it doesn't use. Both rules are read by the same code, so that
+  other calendars read them that way is only tested.
+- **What's written.** Each event that repeats, or comes within a day of the window, is sliced with its
+  exceptions. The slice has events for just what trimming left, the zones that they need, and a fixed
+  heading. An all-day event is written with the days that its ends are in. That those ends are the
+  owner's midnights is only tested.
+- **Busy blocks.** A private occurrence or series has the title "Busy", times in digits, and perhaps a
+  rule made from numbers and weekdays. Its zone has only offsets, and is called `Zone-` and 12 hex
+  digits. Every other event has only times, and the details of an occurrence in the window. All events
+  also get the window's start as their `DTSTAMP`, and a UID that's made from their own part of the slice
+  and a number.
+- That slice is all that's printed, and only after the whole export has been read and sliced.
 
 ## What's only tested
 
-Reading and writing the file, recognizing addresses and labels, what's on that fixed list, which days a
-rule chooses, time zones, matching exceptions to occurrences, changes to "this and all later"
-occurrences, dropping a rule's unused days and writing it out, making UIDs, and the code that joins the
-proved steps. `test/reference.py` checks the whole program against Python's dateutil on 500 random
-calendars. The slices haven't been tried in a calendar application.
+- Reading and writing the text of lines, times and rules, grouping events by UID, and what's refused.
+- Which days a rule chooses, where it ends, how far around the window to look, `RDATE`, `EXDATE`, and
+  how far a change to "this and all later" occurrences moves them.
+- Time zones, their definitions in the slice, and the window's edges.
+- That UIDs differ, and that they, the order of events and a private zone's hex digits tell nothing.
+
+Beside the examples, two tests cover the whole program:
+- `test/reference.py` compares the slices of 500 random calendars with occurrences that it works out
+  itself. They have rules, added dates, moved and canceled occurrences, "this and all later" changes,
+  revisions and zones of their own. It needs only Python. `test/plain_agrees.py` checks its rules and zones
+  against dateutil, and is skipped where that's missing.
+- `src/secrecy.tests` makes exports that differ in their private text, UIDs, order and what lies
+  outside the window, and expects the same slice from them, byte for byte. They have no "this and all
+  later" changes, and no zones of their own.
+
+The slices haven't been tried in a calendar application.
+
+## What's checked at run time
+
+Some 50 checks, mostly that a number or a date is in range, aren't proved. One that failed would stop
+the program before it printed anything.
+
+## Speed
 
 An export of 200,000 events (440 MB) takes about a second and 100 MB of memory.
