@@ -45,6 +45,17 @@ pub spec fn Series.follows_its_rule(self) -> Bool {
 pub fn Series.of(events: [Event], window: Span, edit zones: Zones, home: TimeZone) -> Series {
   claim if succeeds { result.follows_its_rule() }
 
+  // The series itself is its latest revision, and has no occurrences if that's canceled.
+  claim before Exceptions.of(_, main, _, _) {
+    match main {
+      some(found) => found.event.is_latest_of(events.filter(event => event.replaces is none))
+        and not found.event.timing.is_canceled
+      none => events.all(event => event.replaces is not none)
+    }
+  }
+
+  claim if succeeds { Exceptions.of returned _ or result.schedule == Schedule {} }
+
   // Unless the series is canceled, its exceptions are matched and every one of them is obeyed.
   claim if succeeds {
     (any event in events { event.replaces is none and event.timing.is_canceled })
