@@ -3,14 +3,17 @@ import ./samples { ann, block, with_ann }
 import ./content
 
 // Slices October 2027 for Ann. The owner lives in Berlin, where the clocks go back on the 31st.
-fn slice(events: [Text]) -> Text {
+fn slice_export(export: Str) -> Text {
   home = TimeZone(tzdata.load("Europe/Berlin") else panic("it's built in"))
   first = Date { year: 2027, month: 10, day: 1 }
   var slicer = Slicer(first, first.with_day(31), home, [ann()])
-  others = "X-WR-CALNAME:Secret\n" + block("VTODO", "SUMMARY:Secret\n{with_ann}")
-  export = block("VCALENDAR", others + events.map(body => block("VEVENT", body)).join(""))
   for line in export.lines() { slicer.add_line(line) }
   slicer.finish()
+}
+
+fn slice(events: [Text]) -> Text {
+  others = "X-WR-CALNAME:Secret\n" + block("VTODO", "SUMMARY:Secret\n{with_ann}")
+  slice_export(block("VCALENDAR", others + events.map(body => block("VEVENT", body)).join("")))
 }
 
 // The slice's events, each on one line, without the properties that most of them have.
@@ -136,4 +139,10 @@ test "a rule names no day that's only outside the window" {
 
 test "a private anniversary looks like any other busy day" {
   expect slice(["DTSTART:19901004\nRRULE:FREQ=YEARLY"]) == slice(["DTSTART:20271004"])
+}
+
+test "Apple's private label counts where its servers put it, on the calendar" {
+  event = block("VEVENT", "{mondays}\n{shared}")
+  expect slice_export(block("VCALENDAR", "X-CALENDARSERVER-ACCESS:PRIVATE\n{event}"))
+    == slice([mondays])
 }
