@@ -146,3 +146,20 @@ test "Apple's private label counts where its servers put it, on the calendar" {
   expect slice_export(block("VCALENDAR", "X-CALENDARSERVER-ACCESS:PRIVATE\n{event}"))
     == slice([mondays])
 }
+
+test "wherever a label stands, it hides just its own events, or the export is refused" {
+  other = block("VCALENDAR", block("VEVENT", "DTSTART:20271005\n{shared}"))
+  calendar = block("VCALENDAR", "VERSION:2.0\n" + block("VEVENT", "{mondays}\n{shared}"))
+  lines = calendar.lines()
+  at = each(1..lines.size)
+  label = each("CLASS", "X-CALENDARSERVER-ACCESS") + ":CONFIDENTIAL"
+  export = "{other}{lines[..at].join("\n")}\n{label}\n{lines[at..].join("\n")}\n{other}"
+  if lines[..at].has("END:VEVENT") {
+    expect slice_export(export) fails content.Problem { .. }
+  } else {
+    expect slice_export(export) == slice_export(other + calendar.replace(shared, "") + other)
+  }
+
+  expect slice_export(export.replace("CONFIDENTIAL", "PUBLIC"))
+    == slice_export(other + calendar + other)
+}
