@@ -23,7 +23,8 @@
 
 ## Other rules
 What's shown:
-- A private label is a `CLASS` or an `X-CALENDARSERVER-ACCESS` other than `PUBLIC`.
+- A private label is a `CLASS` or an `X-CALENDARSERVER-ACCESS` other than `PUBLIC`. One on a `VCALENDAR`
+  covers all of its events, and is refused if it comes after any of them.
 - An exception has only its own attendees, details and length. If it doesn't list the client, it's private.
 - A private label on a change to "this and all later" occurrences also covers the later exceptions, even
   if the series is missing.

@@ -1,6 +1,7 @@
 // Puts an export's lines together into its components, such as events and time zones, and hands
 // them over one at a time.
 import ./content { Problem, Property }
+import ./privacy { has_private_label }
 
 // `parts` are the components directly inside this one, such as an event's alarms.
 pub data Component {
@@ -37,6 +38,8 @@ pub type Reader {
   unfolded_from: Int = 1,   // The number of the line on which `unfolded` began.
   open: List<Component> = [],
   has_seen_calendar: Bool = false,
+  calendar_label: Property? = none,  // A private label on the open calendar.
+  calendar_has_events: Bool = false,
 }
 
 pub fn Reader.new() -> Reader { Reader {} }
@@ -83,10 +86,23 @@ fn Reader.use_unfolded(edit self) -> Component? {
   match property.name {
     "BEGIN" => @begin(property.value.trim().upper_ascii(), line)
     "END" => return @end(property.value.trim().upper_ascii(), line)
-    else => @open[@open.size - 1].properties.push(property)
+    else => @add_property(property)
   }
 
   none
+}
+
+fn Reader.add_property(edit self, take property: Property) {
+  // Apple's servers label the calendar that an event is in, and not the event.
+  if @open.size == 1 and has_private_label([property]) {
+    if @calendar_has_events {
+      fail property.problem("has to come before the calendar's events")
+    }
+
+    @calendar_label = property
+  }
+
+  @open[@open.size - 1].properties.push(property)
 }
 
 fn Reader.begin(edit self, name: Str, line: Int) {
@@ -94,7 +110,16 @@ fn Reader.begin(edit self, name: Str, line: Int) {
     fail Problem { line, message: "expected END:{@open[@open.size - 1].name}" }
   }
 
-  @open.push(Component { name, line })
+  var component = Component { name, line }
+  if @open.is_empty() {
+    @calendar_label = none
+    @calendar_has_events = false
+  } else if name == "VEVENT" {
+    if @calendar_label is some(label) { component.properties.push(label) }
+    @calendar_has_events = true
+  }
+
+  @open.push(component)
   @has_seen_calendar = true
 }
 
