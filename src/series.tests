@@ -132,3 +132,9 @@ test "a cancellation needs no start of its own" {
   expect week([standup(), "RECURRENCE-ID:20270203T090000Z\nSTATUS:CANCELLED"]) == "Fri09+1 Mon09+1"
   expect week([standup(), "RECURRENCE-ID:20270203T090000Z"]) fails Problem { .. }
 }
+
+test "a private revision of an exception replaces the shared one, even if the series is missing" {
+  id = "RECURRENCE-ID:20270203T090000Z\n{with_ann}"
+  expect week([hour("0203T09", id), "DTSTART:20270203\nSEQUENCE:1\nCLASS:PRIVATE\n{id}"])
+    == "Tue23+24"
+}
