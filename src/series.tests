@@ -138,3 +138,26 @@ test "a private revision of an exception replaces the shared one, even if the se
   expect week([hour("0203T09", id), "DTSTART:20270203\nSEQUENCE:1\nCLASS:PRIVATE\n{id}"])
     == "Tue23+24"
 }
+
+fn any_start_on(date: Str) -> Text {
+  form = each(":#", ":#T070000", ":#T110000Z", ";TZID=America/New_York:#T080000")
+  "DTSTART{form.replace("#", date)}\nDURATION:P1D"
+}
+
+test "without their series, copies are matched by what they replace, wherever they were moved" {
+  names = each(
+    [":20270203", ":20270203T090000Z"],
+    [":20270203", ":20270202T230000Z"],
+    [";TZID=Asia/Tokyo:20270203T180000", ":20270203T090000Z"],
+    [";TZID=Asia/Tokyo:20270203T180000", ":20270203T180000"],
+  )
+  earlier = "{any_start_on("20270202")}\nRECURRENCE-ID{names[each(0, 1)]}\n{with_ann}"
+  later = "{any_start_on("20270204")}\nRECURRENCE-ID{names[each(0, 1)]}\nSEQUENCE:1"
+  expect week([earlier, later]) == week([later])
+}
+
+test "without their series, exceptions to different occurrences all count" {
+  names: List<Str> = ["20270203T090000Z", "20270203T150000Z", "20270204"]
+  start = any_start_on("20270202")
+  expect week(names.map(name => "{start}\nRECURRENCE-ID:{name}")).words().count() == 3
+}
