@@ -2,7 +2,7 @@
 import ./event { Event, latest }
 import ./occurrence { Occurrence }
 import ./time_zone { TimeZone }
-import ./times { Instant, Stamp }
+import ./times { Frame, Instant, Stamp, day_of, day_seconds }
 import ./zoned_event { Start, ZonedEvent }
 import ./zones { Zones }
 
@@ -135,18 +135,43 @@ fn by_planned_start(
     }
   }
 
+  missing = MissingSeries(events.filter_map(event => event.replaces))
   var copies = Map<Instant, List<Event>>()
   for event in events {
     replaced = event.replaces else continue
-    planned = match main {
-      some(series) => series.named_start(replaced, edit zones)
-      none => ZonedEvent(event, edit zones, home).named_start(replaced, edit zones)
+    planned_at = match main {
+      some(series) => series.named_start(replaced, edit zones).at
+      none => missing.named_start(replaced, event.line, edit zones, home)
     }
 
-    copies.get_or_insert(planned.at, []).push(event)
+    copies.get_or_insert(planned_at, []).push(event)
   }
 
   copies
+}
+
+// What RECURRENCE-IDs tell of a series that the export doesn't have: the days that are named by
+// a date, and its zone. An exception's own start tells nothing, since it may have been moved.
+data MissingSeries { dates: Set<Int>, frame: Frame }
+
+fn MissingSeries.new(names: [Stamp]) -> MissingSeries {
+  MissingSeries {
+    dates: Set.of(names.filter(name => name.frame is :date).map(name => day_of(name.wall))),
+    frame: names.first_where(name => name.frame is :zoned(_))?.frame else :floating,
+  }
+}
+
+fn MissingSeries.named_start(
+  self,
+  stamp: Stamp,
+  line: Int,
+  edit zones: Zones,
+  home: TimeZone,
+) -> Instant {
+  day = home.named_day(stamp)
+  if @dates.has(day) { return home.instant(day * day_seconds) }
+  zone = zones.of(if stamp.frame is :floating { @frame } else { stamp.frame }, line) else home
+  zone.instant(stamp.wall)
 }
 
 // A RECURRENCE-ID in another zone or form than the series' start is left to the tests.

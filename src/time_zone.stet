@@ -27,6 +27,14 @@ pub fn TimeZone.instant(self, wall: Wall) -> Instant {
   wall - (shown - moment).seconds()
 }
 
+// The day that a stamp stands for, where only its day counts. The first or the last second of a
+// local day may be given in UTC, where the date differs.
+pub fn TimeZone.named_day(self, stamp: Stamp) -> Int {
+  local = @wall(stamp.wall)
+  is_edge_of_day = stamp.frame is :utc and second_of(local + 1) <= 1
+  day_of(if is_edge_of_day { local } else { stamp.wall })
+}
+
 // Whether this time on the wall clock means this instant.
 pub spec fn TimeZone.reads(self, wall: Int, instant: Int) -> Bool {
   Int.min_value() <= wall <= Int.max_value()

@@ -62,10 +62,7 @@ pub fn ZonedEvent.named_start(self, stamp: Stamp, edit zones: Zones) -> Start {
     return @resolve(stamp, edit zones)
   }
 
-  // The first or the last second of a local day may be given in UTC, where the date differs.
-  local = @zone.wall(stamp.wall)
-  is_edge_of_day = stamp.frame is :utc and second_of(local + 1) <= 1
-  @start_on(day_of(if is_edge_of_day { local } else { stamp.wall }))
+  @start_on(@zone.named_day(stamp))
 }
 
 // Whether a stamp names an occurrence as RFC 5545 asks: like the event's start, on some day.
