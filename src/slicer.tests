@@ -163,3 +163,9 @@ test "wherever a label stands, it hides just its own events, or the export is re
   expect slice_export(export.replace("CONFIDENTIAL", "PUBLIC"))
     == slice_export(other + calendar + other)
 }
+
+test "a rule with positions doesn't tell of a month outside the window" {
+  rule = "RRULE:FREQ=MONTHLY;BYMONTH=4,10;BYDAY=MO;BYSETPOS=1,-1"
+  expect slice(["DTSTART:20200101\n{rule}"])
+    .contains("RRULE:FREQ=MONTHLY;COUNT=2;BYMONTH=10;BYDAY=MO;BYSETPOS=1,-1\r\n")
+}
