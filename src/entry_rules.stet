@@ -156,12 +156,13 @@ spec fn states_length(
   length.written() returns _ and property == Property { name: "DURATION", value: length.written() }
 }
 
-// Whether this RRULE, started on the first of these days, falls on them all and on no other.
+// Whether this RRULE, started on the first of these days, falls on them all and tells of no other.
 spec fn falls_just_on(property: Property, days: [DayNumber]) -> Bool {
   first = days.first() else return false
   count = Size.of(days.size) else return false
   any pattern: Pattern {
     is_counted_rule(property, pattern, count)
+      and pattern.needs_every_item_for(days)
       and every day: DayNumber { pattern.occurs(first, count, day) == days.has(day) }
   }
 }

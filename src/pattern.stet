@@ -229,12 +229,15 @@ spec fn Pattern.lists_name(self, day: DayNumber) -> Bool {
     and (@weekdays.is_empty() or any weekday in @weekdays { is_weekday(weekday, by_year, day) })
 }
 
-spec fn Pattern.needs_every_item_for(self, days: [DayNumber]) -> Bool {
+// Whether every month, date and weekday that's listed is that of one of these days. Weekdays that
+// positions count among are let off, since "the last working day" names no other date.
+pub spec fn Pattern.needs_every_item_for(self, days: [DayNumber]) -> Bool {
   by_year = @frequency == :yearly and @months.is_empty()
   @months.all(month => days.any(day => is_month(month, day)))
     and @month_days.all(number => days.any(day => is_month_day(number, day)))
     and @year_days.all(number => days.any(day => is_year_day(number, day)))
-    and @weekdays.all(weekday => days.any(day => is_weekday(weekday, by_year, day)))
+    and (not @positions.is_empty()
+      or @weekdays.all(weekday => days.any(day => is_weekday(weekday, by_year, day))))
 }
 
 spec fn is_month(month: Int, day: DayNumber) -> Bool {
