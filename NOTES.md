@@ -52,8 +52,8 @@ What's busy:
 Series:
 - An occurrence leaves its series, and stands alone, if it was planned across the window's edge, was moved
   in from outside, or is private in a shared series or shared in a private one.
-- A trimmed rule drops the days, months and positions that the window doesn't use, except for those that
-  its `BYSETPOS` counts among.
+- A trimmed rule drops the days, months and positions that the window doesn't use, except for weekdays that
+  its `BYSETPOS` counts among. If it would then choose other days, its occurrences stand alone.
 - No rule is written for a single busy block, or if every occurrence in the window was changed.
 - An event's start is its first occurrence, even on a day that its rule doesn't choose.
 - Yearly rules, `RDATE` and `RANGE=THISANDFUTURE` work too. Such a change moves later occurrences by the

@@ -46,9 +46,10 @@ before they're turned into text. They cover the runs that give a slice.
   seconds of the window, and has nothing outside it. No occurrence gets another's details, and no series
   is left both private and shared. That every occurrence was found is only tested.
 - **New starts and counts.** The rule that's written, with its narrowed lists, its new start and its count,
-  falls on the original's days from the first that's kept to the last, and on no others. Unless it has a
-  `BYSETPOS`, it names no month or day that it doesn't use. Both rules are read by the same code, so that
-  other calendars read them that way is only tested.
+  falls on the original's days from the first that's kept to the last, and on no others. It names no month
+  or date that it doesn't use, and no such weekday unless it has a `BYSETPOS`. The days of a rule with a
+  `BYSETPOS` are checked on every run, and if they differ its occurrences stand alone. Both rules are read
+  by the same code, so that other calendars read them that way is only tested.
 - **What's written.** Each event that repeats, or comes within a day of the window, is sliced with its
   exceptions. The slice has events for just what trimming left, the zones that they need, and a fixed
   heading. An all-day event is written with the days that its ends are in. That those ends are the

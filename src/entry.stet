@@ -9,10 +9,10 @@ import ./components { Component }
 import ./content { Property }
 import ./event { Event }
 import ./occurrence { Occurrence }
-import ./pattern { Pattern, part_of_a_run, trimmed_rule_has_the_days }
+import ./pattern { Pattern, trimmed_rule_has_the_days }
 import ./privacy { Details }
 import ./rule { counted_rule, is_counted_rule }
-import ./schedule { Schedule, Turn, kept_run }
+import ./schedule { Schedule, Turn }
 import ./series { Repetition, Series }
 import ./time_zone { TimeZone }
 import ./times { Frame, Instant, Span, Stamp }
@@ -24,11 +24,12 @@ pub data Entry { start: Instant, events: List<Component>, zone: Component? = non
 pub fn entries_of(series: Series, window: Span, home: TimeZone) -> List<Entry> {
   proved require series.follows_its_rule()
 
-  spec left = series.schedule.trimmed(window)
+  spec trimmed = series.trimmed(window)
+  spec left = trimmed.schedule
   claim result.size == left.singles.size + if left.turns.is_empty() { 0 } else { 1 }
   claim every index, single in left.singles { result[index].states_single(single, home) }
   claim if not left.turns.is_empty() {
-    series.repetition is some(repetition)
+    trimmed.repetition is some(repetition)
       and result[left.singles.size].states_run(left.turns, repetition, window, home)
   }
 
@@ -44,12 +45,11 @@ pub fn entries_of(series: Series, window: Span, home: TimeZone) -> List<Entry> {
     shared_details_are_quoted(series, left, sources, entry)
   }
 
-  shown = series.schedule.trimmed(window)
+  Series { schedule: shown, repetition: restated } = series.trimmed(window)
   var entries = shown.singles.map(single => Entry.single(single, home))
   prove every entry in entries { entry.is_only_busy() or entry.shares_only(shown) }
   if not shown.turns.is_empty() {
-    repetition = series.repetition else panic("turns come from a rule")
-    proof trimmed_turns_follow_the_rule(series.schedule, repetition, window)
+    repetition = restated else panic("turns come from a rule")
     prove any turn in shown.turns {
       shown.has(turn.planned) and turn.planned.details == shown.turns[0].planned.details
     }
@@ -78,7 +78,10 @@ fn Entry.single(occurrence: Occurrence, home: TimeZone) -> Entry {
 fn Entry.repeating(turns: [Turn], repetition: Repetition, window: Span, home: TimeZone) -> Entry {
   require not turns.is_empty()
 
-  claim if repetition.plans(turns) { result.states_run(turns, repetition, window, home) }
+  claim if repetition.plans(turns)
+      and repetition.pattern.is_fitted_to(turns.map(turn => turn.day)) {
+    result.states_run(turns, repetition, window, home)
+  }
 
   spec is_private = turns.all(turn => turn.planned.details is none and turn.actual?.details is none)
   claim if is_private { result.is_only_busy() }
@@ -129,16 +132,15 @@ fn rule_for(days: [DayNumber], pattern: Pattern) -> Property {
   require not days.is_empty()
 
   claim is_bare_time(result)
-  claim if pattern.has_run(days[0], days) { falls_just_on(result, days) }
+  claim if pattern.is_fitted_to(days) { falls_just_on(result, days) }
 
-  narrowed = pattern.narrowed_to(days)
   prove every day: DayNumber {
-    if pattern.has_run(days[0], days) { narrowed.occurs(days[0], days.size, day) == days.has(day) }
+    if pattern.has_run(days[0], days) { pattern.occurs(days[0], days.size, day) == days.has(day) }
   } by {
     trimmed_rule_has_the_days(pattern, days[0], days, day)
   }
 
-  counted_rule(narrowed, days.size)
+  counted_rule(pattern, days.size)
 }
 
 // A digest of all that the entry shows.

@@ -195,18 +195,6 @@ spec fn states_change(event: Component, turn: Turn, start: Stamp, home: TimeZone
     and names_turn(event.properties[2], "RECURRENCE-ID", start, turn.day)
 }
 
-proof fn trimmed_turns_follow_the_rule(schedule: Schedule, repetition: Repetition, window: Span) {
-  require repetition.plans(schedule.turns)
-  claim repetition.plans(schedule.trimmed(window).turns)
-
-  (first, end) = kept_run(schedule.turns, window)
-  days = schedule.turns.map(turn => turn.day)
-  if first < end {
-    part_of_a_run(repetition.pattern, days[0], days, first, end)
-    prove schedule.trimmed(window).turns.map(turn => turn.day) == days[first..end]
-  }
-}
-
 proof fn shared_details_are_quoted(series: Series, left: Schedule, sources: [Event], entry: Entry) {
   require every shown: Occurrence {
     if left.has(shown) and shown.details is some(details) { series.schedule.reveals(details) }

@@ -86,7 +86,32 @@ pub fn Pattern.falls_on(self, start: DayNumber, day: DayNumber) -> Bool {
 
 // Drops the choices that none of these days of the pattern needs. In a window that ends on a
 // Wednesday, a rule for Mondays, Wednesdays and Fridays would otherwise tell of the Fridays.
-pub fn Pattern.narrowed_to(self, days: [DayNumber]) -> Pattern {
+// Returns none if its positions would then choose other days.
+pub fn Pattern.narrowed_to(self, days: [DayNumber]) -> Pattern? {
+  require not days.is_empty()
+
+  claim if @has_run(days[0], days) and result is some(narrowed) {
+    narrowed.is_fitted_to(days) and narrowed.has_the_form_of(self)
+  }
+
+  claim if @positions.is_empty() { result is not none }
+
+  if @positions.is_empty() { return @with_items_for(days) }
+  positions = @positions.filter(n => Pattern { ..copy self, positions: [n] }.chooses_any(days))
+  lists = Pattern { ..copy self, positions: [] }
+  prove if @has_run(days[0], days) { @chooses(days[0]) and not positions.is_empty() }
+  prove if @has_run(days[0], days) {
+    every day in days { lists.chooses(day) }
+  }
+
+  narrowed = Pattern { ..lists.with_items_for(days), weekdays: @weekdays, positions }
+  prove if @has_run(days[0], days) { narrowed.needs_every_item_for(days) }
+  if narrowed.days(days[0], none, days[0], days[days.size - 1]) == days { narrowed } else { none }
+}
+
+fn Pattern.with_items_for(self, days: [DayNumber]) -> Pattern {
+  proved require @positions.is_empty()
+
   spec are_chosen = not days.is_empty() and every day in days { @chooses(day) }
 
   // No list is emptied, since a reader would fill it in from the rule's start.
@@ -102,15 +127,9 @@ pub fn Pattern.narrowed_to(self, days: [DayNumber]) -> Pattern {
   }
 
   // Nothing that's left tells only of other days.
-  claim if are_chosen and @positions.is_empty() { result.needs_every_item_for(days) }
+  claim if are_chosen { result.needs_every_item_for(days) }
 
   prove if are_chosen { @chooses(days[0]) and @lists_name(days[0]) }
-
-  // Positions count among the days that the other lists allow, so those lists have to stay.
-  if not @positions.is_empty() {
-    positions = @positions.filter(n => Pattern { ..copy self, positions: [n] }.chooses_any(days))
-    return Pattern { ..self, positions }
-  }
 
   Pattern {
     ..self,
@@ -229,6 +248,11 @@ spec fn Pattern.lists_name(self, day: DayNumber) -> Bool {
     and (@weekdays.is_empty() or any weekday in @weekdays { is_weekday(weekday, by_year, day) })
 }
 
+// Whether the pattern, started on the first of these days, runs through them and names no others.
+pub spec fn Pattern.is_fitted_to(self, days: [DayNumber]) -> Bool {
+  days.first() is some(first) and @has_run(first, days) and @needs_every_item_for(days)
+}
+
 // Whether every month, date and weekday that's listed is that of one of these days. Weekdays that
 // positions count among are let off, since "the last working day" names no other date.
 pub spec fn Pattern.needs_every_item_for(self, days: [DayNumber]) -> Bool {
@@ -315,8 +339,8 @@ pub proof fn restarting_keeps_the_days(
   }
 }
 
-// The rule that's written for a run of days, which has the narrowed pattern, starts on the first of
-// them and counts them, falls on those days and on no others.
+// The rule that's written for a run of days, which starts on the first of them and counts them,
+// falls on those days and on no others.
 pub proof fn trimmed_rule_has_the_days(
   pattern: Pattern,
   start: DayNumber,
@@ -324,7 +348,7 @@ pub proof fn trimmed_rule_has_the_days(
   day: DayNumber,
 ) {
   require not days.is_empty(), pattern.has_run(start, days)
-  claim pattern.narrowed_to(days).occurs(days[0], days.size, day) == days.has(day)
+  claim pattern.occurs(days[0], days.size, day) == days.has(day)
 
   // Its count is the one that `restarting_keeps_the_days` is about.
   spec last = days[days.size - 1]
@@ -332,9 +356,7 @@ pub proof fn trimmed_rule_has_the_days(
     days.size == pattern.times_before(start, last + 1) - pattern.times_before(start, days[0])
   }
 
-  narrowed = pattern.narrowed_to(days)
-  prove narrowed.has_run(days[0], days)
-  counting_gives_the_run(narrowed, days, day)
+  counting_gives_the_run(pattern, days, day)
   run_is_counted(pattern, days, days.size - 1)
   if start <= days[0] {
     restarting_keeps_the_count(pattern, start, days[0], last + 1)

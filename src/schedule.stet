@@ -80,6 +80,13 @@ pub fn Schedule.trimmed(self, window: Span) -> Schedule {
   Schedule { turns, singles }
 }
 
+// The same occurrences, with each of them standing alone.
+pub fn Schedule.without_rule(self) -> Schedule {
+  claim every occurrence: Occurrence { result.has(occurrence) == @has(occurrence) }
+
+  Schedule { singles: @singles + @turns.filter_map(turn => turn.actual) }
+}
+
 pub proof fn busy_time_is_kept(schedule: Schedule, window: Span, at: Instant) {
   claim schedule.trimmed(window).is_busy_at(at)
     == (window.start <= at < window.end and schedule.is_busy_at(at))

@@ -1,15 +1,15 @@
 // Works out the occurrences of one event and its exceptions, in and around the window.
-part series_rules
+part series_rules, series_trimming
 
 import time { DayNumber }
 import ./content { Problem, Property }
 import ./event { AddedDate, Event, latest }
 import ./exceptions { Exceptions }
 import ./occurrence { Occurrence }
-import ./pattern { Pattern, nearest_day }
+import ./pattern { Pattern, nearest_day, part_of_a_run }
 import ./privacy { Details }
 import ./rule { Rule }
-import ./schedule { Schedule, Turn }
+import ./schedule { Schedule, Turn, kept_run }
 import ./time_zone { TimeZone }
 import ./times { Instant, Length, Span, Stamp, day_of, day_seconds }
 import ./zoned_event { Start, ZonedEvent }

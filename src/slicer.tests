@@ -169,3 +169,14 @@ test "a rule with positions doesn't tell of a month outside the window" {
   expect slice(["DTSTART:20200101\n{rule}"])
     .contains("RRULE:FREQ=MONTHLY;COUNT=2;BYMONTH=10;BYDAY=MO;BYSETPOS=1,-1\r\n")
 }
+
+test "occurrences stand alone if their positions count dates outside the window" {
+  lists = each("BYYEARDAY=1,277,298;BYSETPOS=2,3", "BYMONTH=4,10;BYMONTHDAY=4,25;BYSETPOS=3,4")
+  expect slice(["DTSTART:20200101\nRRULE:FREQ=YEARLY;{lists}"])
+    == slice(["DTSTART:20271004", "DTSTART:20271025"])
+}
+
+test "a month's last working day is still written as that" {
+  lists = "BYDAY=MO,TU,WE,TH,FR;BYSETPOS=-1"
+  expect slice(["DTSTART:20200101\nRRULE:FREQ=MONTHLY;{lists}\n{shared}"]).contains(lists)
+}
