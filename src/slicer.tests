@@ -180,3 +180,9 @@ test "a month's last working day is still written as that" {
   lists = "BYDAY=MO,TU,WE,TH,FR;BYSETPOS=-1"
   expect slice(["DTSTART:20200101\nRRULE:FREQ=MONTHLY;{lists}\n{shared}"]).contains(lists)
 }
+
+test "a private series doesn't tell where it is by its offset" {
+  weekly = "DTSTART;TZID=Asia/Kathmandu:20270104T150000\nDURATION:PT1H\nRRULE:FREQ=WEEKLY"
+  expect not slice([weekly]).contains("+0545")
+  expect slice([weekly]).contains("RRULE:FREQ=WEEKLY;COUNT=4;BYDAY=MO\r\n")
+}
