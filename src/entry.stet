@@ -33,6 +33,11 @@ pub fn entries_of(series: Series, window: Span, home: TimeZone) -> List<Entry> {
       and result[left.singles.size].states_run(left.turns, repetition, window, home)
   }
 
+  // A private series tells of no zone but the owner's.
+  claim if left.turns.first() is some(turn) and turn.planned.details is none {
+    any frame: Frame { defines(result[left.singles.size].zone, frame, home, window) }
+  }
+
   // Whatever isn't a bare busy block has only the details of an occurrence in the window.
   claim every entry in result { entry.is_only_busy() or entry.shares_only(left) }
   claim every sources: List<Event> {
