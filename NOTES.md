@@ -35,7 +35,8 @@ What's shown:
 - UIDs are new, so a slice never overwrites the client's own copy of a meeting. They and the order of
   events come from what's shown, and `DTSTAMP` is the window's start. A later slice should therefore
   replace an earlier one, and not be imported on top of it.
-- Events that don't repeat are written in UTC. A private series keeps its zone's offsets, but not its name.
+- Events that don't repeat are written in UTC. A private series is written with the offsets of the owner's
+  zone, or in UTC. If its days and its time of day fit neither, its occurrences stand alone.
 
 What's busy:
 - Every event is busy unless it's canceled or `TRANSP:TRANSPARENT`, even if it's tentative, declined or

@@ -55,10 +55,10 @@ before they're turned into text. They cover the runs that give a slice.
   heading. An all-day event is written with the days that its ends are in. That those ends are the
   owner's midnights is only tested.
 - **Busy blocks.** A private occurrence or series has the title "Busy", times in digits, and perhaps a
-  rule made from numbers and weekdays. Its zone has only offsets, and is called `Zone-` and 12 hex
-  digits. Every other event has only times, and the details of an occurrence in the window. All events
-  also get the window's start as their `DTSTAMP`, and a UID that's made from their own part of the slice
-  and a number.
+  rule made from numbers and weekdays. If it has a zone, that has only your own zone's offsets, and is
+  called `Zone-` and 12 hex digits. Every other event has only times, and the details of an occurrence in
+  the window. All events also get the window's start as their `DTSTAMP`, and a UID that's made from their
+  own part of the slice and a number.
 - That slice is all that's printed, and only after the whole export has been read and sliced.
 
 ## What's only tested

@@ -24,7 +24,7 @@ pub data Entry { start: Instant, events: List<Component>, zone: Component? = non
 pub fn entries_of(series: Series, window: Span, home: TimeZone) -> List<Entry> {
   proved require series.follows_its_rule()
 
-  spec trimmed = series.trimmed(window)
+  spec trimmed = series.trimmed(window, home)
   spec left = trimmed.schedule
   claim result.size == left.singles.size + if left.turns.is_empty() { 0 } else { 1 }
   claim every index, single in left.singles { result[index].states_single(single, home) }
@@ -35,7 +35,7 @@ pub fn entries_of(series: Series, window: Span, home: TimeZone) -> List<Entry> {
 
   // A private series tells of no zone but the owner's.
   claim if left.turns.first() is some(turn) and turn.planned.details is none {
-    any frame: Frame { defines(result[left.singles.size].zone, frame, home, window) }
+    result[left.singles.size].has_no_zone_but(home, window)
   }
 
   // Whatever isn't a bare busy block has only the details of an occurrence in the window.
@@ -50,7 +50,7 @@ pub fn entries_of(series: Series, window: Span, home: TimeZone) -> List<Entry> {
     shared_details_are_quoted(series, left, sources, entry)
   }
 
-  Series { schedule: shown, repetition: restated } = series.trimmed(window)
+  Series { schedule: shown, repetition: restated } = series.trimmed(window, home)
   var entries = shown.singles.map(single => Entry.single(single, home))
   prove every entry in entries { entry.is_only_busy() or entry.shares_only(shown) }
   if not shown.turns.is_empty() {
@@ -59,7 +59,21 @@ pub fn entries_of(series: Series, window: Span, home: TimeZone) -> List<Entry> {
       shown.has(turn.planned) and turn.planned.details == shown.turns[0].planned.details
     }
 
-    entries.push(Entry.repeating(shown.turns, repetition, window, home))
+    prove every turn in shown.turns {
+      (turn.planned.details is none) == (shown.turns[0].planned.details is none)
+        and if turn.actual is some(actual) {
+          shown.has(actual) and (actual.details is none) == (turn.planned.details is none)
+        }
+    }
+
+    run = Entry.repeating(shown.turns, repetition, window, home)
+    prove if shown.turns[0].planned.details is none {
+      run.is_only_busy()
+    } else {
+      run.shares_only(shown)
+    }
+
+    entries.push(run)
   }
 
   entries
@@ -91,6 +105,8 @@ fn Entry.repeating(turns: [Turn], repetition: Repetition, window: Span, home: Ti
   spec is_private = turns.all(turn => turn.planned.details is none and turn.actual?.details is none)
   claim if is_private { result.is_only_busy() }
 
+  claim result.has_no_zone_but(repetition.zone, window)
+  claim if repetition.start.frame is :utc { result.zone is none }
   claim if result.zone is some(zone) { has_only_offsets(zone) }
   claim result.events.size > 0
     and (turns[0].planned.details is none or shares(result.events[0], turns[0].planned))

@@ -7,6 +7,12 @@ pub spec fn Entry.is_only_busy(self) -> Bool {
     and if @zone is some(zone) { is_bare_zone(zone) }
 }
 
+spec fn Entry.has_no_zone_but(self, zone: TimeZone, window: Span) -> Bool {
+  @zone is none or any name: Text {
+    zone.definition(name, window) returns _ and @zone == zone.definition(name, window)
+  }
+}
+
 // Whether each event has only times, and the details of one of the schedule's occurrences.
 pub spec fn Entry.shares_only(self, schedule: Schedule) -> Bool {
   (if @zone is some(zone) { has_only_offsets(zone) }) and every event in @events {

@@ -11,7 +11,7 @@ import ./privacy { Details }
 import ./rule { Rule }
 import ./schedule { Schedule, Turn, kept_run }
 import ./time_zone { TimeZone }
-import ./times { Instant, Length, Span, Stamp, day_of, day_seconds }
+import ./times { Frame, Instant, Length, Span, Stamp, day_of, day_seconds }
 import ./zoned_event { Start, ZonedEvent }
 import ./zones { Zones }
 

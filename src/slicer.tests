@@ -186,3 +186,10 @@ test "a private series doesn't tell where it is by its offset" {
   expect not slice([weekly]).contains("+0545")
   expect slice([weekly]).contains("RRULE:FREQ=WEEKLY;COUNT=4;BYDAY=MO\r\n")
 }
+
+test "a private series is written in UTC, or as single blocks, if the owner's clock doesn't fit" {
+  daily = "DURATION:PT1H\nRRULE:FREQ=DAILY;COUNT=2\nDTSTART"
+  expect slice(["{daily};TZID=Asia/Tokyo:20271030T180000"]) == slice(["{daily}:20271030T090000Z"])
+  expect slice(["{daily};TZID=Asia/Tokyo:20271005T060000"])
+    == slice(["DTSTART:20271004T210000Z\nDURATION:PT1H\nRDATE:20271005"])
+}
