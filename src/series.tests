@@ -161,3 +161,11 @@ test "without their series, exceptions to different occurrences all count" {
   start = any_start_on("20270202")
   expect week(names.map(name => "{start}\nRECURRENCE-ID:{name}")).words().count() == 3
 }
+
+test "a lasting change that ends before it starts doesn't wipe out the rest of its series" {
+  change = "RECURRENCE-ID;RANGE=THISANDFUTURE:20270111T090000Z"
+  expect week([
+    standup(),
+    "{change}\nDTSTART:20270111T220000Z\nDTEND:20270111T020000Z",
+  ]) fails Problem { .. }
+}
