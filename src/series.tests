@@ -169,3 +169,25 @@ test "a lasting change that ends before it starts doesn't wipe out the rest of i
     "{change}\nDTSTART:20270111T220000Z\nDTEND:20270111T020000Z",
   ]) fails Problem { .. }
 }
+
+// Events that give February 3 an occurrence from 9:00 until this hour, in each way that there is.
+fn ending_at(end_hour: Str) -> List<Text> {
+  day = each("0203", "0103", "0303")
+  times = "DTSTART:2027{day}T090000Z\nDTEND:2027{day}T{end_hour}0000Z"
+  period = "RDATE;VALUE=PERIOD:20270203T090000Z/20270203T{end_hour}0000Z"
+  (monthly, name) = ("RRULE:FREQ=MONTHLY", "RECURRENCE-ID;RANGE=THISANDFUTURE:20270103T090000Z")
+  var ways: List<List<Text>> = [["{times}\nRDATE:20270203T090000Z"], [hour("{day}T09", period)]]
+  if day != "0303" {
+    ways.append([["{times}\n{monthly}"], [hour("0103T09", monthly), "{times}\n{name}"]])
+  }
+
+  each(ways)
+}
+
+test "however an occurrence gets its length, it's refused exactly if that's negative" {
+  if each(true, false) {
+    expect week(ending_at("11")) == "Wed09+2"
+  } else {
+    expect week(ending_at("07")) fails Problem { message: "this event ends before it starts", .. }
+  }
+}
