@@ -137,12 +137,15 @@ fn with_exceptions(
   series
 }
 
-// Refuses an event that ends before it starts, if it could matter what was meant.
 fn check_length(zoned: ZonedEvent, window: Span) {
-  span = zoned.occurrence(zoned.first_start()).span
-  if span.end < min(span.start, window.end)
-      and (span.start >= window.start or zoned.event.repeats()) {
-    fail Problem { line: zoned.event.line, message: "this event ends before it starts" }
+  has_later_ones = zoned.event.repeats() or zoned.event.timing.changes_later_ones
+  check_span(zoned.occurrence(zoned.first_start()).span, zoned.event.line, window, has_later_ones)
+}
+
+// Refuses an occurrence that ends before it starts, if it could matter what was meant.
+fn check_span(span: Span, line: Int, window: Span, has_later_ones: Bool = false) {
+  if span.end < min(span.start, window.end) and (span.start >= window.start or has_later_ones) {
+    fail Problem { line, message: "this event ends before it starts" }
   }
 }
 
@@ -197,7 +200,11 @@ fn planned_series(
       continue
     }
 
-    if exceptions.applied(start, planned) is some(actual) { series.schedule.singles.push(actual) }
+    if exceptions.applied(start, planned) is some(actual) {
+      check_span(actual.span, main.event.line, window)
+      series.schedule.singles.push(actual)
+    }
+
     listed.add(start.at)
   }
 
