@@ -191,3 +191,9 @@ test "however an occurrence gets its length, it's refused exactly if that's nega
     expect week(ending_at("07")) fails Problem { message: "this event ends before it starts", .. }
   }
 }
+
+test "a series that became daily isn't sliced by its old rule" {
+  expect week([standup(), moved_for_good("0111T09", "0111T09", "RRULE:FREQ=DAILY")]) fails Problem {
+    ..,
+  }
+}
