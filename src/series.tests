@@ -197,3 +197,14 @@ test "a series that became daily isn't sliced by its old rule" {
     ..,
   }
 }
+
+test "a lasting change may copy its series' rule and dates, and is refused if it has others" {
+  line = each("RRULE:FREQ=DAILY", "RDATE:20270202T090000Z", "EXDATE:20270203T090000Z")
+  (plain, change) =
+    (moved_for_good("0104T09", "0104T10"), moved_for_good("0104T09", "0104T10", line))
+  expect week([hour("0104T09", line), change]) == week([hour("0104T09", line), plain])
+  expect week([standup(), "{change}\nSTATUS:CANCELLED"]) == ""
+
+  series: List<Text> = each([], [hour("0104T09")], [standup()])
+  expect week(series + [change]) fails Problem { .. }
+}
