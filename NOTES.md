@@ -8,9 +8,9 @@
 - **Does a public label alone show an event to the client?** No, since that would reveal other
   business. The client also has to be an attendee or the organizer.
 - **Can an exception be public in a series that's labeled private?** No. The series' label wins.
-- **What does an exception's own `RRULE`, `RDATE` or `EXDATE` mean?** RFC 5545 doesn't say. They're taken
-  for copies of the series' and ignored. If an export used one to change the rule for "this and all
-  later" occurrences, the slice would follow the old rule.
+- **What does an exception's own `RRULE`, `RDATE` or `EXDATE` mean?** RFC 5545 doesn't say. On an exception
+  for one occurrence, they're ignored. On one for "this and all later" occurrences, they're refused unless
+  they're copies of the series'. They could instead start a new series there.
 
 ## Rules that must always hold
 1. Inside the window, I'm busy in the slice exactly when I'm busy in my calendar.

@@ -123,6 +123,7 @@ fn with_exceptions(
 
     if exception.event.timing.is_canceled { continue }
     check_length(exception, window)
+    check_repetition(exception.event, main)
     if not turn_starts.has(planned_at) {
       series.schedule.singles.push(exception.occurrence(exception.first_start()))
     }
@@ -135,6 +136,25 @@ fn with_exceptions(
   }
 
   series
+}
+
+// RFC 5545 doesn't say what a lasting change's own rule or dates mean, so they have to be copies.
+fn check_repetition(exception: Event, main: ZonedEvent?) {
+  own = exception.timing
+  if not own.changes_later_ones { return }
+  is_copied = match main {
+    some(series) => (own.rule is none or own.rule == series.event.timing.rule)
+      and own.added.all(date => series.event.timing.added.has(date))
+      and own.removed.all(date => series.event.timing.removed.has(date))
+    none => not exception.repeats() and own.removed.is_empty()
+  }
+
+  if not is_copied {
+    fail Problem {
+      line: exception.line,
+      message: "can't follow a change to a series' rule or dates",
+    }
+  }
 }
 
 fn check_length(zoned: ZonedEvent, window: Span) {
