@@ -193,3 +193,8 @@ test "a private series is written in UTC, or as single blocks, if the owner's cl
   expect slice(["{daily};TZID=Asia/Tokyo:20271005T060000"])
     == slice(["DTSTART:20271004T210000Z\nDURATION:PT1H\nRDATE:20271005"])
 }
+
+test "a day that's added in UTC has 24 hours, even if its event's clocks go back" {
+  event = "DTSTART;TZID=Europe/Paris:20270101T090000\nRDATE;VALUE=PERIOD:20271030T120000Z/P1D"
+  expect outline([event]) == ["DTSTART:20271030T120000Z DTEND:20271031T120000Z SUMMARY:Busy"]
+}
