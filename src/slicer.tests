@@ -198,3 +198,12 @@ test "a day that's added in UTC has 24 hours, even if its event's clocks go back
   event = "DTSTART;TZID=Europe/Paris:20270101T090000\nRDATE;VALUE=PERIOD:20271030T120000Z/P1D"
   expect outline([event]) == ["DTSTART:20271030T120000Z DTEND:20271031T120000Z SUMMARY:Busy"]
 }
+
+test "an added period takes the same time as an event of its own would" {
+  forms: List<Str> = [":#Z", ";TZID=Europe/Paris:#", ";TZID=Australia/Sydney:#"]
+  first = each(forms + [":#"]).replace("#", "20270101T090000")
+  start = each(forms).replace("#", each("20271002T120000", "20271003T023000", "20271030T023000"))
+  length = each("PT30H", "P1D", "P1DT2H", "P1W", "P2000000000W")
+  expect slice(["DTSTART{first}\nRDATE;VALUE=PERIOD{start}/{length}"])
+    == slice(["DTSTART{start}\nDURATION:{length}"])
+}
