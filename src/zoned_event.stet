@@ -22,7 +22,13 @@ pub fn ZonedEvent.new(take event: Event, edit zones: Zones, home: TimeZone) -> Z
 
 fn ZonedEvent.length_of(self, start: Stamp, ending: Ending, edit zones: Zones) -> Length {
   match ending {
-    :after(length) => length
+    :after(length) if length.days == 0 or start.frame == @event.timing.start.frame => length
+    // Days are counted on the clock that they start by.
+    :after(length) => {
+      zone = zones.of(start.frame, @event.line) else return length
+      end = zone.instant(start.wall + length.days * day_seconds) + length.seconds
+      Length { seconds: end - zone.instant(start.wall) }
+    }
     :at(end) if start.frame is :date and second_of(end.wall) == 0 => Length {
       days: day_of(end.wall - start.wall),
     }
