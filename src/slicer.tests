@@ -207,3 +207,8 @@ test "an added period takes the same time as an event of its own would" {
   expect slice(["DTSTART{first}\nRDATE;VALUE=PERIOD{start}/{length}"])
     == slice(["DTSTART{start}\nDURATION:{length}"])
 }
+
+test "a series that became all-day takes the whole day of an added time too" {
+  change = "UID:1\nRECURRENCE-ID;RANGE=THISANDFUTURE:20270111T090000Z\nDTSTART:20270111"
+  expect slice(["{mondays};COUNT=2\nRDATE:20271006T150000Z", change]) == slice(["DTSTART:20271006"])
+}
