@@ -205,6 +205,14 @@ pub fn Exceptions.applied(self, start: Start, planned: Occurrence?) -> Occurrenc
     none => result == planned
   }
 
+  // Whatever an all-day lasting change governs is all-day too.
+  claim if not @by_start.has(start.at)
+      and @lasting.last_where(change => change.from < start.at) is some(change)
+      and change.exception.takes_whole_days()
+      and result is some(actual) {
+    actual.is_all_day
+  }
+
   if @by_start.get(start.at) is some(own) { return unless_canceled(own, own.first_start()) }
   if planned is none { return none }
   change = @lasting.last_where(change => change.from < start.at) else return planned

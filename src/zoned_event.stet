@@ -78,6 +78,14 @@ pub spec fn ZonedEvent.is_own_form(self, stamp: Stamp) -> Bool {
     and stamp.wall.floor_mod(day_seconds) == start.wall.floor_mod(day_seconds)
 }
 
+pub spec fn ZonedEvent.takes_whole_days(self) -> Bool {
+  start = @event.timing.start
+  start.frame is :date
+    and start.wall.floor_mod(86_400) == 0
+    and @length.days > 0
+    and @length.seconds == 0
+}
+
 pub fn ZonedEvent.occurrence(self, start: Start) -> Occurrence { @lasting(start, @length) }
 
 // Whether this is the occurrence at the event's own start.
