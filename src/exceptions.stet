@@ -192,6 +192,15 @@ fn LastingChange.new(from: Instant, exception: ZonedEvent, series: ZonedEvent) -
   LastingChange { from, shift, exception: ZonedEvent { ..exception, zone: series.zone } }
 }
 
+fn LastingChange.moved(self, planned: Start) -> Start {
+  if @exception.event.timing.start.frame is :date {
+    // The shift went back to a midnight, so rounding it up gives the days.
+    return @exception.start_on(day_of(planned.wall) + @shift.ceil_div(day_seconds))
+  }
+
+  @exception.start_at(planned.wall + @shift)
+}
+
 // Returns what became of a planned occurrence, or none if it was canceled. `planned` is none if an
 // EXDATE removed it.
 pub fn Exceptions.applied(self, start: Start, planned: Occurrence?) -> Occurrence? {
@@ -216,7 +225,7 @@ pub fn Exceptions.applied(self, start: Start, planned: Occurrence?) -> Occurrenc
   if @by_start.get(start.at) is some(own) { return unless_canceled(own, own.first_start()) }
   if planned is none { return none }
   change = @lasting.last_where(change => change.from < start.at) else return planned
-  unless_canceled(change.exception, change.exception.start_at(start.wall + change.shift))
+  unless_canceled(change.exception, change.moved(start))
 }
 
 // The exception that decides about the occurrence planned for this instant: its own, or else the
