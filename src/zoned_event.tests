@@ -1,0 +1,27 @@
+import tzdata
+import ./samples { component_of }
+
+fn at(text: Str) -> Int { (Stamp.parse(text) else panic("not a time")).wall }
+fn zone_named(name: Str) -> TimeZone { TimeZone(tzdata.load(name) else panic("it's built in")) }
+fn no_zones() -> Zones { Zones(Span { start: at("20270101"), end: at("20280101") }) }
+
+fn daily_from(start: Str, home: TimeZone) -> ZonedEvent {
+  var zones = no_zones()
+  event = Event.read(component_of("VEVENT", "DTSTART:{start}\nRRULE:FREQ=DAILY"), [])
+  ZonedEvent(event, edit zones, home)
+}
+
+fn ZonedEvent.wall_named_in_utc(self, instant: Instant) -> Wall {
+  var zones = no_zones()
+  @named_start(Stamp { wall: instant, frame: :utc }, edit zones).wall
+}
+
+test "Cairo's day that starts at 1:00 may be named by that instant" {
+  all_day = daily_from("20270101", zone_named("Africa/Cairo"))
+  expect all_day.wall_named_in_utc(at("20270429T220000Z")) == at("20270430")
+}
+
+test "Nuuk's skipped 23:30 was planned for the day before it happens" {
+  late = daily_from("20270101T233000", zone_named("America/Nuuk"))
+  expect late.planned_wall(at("20270328T013000Z")) == at("20270327T233000")
+}
