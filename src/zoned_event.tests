@@ -25,3 +25,22 @@ test "Nuuk's skipped 23:30 was planned for the day before it happens" {
   late = daily_from("20270101T233000", zone_named("America/Nuuk"))
   expect late.planned_wall(at("20270328T013000Z")) == at("20270327T233000")
 }
+
+test "in every zone, an instant leads back to its occurrence when the clocks change" {
+  zone = zone_named(each(tzdata.names()))
+  all_day = daily_from("20270101", zone)
+  timed =
+    ["0000", "0030", "0230", "2300", "2330"].map(time => daily_from("20270101T{time}00", zone))
+  for day in day_of(at("20270101"))..day_of(at("20280101")) {
+    (before, after) = (all_day.start_on(day - 1), all_day.start_on(day + 2))
+    if after.at - before.at == 3 * day_seconds { continue }
+
+    (first, next) = (all_day.start_on(day), all_day.start_on(day + 1))
+    expect all_day.wall_named_in_utc(first.at) == first.wall
+    expect all_day.wall_named_in_utc(next.at - 1) == first.wall
+    for event in timed {
+      start = event.start_on(day)
+      expect event.planned_wall(start.at) == start.wall
+    }
+  }
+}
