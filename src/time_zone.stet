@@ -30,8 +30,12 @@ pub fn TimeZone.instant(self, wall: Wall) -> Instant {
 // The day that a stamp stands for, where only its day counts. The first or the last second of a
 // local day may be given in UTC, where the date differs.
 pub fn TimeZone.named_day(self, stamp: Stamp) -> Int {
+  if stamp.frame is not :utc { return day_of(stamp.wall) }
   local = @wall(stamp.wall)
-  is_edge_of_day = stamp.frame is :utc and second_of(local + 1) <= 1
+
+  // Where the clocks change, a day may start or end at another time.
+  is_edge_of_day =
+    second_of(local + 1) <= 1 or day_of(@wall(stamp.wall - 1)) < day_of(@wall(stamp.wall + 1))
   day_of(if is_edge_of_day { local } else { stamp.wall })
 }
 

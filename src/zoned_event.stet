@@ -54,7 +54,8 @@ pub fn ZonedEvent.first_start(self) -> Start { @start_at(@event.timing.start.wal
 // The time on the wall clock that an occurrence was planned for, even if the clocks skipped it.
 pub fn ZonedEvent.planned_wall(self, at: Instant) -> Wall {
   (first, shown) = (@event.timing.start, @zone.wall(at))
-  starts = @event.timing.added.map(date => date.start) + [first.on(day_of(shown))]
+  day = day_of(shown)  // A skipped time just before midnight is shown on the next day.
+  starts = @event.timing.added.map(date => date.start) + [first.on(day - 1), first.on(day)]
   starts.last_where(start => start.frame == first.frame and @zone.instant(start.wall) == at)?.wall
     else shown
 }
