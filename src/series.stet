@@ -144,8 +144,8 @@ fn check_repetition(exception: Event, main: ZonedEvent?) {
   if not own.changes_later_ones { return }
   is_copied = match main {
     some(series) => (own.rule is none or own.rule == series.event.timing.rule)
-      and own.added.all(date => series.event.timing.added.has(date))
-      and own.removed.all(date => series.event.timing.removed.has(date))
+      and is_subset(own.added, series.event.timing.added)
+      and is_subset(own.removed, series.event.timing.removed)
     none => not exception.repeats() and own.removed.is_empty()
   }
 
@@ -155,6 +155,10 @@ fn check_repetition(exception: Event, main: ZonedEvent?) {
       message: "can't follow a change to a series' rule or dates",
     }
   }
+}
+
+fn is_subset<T: Key + Copy>(part: [T], whole: [T]) -> Bool {
+  part.is_empty() or Set.of(whole).has_all(Set.of(part))
 }
 
 fn check_length(zoned: ZonedEvent, window: Span) {
