@@ -17,6 +17,12 @@ pub fn Component.all(self, name: Str) -> List<Property> {
 
 // Finds a property that may only be given once.
 pub fn Component.one(self, name: Str) -> Property? {
+  claim if succeeds {
+    every property: Property {
+      (result == property) == (@properties.has(property) and property.name == name)
+    }
+  }
+
   var found = @all(name)
   if found.size > 1 { fail found[1].problem("is given twice") }
   found.pop()

@@ -37,6 +37,23 @@ pub fn Event.read(source: Component, clients: [Client]) -> Event {
       and if result.details is some(details) { details.quotes(source.properties) }
   }
 
+  // An event is busy unless it says that it's transparent, and canceled only if it says so.
+  claim if succeeds {
+    result.timing.is_busy != states(source, "TRANSP", "TRANSPARENT")
+      and result.timing.is_canceled == states(source, "STATUS", "CANCELLED")
+  }
+
+  claim if succeeds {
+    (result.replaces is not none) == any id in source.properties { id.name == "RECURRENCE-ID" }
+  }
+
+  claim if succeeds {
+    match source.properties.first_where(property => property.name == "SEQUENCE") {
+      some(sequence) => sequence.value.trim().to_int() == result.revision
+      none => result.revision == 0
+    }
+  }
+
   Event {
     line: source.line,
     revision: read_revision(source),
@@ -160,6 +177,12 @@ pub fn latest(copies: [Event]) -> Event? {
   }
 
   newest
+}
+
+spec fn states(source: Component, name: Str, keyword: Str) -> Bool {
+  any property in source.properties {
+    property.name == name and property.value.trim().equals_no_case_ascii(keyword)
+  }
 }
 
 pub spec fn Event.is_latest_of(self, copies: [Event]) -> Bool {
