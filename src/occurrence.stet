@@ -28,6 +28,11 @@ pub fn Occurrence.clipped(self, window: Span) -> Occurrence? {
       == (window.start <= at < window.end and @is_busy_at(at))
   }
 
+  // A private occurrence shows only as busy time. A shared one inside the window is left as it is.
+  claim if @details is none and result is some(shown) { shown.is_busy_at(shown.span.start) }
+  claim if @details is not none and @is_inside(window) { result == self }
+  claim if result is some(shown) { shown.is_all_day == @is_all_day }
+
   span = Span { start: max(@span.start, window.start), end: min(@span.end, window.end) }
   takes_time = span.start < span.end
   is_shown = if @is_private() {

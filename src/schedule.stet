@@ -116,10 +116,20 @@ pub fn kept_run(turns: [Turn], window: Span) -> (Size, Size) {
     turns[index].actual == turns[index].planned and turns[index].fits(window)
   }
 
+  // It has the window's first two turns, if they're busy and unchanged.
+  claim if turns.find_where(turn => turn.planned.is_inside(window)) is some(at)
+      and at + 1 < turns.size
+      and turns[at].is_plain_in(window)
+      and turns[at + 1].is_plain_in(window) {
+    result.0 == at and at + 1 < result.1
+  }
+
   first =
     turns.find_where(turn => turn.fits(window) and turn.stays_in_series(window)) else return (0, 0)
   var end = first
   for index in first..turns.size {
+    invariant every at in end..index { not turns[at].stays_in_series(window) }
+
     if not turns[index].fits(window) { break }
     if turns[index].stays_in_series(window) { end = index + 1 }
   }
@@ -128,7 +138,13 @@ pub fn kept_run(turns: [Turn], window: Span) -> (Size, Size) {
   if end == first + 1 and turns[first].planned.is_private() { return (0, 0) }
 
   // If every turn was changed, the series' own title and time are only true outside the window.
+  prove every at in first..end { turns[first..end][at - first] == turns[at] }
+  prove every at, turn in turns[first..end] { turn == turns[first + at] and turn.fits(window) }
   if turns[first..end].any(turn => turn.actual == turn.planned) { (first, end) } else { (0, 0) }
+}
+
+spec fn Turn.is_plain_in(self, window: Span) -> Bool {
+  @actual == @planned and @planned.is_inside(window) and @planned.is_busy_at(@planned.span.start)
 }
 
 fn Turn.shown(self, window: Span) -> Occurrence? { (try @actual).clipped(window) }

@@ -11,6 +11,14 @@ pub fn Series.trimmed(self, window: Span, home: TimeZone) -> Series {
     or (result.repetition is some(restated)
       and restated.is_discreet_about(result.schedule.turns, home))
 
+  // A shared series with no BYSETPOS keeps its rule.
+  claim if left.turns.first() is some(turn)
+      and turn.planned.details is not none
+      and @repetition is some(given)
+      and given.pattern.positions.is_empty() {
+    result.schedule == left
+  }
+
   schedule = @schedule.trimmed(window)
   if schedule.turns.is_empty() { return Series { schedule } }
   original = @repetition else panic("turns come from a rule")
