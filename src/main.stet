@@ -54,6 +54,11 @@ fn print_slice(options: Options) {
     any Slicer.finish(_) returned slice { io.printed() == slice.bytes }
   }
 
+  // The slice is for the dates and the clients that were asked for.
+  claim before Slicer.new(from, to, _, clients) {
+    from == options.from and to == options.to and clients == options.clients
+  }
+
   var slicer = Slicer(options.from, options.to, home_zone(options.zone), options.clients)
   io.reader_or_stdin(options.file?.path()).each_line(line => slicer.add_line(line))
   slice = slicer.finish()

@@ -58,8 +58,7 @@ pub fn Series.of(events: [Event], window: Span, edit zones: Zones, home: TimeZon
 
   // Unless the series is canceled, its exceptions are matched and every one of them is obeyed.
   claim if succeeds {
-    (any event in events { event.replaces is none and event.timing.is_canceled })
-      or Exceptions.of(events, _, _, _) returned _
+    is_canceled(events) or Exceptions.of(events, _, _, _) returned _
   }
 
   claim if succeeds {

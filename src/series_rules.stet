@@ -48,6 +48,14 @@ spec fn is_labeled_private(events: [Event]) -> Bool {
   }
 }
 
+spec fn is_canceled(events: [Event]) -> Bool {
+  any main in events {
+    main.replaces is none and main.timing.is_canceled and every other in events {
+      other.replaces is not none or other.revision <= main.revision
+    }
+  }
+}
+
 spec fn Repetition.is_start_of(self, turn: Turn, stamp: Stamp) -> Bool {
   stamp.frame == @start.frame
     and stamp.wall == turn.day * day_seconds + @start.wall.floor_mod(day_seconds)

@@ -24,6 +24,10 @@ type Identity = uid(Text) | line(Int)
 
 // The window has both dates in it, as whole days in the `home` zone.
 pub fn Slicer.new(from: Date, to: Date, take home: TimeZone, take clients: List<Client>) -> Slicer {
+  claim result.clients == old clients and identical(result.home, old home)
+  claim result.home.reads(from.day_number() * 86_400, result.window.start)
+  claim result.home.reads(to.day_number() * 86_400 + 86_400, result.window.end)
+
   window = Span {
     start: home.instant(from.day_number() * day_seconds),
     end: home.instant((to.day_number() + 1) * day_seconds),
@@ -33,6 +37,8 @@ pub fn Slicer.new(from: Date, to: Date, take home: TimeZone, take clients: List<
 }
 
 pub fn Slicer.add_line(edit self, line: [u8]) {
+  claim @window == old @window and @clients == old @clients and identical(@home, old @home)
+
   component = @reader.add_line(line) else return
   match component.name {
     "VTIMEZONE" => @zones.define(component)
