@@ -12,7 +12,8 @@ PATTERNS = [
     "MONTHLY", "MONTHLY;BYMONTHDAY=1,15,31,-2", "MONTHLY;BYDAY=1MO,-1SU,5FR",
     "MONTHLY;BYDAY=MO,TU,WE,TH,FR;BYSETPOS=2,-1", "YEARLY", "YEARLY;BYMONTH=3,4;BYDAY=-1SU",
     "YEARLY;BYYEARDAY=1,70,90,-90,-1", "MONTHLY;BYMONTHDAY=1,2,3,10,11,20;BYDAY=MO,TU,FR",
-    "YEARLY;BYDAY=10MO,14FR,-12TH,-1SU"]
+    "YEARLY;BYDAY=10MO,14FR,-12TH,-1SU", "MONTHLY;BYMONTH=3,4,10;BYDAY=MO,FR;BYSETPOS=1,2,-1",
+    "MONTHLY;BYMONTHDAY=2,9,28,30,31;BYSETPOS=1,-1", "YEARLY;BYMONTH=3,4,10;BYDAY=MO;BYSETPOS=1,4,5,-1,-2"]
 
 
 def periods(start, frequency, interval, week_start):
@@ -110,6 +111,7 @@ def zone_with(name, hours, summer=None):
 
 
 AFTER_FIRST_SATURDAY = "SU;BYMONTHDAY=2,3,4,5,6,7,8"
+BEFORE_LAST_SUNDAY = "SA;BYMONTHDAY=24,25,26,27,28,29,30"
 UTC = zone_with("UTC", 0)
 ZONES = [
     UTC,
@@ -117,5 +119,7 @@ ZONES = [
     zone_with("America/New_York", -5, (-4, (3, "2SU", 2), (11, "1SU", 2))),
     zone_with("America/Santiago", -4, (-3, (9, AFTER_FIRST_SATURDAY, 0), (4, AFTER_FIRST_SATURDAY, 0))),
     zone_with("Australia/Lord_Howe", 10.5, (11, (10, "1SU", 2), (4, "1SU", 2))),
+    zone_with("Asia/Beirut", 2, (3, (3, "-1SU", 0), (10, "-1SU", 0))),
+    zone_with("America/Nuuk", -2, (-1, (3, BEFORE_LAST_SUNDAY, 23), (10, "-1SU", 0))),
     zone_with("Pacific/Kiritimati", 14),
     zone_with("Pacific/Pago_Pago", -11)]
