@@ -11,6 +11,17 @@
 - **What does an exception's own `RRULE`, `RDATE` or `EXDATE` mean?** RFC 5545 doesn't say. On an exception
   for one occurrence, they're ignored. On one for "this and all later" occurrences, they're refused unless
   they're copies of the series'. They could instead start a new series there.
+- **What if an exception names a time that its series never had?** That may be midnight for a 9:00
+  meeting, or a bare date for an `RDATE` at another hour. It counts as an extra occurrence. So the series'
+  own stays on that day, with the series' details, even if the exception is private or canceled. It could
+  instead replace that day's occurrence, or be refused.
+- **Does a later revision of one occurrence undo a change to "this and all later" ones?** Yes, if both
+  name the same occurrence, and that undoes its private label too. The change could instead go on applying
+  to the later ones.
+- **Whose text is shown if copies have the same `SEQUENCE`?** The first's in the export, which may be the
+  older. The latest `DTSTAMP` could decide instead.
+- **Should a broken series that's long over stop the slice?** It does: see "What's refused". Skipping it
+  would spare the user mending the export, but means trusting the end of a series that isn't understood.
 
 ## Rules that must always hold
 1. Inside the window, I'm busy in the slice exactly when I'm busy in my calendar.
@@ -49,6 +60,8 @@ What's busy:
   they take no time.
 - A zone that the export defines comes before the built-in one. A time that the clocks skip or repeat
   has the offset from before the change.
+- The export's own zones are followed for five years past the window. If "this and all later" occurrences
+  were moved in from further away, and are named in another zone, they can be an hour off.
 
 Series:
 - An occurrence leaves its series, and stands alone, if it was planned across the window's edge, was moved
@@ -59,11 +72,13 @@ Series:
 - An event's start is its first occurrence, even on a day that its rule doesn't choose.
 - Yearly rules, `RDATE` and `RANGE=THISANDFUTURE` work too. Such a change moves later occurrences by the
   series' wall clock. If it's all-day, they take the owner's whole days.
-- An `RDATE` with a length of its own replaces the occurrence that starts then, and stands alone.
+- An `RDATE` with a length of its own replaces the occurrence that starts then, and stands alone. Of two
+  that start together, the first counts.
 
 What's refused:
-- An export that's cut short, isn't UTF-8, has a line or a time that can't be read, or has an `EXRULE` or
-  two rules for one event.
-- If its event could touch the window: an unknown time zone, an end before the start, `BYWEEKNO`, or a
-  rule that repeats within a day.
+- An export that's cut short, isn't UTF-8, has a line or a time that can't be read, or has an `EXRULE`, or
+  an event that gives its rule, UID, status or the like twice.
+- An unknown time zone or an end before the start, if its event could touch the window. A series counts
+  even if it's long over.
+- `BYWEEKNO` or a rule that repeats within a day, unless its start or its `UNTIL` rules the window out.
 - A window outside the years 1 to 9998.

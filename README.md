@@ -32,6 +32,8 @@ a wrong argument, or if reading or writing fails. [NOTES.md](NOTES.md) has the f
 The proofs start from an event's properties, once they've been read, and end at the slice's properties,
 before they're turned into text. They cover the runs that give a slice.
 
+- **What's asked for.** The window runs from the midnight that starts `--from` to the one that ends `--to`.
+  An event is busy unless it says that it's transparent, and canceled exactly if it says so.
 - **Who sees what.** An event has details exactly when the client attends or organizes it and it has no
   private label. They're its title, place, description, URL, status, organizer and attendees, word for
   word, with only the parameters that NOTES.md lists. The claims have their own copy of those lists.
@@ -39,7 +41,7 @@ before they're turned into text. They cover the runs that give a slice.
 - **Exceptions.** The latest revision counts, and is private if any copy of it is. A private exception
   stays private, and never borrows its series' details. A private label on the series, or on "this and
   all later" occurrences, covers the exceptions under it. An exception that isn't canceled is among the
-  occurrences, wherever it was moved from, unless a copy of its series is canceled. Which occurrence it
+  occurrences, wherever it was moved from, unless its series is canceled. Which occurrence it
   replaces is proved only for a rule's occurrences, and only if it's named in the same zone and form as
   the series' start.
 - **Trimming.** Given an event's occurrences, what's left after trimming is busy at exactly the same
@@ -48,8 +50,9 @@ before they're turned into text. They cover the runs that give a slice.
 - **New starts and counts.** The rule that's written, with its narrowed lists, its new start and its count,
   falls on the original's days from the first that's kept to the last, and on no others. It names no month
   or date that it doesn't use, and no such weekday unless it has a `BYSETPOS`. The days of a rule with a
-  `BYSETPOS` are checked on every run, and if they differ its occurrences stand alone. Both rules are read
-  by the same code, so that other calendars read them that way is only tested.
+  `BYSETPOS`, and the times of a private series on your clock, are checked on every run, and if they
+  differ the occurrences stand alone. Both rules are read by the same code, so that other calendars read
+  them that way is only tested.
 - **What's written.** Each event that repeats, or comes within a day of the window, is sliced with its
   exceptions. The slice has events for just what trimming left, the zones that they need, and a fixed
   heading. An all-day event is written with the days that its ends are in. That those ends are the
@@ -64,9 +67,11 @@ before they're turned into text. They cover the runs that give a slice.
 ## What's only tested
 
 - Reading and writing the text of lines, times and rules, grouping events by UID, and what's refused.
+- An event's start and length, and that a private label on a calendar reaches its events.
+- Which exceptions are copies of each other, if their series is missing.
 - Which days a rule chooses, where it ends, how far around the window to look, `RDATE`, `EXDATE`, and
   how far a change to "this and all later" occurrences moves them.
-- Time zones, their definitions in the slice, and the window's edges.
+- Time zones, reading `--zone`, and the zones' definitions in the slice.
 - That UIDs differ, and that they, the order of events and a private zone's hex digits tell nothing.
 
 Beside the examples, two tests cover the whole program:
@@ -87,4 +92,5 @@ the program before it printed anything.
 
 ## Speed
 
-An export of 200,000 events (440 MB) takes about a second and 100 MB of memory.
+An export of 200,000 events (440 MB) takes about a second and 100 MB of memory. A rule with a `COUNT`
+is followed from its start, so a yearly one with a `BYSETPOS` that starts in the year 1 can take 15 seconds.
