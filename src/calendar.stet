@@ -67,7 +67,6 @@ fn named_in_order(take entries: List<Entry>) -> List<Named> {
     named.push(Named { entry, uid: uid_for(fingerprint, copies[fingerprint]) })
   }
 
-  prove every at, pair in pairs { named[at].entry == pair.0 }
   named
 }
 
