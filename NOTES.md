@@ -1,16 +1,6 @@
 # Notes
 
 ## Open questions
-- **Must an event's exceptions stand next to it in the export?** The spec says that the filter "reads
-  one event and its exceptions at a time", but real exports scatter them, and a private exception that
-  came late would be too late to hide. So they may stand anywhere. Events are read one at a time, a
-  small record of each is kept, and each is sliced with its exceptions once the input has ended.
-- **Does a public label alone show an event to the client?** No, since that would reveal other
-  business. The client also has to be an attendee or the organizer.
-- **Can an exception be public in a series that's labeled private?** No. The series' label wins.
-- **What does an exception's own `RRULE`, `RDATE` or `EXDATE` mean?** RFC 5545 doesn't say. On an exception
-  for one occurrence, they're ignored. On one for "this and all later" occurrences, they're refused unless
-  they're copies of the series'. They could instead start a new series there.
 - **What if an exception names a time that its series never had?** That may be midnight for a 9:00
   meeting, or a bare date for an `RDATE` at another hour. It counts as an extra occurrence. So the series'
   own stays on that day, with the series' details, even if the exception is private or canceled. It could
@@ -36,6 +26,7 @@
 What's shown:
 - A private label is a `CLASS` or an `X-CALENDARSERVER-ACCESS` other than `PUBLIC`. One on a `VCALENDAR`
   covers all of its events, and is refused if it comes after any of them.
+- A public label alone shows nothing, and a series' private label wins over an exception's public one.
 - An exception has only its own attendees, details and length. If it doesn't list the client, it's private.
 - A private label on a change to "this and all later" occurrences also covers the later exceptions, even
   if the series is missing.
@@ -64,6 +55,9 @@ What's busy:
   were moved in from further away, and are named in another zone, they can be an hour off.
 
 Series:
+- An event's exceptions may stand anywhere in the export.
+- An exception's own `RRULE`, `RDATE` and `EXDATE` are ignored if it's for one occurrence. If it's for "this
+  and all later" ones, they're refused unless they're copies of the series'.
 - An occurrence leaves its series, and stands alone, if it was planned across the window's edge, was moved
   in from outside, or is private in a shared series or shared in a private one.
 - A trimmed rule drops the days, months and positions that the window doesn't use, except for weekdays that
