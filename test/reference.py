@@ -58,10 +58,11 @@ class Series:
             rule, planned = [], [start]
         dates, lengths = self.added_dates(near, planned)
         planned = sorted({*planned, *lengths})
+        self.start, self.planned = start, planned
         nearby = [wall for wall in planned if near - 20 * DAY < wall < horizon]
         changed = rng.sample(nearby, min(len(nearby), rng.randrange(8 if has_rule else 2)))
         removed = changed[:rng.randrange(3)]
-        dates += [self.naming("EXDATE", wall) for wall in removed]
+        dates += [self.meaning("EXDATE", wall) for wall in removed]
         look, self.is_private = self.add(start, rule + dates, rng.random() < 0.15)
 
         shift = timedelta()
@@ -73,8 +74,8 @@ class Series:
                 moved = rng.choice([wall, self.time_on(near + rng.randrange(-20, 50) * DAY)])
                 is_canceled, is_lasting = rng.random() < 0.2, rng.random() < 0.15
                 name = "RECURRENCE-ID" + ";RANGE=THISANDFUTURE" * is_lasting
-                lines = [self.naming(name, wall)] + ["STATUS:CANCELLED"] * is_canceled
-                own_look, is_labeled = self.add(moved, lines, rng.random() < 0.3)
+                lines = ["STATUS:CANCELLED"] * is_canceled
+                own_look, is_labeled = self.add(moved, lines, rng.random() < 0.3, (name, wall))
                 if not is_canceled:
                     self.occurs(moved, own_look)
                 if is_lasting:
@@ -104,6 +105,17 @@ class Series:
             return f"{name}:{self.in_utc(wall)}"
         return self.stamp(name, wall)
 
+    def meaning(self, name, wall):
+        """Names an occurrence by its start, or by a date or a midnight that means it."""
+        midnight = wall.replace(hour=0, minute=0)
+        that_day = [other for other in self.planned if other.date() == wall.date()]
+        names = [self.naming(name, wall)]
+        if wall == min(that_day, key=lambda other: (other.time() != self.start.time(), other)):
+            names.append(f"{name};VALUE=DATE:{wall:%Y%m%d}")
+            if midnight not in that_day:
+                names.append(self.naming(name, midnight))
+        return self.rng.choice(names)
+
     def repeat(self, start, horizon):
         rng = self.rng
         rule = (f"FREQ={rng.choice(PATTERNS)};INTERVAL={rng.choice([1, 1, 2, 3])}"
@@ -131,7 +143,7 @@ class Series:
                 lengths[wall] = {"days": 0, "seconds": seconds}
         return lines, lengths
 
-    def add(self, start, lines, is_labeled):
+    def add(self, start, lines, is_labeled, replaced=None):
         """Adds a VEVENT and some copies of it. Returns its Look, and if it counts as labeled."""
         rng = self.rng
         days = rng.choice([1, 1, 3]) if self.kind == "date" else rng.choice([0, 0, 0, 1])
@@ -153,19 +165,21 @@ class Series:
         revision, is_busy = rng.choice([0, 0, 1, 10]), rng.random() < 0.9
         timing = [self.stamp("DTSTART", start), ending, *lines, *["TRANSP:TRANSPARENT"] * (not is_busy)]
         for each in copies:
-            self.write(revision, timing, title, *each)
+            self.write(revision, replaced, timing, title, *each)
 
         # An earlier revision counts for nothing, whatever it says.
         if revision and rng.random() < 0.6:
             earlier = [self.stamp("DTSTART", start + rng.choice([-35, -1, 0, 2, 35]) * DAY), "DURATION:P1D"]
-            earlier += [line for line in lines if line.startswith(("RECURRENCE-ID", "RRULE"))]
+            earlier += [line for line in lines if line.startswith("RRULE")]
             earlier += ["STATUS:CANCELLED"] * (rng.random() < 0.2)
-            self.write(rng.randrange(revision), earlier, "secret", True, rng.random() < 0.3)
+            self.write(rng.randrange(revision), replaced, earlier, "secret", True, rng.random() < 0.3)
 
         look = Look(days, seconds, title if is_shared else "Busy", is_busy)
         return look, any(has_label for _, has_label in copies)
 
-    def write(self, revision, timing, title, is_invited, is_labeled):
+    def write(self, revision, replaced, timing, title, is_invited, is_labeled):
+        if replaced:
+            timing = timing + [self.meaning(*replaced)]  # Each copy names it in its own way.
         self.lines.append([
             "BEGIN:VEVENT", f"UID:{self.uid}", *[f"SEQUENCE:{revision}"] * (revision > 0), *timing,
             f"SUMMARY:{title}", f"LOCATION:{title}", f"ATTENDEE:mailto:{title}@office.example",
