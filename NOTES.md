@@ -1,10 +1,10 @@
 # Notes
 
 ## Open questions
-- **What if an exception names a time that its series never had?** That may be midnight for a 9:00
-  meeting, or a bare date for an `RDATE` at another hour. It counts as an extra occurrence. So the series'
-  own stays on that day, with the series' details, even if the exception is private or canceled. It could
-  instead replace that day's occurrence, or be refused.
+- **Can a date name an occurrence that an `EXDATE` removed?** Yes, since some exports give both for one
+  occurrence. So if the day also has an added time, a private exception for the date doesn't hide that one.
+- **What does a date or a midnight name if the series is missing?** Its occurrences aren't known. A date is
+  a copy of every exception that names a time on that day, and a midnight is a time like any other.
 - **Does a later revision of one occurrence undo a change to "this and all later" ones?** Yes, if both
   name the same occurrence, and that undoes its private label too. The change could instead go on applying
   to the later ones.
@@ -21,6 +21,7 @@
 5. A private occurrence reveals no title, place or attendee, even within a shared series.
 6. A trimmed rule repeats on the same days of the window as the rule that it came from.
 7. An export that can't be understood gives an error and no slice, never a slice that's wrong.
+8. The slice is the same whether an occurrence is named by its start, or by a date or midnight that means it.
 
 ## Other rules
 What's shown:
@@ -46,7 +47,7 @@ What's busy:
 - Canceling a series cancels its exceptions too.
 - An exception counts even if its series is missing, never had that occurrence or has an `EXDATE` for it.
 - Of an event's copies, the highest `SEQUENCE` counts. If several have it, any of them can make the event
-  private, and it's an error if their timing differs.
+  private, and it's an error if their timing differs. How each names its occurrence doesn't matter.
 - All-day events and times with no zone are in the owner's zone. All-day events stay all-day, unless
   they take no time.
 - A zone that the export defines comes before the built-in one. A time that the clocks skip or repeat
@@ -56,6 +57,8 @@ What's busy:
 
 Series:
 - An event's exceptions may stand anywhere in the export.
+- In an all-day series, any time names its day's all-day occurrence, unless an added period starts then.
+- If a rule can't be followed but stays out of the window, a midnight names none of its occurrences.
 - An exception's own `RRULE`, `RDATE` and `EXDATE` are ignored if it's for one occurrence. If it's for "this
   and all later" ones, they're refused unless they're copies of the series'.
 - An occurrence leaves its series, and stands alone, if it was planned across the window's edge, was moved

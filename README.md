@@ -24,6 +24,12 @@ That turns [example/work.ics](example/work.ics) into [example/february.ics](exam
 - Its occurrence that was moved from March 1 to February 25 is there, with no mention of March.
 - A monthly meeting with another firm is a repeating busy block, and a holiday stops at the month's end.
 
+An export may name a changed or canceled occurrence (in `RECURRENCE-ID` or `EXDATE`) by its start, by
+its date, or by midnight on the series' clock if no occurrence starts then. If the day has several, a
+date or a midnight means the one at the series' usual time, or else the earliest. **Any other time, or a
+day with no occurrence, replaces nothing.** So if a private exception names 11:00 for a 9:00 meeting,
+the client still sees that meeting.
+
 The exit code is 1 if the export can't be understood, with the line at fault and no output. It's 2 for
 a wrong argument, or if reading or writing fails. [NOTES.md](NOTES.md) has the finer rules.
 
@@ -68,6 +74,7 @@ before they're turned into text. They cover the runs that give a slice.
 
 - Reading and writing the text of lines, times and rules, grouping events by UID, and what's refused.
 - An event's start and length, and that a private label on a calendar reaches its events.
+- Which occurrence a date or a midnight names, if that isn't its start.
 - Which exceptions are copies of each other, if their series is missing.
 - Which days a rule chooses, where it ends, how far around the window to look, `RDATE`, `EXDATE`, and
   how far a change to "this and all later" occurrences moves them.

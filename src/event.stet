@@ -126,6 +126,10 @@ fn read_ending(source: Component, start: Stamp) -> Ending {
     return :after(read_length(property, property.value))
   }
 
+  implied_ending(start)
+}
+
+fn implied_ending(start: Stamp) -> Ending {
   :after(Length { days: if start.frame is :date { 1 } else { 0 } })
 }
 
@@ -165,7 +169,7 @@ pub fn latest(copies: [Event]) -> Event? {
   var newest = copy try copies.max_by(event => event.revision)
   for other in copies {
     if other.revision < newest.revision { continue }
-    if other.timing != newest.timing {
+    if not newest.agrees_with(other) {
       fail Problem {
         line: other.line,
         message: "this event contradicts its copy at line {newest.line}",
@@ -177,6 +181,23 @@ pub fn latest(copies: [Event]) -> Event? {
   }
 
   newest
+}
+
+// A canceled exception's start is just its RECURRENCE-ID, which each copy may write in its own way.
+fn Event.agrees_with(self, other: Event) -> Bool {
+  (ours, theirs) = (@timing, other.timing)
+  if @replaces is none or not ours.is_canceled { return ours == theirs }
+
+  // Its lack of a length is read in a way that depends on that, too.
+  lengthless: List<Ending> = [
+    :at(ours.start),
+    :at(theirs.start),
+    implied_ending(ours.start),
+    implied_ending(theirs.start),
+  ]
+  Timing { ..ours, start: theirs.start, ending: theirs.ending } == theirs
+    and (ours.ending == theirs.ending
+      or (lengthless.has(ours.ending) and lengthless.has(theirs.ending)))
 }
 
 spec fn states(source: Component, name: Str, keyword: Str) -> Bool {
@@ -200,7 +221,9 @@ pub spec fn Event.is_one_of(self, events: [Event]) -> Bool {
 // Whether this is a later revision than the other, or else is at its time and as private as it.
 pub spec fn Event.overrides(self, other: Event) -> Bool {
   if @revision != other.revision { return @revision > other.revision }
-  @timing == other.timing
+  both_cancel = @replaces is not none and @timing.is_canceled and other.timing.is_canceled
+  (@timing == other.timing or both_cancel)
+    and @timing.changes_later_ones == other.timing.changes_later_ones
     and (@details is none or other.details is not none)
     and (@has_private_label or not other.has_private_label)
 }

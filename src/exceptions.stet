@@ -1,5 +1,6 @@
 // The exceptions to one event, and what they make of its planned occurrences.
 import ./event { Event, latest }
+import ./naming { may_mean, planned_starts }
 import ./occurrence { Occurrence }
 import ./time_zone { TimeZone }
 import ./times { Frame, Instant, Stamp, day_of, day_seconds }
@@ -135,16 +136,26 @@ fn by_planned_start(
     }
   }
 
-  missing = MissingSeries(events.filter_map(event => event.replaces))
+  exceptions = events.filter(event => event.replaces is not none)
+  names = exceptions.map(event => event.replaces else panic("it's an exception"))
+  starts = match main {
+    some(series) => planned_starts(series, names, edit zones)
+    none => {
+      missing = MissingSeries(names)
+      List.filled_by(
+        names.size,
+        index => missing.named_start(names[index], exceptions[index].line, edit zones, home),
+      )
+    }
+  }
+
   var copies = Map<Instant, List<Event>>()
-  for event in events {
-    replaced = event.replaces else continue
-    planned_at = match main {
-      some(series) => series.named_start(replaced, edit zones).at
-      none => missing.named_start(replaced, event.line, edit zones, home)
+  for index, event in exceptions {
+    invariant every done in 0..index {
+      copies.get(starts[done]) is some(group) and group.has(exceptions[done])
     }
 
-    copies.get_or_insert(planned_at, []).push(event)
+    copies.get_or_insert(starts[index], []).push(event)
   }
 
   copies
@@ -172,11 +183,6 @@ fn MissingSeries.named_start(
   if @dates.has(day) { return home.instant(day * day_seconds) }
   zone = zones.of(if stamp.frame is :floating { @frame } else { stamp.frame }, line) else home
   zone.instant(stamp.wall)
-}
-
-// A RECURRENCE-ID in another zone or form than the series' start is left to the tests.
-spec fn may_mean(stamp: Stamp, at: Instant, main: ZonedEvent?) -> Bool {
-  if main is some(series) and series.is_own_form(stamp) { series.zone.reads(stamp.wall, at) }
 }
 
 fn LastingChange.new(from: Instant, exception: ZonedEvent, series: ZonedEvent) -> LastingChange {

@@ -2,13 +2,15 @@
 part series_rules, series_trimming
 
 import time { DayNumber }
-import ./content { Problem, Property }
+import ./content { Problem }
 import ./event { AddedDate, Event, latest }
 import ./exceptions { Exceptions }
+import ./naming { planned_starts }
 import ./occurrence { Occurrence }
 import ./pattern { Pattern, nearest_day, part_of_a_run }
 import ./privacy { Details }
-import ./rule { Rule }
+import ./recurrence { Recurrence, has_turn_on }
+import ./rule
 import ./schedule { Schedule, Turn, kept_run }
 import ./time_zone { TimeZone }
 import ./times { Frame, Instant, Length, Span, Stamp, day_of, day_seconds }
@@ -122,7 +124,7 @@ fn with_exceptions(
 
     if exception.event.timing.is_canceled { continue }
     check_length(exception, window)
-    check_repetition(exception.event, main)
+    check_repetition(exception.event, main, edit zones)
     if not turn_starts.has(planned_at) {
       series.schedule.singles.push(exception.occurrence(exception.first_start()))
     }
@@ -138,13 +140,13 @@ fn with_exceptions(
 }
 
 // RFC 5545 doesn't say what a lasting change's own rule or dates mean, so they have to be copies.
-fn check_repetition(exception: Event, main: ZonedEvent?) {
+fn check_repetition(exception: Event, main: ZonedEvent?, edit zones: Zones) {
   own = exception.timing
   if not own.changes_later_ones { return }
   is_copied = match main {
     some(series) => (own.rule is none or own.rule == series.event.timing.rule)
       and is_subset(own.added, series.event.timing.added)
-      and is_subset(own.removed, series.event.timing.removed)
+      and are_removed(own.removed, series, edit zones)
     none => not exception.repeats() and own.removed.is_empty()
   }
 
@@ -154,6 +156,15 @@ fn check_repetition(exception: Event, main: ZonedEvent?) {
       message: "can't follow a change to a series' rule or dates",
     }
   }
+}
+
+fn are_removed(stamps: [Stamp], series: ZonedEvent, edit zones: Zones) -> Bool {
+  removed = series.event.timing.removed
+  is_subset(stamps, removed)
+    or is_subset(
+      planned_starts(series, stamps, edit zones),
+      planned_starts(series, removed, edit zones),
+    )
 }
 
 fn is_subset<T: Key + Copy>(part: [T], whole: [T]) -> Bool {
@@ -186,7 +197,7 @@ fn planned_series(
   claim if succeeds { result.obeys(main, exceptions) }
 
   timing = main.event.timing
-  removed = Set.of(timing.removed.map(stamp => main.named_start(stamp, edit zones).at))
+  removed = Set.of(planned_starts(main, timing.removed, edit zones))
 
   // An RDATE with a length of its own takes the place of any other occurrence at that time.
   var dates = placed(timing.added.filter(date => date.ending is not none), main, edit zones)
@@ -198,16 +209,16 @@ fn planned_series(
   (from, to) = days_that_reach(window, main, exceptions)
   if timing.rule is some(value)
       and day_of(timing.start.wall) <= to
-      and not rule.ends_before(value, from) {
-    repeat = Rule.read(Property { name: "RRULE", value, line: main.event.line }, timing.start)
+      and not rule.ends_before(value, from)
+      and Recurrence.of(main) is some(recurrence) {
     series.repetition = Repetition {
-      pattern: repeat.pattern,
+      pattern: recurrence.pattern,
       start: timing.start,
       zone: main.zone,
       length: main.length,
     }
 
-    days = rule_days(main, repeat, from, to, edit zones)
+    days = recurrence.days(main, from, to)
     vacated = removed.union(resized)
     series.schedule.turns = days.map(day => turn_on(day, main, exceptions, vacated))
     prove series.schedule.turns.map(turn => turn.day) == days
@@ -283,21 +294,4 @@ fn days_that_reach(
   }
 
   (nearest_day(day_of(earliest) - 1), nearest_day(day_of(last) + 1))  // No zone is a day from UTC.
-}
-
-fn rule_days(
-  main: ZonedEvent,
-  repeat: Rule,
-  from: DayNumber,
-  to: DayNumber,
-  edit zones: Zones,
-) -> List<DayNumber> {
-  claim if succeeds and result.first() is some(day) { repeat.pattern.has_run(day, result) }
-
-  // An event's start counts as its first occurrence, even on a day that its rule doesn't choose.
-  first = DayNumber(day_of(main.event.timing.start.wall))
-  count = repeat.count.map(all => if repeat.pattern.falls_on(first, first) { all } else { all - 1 })
-  days = repeat.pattern.days(first, count, from, to)
-  last = main.named_start(repeat.until else return days, edit zones)
-  days[..days.find_where(day => main.start_on(day).at > last.at) else days.size]
 }

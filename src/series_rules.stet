@@ -83,6 +83,7 @@ spec fn Series.repeats_from(self, main: ZonedEvent?) -> Bool {
   main is some(found)
     and repetition.start == found.event.timing.start
     and identical(repetition.zone, found.zone)
+    and every turn in @schedule.turns { has_turn_on(found, turn.day) }
 }
 
 pub spec fn Series.has_details_only_from(self, events: [Event]) -> Bool {

@@ -37,7 +37,7 @@ fn ZonedEvent.length_of(self, start: Stamp, ending: Ending, edit zones: Zones) -
 }
 
 // A stamp with no zone of its own is in the event's.
-fn ZonedEvent.resolve(self, stamp: Stamp, edit zones: Zones) -> Start {
+pub fn ZonedEvent.resolve(self, stamp: Stamp, edit zones: Zones) -> Start {
   if stamp.frame != @event.timing.start.frame
       and zones.of(stamp.frame, @event.line) is some(other) {
     at = other.instant(stamp.wall)
@@ -60,16 +60,17 @@ pub fn ZonedEvent.planned_wall(self, at: Instant) -> Wall {
     else shown
 }
 
-// Finds the start that an EXDATE, RDATE, RECURRENCE-ID or UNTIL means. Exports often give a date
-// where the event has a time, or a time where it has a date, and then it's the day that counts.
+// Reads an EXDATE, RDATE or RECURRENCE-ID as a start, whether or not the event has one then.
 pub fn ZonedEvent.named_start(self, stamp: Stamp, edit zones: Zones) -> Start {
   claim if succeeds and @is_own_form(stamp) { @zone.reads(stamp.wall, result.at) }
 
-  if stamp.frame is not :date and @event.timing.start.frame is not :date {
-    return @resolve(stamp, edit zones)
-  }
+  if @goes_by_day(stamp) { @start_on(@zone.named_day(stamp)) } else { @resolve(stamp, edit zones) }
+}
 
-  @start_on(@zone.named_day(stamp))
+// Exports often give a date where the event has a time, or a time where it has a date, and then
+// it's the day that counts.
+pub fn ZonedEvent.goes_by_day(self, stamp: Stamp) -> Bool {
+  stamp.frame is :date or @event.timing.start.frame is :date
 }
 
 // Whether a stamp names an occurrence as RFC 5545 asks: like the event's start, on some day.

@@ -59,6 +59,12 @@ class Series:
         dates, lengths = self.added_dates(near, planned)
         planned = sorted({*planned, *lengths})
         self.start, self.planned = start, planned
+
+        # Nuuk's skipped 23:30 is 0:30 on the next day, for all that an RDATE in UTC says.
+        self.unclear_days = {
+            (wall + days * DAY).date() for wall in lengths for days in (0, 1)
+            if self.zone.instant(wall) > self.zone.instant(wall.replace(hour=0, minute=0) + DAY)
+            and self.in_utc(wall) in "".join(dates)}
         nearby = [wall for wall in planned if near - 20 * DAY < wall < horizon]
         changed = rng.sample(nearby, min(len(nearby), rng.randrange(8 if has_rule else 2)))
         removed = changed[:rng.randrange(3)]
@@ -110,7 +116,8 @@ class Series:
         midnight = wall.replace(hour=0, minute=0)
         that_day = [other for other in self.planned if other.date() == wall.date()]
         names = [self.naming(name, wall)]
-        if wall == min(that_day, key=lambda other: (other.time() != self.start.time(), other)):
+        meant = min(that_day, key=lambda other: (other.time() != self.start.time(), other))
+        if wall == meant and wall.date() not in self.unclear_days:
             names.append(f"{name};VALUE=DATE:{wall:%Y%m%d}")
             if midnight not in that_day:
                 names.append(self.naming(name, midnight))

@@ -1,0 +1,131 @@
+// Finds the occurrences that RECURRENCE-IDs and EXDATEs name.
+import time { DayNumber }
+import ./recurrence { Recurrence, has_turn_on }
+import ./times { Instant, Stamp, day_of, day_seconds, second_of }
+import ./zoned_event { Start, ZonedEvent }
+import ./zones { Zones }
+
+// Returns the planned start that each stamp means. A date stands for its day's occurrence: the one
+// at the series' usual time, or else the earliest. So does a midnight at which none starts.
+pub fn planned_starts(series: ZonedEvent, stamps: [Stamp], edit zones: Zones) -> List<Instant> {
+  claim if succeeds {
+    result.size == stamps.size
+      and every index, stamp in stamps { may_mean(stamp, result[index], series) }
+  }
+
+  if stamps.is_empty() { return [] }
+
+  // An added period has a time of day, even in an all-day series.
+  added = series.event.timing.added
+  has_periods = added.any(date => date.ending is not none)
+  names = stamps.map(stamp => Name(stamp, series, has_periods, edit zones))
+  prove every index, stamp in stamps {
+    if is_exact(stamp, series) {
+      series.zone.reads(stamp.wall, names[index].exact) and names[index].is_exact_in(series)
+    }
+  }
+
+  // Following a rule can be slow, and without added dates the usual time can only mean itself.
+  if added.is_empty()
+      and not names.any(name => name.day is some(day) and name.exact != series.start_on(day).at) {
+    return names.map(name => name.exact)
+  }
+
+  plan = Plan.around(names, series, edit zones)
+  names.map(name => plan.start_for(name, series))
+}
+
+// A stamp means its `exact` start if that's an occurrence, or else the occurrence of any `day` that
+// it stands for. Otherwise it replaces nothing, and counts as planned for `otherwise`.
+data Name { exact: Instant, day: Int?, otherwise: Instant }
+
+fn Name.new(stamp: Stamp, series: ZonedEvent, has_periods: Bool, edit zones: Zones) -> Name {
+  claim if succeeds and is_exact(stamp, series) {
+    series.zone.reads(stamp.wall, result.exact) and result.is_exact_in(series)
+  }
+
+  named = series.named_start(stamp, edit zones)
+  exact = if has_periods and stamp.frame is not :date {
+    series.resolve(stamp, edit zones)
+  } else {
+    named
+  }
+
+  // Where the clocks skip midnight, they show another time at that instant.
+  day = day_of(exact.wall)
+  is_midnight = second_of(exact.wall) == 0
+    or (stamp.frame != series.event.timing.start.frame
+      and exact.at == series.start_at(day * day_seconds).at)
+  Name {
+    exact: exact.at,
+    day: if stamp.frame is :date or is_midnight { day } else { none },
+    otherwise: named.at,
+  }
+}
+
+// Some of a series' planned starts, whether or not they were removed, and each day's earliest.
+data Plan { starts: Set<Instant>, earliest: Map<Int, Instant> }
+
+// Finds the starts that decide what these names mean.
+fn Plan.around(names: [Name], series: ZonedEvent, edit zones: Zones) -> Plan {
+  claim if succeeds {
+    every name in names {
+      if name.is_exact_in(series) { name.day is none or result.starts.has(name.exact) }
+    }
+  }
+
+  added = series.event.timing.added.map(date => series.added(date, edit zones).0)
+  days = names.filter_map(name => name.day)
+  starts = added + [series.first_start()] + turns_around(days, series)
+  var earliest = Map<Int, Instant>()
+  for start in starts {
+    edit at = earliest.get_or_insert(day_of(start.wall), start.at)
+    at = min(at, start.at)
+  }
+
+  Plan { starts: Set.of(starts.map(start => start.at)), earliest }
+}
+
+// Includes the days before, since a time that the clocks skip may start at the next midnight.
+fn turns_around(days: [Int], series: ZonedEvent) -> List<Start> {
+  claim every day in days {
+    if has_turn_on(series, day) { result.has(series.start_on(day)) }
+  }
+
+  if days.is_empty() { return [] }
+
+  // A rule that can't be followed is refused later, unless it stays out of the window.
+  recurrence = (Recurrence.of(series) catch _ { none }) else return []
+  around = (days + days.map(day => day - 1)).filter_map(day => DayNumber.of(day))
+  recurrence.days_among(series, around).map(day => series.start_on(day))
+}
+
+fn Plan.start_for(self, name: Name, series: ZonedEvent) -> Instant {
+  claim if @starts.has(name.exact) { result == name.exact }
+  claim if name.day is none { result == name.exact or result == name.otherwise }
+
+  if @starts.has(name.exact) { return name.exact }
+  day = name.day else return name.otherwise
+  usual = series.start_on(day).at
+  if @starts.has(usual) { usual } else { @earliest.get(day) else name.otherwise }
+}
+
+// A stamp that's like the series' start means just what it says, unless it's a midnight or a date
+// on which the rule has no turn. The others are left to the tests.
+pub spec fn may_mean(stamp: Stamp, at: Instant, main: ZonedEvent?) -> Bool {
+  if main is some(series) and is_exact(stamp, series) { series.zone.reads(stamp.wall, at) }
+}
+
+spec fn is_exact(stamp: Stamp, series: ZonedEvent) -> Bool {
+  is_day = stamp.frame is :date or stamp.wall.floor_mod(86_400) == 0
+  series.is_own_form(stamp) and (not is_day or has_turn_on(series, stamp.wall.floor_div(86_400)))
+}
+
+spec fn Name.is_exact_in(self, series: ZonedEvent) -> Bool {
+  @otherwise == @exact
+    and if @day is some(day) {
+      has_turn_on(series, day)
+        and series.start_on(day) returns _
+        and series.start_on(day).at == @exact
+    }
+}
