@@ -140,3 +140,21 @@ test "a rule that's long over needn't be understood to read a midnight" {
   over = weekly("EXDATE{berlin("0208T00")}").replace("WEEKLY", "HOURLY;UNTIL=20270210")
   expect slice([over, canceled(berlin("0209T00"))]) == slice([])
 }
+
+fn revision(number: Int, title: Str, start: Str, rest: Str = "") -> Text {
+  meeting(title, berlin(start), "SEQUENCE:{number}\nRECURRENCE-ID{berlin("0315T09")}\n{rest}")
+}
+
+fn for_good(exception: Str) -> Text {
+  exception.replace("RECURRENCE-ID", "RECURRENCE-ID;RANGE=THISANDFUTURE")
+}
+
+test "revising a lasting change's first occurrence leaves the later ones moved and private" {
+  change = for_good(revision(1, "Dispute", "0315T14", "CLASS:PRIVATE"))
+  expect outline(slice([weekly(), change, revision(2, "Dispute, later", "0315T16")])) == [
+    mondays(2),
+    busy("0315T15", "0315T16"),
+    busy("0322T13", "0322T14"),
+    busy("0329T12", "0329T13"),
+  ]
+}
