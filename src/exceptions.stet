@@ -47,6 +47,11 @@ pub fn Exceptions.of(
 
   claim if succeeds and main is not none { result.lists_lasting_changes() }
 
+  // Only another lasting change ever replaces one.
+  claim if succeeds and main is not none {
+    every event in events { result.keep_applying(event, main) }
+  }
+
   copies = by_planned_start(events, main, edit zones, home)
   var exceptions = Exceptions {}
   var is_series_private = main is some(series) and series.event.has_private_label
@@ -106,6 +111,15 @@ pub spec fn Exceptions.come_from(self, events: [Event]) -> Bool {
 pub spec fn Exceptions.account_for(self, event: Event, main: ZonedEvent?) -> Bool {
   stamp = event.replaces else return true
   any at, kept in @by_start { kept.event.overrides(event) and may_mean(stamp, at, main) }
+}
+
+// Whether this event, if it's a lasting change, applies or gave way to another that does.
+spec fn Exceptions.keep_applying(self, event: Event, main: ZonedEvent?) -> Bool {
+  if event.replaces is some(stamp) and event.timing.changes_later_ones {
+    any change in @lasting {
+      change.exception.event.overrides(event) and may_mean(stamp, change.from, main)
+    }
+  }
 }
 
 spec fn Exceptions.lists_lasting_changes(self) -> Bool {

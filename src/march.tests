@@ -1,6 +1,7 @@
 // Slices whole exports for March 2027. The owner lives in Berlin, and meets Ann on Mondays at 9:00.
 import time { Date }
 import tzdata
+import ./content { Problem }
 import ./samples { ann, block, with_ann }
 import ./slicer { Slicer }
 import ./time_zone { TimeZone }
@@ -157,4 +158,23 @@ test "revising a lasting change's first occurrence leaves the later ones moved a
     busy("0322T13", "0322T14"),
     busy("0329T12", "0329T13"),
   ]
+}
+
+test "a lasting private label outlives every revision but a lasting one, even without its series" {
+  series: List<Text> = each([], [weekly()])
+  later = meeting("Later", berlin("0323T09"), "RECURRENCE-ID{berlin("0322T09")}")
+  change = for_good(revision(1, "Dispute", "0315T14", "CLASS:PRIVATE"))
+  revised = revision(2, "Revised", "0315T16")
+  expect slice(series + [later, change, revised])
+    == slice(series + [later, change, revised].map(event => event.replace(with_ann, "")))
+  expect slice(series + [later, change, for_good(revised)])
+    == slice(series + [later, for_good(revised)])
+}
+
+test "a lasting change that can't be followed is refused even if its first occurrence was revised" {
+  series: List<Text> = each([], [weekly()])
+  fault: Text = each("DTEND{berlin("0315T13")}", "RRULE:FREQ=DAILY")
+  change = for_good(revision(1, "Dispute", "0315T14")).replace("DURATION:PT1H", fault)
+  revised = revision(2, "Revised", "0315T16", each("", "STATUS:CANCELLED"))
+  expect slice(series + [change, revised]) fails Problem { .. }
 }

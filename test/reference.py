@@ -82,11 +82,15 @@ class Series:
                 name = "RECURRENCE-ID" + ";RANGE=THISANDFUTURE" * is_lasting
                 lines = ["STATUS:CANCELLED"] * is_canceled
                 own_look, is_labeled = self.add(moved, lines, rng.random() < 0.3, (name, wall))
-                if not is_canceled:
-                    self.occurs(moved, own_look)
                 if is_lasting:
                     shift, look, lengths = moved - wall, None if is_canceled else own_look, {}
                     self.is_private |= is_labeled
+                if is_lasting and rng.random() < 0.4:  # A later revision is for this occurrence alone.
+                    moved, is_canceled = self.time_on(near + rng.randrange(-20, 50) * DAY), rng.random() < 0.2
+                    own_look, _ = self.add(moved, ["STATUS:CANCELLED"] * is_canceled, rng.random() < 0.3,
+                                           ("RECURRENCE-ID", wall), lowest_revision=11)
+                if not is_canceled:
+                    self.occurs(moved, own_look)
 
     def occurs(self, wall, look):
         end = self.zone.instant(wall + look.days * DAY) + look.seconds
@@ -150,7 +154,7 @@ class Series:
                 lengths[wall] = {"days": 0, "seconds": seconds}
         return lines, lengths
 
-    def add(self, start, lines, is_labeled, replaced=None):
+    def add(self, start, lines, is_labeled, replaced=None, lowest_revision=0):
         """Adds a VEVENT and some copies of it. Returns its Look, and if it counts as labeled."""
         rng = self.rng
         days = rng.choice([1, 1, 3]) if self.kind == "date" else rng.choice([0, 0, 0, 1])
@@ -169,17 +173,18 @@ class Series:
             copies.append((rng.random() < 0.7, rng.random() < 0.3))
         is_shared = not self.is_private and all(each == (True, False) for each in copies)
         title = f"{'shared' if is_shared else 'secret'}-{rng.random()}"
-        revision, is_busy = rng.choice([0, 0, 1, 10]), rng.random() < 0.9
+        revision, is_busy = lowest_revision + rng.choice([0, 0, 1, 10]), rng.random() < 0.9
         timing = [self.stamp("DTSTART", start), ending, *lines, *["TRANSP:TRANSPARENT"] * (not is_busy)]
         for each in copies:
             self.write(revision, replaced, timing, title, *each)
 
         # An earlier revision counts for nothing, whatever it says.
-        if revision and rng.random() < 0.6:
+        if revision > lowest_revision and rng.random() < 0.6:
             earlier = [self.stamp("DTSTART", start + rng.choice([-35, -1, 0, 2, 35]) * DAY), "DURATION:P1D"]
             earlier += [line for line in lines if line.startswith("RRULE")]
             earlier += ["STATUS:CANCELLED"] * (rng.random() < 0.2)
-            self.write(rng.randrange(revision), replaced, earlier, "secret", True, rng.random() < 0.3)
+            self.write(rng.randrange(lowest_revision, revision), replaced, earlier,
+                       "secret", True, rng.random() < 0.3)
 
         look = Look(days, seconds, title if is_shared else "Busy", is_busy)
         return look, any(has_label for _, has_label in copies)
