@@ -5,9 +5,6 @@
   occurrence. So if the day also has an added time, a private exception for the date doesn't hide that one.
 - **What does a date or a midnight name if the series is missing?** Its occurrences aren't known. A date is
   a copy of every exception that names a time on that day, and a midnight is a time like any other.
-- **Does a later revision of one occurrence undo a change to "this and all later" ones?** Yes, if both
-  name the same occurrence, and that undoes its private label too. The change could instead go on applying
-  to the later ones.
 - **Whose text is shown if copies have the same `SEQUENCE`?** The first's in the export, which may be the
   older. The latest `DTSTAMP` could decide instead.
 - **Should a broken series that's long over stop the slice?** It does: see "What's refused". Skipping it
@@ -22,6 +19,7 @@
 6. A trimmed rule repeats on the same days of the window as the rule that it came from.
 7. An export that can't be understood gives an error and no slice, never a slice that's wrong.
 8. The slice is the same whether an occurrence is named by its start, or by a date or midnight that means it.
+9. Revising one occurrence never moves or reveals another.
 
 ## Other rules
 What's shown:
@@ -69,6 +67,8 @@ Series:
 - An event's start is its first occurrence, even on a day that its rule doesn't choose.
 - Yearly rules, `RDATE` and `RANGE=THISANDFUTURE` work too. Such a change moves later occurrences by the
   series' wall clock. If it's all-day, they take the owner's whole days.
+- Only a later revision that also says `THISANDFUTURE` replaces such a change. Any other replaces just its
+  own occurrence, and the change's private label still covers it.
 - An `RDATE` with a length of its own replaces the occurrence that starts then, and stands alone. Of two
   that start together, the first counts.
 

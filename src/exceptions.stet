@@ -14,14 +14,13 @@ pub type Exceptions {
 }
   claim every index in 1..@lasting.size { @lasting[index - 1].from < @lasting[index].from }
   claim every change in @lasting {
-    @by_start.get(change.from)?.event == change.exception.event
+    @by_start.get(change.from) is some(own)
+      and is_or_revises(own.event, change.exception.event)
       and change.exception.event.timing.changes_later_ones
   }
-  // A private label for "this and all later occurrences" covers every later exception.
-  claim every from, earlier in @by_start {
-    if earlier.event.timing.changes_later_ones and earlier.event.has_private_label {
-      every at, later in @by_start { at <= from or later.event.details is none }
-    }
+  // A private label for "this and all later occurrences" covers every exception from there on.
+  claim every change in @lasting {
+    if change.exception.event.has_private_label { @are_private_from(change.from) }
   }
 
 // An exception that also applies to later occurrences, and moves each by `shift` seconds on the
@@ -37,7 +36,7 @@ pub fn Exceptions.of(
   home: TimeZone,
 ) -> Exceptions {
   claim if succeeds and main is some(series) and series.event.has_private_label {
-    every _, exception in result.by_start { exception.event.details is none }
+    result.are_private_from(Int.min_value())
   }
 
   claim if succeeds { result.come_from(events) }
@@ -45,10 +44,10 @@ pub fn Exceptions.of(
     every event in events { result.account_for(event, main) }
   }
 
-  claim if succeeds and main is not none { result.lists_lasting_changes() }
+  claim if succeeds { result.lists_lasting_changes() }
 
   // Only another lasting change ever replaces one.
-  claim if succeeds and main is not none {
+  claim if succeeds {
     every event in events { result.keep_applying(event, main) }
   }
 
@@ -68,28 +67,39 @@ pub fn Exceptions.of(
     }
 
     invariant if main is some(series) and series.event.has_private_label {
-      is_series_private and every _, kept in exceptions.by_start { kept.event.details is none }
+      is_series_private and exceptions.are_private_from(Int.min_value())
     }
 
-    invariant every _, kept in exceptions.by_start {
-      if kept.event.timing.changes_later_ones and kept.event.has_private_label { is_series_private }
+    invariant every change in exceptions.lasting {
+      if change.exception.event.has_private_label { is_series_private }
     }
 
-    invariant if main is not none { exceptions.lists_lasting_changes() }
+    invariant exceptions.lists_lasting_changes()
+    invariant every change in exceptions.lasting {
+      copies.get(change.from) is some(group) and is_latest_change_of(change.exception.event, group)
+    }
 
-    prove every at, _ in exceptions.by_start { at < planned_at }
-    prove every change in exceptions.lasting { change.from < planned_at }
-    var exception =
-      ZonedEvent(latest(copies[planned_at]) else panic("no list is empty"), edit zones, home)
-    if is_series_private { exception.event.details = none }
-    if exception.event.timing.changes_later_ones {
-      if exception.event.has_private_label { is_series_private = true }
-      if main is some(series) {
-        exceptions.lasting.push(LastingChange(planned_at, exception, series))
+    invariant every at, group in copies {
+      if exceptions.by_start.has(at) and any event in group { event.timing.changes_later_ones } {
+        any change in exceptions.lasting { change.from == at }
       }
     }
 
+    prove every at, _ in exceptions.by_start { at < planned_at }
+    prove every change in exceptions.lasting { change.from < planned_at }
+    group = copies[planned_at]
+    var exception = ZonedEvent(latest(group) else panic("no list is empty"), edit zones, home)
+    var lasting = lasting_revision(exception, group, edit zones, home)
+    if lasting is some(change) and change.event.has_private_label { is_series_private = true }
+    if is_series_private {
+      exception.event.details = none
+      if edit lasting is some(change) { change.event.details = none }
+    }
+
     exceptions.by_start[planned_at] = exception
+    if lasting is some(change) {
+      exceptions.lasting.push(LastingChange(planned_at, change, main))
+    }
   }
 
   prove every at, group in copies {
@@ -100,11 +110,46 @@ pub fn Exceptions.of(
   exceptions
 }
 
+// Finds the latest of an exception's copies that's for "this and all later occurrences". If the
+// `newest` of them all isn't, it has replaced only its own occurrence.
+fn lasting_revision(
+  newest: ZonedEvent,
+  copies: [Event],
+  edit zones: Zones,
+  home: TimeZone,
+) -> ZonedEvent? {
+  proved require newest.event.is_latest_of(copies)
+
+  claim if succeeds {
+    match result {
+      some(change) =>
+        is_latest_change_of(change.event, copies) and is_or_revises(newest.event, change.event)
+      none => every event in copies { not event.timing.changes_later_ones }
+    }
+  }
+
+  if newest.event.timing.changes_later_ones { return newest }
+  ZonedEvent(try latest(copies.filter(event => event.timing.changes_later_ones)), edit zones, home)
+}
+
+spec fn is_latest_change_of(change: Event, copies: [Event]) -> Bool {
+  change.timing.changes_later_ones and change.is_one_of(copies) and every other in copies {
+    if other.timing.changes_later_ones { change.overrides(other) }
+  }
+}
+
+spec fn is_or_revises(own: Event, change: Event) -> Bool {
+  if own.timing.changes_later_ones { own == change } else { own.revision > change.revision }
+}
+
 // Whether none was made up.
 pub spec fn Exceptions.come_from(self, events: [Event]) -> Bool {
-  every _, kept in @by_start {
-    kept.event.replaces is not none and kept.event.is_one_of(events)
-  }
+  (every _, kept in @by_start { is_exception_in(kept.event, events) })
+    and every change in @lasting { is_exception_in(change.exception.event, events) }
+}
+
+spec fn is_exception_in(kept: Event, events: [Event]) -> Bool {
+  kept.replaces is not none and kept.is_one_of(events)
 }
 
 // Whether this event, if it's an exception, was kept or gave way to a later revision.
@@ -120,6 +165,11 @@ spec fn Exceptions.keep_applying(self, event: Event, main: ZonedEvent?) -> Bool 
       change.exception.event.overrides(event) and may_mean(stamp, change.from, main)
     }
   }
+}
+
+spec fn Exceptions.are_private_from(self, from: Instant) -> Bool {
+  (every at, own in @by_start { at < from or own.event.details is none })
+    and every change in @lasting { change.from < from or change.exception.event.details is none }
 }
 
 spec fn Exceptions.lists_lasting_changes(self) -> Bool {
@@ -199,8 +249,10 @@ fn MissingSeries.named_start(
   zone.instant(stamp.wall)
 }
 
-fn LastingChange.new(from: Instant, exception: ZonedEvent, series: ZonedEvent) -> LastingChange {
+fn LastingChange.new(from: Instant, exception: ZonedEvent, main: ZonedEvent?) -> LastingChange {
   claim result.from == from and result.exception.event == exception.event
+
+  series = main else return LastingChange { from, shift: 0, exception }  // There's nothing to move.
 
   // A time is taken as it was written where it can be, since the clocks may skip it that day.
   to = exception.event.timing.start

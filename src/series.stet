@@ -108,6 +108,12 @@ fn with_exceptions(
     series = planned_series(found, exceptions, window, edit zones)
   }
 
+  for change in exceptions.lasting {
+    if change.exception.event.timing.is_canceled { continue }
+    check_length(change.exception, window)
+    check_repetition(change.exception.event, main, edit zones)
+  }
+
   // An exception counts wherever it came from, even if the rule never had such an occurrence.
   turn_starts = series.turn_starts()
   spec planned = series
@@ -124,7 +130,6 @@ fn with_exceptions(
 
     if exception.event.timing.is_canceled { continue }
     check_length(exception, window)
-    check_repetition(exception.event, main, edit zones)
     if not turn_starts.has(planned_at) {
       series.schedule.singles.push(exception.occurrence(exception.first_start()))
     }
@@ -142,7 +147,6 @@ fn with_exceptions(
 // RFC 5545 doesn't say what a lasting change's own rule or dates mean, so they have to be copies.
 fn check_repetition(exception: Event, main: ZonedEvent?, edit zones: Zones) {
   own = exception.timing
-  if not own.changes_later_ones { return }
   is_copied = match main {
     some(series) => (own.rule is none or own.rule == series.event.timing.rule)
       and is_subset(own.added, series.event.timing.added)

@@ -28,7 +28,8 @@ spec fn single_obeys(single: Occurrence, main: ZonedEvent?, exceptions: Exceptio
     and series.event.gives(single)
     and exceptions.governing(single.span.start) is none
   is_an_exception = any _, own in exceptions.by_start { own.starts(single) }
-  is_changed = any change in exceptions.lasting { change.exception.event.gives(single) }
+  is_changed = main is not none
+    and any change in exceptions.lasting { change.exception.event.gives(single) }
   is_as_planned or is_an_exception or is_changed
 }
 
@@ -112,7 +113,8 @@ proof fn details_have_a_source(series: Series, main: ZonedEvent?, exceptions: Ex
   claim every details: Details {
     if series.schedule.reveals(details) {
       (main is some(found) and found.event.details == details)
-        or any _, own in exceptions.by_start { own.event.details == details }
+        or (any _, own in exceptions.by_start { own.event.details == details })
+        or any change in exceptions.lasting { change.exception.event.details == details }
     }
   }
 }
