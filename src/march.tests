@@ -178,3 +178,17 @@ test "a lasting change that can't be followed is refused even if its first occur
   revised = revision(2, "Revised", "0315T16", each("", "STATUS:CANCELLED"))
   expect slice(series + [change, revised]) fails Problem { .. }
 }
+
+fn price_talk(description: Str, rest: Str) -> Text {
+  meeting("Price talk\nDESCRIPTION:{description}", utc("0310T09"), rest)
+}
+
+test "a note that was deleted from the newest copy isn't shown" {
+  copies = [
+    price_talk("Our floor is 90", "DTSTAMP:20270101T000000Z"),
+    price_talk("Agenda to follow", "DTSTAMP:20270201T000000Z"),
+    price_talk("Our floor is 80", ""),
+  ]
+  expect outline(slice_export(copies.map(event => export_of([event])).join("")))
+    == [shown("Price talk DESCRIPTION:Agenda to follow", "0310T09", "0310T10")]
+}
