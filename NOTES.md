@@ -5,8 +5,6 @@
   occurrence. So if the day also has an added time, a private exception for the date doesn't hide that one.
 - **What does a date or a midnight name if the series is missing?** Its occurrences aren't known. A date is
   a copy of every exception that names a time on that day, and a midnight is a time like any other.
-- **Whose text is shown if copies have the same `SEQUENCE`?** The first's in the export, which may be the
-  older. The latest `DTSTAMP` could decide instead.
 - **Should a broken series that's long over stop the slice?** It does: see "What's refused". Skipping it
   would spare the user mending the export, but means trusting the end of a series that isn't understood.
 
@@ -32,6 +30,8 @@ What's shown:
 - A shared event keeps its title, place, description, URL, status, organizer and attendees, word for
   word. Alarms, attachments, categories and all other properties are dropped. So are all parameters,
   except `CN`, `EMAIL`, `CUTYPE`, `ROLE`, `PARTSTAT` and `LANGUAGE`.
+- Of copies with the highest `SEQUENCE`, the text is that of the first with the latest `DTSTAMP`. That's read
+  as UTC, the later counts if there are two, and one that's missing or unreadable counts as the oldest.
 - Only events are read. Tasks, journals, free/busy lists and the calendar's name are dropped.
 - UIDs are new, so a slice never overwrites the client's own copy of a meeting. They and the order of
   events come from what's shown, and `DTSTAMP` is the window's start. A later slice should therefore

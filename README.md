@@ -44,13 +44,14 @@ before they're turned into text. They cover the runs that give a slice.
   private label. They're its title, place, description, URL, status, organizer and attendees, word for
   word, with only the parameters that NOTES.md lists. The claims have their own copy of those lists.
   Reading `--client` is only tested.
-- **Exceptions.** The latest revision counts, and is private if any copy of it is. A private exception
-  stays private, and never borrows its series' details. A private label on the series, or on "this and
-  all later" occurrences, covers the exceptions under it. Such a change is replaced only by a later one
-  of its kind, so revising its first occurrence leaves it in force, and under its label. An exception that
-  isn't canceled is among the occurrences, wherever it was moved from, unless its series is canceled.
-  Which occurrence it replaces is proved only for a rule's occurrences, and only if it's named by its
-  start, in the same zone and form as the series' start.
+- **Copies.** The latest revision counts, and is private if any copy of it is. Otherwise its text is that
+  of a copy with the latest `DTSTAMP`. Reading that, and that the first copy wins a tie, are only tested.
+- **Exceptions.** A private exception stays private, and never borrows its series' details. A private label
+  on the series, or on "this and all later" occurrences, covers the exceptions under it. Such a change is
+  replaced only by a later one of its kind, so revising its first occurrence leaves it in force. An
+  exception that isn't canceled is among the occurrences, wherever it was moved from, unless its series is
+  canceled. Which occurrence it replaces is proved only for a rule's occurrences, and only if it's named by
+  its start, in the same zone and form as the series' start.
 - **Trimming.** Given an event's occurrences, what's left after trimming is busy at exactly the same
   seconds of the window, and has nothing outside it. No occurrence gets another's details, and no series
   is left both private and shared. That every occurrence was found is only tested.

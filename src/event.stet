@@ -3,7 +3,7 @@ import ./components { Component }
 import ./content { Problem, Property }
 import ./occurrence { Occurrence }
 import ./privacy { Client, Details }
-import ./times { Length, Span, Stamp, day_seconds, read_stamp }
+import ./times { Instant, Length, Span, Stamp, day_seconds, read_stamp }
 
 pub type Ending = at(Stamp) | after(Length)
 
@@ -24,6 +24,7 @@ pub data Timing {
 pub data Event {
   line: Int,
   revision: Int,
+  stamped_at: Instant,
   replaces: Stamp?,  // An exception names the start that its occurrence was planned for.
   timing: Timing,
   has_private_label: Bool,
@@ -57,6 +58,7 @@ pub fn Event.read(source: Component, clients: [Client]) -> Event {
   Event {
     line: source.line,
     revision: read_revision(source),
+    stamped_at: read_stamped_at(source),
     replaces: source.one("RECURRENCE-ID").map(id => read_stamp(id, id.value)),
     timing: read_timing(source),
     has_private_label: privacy.has_private_label(source.properties),
@@ -87,6 +89,12 @@ pub fn Event.could_touch(self, window: Span) -> Bool {
 fn read_revision(source: Component) -> Int {
   sequence = source.one("SEQUENCE") else return 0
   sequence.value.trim().to_int() else fail sequence.problem("isn't a number")
+}
+
+// RFC 5545 has a DTSTAMP in UTC. One that's missing or can't be read counts as the oldest.
+fn read_stamped_at(source: Component) -> Instant {
+  stamps = source.all("DTSTAMP").filter_map(stamp => Stamp.parse(stamp.value.trim())?.wall)
+  stamps.max() else Int.min_value()
 }
 
 fn read_timing(source: Component) -> Timing {
@@ -152,7 +160,8 @@ fn read_added(property: Property, text: Str) -> AddedDate {
 }
 
 // Chooses among the copies of one event or one exception. The highest revision counts. Copies that
-// share it have to agree on the time, and the event is private if any of them is.
+// share it have to agree on the time, and the event is private if any of them is. Otherwise it has
+// the text of the first with the latest DTSTAMP.
 pub fn latest(copies: [Event]) -> Event? {
   claim if succeeds and result is some(chosen) {
     every other in copies {
@@ -163,10 +172,20 @@ pub fn latest(copies: [Event]) -> Event? {
     }
   }
 
+  // No text is shown that a later copy has replaced.
+  claim if succeeds and result?.details is some(details) {
+    any source in copies {
+      source.details == details and every other in copies {
+        other.revision < source.revision
+          or (other.revision == source.revision and other.stamped_at <= source.stamped_at)
+      }
+    }
+  }
+
   claim if succeeds { (result is none) == copies.is_empty() }
   claim if succeeds and result is some(chosen) { chosen.is_latest_of(copies) }
 
-  var newest = copy try copies.max_by(event => event.revision)
+  var newest = copy try copies.max_by(event => (event.revision, event.stamped_at))
   for other in copies {
     if other.revision < newest.revision { continue }
     if not newest.agrees_with(other) {
