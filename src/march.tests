@@ -192,3 +192,27 @@ test "a note that was deleted from the newest copy isn't shown" {
   expect outline(slice_export(copies.map(event => export_of([event])).join("")))
     == [shown("Price talk DESCRIPTION:Agenda to follow", "0310T09", "0310T10")]
 }
+
+const dentist = "UID:b\nDTSTART:20270310T090000Z\nDURATION:PT1H\nSUMMARY:Dentist"
+const unknown = "Customized Time Zone"
+
+fn unknown_nine(date: Str) -> Text { ";TZID={unknown}:{date}T090000" }
+
+fn ended_in_2015() -> Text {
+  meeting("Old", unknown_nine("20150302"), "RRULE:FREQ=WEEKLY;UNTIL=20150601T000000Z")
+}
+
+test "broken series that are years away don't stop the slice" {
+  future = "UID:y\nDTSTART{unknown_nine("20290305")}\nDURATION:PT1H\nRRULE:FREQ=WEEKLY"
+  backward = "UID:z\nDTSTART:20150302T090000Z\nDTEND:20150302T080000Z\nRRULE:FREQ=WEEKLY;COUNT=3"
+  expect outline(slice([ended_in_2015(), future, backward, dentist]))
+    == [busy("0310T09", "0310T10")]
+}
+
+test "a broken series is refused if an occurrence was moved into the window" {
+  moved = meeting("Old", unknown_nine("20270316"), "RECURRENCE-ID{unknown_nine("20150309")}")
+  expect slice([ended_in_2015(), moved, dentist]) fails Problem {
+    message: `unknown time zone "Customized Time Zone"`,
+    ..,
+  }
+}
