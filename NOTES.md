@@ -5,8 +5,8 @@
   occurrence. So if the day also has an added time, a private exception for the date doesn't hide that one.
 - **What does a date or a midnight name if the series is missing?** Its occurrences aren't known. A date is
   a copy of every exception that names a time on that day, and a midnight is a time like any other.
-- **Should a broken series that's long over stop the slice?** It does: see "What's refused". Skipping it
-  would spare the user mending the export, but means trusting the end of a series that isn't understood.
+- **Is a broken series skipped if all its occurrences near the window were canceled or moved away?** No,
+  since without its zone that can't be told. Nor is one whose rule runs on past the window.
 
 ## Rules that must always hold
 1. Inside the window, I'm busy in the slice exactly when I'm busy in my calendar.
@@ -18,6 +18,7 @@
 7. An export that can't be understood gives an error and no slice, never a slice that's wrong.
 8. The slice is the same whether an occurrence is named by its start, or by a date or midnight that means it.
 9. Revising one occurrence never moves or reveals another.
+10. Skipping a broken series never loses a busy minute of the window.
 
 ## Other rules
 What's shown:
@@ -75,7 +76,9 @@ Series:
 What's refused:
 - An export that's cut short, isn't UTF-8, has a line or a time that can't be read, or has an `EXRULE`, or
   an event that gives its rule, UID, status or the like twice.
-- An unknown time zone or an end before the start, if its event could touch the window. A series counts
-  even if it's long over.
+- An unknown time zone or an end before the start, if its event could touch the window. A series with either
+  is skipped if it has no `THISANDFUTURE` change, and its start, `UNTIL` or `COUNT`, added dates and
+  exceptions keep all of it over two days from the window. For that, the latest revisions count, an unknown
+  zone is read as UTC, and an end before the start covers the time between them.
 - `BYWEEKNO` or a rule that repeats within a day, unless its start or its `UNTIL` rules the window out.
 - A window outside the years 1 to 9998.

@@ -31,7 +31,9 @@ day with no occurrence, replaces nothing.** So if a private exception names 11:0
 the client still sees that meeting.
 
 The exit code is 1 if the export can't be understood, with the line at fault and no output. It's 2 for
-a wrong argument, or if reading or writing fails. [NOTES.md](NOTES.md) has the finer rules.
+a wrong argument, or if reading or writing fails. A series with an unknown time zone, or an end before its
+start, is skipped if it ends or starts over two days outside the window, added and moved dates included.
+[NOTES.md](NOTES.md) has the finer rules.
 
 ## What's proved
 
@@ -62,9 +64,10 @@ before they're turned into text. They cover the runs that give a slice.
   differ the occurrences stand alone. Both rules are read by the same code, so that other calendars read
   them that way is only tested.
 - **What's written.** Each event that repeats, or comes within a day of the window, is sliced with its
-  exceptions. The slice has events for just what trimming left, the zones that they need, and a fixed
-  heading. An all-day event is written with the days that its ends are in. That those ends are the
-  owner's midnights is only tested.
+  exceptions, unless that fails and it's found to be far from the window. One with a change to "this and
+  all later" occurrences is never skipped. The slice has events for just what trimming left, the zones that
+  they need, and a fixed heading. An all-day event is written with the days that its ends are in. That
+  those ends are the owner's midnights is only tested.
 - **Busy blocks.** A private occurrence or series has the title "Busy", times in digits, and perhaps a
   rule made from numbers and weekdays. If it has a zone, that has only your own zone's offsets, and is
   called `Zone-` and 12 hex digits. Every other event has only times, and the details of an occurrence in
@@ -80,6 +83,7 @@ before they're turned into text. They cover the runs that give a slice.
 - Which exceptions are copies of each other, if their series is missing.
 - Which days a rule chooses, where it ends, how far around the window to look, `RDATE`, `EXDATE`, and
   how far a change to "this and all later" occurrences moves them.
+- Which broken series are far from the window, and so that skipping them loses no busy time.
 - Time zones, reading `--zone`, and the zones' definitions in the slice.
 - That UIDs differ, and that they, the order of events and a private zone's hex digits tell nothing.
 

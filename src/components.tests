@@ -23,8 +23,12 @@ test "calendars may follow one another" {
 
 test "a property that's missing or repeated is reported" {
   event = component_of("VEVENT", "UID:1\nUID:2")
-  expect event.one("UID") fails Problem { line: 4, message: "UID is given twice" }
-  expect event.required("DTSTART") fails Problem { line: 2, message: "this VEVENT has no DTSTART" }
+  expect event.one("UID") fails Problem { line: 4, message: "UID is given twice", .. }
+  expect event.required("DTSTART") fails Problem {
+    line: 2,
+    message: "this VEVENT has no DTSTART",
+    ..,
+  }
 }
 
 fn complaint(export: [u8]) -> Text {

@@ -2,7 +2,11 @@
 // section 3.1).
 
 // Why an export can't be sliced, and the line of it that's at fault.
-pub data Problem { line: Int, message: Text }
+pub data Problem {
+  line: Int,
+  message: Text,
+  matters_only_nearby: Bool = false,  // Its series is skipped if that's far from the window.
+}
 
 // The name is in capitals. The value is as it was written, with any quotes.
 pub data Parameter { name: Text, value: Text }

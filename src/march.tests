@@ -295,6 +295,12 @@ test "a time in an unknown zone isn't taken for the same time in UTC" {
   }
 }
 
+test "a broken exception is skipped without its series too, even if it has a copy of the rule" {
+  rest = "RECURRENCE-ID{unknown_nine("20150309")}\nRRULE:FREQ=WEEKLY"
+  expect slice([meeting("Moved", unknown_nine("20150310"), rest)]) == slice([])
+  expect slice([meeting("Moved", unknown_nine("20270310"), rest)]) fails Problem { .. }
+}
+
 test "the other refusals stay, however far away a broken series is" {
   past = ended_in_2015()
   moved = meeting("Moved", unknown_nine("20150310"), "RECURRENCE-ID:20150309")

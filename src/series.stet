@@ -183,7 +183,7 @@ fn check_length(zoned: ZonedEvent, window: Span) {
 // Refuses an occurrence that ends before it starts, if it could matter what was meant.
 fn check_span(span: Span, line: Int, window: Span, has_later_ones: Bool = false) {
   if span.end < min(span.start, window.end) and (span.start >= window.start or has_later_ones) {
-    fail Problem { line, message: "this event ends before it starts" }
+    fail Problem { line, message: "this event ends before it starts", matters_only_nearby: true }
   }
 }
 

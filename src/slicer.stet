@@ -2,6 +2,7 @@
 import time { Date }
 import ./calendar { calendar_of }
 import ./components { Component, Reader }
+import ./distance { is_far_from }
 import ./entry { Entry, entries_of }
 import ./event { Event }
 import ./privacy { Client }
@@ -71,14 +72,17 @@ fn Slicer.add_event(edit self, source: Component) {
 }
 
 pub fn Slicer.finish(take self) -> Text {
-  // Each event that could touch the window is made a series, with all of its exceptions.
+  // Each event that could touch the window is made a series, with all of its exceptions. One that
+  // can't be is left out only if it was found to be far from the window.
   claim before Series.of(events, window, _, home) {
     (any _, group in @events { group == events }) and window == @window and identical(home, @home)
   }
 
   claim if succeeds {
     every _, group in @events {
-      if group.any(event => event.could_touch(@window)) { Series.of(group, _, _, _) returned _ }
+      if group.any(event => event.could_touch(@window)) {
+        Series.of(group, _, _, _) returned _ or is_far_from(@window, group, _, _) returned true
+      }
     }
   }
 
@@ -90,7 +94,10 @@ pub fn Slicer.finish(take self) -> Text {
       and identical(home, @home)
   }
 
-  claim if succeeds { entries_of.calls.size == Series.of.calls.size }
+  claim after Series.of(_, _, _, _) returned made { entries_of(made, _, _) called }
+  claim if succeeds {
+    entries_of.calls.size + is_far_from.calls.size == Series.of.calls.size
+  }
 
   // The slice is the calendar of those entries, all of them and no others.
   claim before calendar_of(entries, window) {
@@ -116,15 +123,20 @@ pub fn Slicer.finish(take self) -> Text {
       entries.has(entry) == any entries_of(_, _, _) returned made { made.has(entry) }
     }
 
-    invariant entries_of.calls.size == Series.of.calls.size
+    invariant entries_of.calls.size + is_far_from.calls.size == Series.of.calls.size
     invariant every identity, group in @events {
       if not _rest.has(identity) and group.any(event => event.could_touch(@window)) {
-        Series.of(group, _, _, _) returned _
+        Series.of(group, _, _, _) returned _ or is_far_from(@window, group, _, _) returned true
       }
     }
 
     if not events.any(event => event.could_touch(@window)) { continue }
-    series = Series.of(events, @window, edit @zones, @home)
+    series = Series.of(events, @window, edit @zones, @home) catch problem {
+      if not problem.matters_only_nearby { fail problem }
+      if is_far_from(@window, events, edit @zones, @home) { continue }
+      fail problem
+    }
+
     entries.append(entries_of(series, @window, @home))
   }
 

@@ -33,9 +33,21 @@ pub fn Zones.of(edit self, frame: Frame, line: Int) -> TimeZone? {
     :zoned(named) => named
   }
 
+  found = @load(name)
+    else fail Problem { line, message: "unknown time zone \"{name}\"", matters_only_nearby: true }
+  found
+}
+
+// False if the frame names a zone that's neither defined nor built in.
+pub fn Zones.knows(edit self, frame: Frame) -> Bool {
+  :zoned(name) = frame else return true
+  @load(name) is not none
+}
+
+fn Zones.load(edit self, name: Str) -> TimeZone? {
   if @loaded.get(name) is some(known) { return known }
-  found = @defined(name) else tzdata.load(name).map(rules => TimeZone(copy rules))
-  @loaded[name] = found else fail Problem { line, message: "unknown time zone \"{name}\"" }
+  found = try (@defined(name) else tzdata.load(name).map(rules => TimeZone(copy rules)))
+  @loaded[name] = found
   found
 }
 

@@ -75,7 +75,12 @@ test "the export's definition comes before the built-in one" {
 
 test "a zone that's unknown or contradictory is refused" {
   var zones = Zones(year_2027())
-  expect zones.named("Office") fails Problem { line: 7, message: `unknown time zone "Office"` }
+  expect zones.named("Office") fails Problem {
+    line: 7,
+    message: `unknown time zone "Office"`,
+    matters_only_nearby: true,
+  }
+
   zones.define(fixed("Office", "+0100"))
   zones.define(fixed("Office", "+0200"))
   expect zones.named("Office") fails Problem {

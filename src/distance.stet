@@ -1,0 +1,127 @@
+// Tells whether a series that can't be sliced is too far from the window to matter.
+import tzdata
+import ./event { AddedDate, Ending, Event, latest }
+import ./naming { planned_starts }
+import ./occurrence { Occurrence }
+import ./pattern { nearest_day }
+import ./recurrence { Recurrence }
+import ./rule
+import ./time_zone { TimeZone }
+import ./times { Frame, Instant, Span, Stamp, day_of, day_seconds }
+import ./zoned_event { ZonedEvent }
+import ./zones { Zones }
+
+// Times in an unknown zone are read as UTC here. That can put a start and a length out, but no real
+// zones make the two add up to this.
+const margin = 2 * day_seconds
+
+// `events` are all those with one UID.
+pub fn is_far_from(window: Span, events: [Event], edit zones: Zones, home: TimeZone) -> Bool {
+  claim if succeeds and result {
+    every event in events { not event.timing.changes_later_ones }
+  }
+
+  if events.any(event => event.timing.changes_later_ones) { return false }
+  written = latest(events.filter(event => event.replaces is none))
+    else return exceptions_are_clear_of(
+      window,
+      events.group_by(event => event.replaces).values(),
+      edit zones,
+      home,
+    )
+
+  frame = written.timing.start.frame
+  main = ZonedEvent(in_known_zones(written, edit zones), edit zones, home)
+  exceptions = copies_of_exceptions(events, main, frame, edit zones)
+  is_clear_of(window, main.occurrence(main.first_start()))
+    and main.event.timing.added.all(date => is_clear_of(window, main.added(date, edit zones).1))
+    and rule_stays_clear_of(window, main, zones.knows(frame))
+    and exceptions_are_clear_of(window, exceptions, edit zones, home)
+}
+
+fn exceptions_are_clear_of(
+  window: Span,
+  exceptions: [List<Event>],
+  edit zones: Zones,
+  home: TimeZone,
+) -> Bool {
+  exceptions.filter_map(copies => latest(copies)).all(newest => {
+    exception = ZonedEvent(in_known_zones(newest, edit zones), edit zones, home)
+    newest.timing.is_canceled or is_clear_of(window, exception.occurrence(exception.first_start()))
+  })
+}
+
+// It may end before it starts, and then either end may be the one that was meant.
+fn is_clear_of(window: Span, occurrence: Occurrence) -> Bool {
+  Span { start, end } = occurrence.span
+  max(start, end) < window.start - margin or min(start, end) > window.end + margin
+}
+
+// Whether the rule starts after the window, or has run out before its turns come near.
+fn rule_stays_clear_of(window: Span, main: ZonedEvent, is_zone_known: Bool) -> Bool {
+  value = main.event.timing.rule else return true
+  if main.first_start().at > window.end + margin { return true }
+
+  near = window.start - margin - max(main.length.rough_seconds(), 0)
+  recurrence = Recurrence.of(main) catch _ { return rule.ends_before(value, day_of(near) + 1) }
+  if recurrence?.until is some(until) and until < near { return true }
+
+  // An unknown zone may be the one whose clocks fit the most turns in before the UNTIL.
+  earliest = if is_zone_known { main } else { ZonedEvent { ..main, zone: furthest_east() } }
+  last = last_day(earliest, window.end) else return false
+  main.start_on(last).at < near
+}
+
+fn furthest_east() -> TimeZone {
+  TimeZone(tzdata.load("Etc/GMT-14") else panic("it's built in"))
+}
+
+// The day of a rule's last turn, or of its start if it has none. Returns none if the rule hasn't
+// run out by `end`.
+fn last_day(main: ZonedEvent, end: Instant) -> Int? {
+  recurrence = Recurrence.of(main) else panic("it has a rule")
+  days = recurrence.days(main, recurrence.first, nearest_day(day_of(end) + 1))
+  has_run_out = recurrence.count == days.size or (recurrence.until is some(until) and until <= end)
+  if has_run_out { days.last() else recurrence.first } else { none }
+}
+
+// Groups the exceptions by the occurrence that they name. A name on an unknown clock can only be
+// compared with others on that clock. `frame` is the series' own, as it was written.
+fn copies_of_exceptions(
+  events: [Event],
+  main: ZonedEvent,
+  frame: Frame,
+  edit zones: Zones,
+) -> List<List<Event>> {
+  names = events.filter_map(event => event.replaces)
+  guesses = names.map(name => in_known_zone(name, edit zones))
+  starts = planned_starts(main, guesses, edit zones)
+  var copies = Map<(Frame, Instant), List<Event>>()
+  for index, event in events.filter(event => event.replaces is not none) {
+    clock = if names[index].frame is :date | :floating { frame } else { names[index].frame }
+    key: (Frame, Instant) = (if zones.knows(clock) { :utc } else { clock }, starts[index])
+    copies.get_or_insert(key, []).push(event)
+  }
+
+  copies.values()
+}
+
+fn in_known_zones(take event: Event, edit zones: Zones) -> Event {
+  edit timing = event.timing
+  timing.start = in_known_zone(timing.start, edit zones)
+  timing.ending = ending_in_known_zone(timing.ending, edit zones)
+  timing.added = timing.added.map(date => AddedDate {
+    start: in_known_zone(date.start, edit zones),
+    ending: date.ending.map(ending => ending_in_known_zone(ending, edit zones)),
+  })
+
+  event
+}
+
+fn ending_in_known_zone(ending: Ending, edit zones: Zones) -> Ending {
+  if ending is :at(end) { :at(in_known_zone(end, edit zones)) } else { ending }
+}
+
+fn in_known_zone(stamp: Stamp, edit zones: Zones) -> Stamp {
+  if zones.knows(stamp.frame) { stamp } else { Stamp { ..stamp, frame: :utc } }
+}
