@@ -317,3 +317,9 @@ test "the other refusals stay, however far away a broken series is" {
   unreadable = block("VTIMEZONE", "TZID:{unknown}\n" + block("STANDARD", "TZOFFSETFROM:east"))
   expect slice_export(block("VCALENDAR", unreadable) + export_of([past])) fails Problem { .. }
 }
+
+test "joined exports may each start with a byte-order mark" {
+  // The first mark is dropped as the file is read.
+  expect outline(slice_export("{export_of([dentist])}\u{feff}{export_of([weekly()])}"))
+    == [mondays(5), busy("0310T09", "0310T10")]
+}
