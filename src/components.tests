@@ -48,3 +48,14 @@ test "a broken export is refused at the line that's at fault" {
   expect complaint("{start}CLASS PRIVATE") == "3: expected NAME:value"
   expect complaint(concat([start, "SUMMARY:", [0xe9]])) == "3: the text isn't UTF-8"
 }
+
+test "a byte-order mark is accepted just where a calendar is about to start" {
+  lines = ("\n" + block("VCALENDAR", block("VEVENT", "CLASS:PRIVATE"))).repeat(3).split('\n').list()
+  at = each(0..lines.size)
+  marked = lines[..at].map(line => "{line}\n").join("") + "\u{feff}" + lines[at..].join("\n")
+  if lines[at..].first_where(line => not line.is_empty()) == "BEGIN:VCALENDAR" {
+    expect components_of(marked) == components_of(lines.join("\n"))
+  } else {
+    expect complaint(marked).starts_with("{at + 1}: expected")
+  }
+}
