@@ -76,6 +76,7 @@ Series:
 What's refused:
 - An export that's cut short, isn't UTF-8, has a line or a time that can't be read, or has an `EXRULE`, or
   an event that gives its rule, UID, status or the like twice.
+- A byte-order mark anywhere but at the start of a calendar. Joined exports may each have one.
 - An unknown time zone or an end before the start, if its event could touch the window. A series with either
   is skipped if it has no `THISANDFUTURE` change, and its start, `UNTIL` or `COUNT`, added dates and
   exceptions keep all of it over two days from the window. For that, the latest revisions count, an unknown

@@ -38,12 +38,14 @@ pub fn Component.written(self) -> Text {
   "BEGIN:{@name}\r\n{properties}{parts}END:{@name}\r\n"
 }
 
+const byte_order_mark = "\u{feff}"
+
 pub type Reader {
   lines_read: Int = 0,
   unfolded: List<u8> = [],  // Bytes, because a fold may come in the middle of a character.
   unfolded_from: Int = 1,   // The number of the line on which `unfolded` began.
   open: List<Component> = [],
-  has_seen_calendar: Bool = false,
+  calendar_due_at: Int? = 1,  // A calendar has to follow the input's start, and a byte-order mark.
   calendar_label: Property? = none,  // A private label on the open calendar.
   calendar_has_events: Bool = false,
 }
@@ -75,14 +77,19 @@ pub fn Reader.finish(edit self) {
     }
   }
 
-  if not @has_seen_calendar { fail not_a_calendar(1) }
+  if @calendar_due_at is some(line) { fail not_a_calendar(line) }
 }
 
 fn not_a_calendar(line: Int) -> Problem { Problem { line, message: "expected BEGIN:VCALENDAR" } }
 
 fn Reader.use_unfolded(edit self) -> Component? {
-  if @unfolded.trim().is_empty() { return none }
   line = @unfolded_from
+  if @open.is_empty() and @unfolded.starts_with(byte_order_mark) {
+    @unfolded.remove_range(0, byte_order_mark.size)
+    @calendar_due_at = line
+  }
+
+  if @unfolded.trim().is_empty() { return none }
   if @open.is_empty() and not @unfolded.trim().equals_no_case_ascii("BEGIN:VCALENDAR") {
     fail not_a_calendar(line)
   }
@@ -126,7 +133,7 @@ fn Reader.begin(edit self, name: Str, line: Int) {
   }
 
   @open.push(component)
-  @has_seen_calendar = true
+  @calendar_due_at = none
 }
 
 fn Reader.end(edit self, name: Str, line: Int) -> Component? {
