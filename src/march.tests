@@ -137,6 +137,12 @@ test "a lasting change that's named by midnight counts from that day's occurrenc
     == slice([meeting("Weekly", berlin("0301T{hour}"), "RDATE:{march}")])
 }
 
+test "an all-day occurrence may be named in an unknown zone, even beside an added period" {
+  series = "UID:a\nDTSTART:20270226\nRRULE:FREQ=DAILY\nRDATE:20270403T090000/PT5H"
+  expect slice(["{series}\nEXDATE;TZID=Office:20270315T000000"])
+    == slice(["{series}\nEXDATE:20270315"])
+}
+
 test "a rule that's long over needn't be understood to read a midnight" {
   over = weekly("EXDATE{berlin("0208T00")}").replace("WEEKLY", "HOURLY;UNTIL=20270210")
   expect slice([over, canceled(berlin("0209T00"))]) == slice([])

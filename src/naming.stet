@@ -45,7 +45,7 @@ fn Name.new(stamp: Stamp, series: ZonedEvent, has_periods: Bool, edit zones: Zon
   }
 
   named = series.named_start(stamp, edit zones)
-  exact = if has_periods and stamp.frame is not :date {
+  exact = if has_periods and stamp.frame is not :date and zones.knows(stamp.frame) {
     series.resolve(stamp, edit zones)
   } else {
     named

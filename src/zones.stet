@@ -33,9 +33,8 @@ pub fn Zones.of(edit self, frame: Frame, line: Int) -> TimeZone? {
     :zoned(named) => named
   }
 
-  found = @load(name)
+  @load(name)
     else fail Problem { line, message: "unknown time zone \"{name}\"", matters_only_nearby: true }
-  found
 }
 
 // False if the frame names a zone that's neither defined nor built in.
