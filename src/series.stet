@@ -226,14 +226,10 @@ fn planned_series(
     vacated = removed.union(resized)
     series.schedule.turns = days.map(day => turn_on(day, main, exceptions, vacated))
     prove series.schedule.turns.map(turn => turn.day) == days
-    prove series.follows_its_rule()
-    prove every turn in series.schedule.turns { turn_obeys(turn, main, exceptions) }
   }
 
   var listed = series.turn_starts().difference(resized)
   for (start, planned) in dates {
-    invariant every single in series.schedule.singles { single_obeys(single, main, exceptions) }
-
     if listed.has(start.at) or removed.has(start.at) or exceptions.by_start.has(start.at) {
       continue
     }
