@@ -90,8 +90,8 @@ before they're turned into text. They cover the runs that give a slice.
 Beside the examples, two tests cover the whole program:
 - `test/reference.py` compares the slices of 500 random calendars with occurrences that it works out
   itself. They have rules, added dates, moved and canceled occurrences, "this and all later" changes,
-  revisions and zones of their own. It needs only Python. `test/plain_agrees.py` checks its rules and zones
-  against dateutil, and is skipped where that's missing.
+  revisions, occurrences named by a date or a midnight, and zones of their own. It needs only Python.
+  `test/plain_agrees.py` checks its rules and zones against dateutil, and is skipped where that's missing.
 - `src/secrecy.tests` makes exports that differ in their private text, UIDs, order and what lies
   outside the window, and expects the same slice from them, byte for byte. They have no "this and all
   later" changes, and no zones of their own.
@@ -100,10 +100,11 @@ The slices haven't been tried in a calendar application.
 
 ## What's checked at run time
 
-Some 50 checks, mostly that a number or a date is in range, aren't proved. One that failed would stop
+Some 65 checks, mostly that a number or a date is in range, aren't proved. One that failed would stop
 the program before it printed anything.
 
 ## Speed
 
 An export of 200,000 events (440 MB) takes about a second and 100 MB of memory. A rule with a `COUNT`
 is followed from its start, so a yearly one with a `BYSETPOS` that starts in the year 1 can take 15 seconds.
+Skipping 200,000 series in an unknown zone takes about 6 seconds.
