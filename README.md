@@ -46,8 +46,9 @@ before they're turned into text. They cover the runs that give a slice.
   private label. They're its title, place, description, URL, status, organizer and attendees, word for
   word, with only the parameters that NOTES.md lists. The claims have their own copy of those lists.
   Reading `--client` is only tested.
-- **Copies.** The latest revision counts, and is private if any copy of it is. Otherwise its text is that
-  of a copy with the latest `DTSTAMP`. Reading that, and that the first copy wins a tie, are only tested.
+- **Copies.** The latest revision counts, and is private if any copy of it is. Otherwise the text that's
+  chosen is from a copy with the latest `DTSTAMP`. Reading that, that the first copy wins a tie, and that no
+  later step takes another copy's text are only tested.
 - **Exceptions.** A private exception stays private, and never borrows its series' details. A private label
   on the series, or on "this and all later" occurrences, covers the exceptions under it. Such a change is
   replaced only by a later one of its kind, so revising its first occurrence leaves it in force. An
