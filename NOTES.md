@@ -1,12 +1,10 @@
 # Notes
 
 ## Open questions
-- **Can a date name an occurrence that an `EXDATE` removed?** Yes, since some exports give both for one
-  occurrence. So if the day also has an added time, a private exception for the date doesn't hide that one.
-- **What does a date or a midnight name if the series is missing?** Its occurrences aren't known. A date is
-  a copy of every exception that names a time on that day, and a midnight is a time like any other.
-- **Is a broken series skipped if all its occurrences near the window were canceled or moved away?** No,
-  since without its zone that can't be told. Nor is one whose rule runs on past the window.
+- **Does `--hide` match the words `(no title)`?** Yes, since it goes by what the preview prints, though the
+  client wouldn't get them. So `--hide title` also hides every meeting that has none.
+- **Does `--hide` tell `ü` from a `u` with a combining mark?** No, since the preview shows no difference.
+  It does tell `ü` from `u`.
 
 ## Rules that must always hold
 1. Inside the window, I'm busy in the slice exactly when I'm busy in my calendar.
@@ -19,6 +17,11 @@
 8. The slice is the same whether an occurrence is named by its start, or by a date or midnight that means it.
 9. Revising one occurrence never moves or reveals another.
 10. Skipping a broken series never loses a busy minute of the window.
+11. The preview has exactly the slice's occurrences, and details just where the slice has them.
+12. The client can't tell hidden from private. The slice is byte for byte what I'd get by taking the client off
+    the events that `--hide` matches, and by a private exception for each occurrence that `--hide-at` hides.
+13. Hiding never changes my busy minutes, and a busy occurrence's title never reaches a slice.
+14. A `--hide-at` that names no start of the preview without hiding gives an error, and no output.
 
 ## Other rules
 What's shown:
@@ -40,6 +43,15 @@ What's shown:
 - Events that don't repeat are written in UTC. A private series is written with the offsets of the owner's
   zone, or in UTC. If its days and its time of day fit neither, its occurrences stand alone.
 
+Previewing and hiding:
+- In a value, `\n`, `\N`, `\,`, `\;` and `\\` are escapes. In a `CN` or an `EMAIL`, they're `\,`, `\;`, `^n`,
+  `^'` and `^^`, so a name like `CORP\nancy` stays whole. A person with two `CN`s or `EMAIL`s has both printed.
+- An occurrence that's shown as free counts as shown, in the last line and for `as on`.
+- Case is ignored by Unicode's full folding, so `STRASSE` matches `Straße`.
+- A time never names an all-day occurrence. In an hour that the clocks repeat, it names both starts.
+- A `WHEN` of another form is refused before the export is read. One that names no start is refused only
+  if the export is understood, and the error quotes the first such.
+
 What's busy:
 - Every event is busy unless it's canceled or `TRANSP:TRANSPARENT`, even if it's tentative, declined or
   all-day. One that's transparent or takes no time appears only if it's shared.
@@ -57,6 +69,10 @@ What's busy:
 Series:
 - An event's exceptions may stand anywhere in the export.
 - In an all-day series, any time names its day's all-day occurrence, unless an added period starts then.
+- A date can name an occurrence that an `EXDATE` removed, since some exports give both for one occurrence.
+  So if the day also has an added time, a private exception for the date doesn't hide that one.
+- If the series is missing, a date is a copy of every exception that names a time on that day, and a
+  midnight is a time like any other.
 - If a rule can't be followed but stays out of the window, a midnight names none of its occurrences.
 - An exception's own `RRULE`, `RDATE` and `EXDATE` are ignored if it's for one occurrence. If it's for "this
   and all later" ones, they're refused unless they're copies of the series'.
@@ -80,6 +96,7 @@ What's refused:
 - An unknown time zone or an end before the start, if its event could touch the window. A series with either
   is skipped if it has no `THISANDFUTURE` change, and its start, `UNTIL` or `COUNT`, added dates and
   exceptions keep all of it over two days from the window. For that, the latest revisions count, an unknown
-  zone is read as UTC, and an end before the start covers the time between them.
+  zone is read as UTC, and an end before the start covers the time between them. It isn't skipped if only
+  cancellations or moves keep its own dates away, or if its rule runs on past the window.
 - `BYWEEKNO` or a rule that repeats within a day, unless its start or its `UNTIL` rules the window out.
 - A window outside the years 1 to 9998.
