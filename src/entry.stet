@@ -22,7 +22,7 @@ pub data Entry { start: Instant, events: List<Component>, zone: Component? = non
 
 // Trims a series to the window, and makes an entry for each single and one for the turns.
 pub fn entries_of(series: Series, window: Span, home: TimeZone) -> List<Entry> {
-  proved require series.follows_its_rule()
+  proved require series.follows_its_rule() and series.schedule.has_no_memos()
 
   spec trimmed = series.trimmed(window, home)
   spec left = trimmed.schedule

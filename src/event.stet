@@ -1,7 +1,7 @@
-// What's kept of a VEVENT: when it happens, and the details that the client may see.
+// What's kept of a VEVENT: when it happens, its title, and the details that the client may see.
 import ./components { Component }
 import ./content { Problem, Property }
-import ./occurrence { Occurrence }
+import ./occurrence { Memo, Occurrence }
 import ./privacy { Client, Details }
 import ./times { Instant, Length, Span, Stamp, day_seconds, read_stamp }
 
@@ -27,8 +27,9 @@ pub data Event {
   stamped_at: Instant,
   replaces: Stamp?,  // An exception names the start that its occurrence was planned for.
   timing: Timing,
-  has_private_label: Bool,
+  has_private_label: Bool,  // It may be a copy's label, or one that covers its series.
   details: Details?,
+  title: Frozen<Text>?,
 } where details is none or not has_private_label
 
 pub fn Event.read(source: Component, clients: [Client]) -> Event {
@@ -63,7 +64,20 @@ pub fn Event.read(source: Component, clients: [Client]) -> Event {
     timing: read_timing(source),
     has_private_label: privacy.has_private_label(source.properties),
     details: privacy.visible_details(source.properties, clients),
+    title: source.properties
+      .first_where(property => property.name == "SUMMARY")
+      .map(summary => Frozen.of(summary.value)),
   }
+}
+
+pub fn Event.memo(self) -> Memo {
+  if @details is not none { return Memo { title: @title } }
+  Memo { title: @title, reason: if @has_private_label { :labeled } else { :not_invited } }
+}
+
+// The event as it is under another's private label.
+pub fn Event.labeled(take self) -> Event {
+  Event { ..self, has_private_label: true, details: none }
 }
 
 pub fn Event.repeats(self) -> Bool { @timing.rule is not none or not @timing.added.is_empty() }

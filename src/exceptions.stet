@@ -92,8 +92,8 @@ pub fn Exceptions.of(
     var lasting = lasting_revision(exception, group, edit zones, home)
     if lasting is some(change) and change.event.has_private_label { is_series_private = true }
     if is_series_private {
-      exception.event.details = none
-      if edit lasting is some(change) { change.event.details = none }
+      exception.event = exception.event.labeled()
+      if edit lasting is some(change) { change.event = change.event.labeled() }
     }
 
     exceptions.by_start[planned_at] = exception
@@ -168,8 +168,10 @@ spec fn Exceptions.keep_applying(self, event: Event, main: ZonedEvent?) -> Bool 
 }
 
 spec fn Exceptions.are_private_from(self, from: Instant) -> Bool {
-  (every at, own in @by_start { at < from or own.event.details is none })
-    and every change in @lasting { change.from < from or change.exception.event.details is none }
+  (every at, own in @by_start { at < from or own.event.has_private_label })
+    and every change in @lasting {
+      change.from < from or change.exception.event.has_private_label
+    }
 }
 
 spec fn Exceptions.lists_lasting_changes(self) -> Bool {

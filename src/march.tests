@@ -329,3 +329,9 @@ test "joined exports may each start with a byte-order mark" {
   expect outline(slice_export("{export_of([dentist])}\u{feff}{export_of([weekly()])}"))
     == [mondays(5), busy("0310T09", "0310T10")]
 }
+
+test "a private series doesn't show which occurrence has another title, or a label" {
+  private = weekly().replace(with_ann, "")
+  own = meeting("Other", berlin("0315T09"), "RECURRENCE-ID{berlin("0315T09")}")
+  expect slice([private, own.replace(with_ann, each("", "CLASS:PRIVATE"))]) == slice([private])
+}

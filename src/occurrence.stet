@@ -8,7 +8,17 @@ pub data Occurrence {
   is_all_day: Bool = false,
   is_busy: Bool = true,
   details: Details? = none,
+  memo: Memo = Memo {},
 }
+
+// What's known of an occurrence for the owner alone. `title` is its first SUMMARY, as it was
+// written.
+pub data Memo { title: Frozen<Text>? = none, reason: Reason? = none }
+
+// Why an occurrence is private.
+pub type Reason = labeled | not_invited
+
+pub fn Occurrence.without_memo(self) -> Occurrence { Occurrence { ..self, memo: Memo {} } }
 
 pub fn Occurrence.is_private(self) -> Bool { @details is none }
 

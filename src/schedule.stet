@@ -1,6 +1,6 @@
 // The occurrences of one event, and how they're trimmed to the window.
 import time { DayNumber }
-import ./occurrence { Occurrence }
+import ./occurrence { Memo, Occurrence }
 import ./privacy { Details }
 import ./times { Instant, Span }
 
@@ -23,6 +23,24 @@ pub spec fn Schedule.is_busy_at(self, at: Instant) -> Bool {
 pub spec fn Schedule.reveals(self, details: Details) -> Bool {
   (any single in @singles { single.details == details }) or any turn in @turns {
     turn.planned.details == details or turn.actual?.details == details
+  }
+}
+
+// Changes each occurrence, both as it was planned and as it is.
+pub inline fn Schedule.map(self, change: fn(Occurrence) -> Occurrence) -> Schedule {
+  Schedule {
+    turns: @turns.map(turn => Turn {
+      day: turn.day,
+      planned: change(turn.planned),
+      actual: turn.actual.map(actual => change(actual)),
+    }),
+    singles: @singles.map(single => change(single)),
+  }
+}
+
+pub spec fn Schedule.has_no_memos(self) -> Bool {
+  (every single in @singles { single.memo == Memo {} }) and every turn in @turns {
+    turn.planned.memo == Memo {} and if turn.actual is some(actual) { actual.memo == Memo {} }
   }
 }
 

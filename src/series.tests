@@ -5,15 +5,16 @@ import ./occurrence
 
 // Lists the occurrences in the first week of February 2027 in UTC, for someone who lives in Berlin.
 // A shared one has a star.
-fn week(bodies: [Text]) -> Text {
+fn week(bodies: [Text]) -> Text { occurrences(bodies).map(described).sorted().join(" ") }
+
+fn occurrences(bodies: [Text]) -> List<occurrence.Occurrence> {
   start = (Stamp.parse("20270201") else panic("it's a date")).wall
   window = Span { start, end: start + 7 * 86_400 }
   home = TimeZone(tzdata.load("Europe/Berlin") else panic("it's built in"))
   events = bodies.map(body => Event.read(component_of("VEVENT", body), [ann()]))
   var zones = Zones(window)
   schedule = Series.of(events, window, edit zones, home).schedule.trimmed(window)
-  found = schedule.singles + schedule.turns.filter_map(turn => turn.actual)
-  found.map(described).sorted().join(" ")
+  schedule.singles + schedule.turns.filter_map(turn => turn.actual)
 }
 
 fn described(shown: occurrence.Occurrence) -> Text {
@@ -207,4 +208,32 @@ test "a lasting change may copy its series' rule and dates, and is refused if it
 
   series: List<Text> = each([], [hour("0104T09")], [standup()])
   expect week(series + [change]) fails Problem { .. }
+}
+
+// Lists each occurrence's title, and why it's private.
+fn memos(bodies: [Text]) -> List<Text> {
+  occurrences(bodies).sorted_by(each => each.span.start).map(each => {
+    "{each.memo.title?.value else "-"} {each.memo.reason?.name else "shared"}"
+  })
+}
+
+test "an occurrence's memo has its own title, and says why it's private" {
+  expect memos([
+    standup("SUMMARY:Standup\nSUMMARY:Second\n{with_ann}"),
+    moved("0203T09", "0203T09"),
+    moved("0205T09", "0205T09", "SUMMARY:Pay\nCLASS:PRIVATE"),
+  ]) == ["Standup shared", "- not_invited", "Pay labeled"]
+}
+
+test "a label is the reason for all that it covers" {
+  own = moved("0205T09", "0205T09", "SUMMARY:Own\n{each("", with_ann)}")
+  expect memos([standup("CLASS:PRIVATE"), own]) == ["- labeled", "- labeled", "Own labeled"]
+
+  change = hour("0203T09", "RECURRENCE-ID;RANGE=THISANDFUTURE:20270203T090000Z\nCLASS:PRIVATE")
+  revised = moved("0203T09", "0203T09", "SEQUENCE:1\nSUMMARY:Revised")
+  expect memos([standup(), change, revised, own])
+    == ["- not_invited", "Revised labeled", "Own labeled"]
+
+  newer = hour("0203T09", "DTSTAMP:20270101T000000Z\nSUMMARY:Newer")
+  expect memos([hour("0203T09", "SUMMARY:Older\nCLASS:PRIVATE"), newer]) == ["Newer labeled"]
 }

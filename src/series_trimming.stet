@@ -1,6 +1,14 @@
 // Trims a series to the window, and takes out of its rule what would tell the client too much.
 part of series
 
+// Trimming compares occurrences, so with their memos a slice would show which busy blocks differ.
+pub fn Series.without_memos(self) -> Series {
+  claim result.schedule.has_no_memos()
+  claim if @follows_its_rule() { result.follows_its_rule() }
+
+  Series { ..self, schedule: @schedule.map(occurrence => occurrence.without_memo()) }
+}
+
 pub fn Series.trimmed(self, window: Span, home: TimeZone) -> Series {
   proved require @follows_its_rule()
 

@@ -49,7 +49,7 @@ pub fn Slicer.add_line(edit self, line: [u8]) {
 }
 
 fn Slicer.add_event(edit self, source: Component) {
-  // The event is kept beside the others. It loses only its details, and only far from the window.
+  // The event is kept beside the others. It loses only its text, and only far from the window.
   claim if succeeds {
     any kept: Event {
       is_record_of(kept, Event.read(source, @clients), @window)
@@ -65,7 +65,11 @@ fn Slicer.add_event(edit self, source: Component) {
 
   // An event outside the window may still replace one inside it, but its text isn't needed.
   var event = Event.read(source, @clients)
-  if not event.could_touch(@window) { event.details = none }
+  if not event.could_touch(@window) {
+    event.details = none
+    event.title = none
+  }
+
   spec added = event
   @events.get_or_insert(identity, []).push(event)
   prove every other: Event { @holds(other) == ((old self).holds(other) or other == added) }
@@ -86,15 +90,15 @@ pub fn Slicer.finish(take self) -> Text {
     }
   }
 
-  // Each series is trimmed and made into entries, just as it was returned.
+  // Each series is trimmed and made into entries, just as it was returned but for its memos.
   claim before entries_of(series, window, home) {
     last Series.of returned made
-      and identical(made, series)
+      and identical(made.without_memos(), series)
       and window == @window
       and identical(home, @home)
   }
 
-  claim after Series.of(_, _, _, _) returned made { entries_of(made, _, _) called }
+  claim after Series.of(_, _, _, _) returned made { entries_of(made.without_memos(), _, _) called }
   claim if succeeds {
     entries_of.calls.size + is_far_from.calls.size == Series.of.calls.size
   }
@@ -137,7 +141,7 @@ pub fn Slicer.finish(take self) -> Text {
       fail problem
     }
 
-    entries.append(entries_of(series, @window, @home))
+    entries.append(entries_of(series.without_memos(), @window, @home))
   }
 
   calendar_of(entries, @window).written()
@@ -148,7 +152,8 @@ spec fn Slicer.holds(self, event: Event) -> Bool {
 }
 
 spec fn is_record_of(kept: Event, read: Event, window: Span) -> Bool {
-  kept == read or (not read.could_touch(window) and kept == Event { ..read, details: none })
+  kept == read
+    or (not read.could_touch(window) and kept == Event { ..read, details: none, title: none })
 }
 
 spec fn is_discreet(entry: Entry, events: Map<Identity, List<Event>>) -> Bool {

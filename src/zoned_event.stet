@@ -128,5 +128,6 @@ fn ZonedEvent.lasting(self, start: Start, length: Length) -> Occurrence {
       and length.seconds == 0,
     is_busy: @event.timing.is_busy,
     details: @event.details,
+    memo: @event.memo(),
   }
 }
