@@ -1,4 +1,4 @@
-// calslice [FILE] --from DATE --to DATE [--client ADDRESS]... [--zone NAME]
+// calslice [FILE] --from DATE --to DATE [--client ADDRESS]... [--zone NAME] [--preview]
 import cli
 import io
 import system
@@ -18,6 +18,7 @@ data Options {
   to: Date,               // the last day to share
   clients: List<Client>,  // the client's address, or @domain for all who have one there
   zone: Text?,            // your time zone, such as Europe/Berlin (default: this machine's)
+  preview: Bool,          // print an agenda of the slice instead, for you alone
 } where not to.is_before(from), "--to is before --from"
 
 Options is cli.Cli {
@@ -51,7 +52,9 @@ fn print_slice(options: Options) {
   // Nothing is printed unless the whole export was understood.
   claim before io.with_stdout(_) { Slicer.finish returned _ }
   claim if succeeds {
-    any Slicer.finish(_) returned slice { io.printed() == slice.bytes }
+    any Slicer.finish(_, is_preview) returned slice {
+      is_preview == options.preview and io.printed() == slice.bytes
+    }
   }
 
   // The slice is for the dates and the clients that were asked for.
@@ -61,7 +64,7 @@ fn print_slice(options: Options) {
 
   var slicer = Slicer(options.from, options.to, home_zone(options.zone), options.clients)
   io.reader_or_stdin(options.file?.path()).each_line(line => slicer.add_line(line))
-  slice = slicer.finish()
+  slice = slicer.finish(options.preview)
   io.with_stdout(print => print(slice))
 }
 

@@ -98,6 +98,14 @@ pub fn Schedule.trimmed(self, window: Span) -> Schedule {
   Schedule { turns, singles }
 }
 
+// Lists what shows of each occurrence in the window.
+pub fn Schedule.clipped(self, window: Span) -> List<Occurrence> {
+  claim every shown: Occurrence { result.has(shown) == @trimmed(window).has(shown) }
+
+  @singles.filter_map(single => single.clipped(window))
+    + @turns.filter_map(turn => turn.shown(window))
+}
+
 // The same occurrences, with each of them standing alone.
 pub fn Schedule.without_rule(self) -> Schedule {
   claim every occurrence: Occurrence { result.has(occurrence) == @has(occurrence) }

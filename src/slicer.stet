@@ -1,10 +1,12 @@
-// Takes an export's lines, and gives the slice.
+// Takes an export's lines, and gives the slice or its preview.
 import time { Date }
+import ./agenda { agenda_of }
 import ./calendar { calendar_of }
 import ./components { Component, Reader }
 import ./distance { is_far_from }
 import ./entry { Entry, entries_of }
 import ./event { Event }
+import ./occurrence { Occurrence }
 import ./privacy { Client }
 import ./series { Series }
 import ./time_zone { TimeZone }
@@ -75,7 +77,7 @@ fn Slicer.add_event(edit self, source: Component) {
   prove every other: Event { @holds(other) == ((old self).holds(other) or other == added) }
 }
 
-pub fn Slicer.finish(take self) -> Text {
+pub fn Slicer.finish(take self, is_preview: Bool = false) -> Text {
   // Each event that could touch the window is made a series, with all of its exceptions. One that
   // can't be is left out only if it was found to be far from the window.
   claim before Series.of(events, window, _, home) {
@@ -98,8 +100,11 @@ pub fn Slicer.finish(take self) -> Text {
       and identical(home, @home)
   }
 
-  claim after Series.of(_, _, _, _) returned made { entries_of(made.without_memos(), _, _) called }
-  claim if succeeds {
+  claim after Series.of(_, _, _, _) returned made {
+    is_preview or entries_of(made.without_memos(), _, _) called
+  }
+
+  claim if succeeds and not is_preview {
     entries_of.calls.size + is_far_from.calls.size == Series.of.calls.size
   }
 
@@ -110,7 +115,7 @@ pub fn Slicer.finish(take self) -> Text {
     }
   }
 
-  claim if succeeds {
+  claim if succeeds and not is_preview {
     any calendar_of(_, _) returned slice { result == slice.written() }
   }
 
@@ -120,14 +125,14 @@ pub fn Slicer.finish(take self) -> Text {
   }
 
   @reader.finish()
-  var entries = List<Entry>()
+  var entries = List<Entry>(), listed = List<Occurrence>()
   for _, events in @events {
     invariant every entry in entries { is_discreet(entry, @events) }
     invariant every entry: Entry {
       entries.has(entry) == any entries_of(_, _, _) returned made { made.has(entry) }
     }
 
-    invariant entries_of.calls.size + is_far_from.calls.size == Series.of.calls.size
+    invariant is_preview or entries_of.calls.size + is_far_from.calls.size == Series.of.calls.size
     invariant every identity, group in @events {
       if not _rest.has(identity) and group.any(event => event.could_touch(@window)) {
         Series.of(group, _, _, _) returned _ or is_far_from(@window, group, _, _) returned true
@@ -141,10 +146,14 @@ pub fn Slicer.finish(take self) -> Text {
       fail problem
     }
 
-    entries.append(entries_of(series.without_memos(), @window, @home))
+    if is_preview {
+      listed.append(series.schedule.clipped(@window))
+    } else {
+      entries.append(entries_of(series.without_memos(), @window, @home))
+    }
   }
 
-  calendar_of(entries, @window).written()
+  if is_preview { agenda_of(listed, @home) } else { calendar_of(entries, @window).written() }
 }
 
 spec fn Slicer.holds(self, event: Event) -> Bool {
