@@ -65,5 +65,6 @@ fn verdict(occurrence: Occurrence) -> Str {
   match occurrence.memo.reason else panic("what's private has a reason") {
     :labeled => "busy (private)"
     :not_invited => "busy (not invited)"
+    :hidden => "busy (hidden)"
   }
 }

@@ -1,4 +1,5 @@
 // calslice [FILE] --from DATE --to DATE [--client ADDRESS]... [--zone NAME] [--preview]
+//   [--hide TEXT]...
 import cli
 import io
 import system
@@ -6,6 +7,7 @@ import time { Date }
 import tzdata
 import zone
 import ./content { Problem }
+import ./hiding { Hiding, Phrase }
 import ./privacy { Client }
 import ./slicer { Slicer }
 import ./time_zone { TimeZone }
@@ -19,6 +21,7 @@ data Options {
   clients: List<Client>,  // the client's address, or @domain for all who have one there
   zone: Text?,            // your time zone, such as Europe/Berlin (default: this machine's)
   preview: Bool,          // print an agenda of the slice instead, for you alone
+  hide: List<Phrase>,     // make private what has this in its title or details, in any case
 } where not to.is_before(from), "--to is before --from"
 
 Options is cli.Cli {
@@ -26,7 +29,8 @@ Options is cli.Cli {
   from as "--from DATE",
   to as "--to DATE",
   clients as "--client ADDRESS",
-  zone as "--zone NAME"
+  zone as "--zone NAME",
+  hide as "--hide TEXT"
 }
 
 fn main() -> u8 {
@@ -52,8 +56,10 @@ fn print_slice(options: Options) {
   // Nothing is printed unless the whole export was understood.
   claim before io.with_stdout(_) { Slicer.finish returned _ }
   claim if succeeds {
-    any Slicer.finish(_, is_preview) returned slice {
-      is_preview == options.preview and io.printed() == slice.bytes
+    any Slicer.finish(_, hiding, is_preview) returned slice {
+      hiding.phrases == options.hide
+        and is_preview == options.preview
+        and io.printed() == slice.bytes
     }
   }
 
@@ -64,7 +70,7 @@ fn print_slice(options: Options) {
 
   var slicer = Slicer(options.from, options.to, home_zone(options.zone), options.clients)
   io.reader_or_stdin(options.file?.path()).each_line(line => slicer.add_line(line))
-  slice = slicer.finish(options.preview)
+  slice = slicer.finish(Hiding { phrases: options.hide }, options.preview)
   io.with_stdout(print => print(slice))
 }
 

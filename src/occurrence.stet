@@ -16,7 +16,13 @@ pub data Occurrence {
 pub data Memo { title: Frozen<Text>? = none, reason: Reason? = none }
 
 // Why an occurrence is private.
-pub type Reason = labeled | not_invited
+pub type Reason = labeled | not_invited | hidden
+
+// What's already private stays as it is.
+pub fn Occurrence.hidden(self) -> Occurrence {
+  if @is_private() { return self }
+  Occurrence { ..self, details: none, memo: Memo { ..@memo, reason: :hidden } }
+}
 
 pub fn Occurrence.without_memo(self) -> Occurrence { Occurrence { ..self, memo: Memo {} } }
 

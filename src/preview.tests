@@ -137,3 +137,79 @@ test "an empty slice has an empty preview, and a refused export has none" with s
     expect run("", broken).exit_code == 1 and run("--preview", broken) == run("", broken)
   })
 }
+
+const hide_slice: [u8] = embed "golden/hide.ics"
+
+test "--hide gives the slice of an export without the client in what it matches" with scenarios {
+  rival = "ATTENDEE:mailto:bob@Rival.example"
+  events: List<Text> = [
+    steering(rival),
+    moved("a", "0315T09", "0315T09", "SUMMARY:Steering\n{ann}"),
+    hour("b", "0302T14", "RRULE:FREQ=WEEKLY;COUNT=3\nSUMMARY:Design\n{ann}"),
+    moved(
+      "b",
+      "0309T14",
+      "0309T15",
+      "SUMMARY:Design\nDESCRIPTION:Kim leaves for the rival project\n{ann}",
+    ),
+  ]
+  edited = events.map(event => if event.contains("ival") { event.replace(ann, "") } else { event })
+  with_tool(() => {
+    expected = CommandResult { stdout: hide_slice.utf8_lossy() }
+    expect run("--hide RIVAL --hide takeover", events) == expected
+    expect run("", edited) == expected
+  })
+}
+
+test "--hide goes by the title and each detail that the client would get" with scenarios {
+  alarm = block("VALARM", "DESCRIPTION:Müller")
+  events: List<Text> = [
+    hour("a", "0301T10", "SUMMARY:Folded\nDESCRIPTION:Sign with Ri\n val\\,\\nLtd today\n{ann}"),
+    hour(
+      "b",
+      "0302T10",
+      "SUMMARY:By name\nATTENDEE;CN=\"Eva Müller\":mailto:eva@office.example\n{ann}",
+    ),
+    hour("c", "0303T10", "SUMMARY:Only in my notes\nCOMMENT:Müller\n{ann}\n{alarm}"),
+    hour("d", "0304T10", "SUMMARY:Ask Müller\n{ann}"),
+    hour("d", "0304T10", "SEQUENCE:1\nSUMMARY:Revised\n{ann}"),
+    hour("e", "0305T10", "SUMMARY:Müller is away\nTRANSP:TRANSPARENT\n{ann}"),
+    hour("f", "0308T10", "SUMMARY:Müller\nCLASS:PRIVATE\n{ann}"),
+    hour("g", "0309T10", "SUMMARY:Rival\\,\nLOCATION:Ltd\n{ann}"),
+    hour("h", "0310T10", "SUMMARY:Lunch with Müller"),
+  ]
+  expected = """
+    2027-03-01T10:00 to 11:00 busy (hidden): Folded
+    2027-03-02T10:00 to 11:00 busy (hidden): By name
+    2027-03-03T10:00 to 11:00 shown: Only in my notes
+    {ann_listed}
+    2027-03-04T10:00 to 11:00 shown: Revised
+    {ann_listed}
+    2027-03-08T10:00 to 11:00 busy (private): Müller
+    2027-03-09T10:00 to 11:00 shown: Rival,
+      LOCATION: Ltd
+    {ann_listed}
+    2027-03-10T10:00 to 11:00 busy (not invited): Lunch with Müller
+    3 shown, 4 busy
+    """
+  options = "--preview --hide 'rival,  ltd' --hide MÜLLER --hide location"
+  with_tool(() => { expect run(options, events) == agenda(expected) })
+}
+
+test "of copies with one SEQUENCE, only the chosen text can hide" with scenarios {
+  events: List<Text> = [
+    hour("a", "0302T10", "SUMMARY:Rival\nDTSTAMP:20270101T000000Z\n{ann}"),
+    hour("a", "0302T10", "SUMMARY:Clean\nDTSTAMP:20270102T000000Z\n{ann}"),
+  ]
+  with_tool(() => {
+    expect run("--hide rival", events) == run("", events)
+    expect run("--hide clean", events) == run("", [hour("a", "0302T10")])
+  })
+}
+
+test "a blank TEXT is a wrong argument" with scenarios {
+  with_tool(() => {
+    result = run("--preview --hide '{each(" ", "", "\u{a0}\t\u{7}")}'", [steering()])
+    expect result.exit_code == 2 and result.stdout == "" and result.stderr.contains("blank")
+  })
+}

@@ -6,6 +6,7 @@ import ./components { Component, Reader }
 import ./distance { is_far_from }
 import ./entry { Entry, entries_of }
 import ./event { Event }
+import ./hiding { Hiding }
 import ./occurrence { Occurrence }
 import ./privacy { Client }
 import ./series { Series }
@@ -77,7 +78,7 @@ fn Slicer.add_event(edit self, source: Component) {
   prove every other: Event { @holds(other) == ((old self).holds(other) or other == added) }
 }
 
-pub fn Slicer.finish(take self, is_preview: Bool = false) -> Text {
+pub fn Slicer.finish(take self, hiding: Hiding = Hiding {}, is_preview: Bool = false) -> Text {
   // Each event that could touch the window is made a series, with all of its exceptions. One that
   // can't be is left out only if it was found to be far from the window.
   claim before Series.of(events, window, _, home) {
@@ -92,16 +93,22 @@ pub fn Slicer.finish(take self, is_preview: Bool = false) -> Text {
     }
   }
 
-  // Each series is trimmed and made into entries, just as it was returned but for its memos.
+  // Each series is trimmed and made into entries, just as it was returned but for what's hidden and
+  // its memos.
+  claim before Hiding.applied(asked, series, _) {
+    last Series.of returned made and identical(made, series) and asked == hiding
+  }
+
+  claim after Series.of(_, _, _, _) returned made { Hiding.applied(_, made, _) called }
   claim before entries_of(series, window, home) {
-    last Series.of returned made
-      and identical(made.without_memos(), series)
+    last Hiding.applied returned left
+      and identical(left.without_memos(), series)
       and window == @window
       and identical(home, @home)
   }
 
-  claim after Series.of(_, _, _, _) returned made {
-    is_preview or entries_of(made.without_memos(), _, _) called
+  claim after Hiding.applied(_, _, _) returned left {
+    is_preview or entries_of(left.without_memos(), _, _) called
   }
 
   claim if succeeds and not is_preview {
@@ -146,10 +153,11 @@ pub fn Slicer.finish(take self, is_preview: Bool = false) -> Text {
       fail problem
     }
 
+    left = hiding.applied(series, events)
     if is_preview {
-      listed.append(series.schedule.clipped(@window))
+      listed.append(left.schedule.clipped(@window))
     } else {
-      entries.append(entries_of(series.without_memos(), @window, @home))
+      entries.append(entries_of(left.without_memos(), @window, @home))
     }
   }
 
