@@ -50,7 +50,7 @@ Previewing and hiding:
 - Case is ignored by Unicode's full folding, so `STRASSE` matches `Straße`.
 - A time never names an all-day occurrence. In an hour that the clocks repeat, it names both starts.
 - A `WHEN` of another form is refused before the export is read. One that names no start is refused only
-  if the export is understood, and the error quotes the first such.
+  if the export is understood, and the error quotes all such.
 
 What's busy:
 - Every event is busy unless it's canceled or `TRANSP:TRANSPARENT`, even if it's tentative, declined or

@@ -4,7 +4,11 @@ import unicode
 import ./event { Event }
 import ./occurrence { Occurrence }
 import ./privacy { Details }
+import ./schedule { Schedule, Turn }
 import ./series { Series }
+import ./time_zone { TimeZone }
+import ./times { Span }
+import ./when { When }
 import ./wording { Wording, tidied }
 
 // Text to look for, which isn't blank.
@@ -26,7 +30,7 @@ pub Phrase is Shown {
 // Ignores case, and whether an accent is written as a character of its own.
 fn search_key(text: Str) -> Text { unicode.nfc(unicode.fold_full(text)) }
 
-pub data Hiding { phrases: List<Phrase> = [] }
+pub data Hiding { phrases: List<Phrase> = [], starts: Set<When> = Set() }
 
 // Whether a phrase is in the title or in one detail.
 pub fn Hiding.matches(self, shared: Details) -> Bool {
@@ -36,14 +40,64 @@ pub fn Hiding.matches(self, shared: Details) -> Bool {
 }
 
 // `events` are those that the series was made from.
-pub fn Hiding.applied(self, take series: Series, events: [Event]) -> Series {
-  if @phrases.is_empty() { return series }
-  matched = Set.of(events.filter_map(event => event.details).filter(details => @matches(details)))
-  series.schedule = series.schedule.map(occurrence => unless_among(matched, occurrence))
+pub fn Hiding.applied(
+  self,
+  take series: Series,
+  events: [Event],
+  window: Span,
+  home: TimeZone,
+) -> Series {
+  if not @phrases.is_empty() { series.schedule = @by_text(series.schedule, events) }
+  if not @starts.is_empty() { series.schedule = @by_start(series.schedule, window, home) }
   series
+}
+
+fn Hiding.by_text(self, schedule: Schedule, events: [Event]) -> Schedule {
+  matched = Set.of(events.filter_map(event => event.details).filter(details => @matches(details)))
+  schedule.map(occurrence => unless_among(matched, occurrence))
 }
 
 fn unless_among(matched: Set<Details>, occurrence: Occurrence) -> Occurrence {
   is_matched = occurrence.details is some(details) and matched.has(details)
   if is_matched { occurrence.hidden() } else { occurrence }
+}
+
+// Like a private exception, this leaves what the rule planned as it is.
+fn Hiding.by_start(self, schedule: Schedule, window: Span, home: TimeZone) -> Schedule {
+  Schedule {
+    turns: schedule.turns.map(turn => Turn {
+      ..turn,
+      actual: turn.actual.map(actual => @unless_named(actual, window, home)),
+    }),
+    singles: schedule.singles.map(single => @unless_named(single, window, home)),
+  }
+}
+
+fn Hiding.unless_named(self, occurrence: Occurrence, window: Span, home: TimeZone) -> Occurrence {
+  if @names(occurrence, window, home) { occurrence.hidden() } else { occurrence }
+}
+
+fn Hiding.names(self, occurrence: Occurrence, window: Span, home: TimeZone) -> Bool {
+  occurrence.clipped(window) is some(shown) and names_of(shown, home).any(name => @starts.has(name))
+}
+
+// The start that the preview prints, and its date.
+fn names_of(shown: Occurrence, home: TimeZone) -> [When; 2] {
+  start = When.start_of(shown, home)
+  [start, When { day: start.day }]
+}
+
+// Lists the starts that name an occurrence of a series, which has nothing hidden yet.
+pub fn Hiding.starts_in(self, series: Series, window: Span, home: TimeZone) -> List<When> {
+  if @starts.is_empty() { return [] }
+  series.schedule.clipped(window)
+    .flat_map(shown => names_of(shown, home).filter(name => @starts.has(name)))
+}
+
+pub data UnknownStarts { starts: List<When> }
+
+// A start that names nothing may be a typo, which would let a meeting out.
+pub fn Hiding.check_starts(self, found: Set<When>) {
+  unknown = @starts.keys().filter(start => not found.has(start))
+  if not unknown.is_empty() { fail UnknownStarts { starts: unknown } }
 }

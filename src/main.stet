@@ -1,5 +1,5 @@
 // calslice [FILE] --from DATE --to DATE [--client ADDRESS]... [--zone NAME] [--preview]
-//   [--hide TEXT]...
+//   [--hide TEXT]... [--hide-at WHEN]...
 import cli
 import io
 import system
@@ -7,21 +7,23 @@ import time { Date }
 import tzdata
 import zone
 import ./content { Problem }
-import ./hiding { Hiding, Phrase }
+import ./hiding { Hiding, Phrase, UnknownStarts }
 import ./privacy { Client }
 import ./slicer { Slicer }
 import ./time_zone { TimeZone }
+import ./when { When }
 
 // Prints the part of an iCalendar export that lies between two dates. Every event becomes an
 // unnamed busy block, unless the client takes part in it and it isn't labeled private.
 data Options {
-  file: cli.FileOrDash?,  // the export (default: standard input)
-  from: Date,             // the first day to share, as YYYY-MM-DD
-  to: Date,               // the last day to share
-  clients: List<Client>,  // the client's address, or @domain for all who have one there
-  zone: Text?,            // your time zone, such as Europe/Berlin (default: this machine's)
-  preview: Bool,          // print an agenda of the slice instead, for you alone
-  hide: List<Phrase>,     // make private what has this in its title or details, in any case
+  file: cli.FileOrDash?,       // the export (default: standard input)
+  from: Date,                  // the first day to share, as YYYY-MM-DD
+  to: Date,                    // the last day to share
+  clients: List<Client>,       // the client's address, or @domain for all who have one there
+  zone: Text?,                 // your time zone, such as Europe/Berlin (default: this machine's)
+  preview: Bool,               // print an agenda of the slice instead, for you alone
+  hide: List<Phrase>,          // make private what has this in its title or details, in any case
+  hide_at: List<cli.AnyText>,  // make private what starts then in the preview, or on that date
 } where not to.is_before(from), "--to is before --from"
 
 Options is cli.Cli {
@@ -30,7 +32,8 @@ Options is cli.Cli {
   to as "--to DATE",
   clients as "--client ADDRESS",
   zone as "--zone NAME",
-  hide as "--hide TEXT"
+  hide as "--hide TEXT",
+  hide_at as "--hide-at WHEN"
 }
 
 fn main() -> u8 {
@@ -41,10 +44,24 @@ fn main() -> u8 {
     return report(2, "dates must be in the years 1 to 9998")
   }
 
-  print_slice(options) catch e {
+  var hiding = Hiding { phrases: options.hide }
+  for argument in options.hide_at {
+    start = When.parse(argument.text()) else return report(
+      2,
+      "--hide-at \"{argument.text()}\" isn't like 2027-03-08 or 2027-03-08T09:00",
+    )
+
+    hiding.starts.add(start)
+  }
+
+  print_slice(options, hiding) catch e {
     return match e {
       Problem(problem) => report(1, "line {problem.line}: {problem.message}")
       zone.UnknownZone(unknown) => report(2, "unknown time zone \"{unknown.setting}\"")
+      UnknownStarts(unknown) => {
+        quoted = unknown.starts.map(start => "\"{start.text()}\"").join(" or ")
+        report(2, "--hide-at: nothing in the preview starts at {quoted}")
+      }
       io.Error(failure) => report(2, "{failure}")
     }
   }
@@ -52,14 +69,12 @@ fn main() -> u8 {
   0
 }
 
-fn print_slice(options: Options) {
+fn print_slice(options: Options, hiding: Hiding) {
   // Nothing is printed unless the whole export was understood.
   claim before io.with_stdout(_) { Slicer.finish returned _ }
   claim if succeeds {
-    any Slicer.finish(_, hiding, is_preview) returned slice {
-      hiding.phrases == options.hide
-        and is_preview == options.preview
-        and io.printed() == slice.bytes
+    any Slicer.finish(_, asked, is_preview) returned slice {
+      asked == hiding and is_preview == options.preview and io.printed() == slice.bytes
     }
   }
 
@@ -70,7 +85,7 @@ fn print_slice(options: Options) {
 
   var slicer = Slicer(options.from, options.to, home_zone(options.zone), options.clients)
   io.reader_or_stdin(options.file?.path()).each_line(line => slicer.add_line(line))
-  slice = slicer.finish(Hiding { phrases: options.hide }, options.preview)
+  slice = slicer.finish(hiding, options.preview)
   io.with_stdout(print => print(slice))
 }
 

@@ -213,3 +213,116 @@ test "a blank TEXT is a wrong argument" with scenarios {
     expect result.exit_code == 2 and result.stdout == "" and result.stderr.contains("blank")
   })
 }
+
+const hide_at_slice: [u8] = embed "golden/hide_at.ics"
+
+test "--hide-at gives the slice of an export with private exceptions" with scenarios {
+  name = "RECURRENCE-ID;RANGE=THISANDFUTURE{berlin("0322T09")}"
+  events: List<Text> = [steering(), hour("a", "0322T14", "{name}\nSUMMARY:Steering\n{ann}")]
+  exceptions: List<Text> = [
+    moved("a", "0308T09", "0308T09", "CLASS:PRIVATE"),
+    moved("a", "0329T09", "0329T14", "CLASS:PRIVATE"),
+  ]
+  with_tool(() => {
+    expected = CommandResult { stdout: hide_at_slice.utf8_lossy() }
+    expect run("--hide-at 2027-03-08T09:00 --hide-at 2027-03-29T14:00", events) == expected
+    expect run("", events + exceptions) == expected
+  })
+}
+
+test "a date hides all that start on it, once they're clipped" with scenarios {
+  events: List<Text> = [
+    steering(),
+    "UID:b\nDTSTART;VALUE=DATE:20270226\nDTEND;VALUE=DATE:20270303\nSUMMARY:Workshop\n{ann}",
+    "UID:c\nDTSTART{berlin("0314T20")}\nDURATION:PT14H\nSUMMARY:Migration\n{ann}",
+    hour("d", "0322T12", "SUMMARY:Lunch"),
+  ]
+  expected = """
+    2027-03-01 to 2027-03-02 busy (hidden): Workshop
+    2027-03-01T09:00 to 10:00 busy (hidden): Steering
+    2027-03-08T09:00 to 10:00 shown: Steering
+      LOCATION: Room 4
+    {ann_listed}
+    2027-03-14T20:00 to 2027-03-15T10:00 shown: Migration
+    {ann_listed}
+    2027-03-15T09:00 to 10:00 busy (hidden): Steering
+    2027-03-22T09:00 to 10:00 shown: Steering
+      as on 2027-03-08T09:00
+    2027-03-22T12:00 to 13:00 busy (not invited): Lunch
+    2027-03-29T09:00 to 10:00 shown: Steering
+      as on 2027-03-08T09:00
+    4 shown, 4 busy
+    """
+  options = "--preview --hide-at 2027-03-01 --hide-at 2027-03-15 --hide-at 2027-03-22T12:00"
+  with_tool(() => { expect run(options, events) == agenda(expected) })
+}
+
+fn refused(message: Str) -> CommandResult {
+  CommandResult { exit_code: 2, stderr: "calslice: {message}\n" }
+}
+
+test "a start that the preview doesn't have is a wrong argument" with scenarios {
+  events: List<Text> = [
+    steering(),
+    moved("a", "0308T09", "0308T11", "SUMMARY:Steering\n{ann}"),
+    "UID:b\nDTSTART:20270310\nDURATION:P2D\n{ann}",
+    hour("c", "0312T09", "TRANSP:TRANSPARENT"),
+  ]
+  when =
+    each("2027-03-08T09:00", "2027-02-22T09:00", "2027-03-10T00:00", "2027-03-11", "2027-03-12")
+  with_tool(() => {
+    expect run("{each("", "--preview")} --hide-at 2027-03-01T09:00 --hide-at {when}", events)
+      == refused("--hide-at: nothing in the preview starts at \"{when}\"")
+  })
+}
+
+test "so is a WHEN of another form" with scenarios {
+  when = each(
+    "",
+    "-3",
+    "20270308",
+    "2027-3-8",
+    "2027-02-30",
+    "2027-03-08T",
+    "2027-03-08T09",
+    "2027-03-08T9:00",
+    "2027-03-08 09:00",
+    "2027-03-08t09:00",
+    "2027-03-08T09:00:00",
+    "2027-03-08T09:00Z",
+    "2027-03-07T24:00",
+    " 2027-03-08",
+  )
+  with_tool(() => {
+    expect run("--hide-at '{when}'", [steering()])
+      == refused("--hide-at \"{when}\" isn't like 2027-03-08 or 2027-03-08T09:00")
+  })
+}
+
+test "a start counts even if hiding takes it out of the preview" with scenarios {
+  free = hour("a", "0302T09", "SUMMARY:Away\nTRANSP:TRANSPARENT\n{ann}")
+  options = "--preview --hide-at 2027-03-02T09:00 --hide-at 2027-03-02 {each("", "--hide away")}"
+  with_tool(() => { expect run(options, [free]) == agenda("0 shown, 0 busy") })
+}
+
+test "a time names both passes through an hour that the clocks repeat" with scenarios {
+  events = ["003015", "013000"].map(
+    time => block("VEVENT", "DTSTART:20271031T{time}Z\nDURATION:PT10M\n{ann}")
+  )
+  october = march.replace("-03-", "-10-")
+  hidden = "2027-10-31T02:30 to 02:40 busy (hidden): (no title)\n"
+  with_tool(() => {
+    expect run_command(
+      "{october} --preview --hide-at 2027-10-31T02:30",
+      input: block("VCALENDAR", events.join("")),
+    ) == agenda("{hidden}{hidden}0 shown, 2 busy")
+  })
+}
+
+test "hiding doesn't change how an export is refused" with scenarios {
+  broken: List<Text> = [steering(), hour("b", "0302T09", "SUMMARY:Rival\nRRULE:FREQ=HOURLY\n{ann}")]
+  options = each("--hide rival", "--hide-at 2027-03-02", "--hide-at 2027-03-03")
+  with_tool(() => {
+    expect run("", broken).exit_code == 1 and run(options, broken) == run("", broken)
+  })
+}

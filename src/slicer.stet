@@ -12,6 +12,7 @@ import ./privacy { Client }
 import ./series { Series }
 import ./time_zone { TimeZone }
 import ./times { Span, day_seconds }
+import ./when { When }
 import ./zones { Zones }
 
 pub type Slicer {
@@ -95,11 +96,15 @@ pub fn Slicer.finish(take self, hiding: Hiding = Hiding {}, is_preview: Bool = f
 
   // Each series is trimmed and made into entries, just as it was returned but for what's hidden and
   // its memos.
-  claim before Hiding.applied(asked, series, _) {
-    last Series.of returned made and identical(made, series) and asked == hiding
+  claim before Hiding.applied(asked, series, _, window, home) {
+    last Series.of returned made
+      and identical(made, series)
+      and asked == hiding
+      and window == @window
+      and identical(home, @home)
   }
 
-  claim after Series.of(_, _, _, _) returned made { Hiding.applied(_, made, _) called }
+  claim after Series.of(_, _, _, _) returned made { Hiding.applied(_, made, _, _, _) called }
   claim before entries_of(series, window, home) {
     last Hiding.applied returned left
       and identical(left.without_memos(), series)
@@ -107,7 +112,7 @@ pub fn Slicer.finish(take self, hiding: Hiding = Hiding {}, is_preview: Bool = f
       and identical(home, @home)
   }
 
-  claim after Hiding.applied(_, _, _) returned left {
+  claim after Hiding.applied(_, _, _, _, _) returned left {
     is_preview or entries_of(left.without_memos(), _, _) called
   }
 
@@ -132,7 +137,7 @@ pub fn Slicer.finish(take self, hiding: Hiding = Hiding {}, is_preview: Bool = f
   }
 
   @reader.finish()
-  var entries = List<Entry>(), listed = List<Occurrence>()
+  var entries = List<Entry>(), listed = List<Occurrence>(), found_starts = Set<When>()
   for _, events in @events {
     invariant every entry in entries { is_discreet(entry, @events) }
     invariant every entry: Entry {
@@ -153,7 +158,8 @@ pub fn Slicer.finish(take self, hiding: Hiding = Hiding {}, is_preview: Bool = f
       fail problem
     }
 
-    left = hiding.applied(series, events)
+    found_starts.extend(hiding.starts_in(series, @window, @home))
+    left = hiding.applied(series, events, @window, @home)
     if is_preview {
       listed.append(left.schedule.clipped(@window))
     } else {
@@ -161,6 +167,7 @@ pub fn Slicer.finish(take self, hiding: Hiding = Hiding {}, is_preview: Bool = f
     }
   }
 
+  hiding.check_starts(found_starts)
   if is_preview { agenda_of(listed, @home) } else { calendar_of(entries, @window).written() }
 }
 

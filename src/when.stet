@@ -2,9 +2,17 @@
 import time { Date, DayNumber }
 import ./occurrence { Occurrence }
 import ./time_zone { TimeZone }
-import ./times { Wall, day_of, second_of }
+import ./times { Stamp, Wall, day_of, second_of }
 
 pub data When { day: Int, minute: Int? = none }
+
+// Reads 2027-03-08 or 2027-03-08T09:00, and no other form.
+pub fn When.parse(text: Str) -> When? {
+  digits = text.replace("-", "").replace(":", "")
+  stamp = try Stamp.parse(if text.has('T') { "{digits}00" } else { digits })
+  when = if stamp.frame is :date { When { day: day_of(stamp.wall) } } else { When.at(stamp.wall) }
+  if when.text() == text { when } else { none }
+}
 
 pub fn When.start_of(occurrence: Occurrence, home: TimeZone) -> When {
   wall = home.wall(occurrence.span.start)
