@@ -95,6 +95,10 @@ class Zone:
                    if wall >= onset + max(after - before, timedelta())]
         return int((wall - offsets[-1] - EPOCH).total_seconds())
 
+    def wall(self, instant):
+        utc = EPOCH + timedelta(seconds=instant)
+        return utc + [after for onset, before, after in self.changes if utc >= onset - before][-1]
+
 
 def zone_with(name, hours, summer=None):
     """`summer` has that season's hours, and the month, days and hour of its start and its end."""

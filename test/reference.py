@@ -19,8 +19,11 @@ OWN_ZONES = [
     zone_with("Ship's time", -9.5),
     zone_with("Asia/Tokyo", -3, (-1, (9, "-1SU", 1), (2, "3SU", 3)))]
 
-# What a VEVENT says of each occurrence that it stands for.
-Look = namedtuple("Look", "days seconds title is_busy")
+# What a VEVENT says of each occurrence that it stands for. `title` is the one in the slice.
+Look = namedtuple("Look", "days seconds title is_busy own_title is_labeled")
+
+# `planned` and `wall` are the times on the series' clock that it was planned for, and that it has.
+Occurrence = namedtuple("Occurrence", "start end look series planned wall")
 
 
 def definition(rng, zone):
@@ -75,7 +78,7 @@ class Series:
         for wall in planned:
             if wall not in changed:
                 if look:
-                    self.occurs(wall + shift, look._replace(**lengths.get(wall, {})))
+                    self.occurs(wall, wall + shift, look._replace(**lengths.get(wall, {})))
             elif wall not in removed:
                 moved = rng.choice([wall, self.time_on(near + rng.randrange(-20, 50) * DAY)])
                 is_canceled, is_lasting = rng.random() < 0.2, rng.random() < 0.15
@@ -90,11 +93,11 @@ class Series:
                     own_look, _ = self.add(moved, ["STATUS:CANCELLED"] * is_canceled, rng.random() < 0.3,
                                            ("RECURRENCE-ID", wall), lowest_revision=11)
                 if not is_canceled:
-                    self.occurs(moved, own_look)
+                    self.occurs(wall, moved, own_look)
 
-    def occurs(self, wall, look):
+    def occurs(self, planned, wall, look):
         end = self.zone.instant(wall + look.days * DAY) + look.seconds
-        self.occurrences.append((self.zone.instant(wall), end, look.title, look.is_busy))
+        self.occurrences.append(Occurrence(self.zone.instant(wall), end, look, self, planned, wall))
 
     def time_on(self, day):
         hours = 0 if self.kind == "date" else self.rng.choice([0, 1.5, 2.25, 9, 23.5])
@@ -186,8 +189,9 @@ class Series:
             self.write(rng.randrange(lowest_revision, revision), replaced, earlier,
                        "secret", True, rng.random() < 0.3)
 
-        look = Look(days, seconds, title if is_shared else "Busy", is_busy)
-        return look, any(has_label for _, has_label in copies)
+        is_labeled = any(has_label for _, has_label in copies)
+        look = Look(days, seconds, title if is_shared else "Busy", is_busy, title, is_labeled or self.is_private)
+        return look, is_labeled
 
     def write(self, revision, replaced, timing, title, is_invited, is_labeled):
         if replaced:
@@ -201,7 +205,7 @@ class Series:
 
 
 def clipped(occurrences, low, high):
-    for start, end, title, is_busy in occurrences:
+    for start, end, (_, _, title, is_busy, *_), *_ in occurrences:
         is_shared = title != "Busy"
         overlaps = max(start, low) < min(end, high)
         if (overlaps and (is_busy or is_shared)) or (is_shared and low <= start == end < high):
@@ -268,21 +272,30 @@ def expand(text, home, low, high):
     assert len(kinds) == len(dict(kinds)), "no UID is both shared and private"
 
 
-def check(seed):
-    rng = random.Random(seed)
-    home = rng.choice(ZONES)
-    first = datetime(2027, rng.choice([2, 3, 4, 9, 10, 12]), 1) + rng.randrange(31) * DAY
-    last = first + rng.choice([0, 6, 30, 90]) * DAY
-    low, high = home.instant(first), home.instant(last + DAY)
-    calendar = [Series(rng, home, first, last + 30 * DAY, has_rule=n < 6) for n in range(9)]
-    events = ["\n".join(lines) for series in calendar for lines in series.lines]
-    events += ["\n".join(definition(rng, zone)) for zone in OWN_ZONES]
-    rng.shuffle(events)
+class Export:
+    """A random calendar's `series`, its `components` as text, and a window on it."""
 
-    text = subprocess.check_output(
-        [os.environ["PROGRAM"], "--from", f"{first:%F}", "--to", f"{last:%F}", "--zone", home.name,
-         "--client", "ann@client.example"],
-        input="\n".join(["BEGIN:VCALENDAR", *events, "END:VCALENDAR"]), text=True)
+    def __init__(self, rng):
+        self.home = rng.choice(ZONES)
+        self.first = datetime(2027, rng.choice([2, 3, 4, 9, 10, 12]), 1) + rng.randrange(31) * DAY
+        self.last = self.first + rng.choice([0, 6, 30, 90]) * DAY
+        self.low, self.high = self.home.instant(self.first), self.home.instant(self.last + DAY)
+        self.series = [Series(rng, self.home, self.first, self.last + 30 * DAY, has_rule=n < 6) for n in range(9)]
+        self.components = ["\n".join(lines) for series in self.series for lines in series.lines]
+        self.components += ["\n".join(definition(rng, zone)) for zone in OWN_ZONES]
+        rng.shuffle(self.components)
+
+    def run(self, components, *options):
+        return subprocess.check_output(
+            [os.environ["PROGRAM"], "--from", f"{self.first:%F}", "--to", f"{self.last:%F}",
+             "--zone", self.home.name, "--client", "ann@client.example", *options],
+            input="\n".join(["BEGIN:VCALENDAR", *components, "END:VCALENDAR"]), text=True)
+
+
+def check(rng):
+    export = Export(rng)
+    calendar, home, low, high = export.series, export.home, export.low, export.high
+    text = export.run(export.components)
 
     expected = Counter(each for series in calendar for each in clipped(series.occurrences, low, high))
     found = Counter(expand(text, home, low, high))
@@ -292,9 +305,14 @@ def check(seed):
     assert titles == {title for _, _, title, _ in expected}, "no title is from outside the window"
 
 
-for seed in range(int(os.environ.get("CALENDARS", 500))):
-    try:
-        check(seed)
-    except Exception:
-        print(f"calendar {seed} failed")
-        raise
+def try_seeds(check):
+    for seed in range(int(os.environ.get("CALENDARS", 500))):
+        try:
+            check(random.Random(seed))
+        except Exception:
+            print(f"calendar {seed} failed")
+            raise
+
+
+if __name__ == "__main__":
+    try_seeds(check)
