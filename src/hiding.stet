@@ -64,13 +64,22 @@ fn unless_among(matched: Set<Details>, occurrence: Occurrence) -> Occurrence {
 
 // Like a private exception, this leaves what the rule planned as it is.
 fn Hiding.by_start(self, schedule: Schedule, window: Span, home: TimeZone) -> Schedule {
-  Schedule {
+  var left = Schedule {
     turns: schedule.turns.map(turn => Turn {
       ..turn,
       actual: turn.actual.map(actual => @unless_named(actual, window, home)),
     }),
-    singles: schedule.singles.map(single => @unless_named(single, window, home)),
   }
+
+  for single in schedule.singles {
+    if not single.is_private() and @names(single, window, home) {
+      left.add_as_exception(single.hidden())
+    } else {
+      left.singles.push(single)
+    }
+  }
+
+  left
 }
 
 fn Hiding.unless_named(self, occurrence: Occurrence, window: Span, home: TimeZone) -> Occurrence {

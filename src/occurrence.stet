@@ -13,7 +13,11 @@ pub data Occurrence {
 
 // What's known of an occurrence for the owner alone. `title` is its first SUMMARY, as it was
 // written.
-pub data Memo { title: Frozen<Text>? = none, reason: Reason? = none }
+pub data Memo {
+  title: Frozen<Text>? = none,
+  reason: Reason? = none,
+  added_at: Instant? = none,  // An added date's start, before any lasting change moved it.
+}
 
 // Why an occurrence is private.
 pub type Reason = labeled | not_invited | hidden

@@ -326,3 +326,18 @@ test "hiding doesn't change how an export is refused" with scenarios {
     expect run("", broken).exit_code == 1 and run(options, broken) == run("", broken)
   })
 }
+
+// The period stands alone, but an exception for it would take its turn's place in the rule.
+test "a hidden period that replaces a turn is like a private exception too" with scenarios {
+  period = "RDATE;VALUE=PERIOD{berlin("0322T09")}/PT1H"
+  series = hour("a", "0201T09", "RRULE:FREQ=WEEKLY\n{period}\n{each("", ann)}")
+  name = "RECURRENCE-ID;RANGE=THISANDFUTURE{berlin("0315T09")}"
+  time = each("09", "14")
+  change = hour("a", "0315T{time}", "{name}\nSUMMARY:Sync\n{ann}")
+  exception = moved("a", "0322T09", "0322T{time}", "CLASS:PRIVATE")
+  with_tool(() => {
+    expect run("--hide-at 2027-03-22", [series, change]) == run("", [series, change, exception])
+    expect run("--hide-at 2027-03-22 --hide sync", [series, change])
+      == run("", [series, change.replace(ann, "")])
+  })
+}

@@ -38,6 +38,14 @@ pub inline fn Schedule.map(self, change: fn(Occurrence) -> Occurrence) -> Schedu
   }
 }
 
+// An added period stands alone, but an exception for it belongs to any turn whose place it took.
+pub fn Schedule.add_as_exception(edit self, occurrence: Occurrence) {
+  vacated = @turns.find_where(
+    turn => turn.actual is none and turn.planned.span.start == occurrence.memo.added_at
+  )
+  if vacated is some(index) { @turns[index].actual = occurrence } else { @singles.push(occurrence) }
+}
+
 pub spec fn Schedule.has_no_memos(self) -> Bool {
   (every single in @singles { single.memo == Memo {} }) and every turn in @turns {
     turn.planned.memo == Memo {} and if turn.actual is some(actual) { actual.memo == Memo {} }

@@ -6,7 +6,7 @@ import ./content { Problem }
 import ./event { AddedDate, Event, latest }
 import ./exceptions { Exceptions }
 import ./naming { planned_starts }
-import ./occurrence { Occurrence }
+import ./occurrence { Memo, Occurrence }
 import ./pattern { Pattern, nearest_day, part_of_a_run }
 import ./privacy { Details }
 import ./recurrence { Recurrence, has_turn_on }
@@ -236,7 +236,8 @@ fn planned_series(
 
     if exceptions.applied(start, planned) is some(actual) {
       check_span(actual.span, main.event.line, window)
-      series.schedule.singles.push(actual)
+      memo = Memo { ..actual.memo, added_at: start.at }
+      series.schedule.singles.push(Occurrence { ..actual, memo })
     }
 
     listed.add(start.at)
