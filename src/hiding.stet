@@ -4,7 +4,7 @@ import unicode
 import ./event { Event }
 import ./occurrence { Occurrence }
 import ./privacy { Details }
-import ./schedule { Schedule, Turn }
+import ./schedule { Schedule }
 import ./series { Series }
 import ./time_zone { TimeZone }
 import ./times { Span }
@@ -47,14 +47,14 @@ pub fn Hiding.applied(
   window: Span,
   home: TimeZone,
 ) -> Series {
-  if not @phrases.is_empty() { series.schedule = @by_text(series.schedule, events) }
-  if not @starts.is_empty() { series.schedule = @by_start(series.schedule, window, home) }
+  if not @phrases.is_empty() { @hide_by_text(edit series.schedule, events) }
+  if not @starts.is_empty() { @hide_by_start(edit series.schedule, window, home) }
   series
 }
 
-fn Hiding.by_text(self, schedule: Schedule, events: [Event]) -> Schedule {
+fn Hiding.hide_by_text(self, edit schedule: Schedule, events: [Event]) {
   matched = Set.of(events.filter_map(event => event.details).filter(details => @matches(details)))
-  schedule.map(occurrence => unless_among(matched, occurrence))
+  schedule.change_each(occurrence => unless_among(matched, occurrence))
 }
 
 fn unless_among(matched: Set<Details>, occurrence: Occurrence) -> Occurrence {
@@ -63,23 +63,18 @@ fn unless_among(matched: Set<Details>, occurrence: Occurrence) -> Occurrence {
 }
 
 // Like a private exception, this leaves what the rule planned as it is.
-fn Hiding.by_start(self, schedule: Schedule, window: Span, home: TimeZone) -> Schedule {
-  var left = Schedule {
-    turns: schedule.turns.map(turn => Turn {
-      ..turn,
-      actual: turn.actual.map(actual => @unless_named(actual, window, home)),
-    }),
+fn Hiding.hide_by_start(self, edit schedule: Schedule, window: Span, home: TimeZone) {
+  for edit turn in schedule.turns {
+    turn.actual = turn.actual.map(actual => @unless_named(actual, window, home))
   }
 
-  for single in schedule.singles {
+  for single in replace(edit schedule.singles, []) {
     if not single.is_private() and @names(single, window, home) {
-      left.add_as_exception(single.hidden())
+      schedule.add_as_exception(single.hidden())
     } else {
-      left.singles.push(single)
+      schedule.singles.push(single)
     }
   }
-
-  left
 }
 
 fn Hiding.unless_named(self, occurrence: Occurrence, window: Span, home: TimeZone) -> Occurrence {

@@ -27,15 +27,13 @@ pub spec fn Schedule.reveals(self, details: Details) -> Bool {
 }
 
 // Changes each occurrence, both as it was planned and as it is.
-pub inline fn Schedule.map(self, change: fn(Occurrence) -> Occurrence) -> Schedule {
-  Schedule {
-    turns: @turns.map(turn => Turn {
-      day: turn.day,
-      planned: change(turn.planned),
-      actual: turn.actual.map(actual => change(actual)),
-    }),
-    singles: @singles.map(single => change(single)),
+pub inline fn Schedule.change_each(edit self, change: fn(Occurrence) -> Occurrence) {
+  for edit turn in @turns {
+    turn.planned = change(turn.planned)
+    turn.actual = turn.actual.map(actual => change(actual))
   }
+
+  for edit single in @singles { single = change(single) }
 }
 
 // An added period stands alone, but an exception for it belongs to any turn whose place it took.

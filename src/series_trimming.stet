@@ -2,11 +2,12 @@
 part of series
 
 // Trimming compares occurrences, so with their memos a slice would show which busy blocks differ.
-pub fn Series.without_memos(self) -> Series {
+pub fn Series.without_memos(take self) -> Series {
   claim result.schedule.has_no_memos()
-  claim if @follows_its_rule() { result.follows_its_rule() }
+  claim if (old self).follows_its_rule() { result.follows_its_rule() }
 
-  Series { ..self, schedule: @schedule.map(occurrence => occurrence.without_memo()) }
+  @schedule.change_each(occurrence => occurrence.without_memo())
+  self
 }
 
 pub fn Series.trimmed(self, window: Span, home: TimeZone) -> Series {
