@@ -24,6 +24,9 @@ pub type Reason = labeled | not_invited | hidden
 
 // What's already private stays as it is.
 pub fn Occurrence.hidden(self) -> Occurrence {
+  claim result.without_memo()
+    == Occurrence { span: @span, is_all_day: @is_all_day, is_busy: @is_busy }
+
   if @is_private() { return self }
   Occurrence { ..self, details: none, memo: Memo { ..@memo, reason: :hidden } }
 }

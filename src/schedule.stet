@@ -28,26 +28,58 @@ pub spec fn Schedule.reveals(self, details: Details) -> Bool {
 
 // Changes each occurrence, both as it was planned and as it is.
 pub inline fn Schedule.change_each(edit self, change: fn(Occurrence) -> Occurrence) {
-  for edit turn in @turns {
+  for index, edit turn in @turns {
+    invariant @turns.size == (old @turns).size and @turns[index..] == (old @turns)[index..]
+    invariant every at in 0..index {
+      @turns[at].day == (old @turns)[at].day
+        and @turns[at].planned == change((old @turns)[at].planned)
+        and match (old @turns)[at].actual {
+          some(actual) => @turns[at].actual == change(actual)
+          none => @turns[at].actual is none
+        }
+    }
+
     turn.planned = change(turn.planned)
     turn.actual = turn.actual.map(actual => change(actual))
   }
 
-  for edit single in @singles { single = change(single) }
+  @singles = @singles.map(single => change(single))
 }
 
 // An added period stands alone, but an exception for it belongs to any turn whose place it took.
 pub fn Schedule.add_as_exception(edit self, occurrence: Occurrence) {
+  claim @has_the_plan_of(old self)
+  claim every other: Occurrence {
+    @has(other) == ((old self).has(other) or other == occurrence)
+  }
+
   vacated = @turns.find_where(
     turn => turn.actual is none and turn.planned.span.start == occurrence.memo.added_at
   )
   if vacated is some(index) { @turns[index].actual = occurrence } else { @singles.push(occurrence) }
 }
 
+pub spec fn Schedule.has_the_plan_of(self, other: Schedule) -> Bool {
+  @turns.size == other.turns.size and every index, turn in @turns {
+    turn.day == other.turns[index].day and turn.planned == other.turns[index].planned
+  }
+}
+
 pub spec fn Schedule.has_no_memos(self) -> Bool {
   (every single in @singles { single.memo == Memo {} }) and every turn in @turns {
     turn.planned.memo == Memo {} and if turn.actual is some(actual) { actual.memo == Memo {} }
   }
+}
+
+pub spec fn Schedule.is_but_for_memos(self, other: Schedule) -> Bool {
+  (every source: Occurrence {
+    if other.has(source) { @has(source.without_memo()) }
+  })
+    and every bare: Occurrence {
+      if @has(bare) {
+        any source: Occurrence { other.has(source) and source.without_memo() == bare }
+      }
+    }
 }
 
 // Keeps a run of turns that lies inside the window. Whatever else shows in the window becomes a
@@ -106,7 +138,13 @@ pub fn Schedule.trimmed(self, window: Span) -> Schedule {
 
 // Lists what shows of each occurrence in the window.
 pub fn Schedule.clipped(self, window: Span) -> List<Occurrence> {
-  claim every shown: Occurrence { result.has(shown) == @trimmed(window).has(shown) }
+  claim every source: Occurrence {
+    if @has(source) and source.clipped(window) is some(shown) { result.has(shown) }
+  }
+
+  claim every shown in result {
+    any source: Occurrence { @has(source) and source.clipped(window) == shown }
+  }
 
   @singles.filter_map(single => single.clipped(window))
     + @turns.filter_map(turn => turn.shown(window))
@@ -136,6 +174,25 @@ pub proof fn details_stay_where_they_were(schedule: Schedule, window: Span, show
         and source.details == shown.details
         and source.span.start <= shown.span.start
         and shown.span.end <= source.span.end
+    }
+  }
+}
+
+// The slice has just the occurrences that the preview lists, with the same times and details.
+pub proof fn preview_is_of_the_slice(
+  previewed: Schedule,
+  sliced: Schedule,
+  window: Span,
+  shown: Occurrence,
+) {
+  require sliced.is_but_for_memos(previewed)
+  claim sliced.trimmed(window).has(shown)
+    == any listed in previewed.clipped(window) { listed.without_memo() == shown }
+
+  prove every source: Occurrence {
+    match source.clipped(window) {
+      some(listed) => source.without_memo().clipped(window) == listed.without_memo()
+      none => source.without_memo().clipped(window) is none
     }
   }
 }

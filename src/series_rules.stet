@@ -77,6 +77,7 @@ spec fn is_planned(main: ZonedEvent, day: DayNumber, planned: Occurrence) -> Boo
         and main.length.seconds == 0)
     and planned.is_busy == main.event.timing.is_busy
     and planned.details == main.event.details
+    and planned.memo == main.event.memo()
 }
 
 spec fn Series.repeats_from(self, main: ZonedEvent?) -> Bool {

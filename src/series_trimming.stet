@@ -5,6 +5,11 @@ part of series
 pub fn Series.without_memos(take self) -> Series {
   claim result.schedule.has_no_memos()
   claim if (old self).follows_its_rule() { result.follows_its_rule() }
+  claim every details: Details {
+    result.schedule.reveals(details) == (old @schedule).reveals(details)
+  }
+
+  claim result.schedule.is_but_for_memos(old @schedule)
 
   @schedule.change_each(occurrence => occurrence.without_memo())
   self

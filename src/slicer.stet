@@ -6,7 +6,7 @@ import ./components { Component, Reader }
 import ./distance { is_far_from }
 import ./entry { Entry, entries_of }
 import ./event { Event }
-import ./hiding { Hiding }
+import ./hiding { Hiding, is_start_in }
 import ./occurrence { Occurrence }
 import ./privacy { Client }
 import ./series { Series }
@@ -136,12 +136,46 @@ pub fn Slicer.finish(take self, hiding: Hiding = Hiding {}, is_preview: Bool = f
     every entry in entries { is_discreet(entry, @events) }
   }
 
+  // The preview lists what shows of the same series, with the same things hidden.
+  claim before agenda_of(occurrences, home) {
+    identical(home, @home) and every shown: Occurrence {
+      occurrences.has(shown)
+        == any Hiding.applied(_, _, _, _, _) returned left {
+          left.schedule.clipped(@window).has(shown)
+        }
+    }
+  }
+
+  claim if succeeds and is_preview {
+    any agenda_of(_, _) returned agenda { result == agenda }
+  }
+
+  // Each start that's to be hidden is an occurrence's, before any hiding.
+  claim if succeeds {
+    every start in hiding.starts {
+      any Series.of(_, _, _, _) returned made { is_start_in(start, made, @window, @home) }
+    }
+  }
+
   @reader.finish()
   var entries = List<Entry>(), listed = List<Occurrence>(), found_starts = Set<When>()
   for _, events in @events {
     invariant every entry in entries { is_discreet(entry, @events) }
     invariant every entry: Entry {
       entries.has(entry) == any entries_of(_, _, _) returned made { made.has(entry) }
+    }
+
+    invariant every shown: Occurrence {
+      if is_preview {
+        listed.has(shown)
+          == any Hiding.applied(_, _, _, _, _) returned left {
+            left.schedule.clipped(@window).has(shown)
+          }
+      }
+    }
+
+    invariant every start in found_starts {
+      any Series.of(_, _, _, _) returned made { is_start_in(start, made, @window, @home) }
     }
 
     invariant is_preview or entries_of.calls.size + is_far_from.calls.size == Series.of.calls.size
