@@ -141,7 +141,6 @@ fn Hiding.hidden_by_start(self, take series: Series, window: Span, home: TimeZon
 
   edit schedule = series.schedule
   for index, edit turn in schedule.turns {
-    invariant schedule.has_the_plan_of(before) and schedule.turns[index..] == before.turns[index..]
     invariant every at in 0..index {
       match before.turns[at].actual {
         some(actual) => schedule.turns[at].actual == @outcome_by_start(actual, window, home)
@@ -155,7 +154,6 @@ fn Hiding.hidden_by_start(self, take series: Series, window: Span, home: TimeZon
   singles = replace(edit schedule.singles, [])
   spec with_turns = schedule
   for index, single in singles {
-    invariant schedule.has_the_plan_of(before)
     invariant every left: Occurrence {
       schedule.has(left)
         == (with_turns.has(left)

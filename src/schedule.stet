@@ -188,13 +188,6 @@ pub proof fn preview_is_of_the_slice(
   require sliced.is_but_for_memos(previewed)
   claim sliced.trimmed(window).has(shown)
     == any listed in previewed.clipped(window) { listed.without_memo() == shown }
-
-  prove every source: Occurrence {
-    match source.clipped(window) {
-      some(listed) => source.without_memo().clipped(window) == listed.without_memo()
-      none => source.without_memo().clipped(window) is none
-    }
-  }
 }
 
 // Chooses the turns, `first..end`, that the trimmed rule will have.
