@@ -10,7 +10,7 @@
 1. Inside the window, I'm busy in the slice exactly when I'm busy in my calendar.
 2. Nothing from outside the window appears, not even the date that a meeting was moved from or to.
 3. A meeting that was moved into the window is there, and one that was canceled or moved out isn't.
-4. The client sees details only of meetings that they're part of, and that aren't labeled private.
+4. The client sees details only of meetings that they're part of, and that aren't labeled private or hidden.
 5. A private occurrence reveals no title, place or attendee, even within a shared series.
 6. A trimmed rule repeats on the same days of the window as the rule that it came from.
 7. An export that can't be understood gives an error and no slice, never a slice that's wrong.

@@ -2,14 +2,44 @@
 
 Rewrites a calendar export (`.ics`) so that you can send it to a client. The slice has only the days
 that you choose. The client sees the meetings that they take part in, unless those are labeled
-private. Everything else becomes a block called "Busy".
+private. Everything else becomes a block called "Busy". You can preview the slice, and hide more.
 
 ## Running it
 
-Build it with `stet build`, which writes `tmp/main`. Then:
+Build it with `stet build`, which writes `tmp/main`. First **preview** the slice:
 
-    tmp/main example/work.ics --from 2027-02-01 --to 2027-02-28 \
-      --zone Europe/Berlin --client ann@client.example > tmp/slice.ics
+    slice() {
+      tmp/main example/work.ics --from 2027-02-01 --to 2027-02-28 \
+        --zone Europe/Berlin --client ann@client.example "$@"
+    }
+    slice --preview
+
+That prints a line for each occurrence, on your clock, and the details that Ann would get:
+
+    For you alone. Don't send this.
+    2027-02-01T10:00 to 11:00 shown: Project sync
+      LOCATION: Room 4
+      ATTENDEE: Ann Lee mailto:ann@client.example
+    2027-02-08T10:00 to 11:00 shown: Project sync
+      as on 2027-02-01T10:00
+    2027-02-12T14:00 to 16:00 busy (not invited): Pitch to Rival Ltd
+    2027-02-15T10:00 to 11:00 busy (private): Should we drop this project?
+    2027-02-22T10:00 to 11:00 shown: Project sync
+      as on 2027-02-01T10:00
+    2027-02-25T10:00 to 11:00 shown: Project sync
+      LOCATION: Room 2
+      ATTENDEE: Ann Lee mailto:ann@client.example
+    2027-02-26T14:00 to 16:00 busy (not invited): Pitch to Rival Ltd
+    2027-02-27 to 2027-02-28 busy (not invited): Skiing
+    4 shown, 4 busy
+
+Then **hide** what she shouldn't see, and look again. The 8th and the 25th are now `busy (hidden)`:
+
+    slice --hide 'room 2' --hide-at 2027-02-08T10:00 --preview
+
+Last, leave out `--preview` to get the **slice** that you send:
+
+    slice --hide 'room 2' --hide-at 2027-02-08T10:00 > tmp/slice.ics
 
 | Argument | Meaning |
 |-|-|
@@ -17,8 +47,16 @@ Build it with `stet build`, which writes `tmp/main`. Then:
 | `--from`, `--to` | The first and the last day to share. |
 | `--client` | The client's address, or `@client.example` for everyone there. It may be repeated. Without it, the slice has only busy blocks. |
 | `--zone` | Your time zone, which decides when a day starts. The default is the machine's. |
+| `--preview` | Prints an agenda in place of the slice. It has the titles of busy blocks too, so don't send it. |
+| `--hide TEXT` | Hides each occurrence that has TEXT in its title or in one detail, in any case. No match is no error. It may be repeated. |
+| `--hide-at WHEN` | Hides each occurrence whose start the preview prints as WHEN, or for a date, all that start on it. It's an error if the preview without hiding has none. It may be repeated. |
 
-That turns [example/work.ics](example/work.ics) into [example/february.ics](example/february.ics):
+A hidden occurrence is treated as a private one. It becomes a busy block, or is left out if it's transparent
+(`shown as free`). Each goes by its own text, so a clean exception to a hidden series is still shown.
+`--hide` searches just what the preview prints. The slice also has parameters that it doesn't, such as an
+attendee's `ROLE`.
+
+With nothing hidden, [example/work.ics](example/work.ics) becomes [example/february.ics](example/february.ics):
 - A weekly meeting with Ann, 40 times from September, now runs 4 times from February 1.
 - Its private occurrence on the 15th is taken out of the series, and becomes a busy block.
 - Its occurrence that was moved from March 1 to February 25 is there, with no mention of March.
@@ -30,6 +68,11 @@ date or a midnight means the one at the series' usual time, or else the earliest
 day with no occurrence, replaces nothing.** So if a private exception names 11:00 for a 9:00 meeting,
 the client still sees that meeting.
 
+**If the export has exceptions without their series,** its occurrences aren't known. A date then counts as a
+copy of every exception that names a time on that day, and a midnight is a time like any other. So a private
+revision that's named by midnight doesn't replace a shared one that's named by 9:00, and the client still
+sees that one. The preview shows it, and `--hide-at` can hide it.
+
 The exit code is 1 if the export can't be understood, with the line at fault and no output. It's 2 for
 a wrong argument, or if reading or writing fails. A series with an unknown time zone, or an end before its
 start, is skipped if it ends or starts over two days outside the window, added and moved dates included.
@@ -38,11 +81,11 @@ start, is skipped if it ends or starts over two days outside the window, added a
 ## What's proved
 
 The proofs start from an event's properties, once they've been read, and end at the slice's properties,
-before they're turned into text. They cover the runs that give a slice.
+before they're turned into text. They cover the runs that give a slice or a preview.
 
 - **What's asked for.** The window runs from the midnight that starts `--from` to the one that ends `--to`.
   An event is busy unless it says that it's transparent, and canceled exactly if it says so.
-- **Who sees what.** An event has details exactly when the client attends or organizes it and it has no
+- **Who sees what.** Before any hiding, an event has details exactly when the client attends or organizes it and it has no
   private label. They're its title, place, description, URL, status, organizer and attendees, word for
   word, with only the parameters that NOTES.md lists. The claims have their own copy of those lists.
   Reading `--client` is only tested.
@@ -55,6 +98,14 @@ before they're turned into text. They cover the runs that give a slice.
   exception that isn't canceled is among the occurrences, wherever it was moved from, unless its series is
   canceled. Which occurrence it replaces is proved only for a rule's occurrences, and only if it's named by
   its start, in the same zone and form as the series' start.
+- **Hiding.** An occurrence loses its details exactly when they match a `--hide`, or a `--hide-at` names its
+  clipped start. Nothing else about it changes, so you're busy at the same seconds. Details that match aren't
+  kept for a series' rule either. There's output only if each `--hide-at` names an occurrence of the slice
+  without hiding. Which text matches, reading the two options, and that no good `--hide-at` is refused are
+  only tested.
+- **The preview.** It's written from the same occurrences that the slice has, with the same times and
+  details. The titles and reasons that are kept for it are dropped before a slice is trimmed. Its text,
+  and that it has as many of two identical occurrences as the slice, are only tested.
 - **Trimming.** Given an event's occurrences, what's left after trimming is busy at exactly the same
   seconds of the window, and has nothing outside it. No occurrence gets another's details, and no series
   is left both private and shared. That every occurrence was found is only tested.
@@ -74,7 +125,7 @@ before they're turned into text. They cover the runs that give a slice.
   called `Zone-` and 12 hex digits. Every other event has only times, and the details of an occurrence in
   the window. All events also get the window's start as their `DTSTAMP`, and a UID that's made from their
   own part of the slice and a number.
-- That slice is all that's printed, and only after the whole export has been read and sliced.
+- That slice, or the preview, is all that's printed, and only after the whole export has been read and sliced.
 
 ## What's only tested
 
@@ -87,12 +138,16 @@ before they're turned into text. They cover the runs that give a slice.
 - Which broken series are far from the window, and so that skipping them loses no busy time.
 - Time zones, reading `--zone`, and the zones' definitions in the slice.
 - That UIDs differ, and that they, the order of events and a private zone's hex digits tell nothing.
+- That a slice with hiding is byte for byte that of an export in which those occurrences are private.
+- The preview's titles, verdicts, details, times and order.
 
-Beside the examples, two tests cover the whole program:
+Beside the examples, three tests cover the whole program:
 - `test/reference.py` compares the slices of 500 random calendars with occurrences that it works out
   itself. They have rules, added dates, moved and canceled occurrences, "this and all later" changes,
   revisions, occurrences named by a date or a midnight, and zones of their own. It needs only Python.
   `test/plain_agrees.py` checks its rules and zones against dateutil, and is skipped where that's missing.
+- `test/preview.py` works out the previews of the same calendars, with and without random hiding. It also
+  compares each slice with hiding to that of an export that was edited instead, byte for byte.
 - `src/secrecy.tests` makes exports that differ in their private text, UIDs, order and what lies
   outside the window, and expects the same slice from them, byte for byte. They have no "this and all
   later" changes, and no zones of their own.
@@ -106,6 +161,7 @@ the program before it printed anything.
 
 ## Speed
 
-An export of 200,000 events (440 MB) takes about a second and 100 MB of memory. A rule with a `COUNT`
+An export of 200,000 events (440 MB) takes about a second and 100 MB of memory for one month, also with
+a preview or hiding. With all of them in the window, it takes 6 to 12 seconds and 2 GB. A rule with a `COUNT`
 is followed from its start, so a yearly one with a `BYSETPOS` that starts in the year 1 can take 15 seconds.
 Skipping 200,000 series in an unknown zone takes about 6 seconds.

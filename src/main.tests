@@ -78,3 +78,15 @@ test "a reader that goes away ends the tool with 141" with scenarios {
     expect process.wait_for_exit(1m) == 141
   })
 }
+
+test "the example's preview, with two meetings hidden" with scenarios {
+  with_tool(() => {
+    options = "--client ann@client.example --hide 'room 2' --hide-at 2027-02-08T10:00 --preview"
+    lines = run_command("work.ics {february} {options}").stdout.lines().map(line => "{line}")
+    expect lines.filter(line => line.contains("hidden")) == [
+      "2027-02-08T10:00 to 11:00 busy (hidden): Project sync",
+      "2027-02-25T10:00 to 11:00 busy (hidden): Project sync",
+    ]
+    expect lines.last() == "2 shown, 6 busy"
+  })
+}
