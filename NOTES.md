@@ -1,10 +1,12 @@
 # Notes
 
 ## Open questions
-- **Does `--hide` match the words `(no title)`?** Yes, since it goes by what the preview prints, though the
-  client wouldn't get them. So `--hide title` also hides every meeting that has none.
-- **Does `--hide` tell `ü` from a `u` with a combining mark?** No, since the preview shows no difference.
-  It does tell `ü` from `u`.
+- **Does a meeting that was moved in from outside the window get a note?** No. The ticket for `--mark-moves`
+  makes no exception for it, but the note would give a date outside the window, which rule 2 forbids.
+- **Does one that was moved from the window's first day to before it, and still reaches in?** No. The slice
+  starts it on the planned day, so a note would look false, and would tell that it starts outside (rule 2).
+- **Does a shown exception get a note if the rest of its series is private or hidden?** Yes, as the ticket
+  says. The client may then guess that the busy blocks on that weekday are the same meeting.
 
 ## Rules that must always hold
 1. Inside the window, I'm busy in the slice exactly when I'm busy in my calendar.
@@ -22,6 +24,9 @@
     the events that `--hide` matches, and by a private exception for each occurrence that `--hide-at` hides.
 13. Hiding never changes my busy minutes, and a busy occurrence's title never reaches a slice.
 14. A `--hide-at` that names no start of the preview without hiding gives an error, and no output.
+15. A note is true: the series planned that meeting for that day, and it now starts on another.
+16. Marking only adds notes. Every occurrence keeps its times, its verdict and its other details.
+17. The preview has the same notes as the slice.
 
 ## Other rules
 What's shown:
@@ -48,9 +53,18 @@ Previewing and hiding:
   `^'` and `^^`, so a name like `CORP\nancy` stays whole. A person with two `CN`s or `EMAIL`s has both printed.
 - An occurrence that's shown as free counts as shown, in the last line and for `as on`.
 - Case is ignored by Unicode's full folding, so `STRASSE` matches `Straße`.
+- `--hide` doesn't tell `ü` from a `u` with a combining mark, but does tell it from `u`.
+- `--hide` matches the printed `(no title)`, so `--hide title` also hides every meeting that has none.
 - A time never names an all-day occurrence. In an hour that the clocks repeat, it names both starts.
 - A `WHEN` of another form is refused before the export is read. One that names no start is refused only
   if the export is understood, and the error quotes all such.
+
+Marking moves:
+- The planned day is the one before any change, even a change to "this and all later" occurrences.
+- A series planned its own start, even if it doesn't repeat, and an occurrence that it has an `EXDATE` for.
+- A title is blank if the preview would print `(no title)` in its place. Any other is kept as it was written,
+  with any spaces or any note that it already ends in.
+- In the preview, the note is part of the title for `as on` and the order.
 
 What's busy:
 - Every event is busy unless it's canceled or `TRANSP:TRANSPARENT`, even if it's tentative, declined or
