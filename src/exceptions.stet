@@ -296,7 +296,10 @@ pub fn Exceptions.applied(self, start: Start, planned: Occurrence?) -> Occurrenc
     actual.is_all_day
   }
 
-  if @by_start.get(start.at) is some(own) { return unless_canceled(own, own.first_start()) }
+  if @by_start.get(start.at) is some(own) {
+    return (try unless_canceled(own, own.first_start())).with_origin(:replaced(start.at))
+  }
+
   if planned is none { return none }
   change = @lasting.last_where(change => change.from < start.at) else return planned
   unless_canceled(change.exception, change.moved(start))

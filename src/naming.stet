@@ -74,9 +74,8 @@ fn Plan.around(names: [Name], series: ZonedEvent, edit zones: Zones) -> Plan {
     }
   }
 
-  added = series.event.timing.added.map(date => series.added(date, edit zones).0)
   days = names.filter_map(name => name.day)
-  starts = added + [series.first_start()] + turns_around(days, series)
+  starts = series.listed_starts(edit zones) + turns_around(days, series)
   var earliest = Map<Int, Instant>()
   for start in starts {
     edit at = earliest.get_or_insert(day_of(start.wall), start.at)

@@ -13,11 +13,12 @@ pub data Occurrence {
 
 // What's known of an occurrence for the owner alone. `title` is its first SUMMARY, as it was
 // written.
-pub data Memo {
-  title: Frozen<Text>? = none,
-  reason: Reason? = none,
-  added_at: Instant? = none,  // An added date's start, before any lasting change moved it.
-}
+pub data Memo { title: Frozen<Text>? = none, reason: Reason? = none, origin: Origin? = none }
+
+// The start that a series planned for an occurrence, before any change.
+pub type Origin =
+  | added(Instant)     // It's an added date, with no exception of its own.
+  | replaced(Instant)  // It's the exception for that start.
 
 // Why an occurrence is private.
 pub type Reason = labeled | not_invited | hidden
@@ -29,6 +30,11 @@ pub fn Occurrence.hidden(self) -> Occurrence {
 
   if @is_private() { return self }
   Occurrence { ..self, details: none, memo: Memo { ..@memo, reason: :hidden } }
+}
+
+pub fn Occurrence.with_origin(take self, origin: Origin) -> Occurrence {
+  @memo.origin = origin
+  self
 }
 
 pub fn Occurrence.without_memo(self) -> Occurrence { Occurrence { ..self, memo: Memo {} } }

@@ -54,7 +54,7 @@ pub fn Schedule.add_as_exception(edit self, occurrence: Occurrence) {
   }
 
   vacated = @turns.find_where(
-    turn => turn.actual is none and turn.planned.span.start == occurrence.memo.added_at
+    turn => turn.actual is none and occurrence.memo.origin == :added(turn.planned.span.start)
   )
   if vacated is some(index) { @turns[index].actual = occurrence } else { @singles.push(occurrence) }
 }

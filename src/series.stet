@@ -6,7 +6,7 @@ import ./content { Problem }
 import ./event { AddedDate, Event, latest }
 import ./exceptions { Exceptions }
 import ./naming { planned_starts }
-import ./occurrence { Memo, Occurrence }
+import ./occurrence { Occurrence }
 import ./pattern { Pattern, nearest_day, part_of_a_run }
 import ./privacy { Details }
 import ./recurrence { Recurrence, has_turn_on }
@@ -102,10 +102,13 @@ fn with_exceptions(
   claim if succeeds { result.obeys(main, exceptions) }
   claim if succeeds { result.carries(exceptions) }
 
-  var series = Series {}
+  var series = Series {}, listed_starts = Set<Instant>()
   if main is some(found) {
     check_length(found, window)
     series = planned_series(found, exceptions, window, edit zones)
+    if not exceptions.by_start.is_empty() {
+      listed_starts = Set.of(found.listed_starts(edit zones).map(start => start.at))
+    }
   }
 
   for change in exceptions.lasting {
@@ -131,7 +134,9 @@ fn with_exceptions(
     if exception.event.timing.is_canceled { continue }
     check_length(exception, window)
     if not turn_starts.has(planned_at) {
-      series.schedule.singles.push(exception.occurrence(exception.first_start()))
+      var single = exception.occurrence(exception.first_start())
+      if listed_starts.has(planned_at) { single.memo.origin = :replaced(planned_at) }
+      series.schedule.singles.push(single)
     }
   }
 
@@ -236,8 +241,7 @@ fn planned_series(
 
     if exceptions.applied(start, planned) is some(actual) {
       check_span(actual.span, main.event.line, window)
-      memo = Memo { ..actual.memo, added_at: start.at }
-      series.schedule.singles.push(Occurrence { ..actual, memo })
+      series.schedule.singles.push(actual.with_origin(:added(start.at)))
     }
 
     listed.add(start.at)

@@ -237,3 +237,28 @@ test "a label is the reason for all that it covers" {
   newer = hour("0203T09", "DTSTAMP:20270101T000000Z\nSUMMARY:Newer")
   expect memos([hour("0203T09", "SUMMARY:Older\nCLASS:PRIVATE"), newer]) == ["Newer labeled"]
 }
+
+// Lists the planned starts that exceptions are known to have replaced.
+fn replaced(bodies: [Text]) -> Text {
+  occurrences(bodies)
+    .filter_map(shown => if shown.memo.origin is some(:replaced(at)) { at } else { none })
+    .sorted()
+    .map(at => zone.format("%a%H", Moment.from_seconds(at)))
+    .join(" ")
+}
+
+test "an exception's memo has the start that it replaces, if the series planned one" {
+  expect replaced([standup(), moved("0203T09", "0204T10")]) == "Wed09"
+  expect replaced([standup("EXDATE:20270203T090000Z"), moved("0203T09", "0204T10")]) == "Wed09"
+  expect replaced([standup("RDATE:20270202T110000Z"), moved("0202T11", "0204T10")]) == "Tue11"
+  expect replaced([hour("0202T11"), moved("0202T11", "0204T10")]) == "Tue11"
+
+  expect replaced([standup(), moved(each("0202T09", "0203T11"), "0204T10")]) == ""
+  expect replaced([moved("0203T09", "0204T10")]) == ""
+}
+
+test "an occurrence that a lasting change only carries along replaces nothing" {
+  change = hour("0202T09", "RECURRENCE-ID;RANGE=THISANDFUTURE:20270201T090000Z")
+  expect replaced([standup("RDATE:20270202T110000Z"), change, moved("0205T09", "0207T09")])
+    == "Mon09 Fri09"
+}

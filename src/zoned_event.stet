@@ -113,6 +113,11 @@ pub fn ZonedEvent.added(self, date: AddedDate, edit zones: Zones) -> (Start, Occ
   }
 }
 
+// The starts that an event plans apart from its rule, whether or not they were removed.
+pub fn ZonedEvent.listed_starts(self, edit zones: Zones) -> List<Start> {
+  @event.timing.added.map(date => @added(date, edit zones).0) + [@first_start()]
+}
+
 fn ZonedEvent.lasting(self, start: Start, length: Length) -> Occurrence {
   after_days = if length.days == 0 {
     start.at
