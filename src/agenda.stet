@@ -37,7 +37,7 @@ fn Item.new(
   edit listings: Map<Details, Frozen<Text>>,
 ) -> Item {
   start = When.start_of(occurrence, home)
-  title = title_of(occurrence.memo.title?.value else "")
+  title = title_of(summary_of(occurrence))
   Item {
     span: occurrence.span,
     start,
@@ -51,6 +51,12 @@ fn Item.new(
 
 fn Item.details_text(self) -> Str {
   if @details is some(text) { text.value } else { "" }
+}
+
+// A shown title is the slice's own, with any note.
+fn summary_of(occurrence: Occurrence) -> Str {
+  if occurrence.details is some(details) { return details.summary() }
+  occurrence.memo.title?.value else ""
 }
 
 fn listing(details: Details) -> Text {

@@ -1,5 +1,5 @@
 // calslice [FILE] --from DATE --to DATE [--client ADDRESS]... [--zone NAME] [--preview]
-//   [--hide TEXT]... [--hide-at WHEN]...
+//   [--hide TEXT]... [--hide-at WHEN]... [--mark-moves]
 import cli
 import io
 import system
@@ -24,6 +24,7 @@ data Options {
   preview: Bool,               // print an agenda of the slice instead, for you alone
   hide: List<Phrase>,          // make private what has this in its title or details, in any case
   hide_at: List<cli.AnyText>,  // make private what starts then in the preview, or on that date
+  mark_moves: Bool,            // add "(moved from DATE)" to a title if the meeting changed its day
 } where not to.is_before(from), "--to is before --from"
 
 Options is cli.Cli {
@@ -73,8 +74,11 @@ fn print_slice(options: Options, hiding: Hiding) {
   // Nothing is printed unless the whole export was understood.
   claim before io.with_stdout(_) { Slicer.finish returned _ }
   claim if succeeds {
-    any Slicer.finish(_, asked, is_preview) returned slice {
-      asked == hiding and is_preview == options.preview and io.printed() == slice.bytes
+    any Slicer.finish(_, asked, is_preview, marks_moves) returned slice {
+      asked == hiding
+        and is_preview == options.preview
+        and marks_moves == options.mark_moves
+        and io.printed() == slice.bytes
     }
   }
 
@@ -85,7 +89,7 @@ fn print_slice(options: Options, hiding: Hiding) {
 
   var slicer = Slicer(options.from, options.to, home_zone(options.zone), options.clients)
   io.reader_or_stdin(options.file?.path()).each_line(line => slicer.add_line(line))
-  slice = slicer.finish(hiding, options.preview)
+  slice = slicer.finish(hiding, options.preview, options.mark_moves)
   io.with_stdout(print => print(slice))
 }
 

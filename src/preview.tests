@@ -1,32 +1,10 @@
 // Runs the command on exports for March 2027. The owner lives in Berlin, and the client is Ann.
 import server/scenarios { CommandResult, run_command }
-import ./main as command
+import ./march_command { agenda, berlin, hour, march, moved, run, with_tool }
 import ./samples { block }
 
-const march = "--from 2027-03-01 --to 2027-03-31 --zone Europe/Berlin --client ann@client.example"
 const ann = `ATTENDEE;CN="Ann Lee";PARTSTAT=ACCEPTED:mailto:ann@client.example`
 const ann_listed = "  ATTENDEE: Ann Lee mailto:ann@client.example"
-
-fn run(options: Str, events: [Text]) -> CommandResult {
-  export = block("VCALENDAR", "VERSION:2.0\n" + events.map(body => block("VEVENT", body)).join(""))
-  run_command("{march} {options}", input: export.replace("\n", "\r\n"))
-}
-
-fn with_tool(scene: fn()) { scenarios.run(command.main, autostart: false, scene) }
-
-fn agenda(lines: Str) -> CommandResult {
-  CommandResult { stdout: "For you alone. Don't send this.\n{lines}\n" }
-}
-
-fn berlin(time: Str) -> Text { ";TZID=Europe/Berlin:2027{time}0000" }
-
-fn hour(uid: Str, start: Str, rest: Str = "") -> Text {
-  "UID:{uid}\nDTSTART{berlin(start)}\nDURATION:PT1H\n{rest}"
-}
-
-fn moved(uid: Str, from: Str, to: Str, rest: Str = "") -> Text {
-  hour(uid, to, "RECURRENCE-ID{berlin(from)}\n{rest}")
-}
 
 fn steering(rest: Str = "") -> Text {
   text = "SUMMARY:Steering\nLOCATION:Room 4\nDESCRIPTION:\n{ann}\nCATEGORIES:Big accounts"

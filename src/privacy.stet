@@ -1,5 +1,6 @@
 // Decides what the client may see of an event. An event's text reaches the slice only as Details,
 // which no other module can make.
+import time { Date }
 import ./content { Parameter, Property }
 
 // An e-mail address in lower case. With no user, it stands for everyone at the domain.
@@ -54,6 +55,20 @@ pub fn visible_details(event: [Property], clients: [Client]) -> Details? {
 
   shareable = event.filter(property => is_shareable(property.name))
   Details { properties: Frozen.of(shareable.map(without_extras)) }
+}
+
+// The value of the first SUMMARY, as it was written. It's empty if there's none.
+pub fn Details.summary(self) -> Str {
+  first = @properties.first_where(property => property.name == "SUMMARY") else return ""
+  first.value
+}
+
+// Adds a note to the end of the first SUMMARY, if there is one.
+pub fn Details.moved_from(self, date: Date) -> Details {
+  at = @properties.find_where(property => property.name == "SUMMARY") else return self
+  var properties = copy @properties.value
+  properties[at].value.add(" (moved from {date})")
+  Details { properties: Frozen.of(properties) }
 }
 
 // RFC 5545 says to treat an unknown class as private. The second label is Apple's.

@@ -7,6 +7,7 @@ import ./distance { is_far_from }
 import ./entry { Entry, entries_of }
 import ./event { Event }
 import ./hiding { Hiding, is_start_in }
+import ./marking { with_notes }
 import ./occurrence { Occurrence }
 import ./privacy { Client }
 import ./series { Series }
@@ -79,7 +80,12 @@ fn Slicer.add_event(edit self, source: Component) {
   prove every other: Event { @holds(other) == ((old self).holds(other) or other == added) }
 }
 
-pub fn Slicer.finish(take self, hiding: Hiding = Hiding {}, is_preview: Bool = false) -> Text {
+pub fn Slicer.finish(
+  take self,
+  hiding: Hiding = Hiding {},
+  is_preview: Bool = false,
+  marks_moves: Bool = false,
+) -> Text {
   // Each event that could touch the window is made a series, with all of its exceptions. One that
   // can't be is left out only if it was found to be far from the window.
   claim before Series.of(events, window, _, home) {
@@ -193,7 +199,8 @@ pub fn Slicer.finish(take self, hiding: Hiding = Hiding {}, is_preview: Bool = f
     }
 
     found_starts.extend(hiding.starts_in(series, @window, @home))
-    left = hiding.applied(series, events, @window, @home)
+    var left = hiding.applied(series, events, @window, @home)
+    if marks_moves { left = with_notes(left, @window, @home) }
     if is_preview {
       listed.append(left.schedule.clipped(@window))
     } else {

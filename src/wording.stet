@@ -29,6 +29,8 @@ pub fn title_of(summary: Str) -> Text {
   if title.is_empty() { "(no title)" } else { title }
 }
 
+pub fn is_blank_title(summary: Str) -> Bool { tidied(unescaped(summary, value_escapes)).is_empty() }
+
 fn text_of(property: Property) -> Text {
   value = unescaped(property.value, value_escapes)
   if property.name is not "ATTENDEE" | "ORGANIZER" { return tidied(value) }
