@@ -12,9 +12,10 @@ const first = Date { year: 2027, month: 9, day: 1 }
 const window_days = 61  // The clocks go back on the last of them.
 
 test "a slice depends neither on private text nor on what's outside the window" (seed: u32) {
-  expected = slice(made_up(seen: seed, hidden: seed))
+  marks_moves = each(false, true)
+  expected = slice(made_up(seen: seed, hidden: seed), marks_moves)
   for other in 1..=3 {
-    expect slice(made_up(seen: seed, hidden: u64(seed) + u64(other))) == expected
+    expect slice(made_up(seen: seed, hidden: u64(seed) + u64(other)), marks_moves) == expected
   }
 }
 
@@ -25,14 +26,15 @@ test "made-up exports have something to show and something to hide" {
     each("SUMMARY:Busy", "SUMMARY:Sync", "RRULE", "EXDATE", "RECURRENCE-ID", "Zone-")
   )
   expect exports[0].contains("secret") and not slices.contains("secret")
+  expect exports.any(export => slice(export, marks_moves: true).contains("(moved from"))
   expect made_up(seen: 0, hidden: 1) != exports[0]
 }
 
-fn slice(export: Str) -> Text {
+fn slice(export: Str, marks_moves: Bool = false) -> Text {
   home = TimeZone(tzdata.load("Europe/Berlin") else panic("it's built in"))
   var slicer = Slicer(first, date_of(window_days - 1), home, [ann()])
   for line in export.lines() { slicer.add_line(line) }
-  slicer.finish()
+  slicer.finish(marks_moves: marks_moves)
 }
 
 // No hidden choice may decide whether a seen one is made.
@@ -42,6 +44,7 @@ fn made_up(seen: u64, hidden: u64) -> Text {
   var maker = Maker { seen: random.new(seen), hidden: random.new(~hidden) }
   for _ in 0..4 { maker.add_series() }
   maker.add_lone_events()
+  maker.add_moves_over_edges()
   maker.hidden.shuffle(edit maker.events)
   block("VCALENDAR", "X-WR-CALNAME:{maker.secret()}\n" + maker.events.join(""))
 }
@@ -124,6 +127,19 @@ fn Maker.add_lone_events(edit self) {
   for (start, end) in spans {
     (uid, text) = (@secret(), @text(@seen.below(2) == 0))
     @add(uid, "DTSTART{Form {}.at(start)}\nDTEND{Form {}.at(end)}", text)
+  }
+}
+
+// Adds a shared meeting that was moved in from just outside the window, and one that was moved from
+// its first day to start a hidden number of days earlier, perhaps none.
+fn Maker.add_moves_over_edges(edit self) {
+  outside = if @hidden.below(2) == 0 { -1 } else { window_days }
+  moves: List<(Int, Int, Int)> = [(outside, 5, 6), (0, -@hidden.below(3), 2)]
+  date = Form {}
+  for (planned, start, end) in moves {
+    (uid, text) = (@secret(), @text(is_shared: true))
+    @add(uid, date.timing(planned), text)
+    @add(uid, "DTSTART{date.at(start)}\nDTEND{date.at(end)}\nRECURRENCE-ID{date.at(planned)}", text)
   }
 }
 

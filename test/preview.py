@@ -1,5 +1,5 @@
 #!/usr/bin/env python3
-"""Checks --preview, --hide and --hide-at in the built program, $PROGRAM, on reference.py's calendars.
+"""Checks --preview, hiding and --mark-moves in the built program, $PROGRAM, on reference.py's calendars.
 
 The preview is worked out from the occurrences that each calendar was made up with. A slice with
 hiding has to be, byte for byte, the slice of an export that was edited instead.
@@ -38,21 +38,34 @@ def agenda(export, occurrences):
     items = []
     for each in listed(export, occurrences):
         (start, end), title = times(export, each), each.look.own_title
+        heading = title if each.look.title == "Busy" else each.look.title
         details = [f"  LOCATION: {title}", f"  ATTENDEE: mailto:{title}@office.example",
                    "  ATTENDEE: mailto:ann@client.example"] * (each.look.title != "Busy")
-        items.append((each.start, each.end, f"{start} to {end} {verdict(each.look)}: {title}", details, start))
+        items.append((each.start, each.end, f"{start} to {end} {verdict(each.look)}: {heading}", details, start))
 
     lines, first_starts = ["For you alone. Don't send this."], {}
     for _, _, heading, details, start in sorted(items):
-        first = first_starts.get(tuple(details))
+        text = (heading.split(": ", 1)[1], *details)
+        first = first_starts.get(text)
         lines += [heading, *([f"  as on {first}"] if details and first else details)]
-        first_starts.setdefault(tuple(details), start)
+        first_starts.setdefault(text, start)
     shown = sum(1 for _, _, _, details, _ in items if details)
     return "\n".join([*lines, f"{shown} shown, {len(items) - shown} busy\n"])
 
 
+def marked(export, occurrence):
+    """The occurrence with any note in its title."""
+    look = occurrence.look
+    planned = export.home.wall(occurrence.series.zone.instant(occurrence.planned)).date()
+    first, last = export.first.date(), export.last.date()
+    shown_on = max(export.home.wall(occurrence.start).date(), first)
+    if occurrence.is_exception and look.title != "Busy" and planned != shown_on and first <= planned <= last:
+        return occurrence._replace(look=look._replace(title=f"{look.title} (moved from {planned})"))
+    return occurrence
+
+
 def private_exception(occurrence):
-    _, _, look, series, planned, wall = occurrence
+    _, _, look, series, planned, wall, _ = occurrence
     return "\n".join([
         "BEGIN:VEVENT", f"UID:{series.uid}", "SEQUENCE:99", "CLASS:PRIVATE", "SUMMARY:secret",
         series.stamp("RECURRENCE-ID", planned), series.stamp("DTSTART", wall),
@@ -82,11 +95,12 @@ def check(rng):
             edited.append(private_exception(each))
         left.append(each._replace(look=each.look._replace(title="Busy")) if is_named or is_matched else each)
 
-    assert export.run(export.components, "--preview", *options) == agenda(export, left)
-    text = export.run(export.components, *options)
-    found = Counter(expand(text, export.home, export.low, export.high))
-    assert found == Counter(clipped(left, export.low, export.high))
-    assert text == export.run(edited), "hidden can be told from private"
+    for marking, expected in [([], left), (["--mark-moves"], [marked(export, each) for each in left])]:
+        assert export.run(export.components, "--preview", *options, *marking) == agenda(export, expected)
+        text = export.run(export.components, *options, *marking)
+        found = Counter(expand(text, export.home, export.low, export.high))
+        assert found == Counter(clipped(expected, export.low, export.high))
+        assert text == export.run(edited, *marking), "hidden can be told from private"
 
 
 try_seeds(check)

@@ -23,7 +23,7 @@ OWN_ZONES = [
 Look = namedtuple("Look", "days seconds title is_busy own_title is_labeled")
 
 # `planned` and `wall` are the times on the series' clock that it was planned for, and that it has.
-Occurrence = namedtuple("Occurrence", "start end look series planned wall")
+Occurrence = namedtuple("Occurrence", "start end look series planned wall is_exception")
 
 
 def definition(rng, zone):
@@ -93,11 +93,11 @@ class Series:
                     own_look, _ = self.add(moved, ["STATUS:CANCELLED"] * is_canceled, rng.random() < 0.3,
                                            ("RECURRENCE-ID", wall), lowest_revision=11)
                 if not is_canceled:
-                    self.occurs(wall, moved, own_look)
+                    self.occurs(wall, moved, own_look, is_exception=True)
 
-    def occurs(self, planned, wall, look):
+    def occurs(self, planned, wall, look, is_exception=False):
         end = self.zone.instant(wall + look.days * DAY) + look.seconds
-        self.occurrences.append(Occurrence(self.zone.instant(wall), end, look, self, planned, wall))
+        self.occurrences.append(Occurrence(self.zone.instant(wall), end, look, self, planned, wall, is_exception))
 
     def time_on(self, day):
         hours = 0 if self.kind == "date" else self.rng.choice([0, 1.5, 2.25, 9, 23.5])
