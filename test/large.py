@@ -10,7 +10,7 @@ DAYS = [date(2008, 1, 1) + timedelta(days=number % 7300) for number in range(EVE
 REPEATS = [number % 100 == 0 and day < FIRST for number, day in enumerate(DAYS)]
 
 
-def run(*options):
+def run(*options, has_moves=False):
     program = subprocess.Popen(
         [os.environ["PROGRAM"], "--from", str(FIRST), "--to", str(LAST),
          "--zone", "Europe/Berlin", "--client", "@client.example", *options],
@@ -22,6 +22,12 @@ def run(*options):
             f"BEGIN:VEVENT\nUID:{number}\nDTSTART;TZID=Europe/Berlin:{day:%Y%m%d}T090000\n"
             f"DURATION:PT1H\nDESCRIPTION:{'x' * 2000}\nATTENDEE:mailto:ann@client.example\n"
             + ("RRULE:FREQ=WEEKLY;COUNT=2000\nSUMMARY:Weekly\n" if repeats else "") + "END:VEVENT\n")
+        if repeats and has_moves:
+            planned = FIRST + timedelta(days=(day - FIRST).days % 7)
+            program.stdin.write(
+                f"BEGIN:VEVENT\nUID:{number}\nRECURRENCE-ID;VALUE=DATE:{planned:%Y%m%d}\n"
+                f"DTSTART:{planned + timedelta(days=1):%Y%m%d}T090000\nDURATION:PT1H\n"
+                "SUMMARY:Weekly\nATTENDEE:mailto:ann@client.example\nEND:VEVENT\n")
     output, _ = program.communicate("END:VCALENDAR\n")
     assert program.returncode == 0
     return output
@@ -37,3 +43,6 @@ output = run("--preview", "--hide", "weekly", "--hide-at", str(LAST))
 hidden_singles = DAYS.count(LAST)
 assert output.endswith(
     f"\n{expected_singles - hidden_singles} shown, {4 * expected_series + hidden_singles} busy\n")
+
+output = run("--mark-moves", has_moves=True)
+assert output.count("SUMMARY:Weekly (moved from 2027-02-0") == expected_series
