@@ -55,7 +55,7 @@ fn Item.details_text(self) -> Str {
 
 // A shown title is the slice's own, with any note.
 fn summary_of(occurrence: Occurrence) -> Str {
-  if occurrence.details is some(details) { return details.summary() }
+  if occurrence.details is some(details) { return details.summary() else "" }
   occurrence.memo.title?.value else ""
 }
 

@@ -7,7 +7,7 @@ import time { DayNumber }
 import ./busy_block { has_only_offsets, is_bare_time, is_bare_zone, is_busy_block, is_nameless }
 import ./components { Component }
 import ./content { Property }
-import ./event { Event }
+import ./event { Event, are_quoted }
 import ./occurrence { Occurrence }
 import ./pattern { Pattern, trimmed_rule_has_the_days }
 import ./privacy { Details }
@@ -42,9 +42,9 @@ pub fn entries_of(series: Series, window: Span, home: TimeZone) -> List<Entry> {
   claim every entry in result { entry.is_only_busy() or entry.shares_only(left) }
   claim every sources: List<Event> {
     every entry in result {
-      if series.has_details_only_from(sources) {
-        entry.is_only_busy() or entry.quotes_only(sources)
-      }
+      entry.is_only_busy()
+        or (entry.keeps_to(sources, series, may_have_notes: false)
+          and entry.keeps_to(sources, series, may_have_notes: true))
     }
   } by {
     shared_details_are_quoted(series, left, sources, entry)

@@ -21,10 +21,17 @@ pub spec fn Entry.shares_only(self, schedule: Schedule) -> Bool {
 }
 
 // Whether each event has only times, and the details of one of these events of the export.
-pub spec fn Entry.quotes_only(self, sources: [Event]) -> Bool {
+pub spec fn Entry.quotes_only(self, sources: [Event], may_have_notes: Bool) -> Bool {
   (if @zone is some(zone) { has_only_offsets(zone) }) and every event in @events {
-    any source in sources { source.details is some(details) and has_only(event, details) }
+    any details: Details {
+      are_quoted(details, sources, may_have_notes) and has_only(event, details)
+    }
   }
+}
+
+// Whether it quotes only these events, if its series does.
+spec fn Entry.keeps_to(self, sources: [Event], series: Series, may_have_notes: Bool) -> Bool {
+  if series.quotes_only(sources, may_have_notes) { @quotes_only(sources, may_have_notes) }
 }
 
 spec fn is_from_a_turn(event: Component, turns: [Turn]) -> Bool {
@@ -206,7 +213,8 @@ proof fn shared_details_are_quoted(series: Series, left: Schedule, sources: [Eve
     if left.has(shown) and shown.details is some(details) { series.schedule.reveals(details) }
   }
 
-  claim if series.has_details_only_from(sources) and entry.shares_only(left) {
-    entry.quotes_only(sources)
+  claim if entry.shares_only(left) {
+    entry.keeps_to(sources, series, may_have_notes: false)
+      and entry.keeps_to(sources, series, may_have_notes: true)
   }
 }

@@ -1,4 +1,5 @@
 // What's kept of a VEVENT: when it happens, its title, and the details that the client may see.
+import time { Date }
 import ./components { Component }
 import ./content { Problem, Property }
 import ./occurrence { Memo, Occurrence }
@@ -248,6 +249,14 @@ pub spec fn Event.is_one_of(self, events: [Event]) -> Bool {
   any source in events {
     (@revision, @replaces, @timing) == (source.revision, source.replaces, source.timing)
       and (@details is none or @details == source.details)
+  }
+}
+
+// Whether these details are one of these events', with at most a note added if that's allowed.
+pub spec fn are_quoted(details: Details, sources: [Event], may_have_note: Bool) -> Bool {
+  any source in sources {
+    source.details is some(own)
+      and (details == own or (may_have_note and any date: Date { details.adds_note_to(own, date) }))
   }
 }
 

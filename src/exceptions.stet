@@ -283,6 +283,15 @@ pub fn Exceptions.applied(self, start: Start, planned: Occurrence?) -> Occurrenc
     actual.details == own.event.details
   }
 
+  // Only an occurrence's own exception is said to have replaced it.
+  claim if result is some(actual) and planned?.memo.origin is none {
+    if @by_start.has(start.at) {
+      actual.memo.origin == :replaced(start.at)
+    } else {
+      actual.memo.origin is none
+    }
+  }
+
   claim match @governing(start.at) {
     some(source) => if result is some(actual) { source.gives(actual) }
     none => result == planned

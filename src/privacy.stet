@@ -57,14 +57,15 @@ pub fn visible_details(event: [Property], clients: [Client]) -> Details? {
   Details { properties: Frozen.of(shareable.map(without_extras)) }
 }
 
-// The value of the first SUMMARY, as it was written. It's empty if there's none.
-pub fn Details.summary(self) -> Str {
-  first = @properties.first_where(property => property.name == "SUMMARY") else return ""
-  first.value
+// The value of the first SUMMARY, as it was written.
+pub fn Details.summary(self) -> Str? {
+  @properties.first_where(property => property.name == "SUMMARY")?.value
 }
 
 // Adds a note to the end of the first SUMMARY, if there is one.
 pub fn Details.moved_from(self, date: Date) -> Details {
+  claim if @summary() is not none { result.adds_note_to(self, date) }
+
   at = @properties.find_where(property => property.name == "SUMMARY") else return self
   var properties = copy @properties.value
   properties[at].value.add(" (moved from {date})")
@@ -142,6 +143,22 @@ pub spec fn Details.quotes(self, event: [Property]) -> Bool {
       and shown.value == listed[index].value
       and shown.parameters == listed[index].parameters.filter(each => is_listed_parameter(each))
   }
+}
+
+// Whether these are the plain details, with a note at the end of the first SUMMARY.
+pub spec fn Details.adds_note_to(self, plain: Details, date: Date) -> Bool {
+  opaque
+  at = plain.properties.find_where(property => property.name == "SUMMARY") else return false
+  @properties.size == plain.properties.size
+    and @properties[at].value.bytes
+      == plain.properties[at].value.bytes + " (moved from {date})".bytes
+    and every index, shown in @properties {
+      if index == at {
+        shown == Property { ..plain.properties[at], value: shown.value }
+      } else {
+        shown == plain.properties[index]
+      }
+    }
 }
 
 pub spec fn may_be_shown(property: Property) -> Bool {

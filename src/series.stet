@@ -3,7 +3,7 @@ part series_rules, series_trimming
 
 import time { DayNumber }
 import ./content { Problem }
-import ./event { AddedDate, Event, latest }
+import ./event { AddedDate, Event, are_quoted, latest }
 import ./exceptions { Exceptions }
 import ./naming { planned_starts }
 import ./occurrence { Occurrence }
@@ -101,6 +101,15 @@ fn with_exceptions(
   claim if succeeds { result.follows_its_rule() and result.repeats_from(main) }
   claim if succeeds { result.obeys(main, exceptions) }
   claim if succeeds { result.carries(exceptions) }
+
+  // An exception that's no turn's replaced a planned start only if the series lists that start.
+  claim if succeeds {
+    every single in result.schedule.singles {
+      if single.memo.origin is some(:replaced(at)) {
+        any ZonedEvent.listed_starts(_, _) returned starts { starts.any(start => start.at == at) }
+      }
+    }
+  }
 
   var series = Series {}, listed_starts = Set<Instant>()
   if main is some(found) {
@@ -204,6 +213,9 @@ fn planned_series(
 
   claim if succeeds { result.follows_its_rule() and result.repeats_from(main) }
   claim if succeeds { result.obeys(main, exceptions) }
+  claim if succeeds {
+    every single in result.schedule.singles { single.memo.origin is some(:added(_)) }
+  }
 
   timing = main.event.timing
   removed = Set.of(planned_starts(main, timing.removed, edit zones))

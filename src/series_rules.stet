@@ -2,6 +2,8 @@
 part of series
 
 // Whether each occurrence has the details of the exception that governs it, or else of the series.
+// Only an exception's own occurrence says that it replaced a planned start, and it names the right
+// one.
 spec fn Series.obeys(self, main: ZonedEvent?, exceptions: Exceptions) -> Bool {
   (every turn in @schedule.turns {
     main is some(series) and turn_obeys(turn, series, exceptions)
@@ -12,10 +14,13 @@ spec fn turn_obeys(turn: Turn, main: ZonedEvent, exceptions: Exceptions) -> Bool
   at = turn.planned.span.start
   if not main.event.gives(turn.planned) { return false }
   if exceptions.by_start.get(at) is some(own) and not own.event.timing.is_canceled {
-    return turn.actual is some(actual) and own.starts(actual)
+    return turn.actual is some(actual)
+      and own.starts(actual)
+      and actual.memo.origin == :replaced(at)
   }
 
   actual = turn.actual else return true
+  if actual.memo.origin is not none { return false }
   if exceptions.governing(at) is some(change) {
     change.gives(actual)
   } else {
@@ -24,6 +29,10 @@ spec fn turn_obeys(turn: Turn, main: ZonedEvent, exceptions: Exceptions) -> Bool
 }
 
 spec fn single_obeys(single: Occurrence, main: ZonedEvent?, exceptions: Exceptions) -> Bool {
+  if single.memo.origin is some(:replaced(at)) {
+    return main is not none and exceptions.by_start.get(at) is some(own) and own.starts(single)
+  }
+
   is_as_planned = main is some(series)
     and series.event.gives(single)
     and exceptions.governing(single.span.start) is none
@@ -93,6 +102,12 @@ pub spec fn Series.has_details_only_from(self, events: [Event]) -> Bool {
     if @schedule.reveals(details) {
       any event in events { event.details == details }
     }
+  }
+}
+
+pub spec fn Series.quotes_only(self, events: [Event], may_have_notes: Bool) -> Bool {
+  every details: Details {
+    if @schedule.reveals(details) { are_quoted(details, events, may_have_notes) }
   }
 }
 

@@ -100,8 +100,8 @@ pub fn Slicer.finish(
     }
   }
 
-  // Each series is trimmed and made into entries, just as it was returned but for what's hidden and
-  // its memos.
+  // Each series is trimmed and made into entries, just as it was returned but for what's hidden,
+  // any notes that were asked for, and its memos.
   claim before Hiding.applied(asked, series, _, window, home) {
     last Series.of returned made
       and identical(made, series)
@@ -111,14 +111,23 @@ pub fn Slicer.finish(
   }
 
   claim after Series.of(_, _, _, _) returned made { Hiding.applied(_, made, _, _, _) called }
-  claim before entries_of(series, window, home) {
+  claim before with_notes(series, is_asked, window, home) {
     last Hiding.applied returned left
+      and identical(left, series)
+      and is_asked == marks_moves
+      and window == @window
+      and identical(home, @home)
+  }
+
+  claim after Hiding.applied(_, _, _, _, _) returned left { with_notes(left, _, _, _) called }
+  claim before entries_of(series, window, home) {
+    last with_notes returned left
       and identical(left.without_memos(), series)
       and window == @window
       and identical(home, @home)
   }
 
-  claim after Hiding.applied(_, _, _, _, _) returned left {
+  claim after with_notes(_, _, _, _) returned left {
     is_preview or entries_of(left.without_memos(), _, _) called
   }
 
@@ -137,18 +146,18 @@ pub fn Slicer.finish(
     any calendar_of(_, _) returned slice { result == slice.written() }
   }
 
-  // Whatever those steps do, each entry is a bare busy block, or has only details that were kept.
+  // Whatever those steps do, each entry is a bare busy block, or has only details that were kept,
+  // and any note that was asked for.
   claim before calendar_of(entries, _) {
-    every entry in entries { is_discreet(entry, @events) }
+    every entry in entries { is_discreet(entry, @events, marks_moves) }
   }
 
-  // The preview lists what shows of the same series, with the same things hidden.
+  // The preview lists what shows of the same series, with the same things hidden and the same
+  // notes.
   claim before agenda_of(occurrences, home) {
     identical(home, @home) and every shown: Occurrence {
       occurrences.has(shown)
-        == any Hiding.applied(_, _, _, _, _) returned left {
-          left.schedule.clipped(@window).has(shown)
-        }
+        == any with_notes(_, _, _, _) returned left { left.schedule.clipped(@window).has(shown) }
     }
   }
 
@@ -166,7 +175,7 @@ pub fn Slicer.finish(
   @reader.finish()
   var entries = List<Entry>(), listed = List<Occurrence>(), found_starts = Set<When>()
   for _, events in @events {
-    invariant every entry in entries { is_discreet(entry, @events) }
+    invariant every entry in entries { is_discreet(entry, @events, marks_moves) }
     invariant every entry: Entry {
       entries.has(entry) == any entries_of(_, _, _) returned made { made.has(entry) }
     }
@@ -174,9 +183,7 @@ pub fn Slicer.finish(
     invariant every shown: Occurrence {
       if is_preview {
         listed.has(shown)
-          == any Hiding.applied(_, _, _, _, _) returned left {
-            left.schedule.clipped(@window).has(shown)
-          }
+          == any with_notes(_, _, _, _) returned left { left.schedule.clipped(@window).has(shown) }
       }
     }
 
@@ -199,12 +206,19 @@ pub fn Slicer.finish(
     }
 
     found_starts.extend(hiding.starts_in(series, @window, @home))
-    var left = hiding.applied(series, events, @window, @home)
-    if marks_moves { left = with_notes(left, @window, @home) }
+    left = with_notes(hiding.applied(series, events, @window, @home), marks_moves, @window, @home)
     if is_preview {
       listed.append(left.schedule.clipped(@window))
     } else {
-      entries.append(entries_of(left.without_memos(), @window, @home))
+      bare = left.without_memos()
+      prove bare.quotes_only(events, marks_moves)
+      own = entries_of(bare, @window, @home)
+      prove every entry in own {
+        entry.is_only_busy() or entry.quotes_only(events, marks_moves)
+      }
+
+      prove every entry in own { is_discreet(entry, @events, marks_moves) }
+      entries.append(own)
     }
   }
 
@@ -221,6 +235,10 @@ spec fn is_record_of(kept: Event, read: Event, window: Span) -> Bool {
     or (not read.could_touch(window) and kept == Event { ..read, details: none, title: none })
 }
 
-spec fn is_discreet(entry: Entry, events: Map<Identity, List<Event>>) -> Bool {
-  entry.is_only_busy() or any _, group in events { entry.quotes_only(group) }
+spec fn is_discreet(
+  entry: Entry,
+  events: Map<Identity, List<Event>>,
+  may_have_notes: Bool,
+) -> Bool {
+  entry.is_only_busy() or any _, group in events { entry.quotes_only(group, may_have_notes) }
 }
