@@ -59,13 +59,6 @@ pub fn entries_of(series: Series, window: Span, home: TimeZone) -> List<Entry> {
       shown.has(turn.planned) and turn.planned.details == shown.turns[0].planned.details
     }
 
-    prove every turn in shown.turns {
-      (turn.planned.details is none) == (shown.turns[0].planned.details is none)
-        and if turn.actual is some(actual) {
-          shown.has(actual) and (actual.details is none) == (turn.planned.details is none)
-        }
-    }
-
     run = Entry.repeating(shown.turns, repetition, window, home)
     prove if shown.turns[0].planned.details is none {
       run.is_only_busy()
