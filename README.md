@@ -50,16 +50,28 @@ Last, leave out `--preview` to get the **slice** that you send:
 | `--preview` | Prints an agenda in place of the slice. It has the titles of busy blocks too, so don't send it. |
 | `--hide TEXT` | Hides each occurrence that has TEXT in its title or in one detail, in any case. No match is no error. It may be repeated. |
 | `--hide-at WHEN` | Hides each occurrence whose start the preview prints as WHEN, or for a date, all that start on it. It's an error if the preview without hiding has none. It may be repeated. |
+| `--mark-moves` | Adds a note to the title of each shown meeting that was moved from another day of the window. |
 
 A hidden occurrence is treated as a private one. It becomes a busy block, or is left out if it's transparent
 (`shown as free`). Each goes by its own text, so a clean exception to a hidden series is still shown.
-`--hide` searches just what the preview prints. The slice also has parameters that it doesn't, such as an
-attendee's `ROLE`.
+`--hide` searches just what the preview prints, less any note of a move. The slice also has parameters that
+the preview doesn't print, such as an attendee's `ROLE`.
+
+With `--mark-moves`, a shown occurrence gets a note, in the slice and the preview, if its own exception starts
+it on another day than its series planned. Both days are on your clock, and the note ends its first title:
+
+    SUMMARY:Steering (moved from 2027-03-08)
+
+A new time on the same day, a new length or a new room is no move. A change to "this and all later"
+occurrences gets a note, but those that it only carries along don't. There's no note if the title is missing or
+blank, if the series is missing, or if it never had that occurrence. **Nor is there one if the planned day is
+outside the window,** since a slice tells of no such date, or if clipping puts the start back on that day.
 
 With nothing hidden, [example/work.ics](example/work.ics) becomes [example/february.ics](example/february.ics):
 - A weekly meeting with Ann, 40 times from September, now runs 4 times from February 1.
 - Its private occurrence on the 15th is taken out of the series, and becomes a busy block.
-- Its occurrence that was moved from March 1 to February 25 is there, with no mention of March.
+- Its occurrence that was moved from March 1 to February 25 is there, with no mention of March,
+  even with `--mark-moves`.
 - A monthly meeting with another firm is a repeating busy block, and a holiday stops at the month's end.
 
 An export may name a changed or canceled occurrence (in `RECURRENCE-ID` or `EXDATE`) by its start, by
@@ -85,7 +97,7 @@ before they're turned into text. They cover the runs that give a slice or a prev
 
 - **What's asked for.** The window runs from the midnight that starts `--from` to the one that ends `--to`.
   An event is busy unless it says that it's transparent, and canceled exactly if it says so.
-- **Who sees what.** Before any hiding, an event has details exactly when the client attends or organizes it and it has no
+- **Who sees what.** Before any hiding or marking, an event has details exactly when the client attends or organizes it and it has no
   private label. They're its title, place, description, URL, status, organizer and attendees, word for
   word, with only the parameters that NOTES.md lists. The claims have their own copy of those lists.
   Reading `--client` is only tested.
@@ -103,8 +115,15 @@ before they're turned into text. They cover the runs that give a slice or a prev
   kept for a series' rule either. There's output only if each `--hide-at` names an occurrence of the slice
   without hiding. Which text matches, reading the two options, and that no good `--hide-at` is refused are
   only tested.
-- **The preview.** It's written from the same occurrences that the slice has, with the same times and
-  details. The titles and reasons that are kept for it are dropped before a slice is trimmed. Its text,
+- **Marking.** It comes after hiding, and changes nothing without `--mark-moves`. With it, the only change is a
+  note at the end of a shared occurrence's first title, so you're busy at the same seconds. A note is on an
+  exception's own occurrence, in a series that's there. Its date is that of the start that the exception
+  replaces, on your clock. That start is inside the window, and is a turn of the rule or is among the series'
+  other starts. The occurrence starts on another day, even once it's clipped. Each such exception to a turn of
+  the rule gets a note, unless it has no title or a blank one. Listing the other starts, that their exceptions
+  get notes, and which titles are blank are only tested.
+- **The preview.** It's written from the same occurrences that the slice has, with the same times,
+  details and notes. The titles and reasons that are kept for it are dropped before a slice is trimmed. Its text,
   and that it has as many of two identical occurrences as the slice, are only tested.
 - **Trimming.** Given an event's occurrences, what's left after trimming is busy at exactly the same
   seconds of the window, and has nothing outside it. No occurrence gets another's details, and no series
@@ -146,11 +165,12 @@ Beside the examples, three tests cover the whole program:
   itself. They have rules, added dates, moved and canceled occurrences, "this and all later" changes,
   revisions, occurrences named by a date or a midnight, and zones of their own. It needs only Python.
   `test/plain_agrees.py` checks its rules and zones against dateutil, and is skipped where that's missing.
-- `test/preview.py` works out the previews of the same calendars, with and without random hiding. It also
-  compares each slice with hiding to that of an export that was edited instead, byte for byte.
+- `test/preview.py` works out the previews of the same calendars, with and without random hiding and
+  `--mark-moves`. It checks the slices' notes, and compares each slice with hiding to that of an export that
+  was edited instead, byte for byte.
 - `src/secrecy.tests` makes exports that differ in their private text, UIDs, order and what lies
-  outside the window, and expects the same slice from them, byte for byte. They have no "this and all
-  later" changes, and no zones of their own.
+  outside the window, and expects the same slice from them, byte for byte, with or without
+  `--mark-moves`. They have no "this and all later" changes, and no zones of their own.
 
 The slices haven't been tried in a calendar application.
 
@@ -162,6 +182,6 @@ the program before it printed anything.
 ## Speed
 
 An export of 200,000 events (440 MB) takes about a second and 100 MB of memory for one month, also with
-a preview or hiding. With all of them in the window, it takes 6 to 12 seconds and 2 GB. A rule with a `COUNT`
-is followed from its start, so a yearly one with a `BYSETPOS` that starts in the year 1 can take 15 seconds.
+a preview, hiding or notes. With all of them in the window, it takes 6 to 12 seconds and 2 GB. A rule with a
+`COUNT` is followed from its start, so a yearly one with a `BYSETPOS` that starts in the year 1 can take 15 seconds.
 Skipping 200,000 series in an unknown zone takes about 6 seconds.
