@@ -37,8 +37,8 @@ What's shown:
 - A private label on a change to "this and all later" occurrences also covers the later exceptions, even
   if the series is missing.
 - A shared event keeps its title, place, description, URL, status, organizer and attendees, word for
-  word. Alarms, attachments, categories and all other properties are dropped. So are all parameters,
-  except `CN`, `EMAIL`, `CUTYPE`, `ROLE`, `PARTSTAT` and `LANGUAGE`.
+  word but for a note of a move. Alarms, attachments, categories and all other properties are dropped. So are
+  all parameters, except `CN`, `EMAIL`, `CUTYPE`, `ROLE`, `PARTSTAT` and `LANGUAGE`.
 - Of copies with the highest `SEQUENCE`, the text is that of the first with the latest `DTSTAMP`. That's read
   as UTC, the later counts if there are two, and one that's missing or unreadable counts as the oldest.
 - Only events are read. Tasks, journals, free/busy lists and the calendar's name are dropped.
