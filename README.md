@@ -95,39 +95,43 @@ start, is skipped if it ends or starts over two days outside the window, added a
 The proofs start from an event's properties, once they've been read, and end at the slice's properties,
 before they're turned into text. They cover the runs that give a slice or a preview.
 
+Three jobs that these rules rest on are only tested: finding all of a series' occurrences, converting between
+time zones, and matching an exception to the occurrence that it replaces. A slip in one could lose busy time, show
+a meeting beside its private exception, or make a note false. Matching is proved in just one case: the occurrence
+comes from the series' rule, and is named by its start, in the same zone and form as the series' start.
+
 - **What's asked for.** The window runs from the midnight that starts `--from` to the one that ends `--to`.
   An event is busy unless it says that it's transparent, and canceled exactly if it says so.
-- **Who sees what.** Before any hiding or marking, an event has details exactly when the client attends or organizes it and it has no
-  private label. They're its title, place, description, URL, status, organizer and attendees, word for
-  word, with only the parameters that NOTES.md lists. The claims have their own copy of those lists.
-  Reading `--client` is only tested.
+- **Who sees what.** An event has details only if the client attends or organizes it and it has no private
+  label. They're its title, place, description, URL, status, organizer and attendees, word for word but for a
+  note of a move, with only the parameters that NOTES.md lists. Every event that the client may see starts out
+  with its details. It's only tested that no later step drops them needlessly, and that `--client` is read right.
 - **Copies.** The latest revision counts, and is private if any copy of it is. Otherwise the text that's
-  chosen is from a copy with the latest `DTSTAMP`. Reading that, that the first copy wins a tie, and that no
-  later step takes another copy's text are only tested.
+  chosen is from a copy with the latest `DTSTAMP`. It's only tested that `DTSTAMP` is read right, that the first
+  copy wins a tie, and that no later step takes another copy's text.
 - **Exceptions.** A private exception stays private, and never borrows its series' details. A private label
   on the series, or on "this and all later" occurrences, covers the exceptions under it. Such a change is
   replaced only by a later one of its kind, so revising its first occurrence leaves it in force. An
   exception that isn't canceled is among the occurrences, wherever it was moved from, unless its series is
-  canceled. Which occurrence it replaces is proved only for a rule's occurrences, and only if it's named by
-  its start, in the same zone and form as the series' start.
+  canceled.
 - **Hiding.** An occurrence loses its details exactly when they match a `--hide`, or a `--hide-at` names its
   clipped start. Nothing else about it changes, so you're busy at the same seconds. Details that match aren't
   kept for a series' rule either. There's output only if each `--hide-at` names an occurrence of the slice
   without hiding. Which text matches, reading the two options, and that no good `--hide-at` is refused are
   only tested.
-- **Marking.** It comes after hiding, and changes nothing without `--mark-moves`. With it, the only change is a
-  note at the end of a shared occurrence's first title, so you're busy at the same seconds. A note is on an
-  exception's own occurrence, in a series that's there. Its date is that of the start that the exception
-  replaces, on your clock. That start is inside the window, and is a turn of the rule or is among the series'
-  other starts. The occurrence starts on another day, even once it's clipped. Each such exception to a turn of
-  the rule gets a note, unless it has no title or a blank one. Listing the other starts, that their exceptions
-  get notes, and which titles are blank are only tested.
+- **Marking.** `--mark-moves` only adds a note to the end of a shown occurrence's first title, so you're busy at
+  the same seconds. Notes are added after hiding, and never without the option.
+- **Notes.** Only an exception gets a note, and its date is that of the occurrence that it replaces, on your
+  clock. The series planned that occurrence inside the window, and it now starts on another day, both before and
+  after clipping. Every shown exception like that gets a note, if it has a title and its occurrence came from the
+  series' rule. Notes for added dates or an event that doesn't repeat, and which titles count as missing or blank,
+  are only tested.
 - **The preview.** It's written from the same occurrences that the slice has, with the same times,
   details and notes. The titles and reasons that are kept for it are dropped before a slice is trimmed. Its text,
   and that it has as many of two identical occurrences as the slice, are only tested.
 - **Trimming.** Given an event's occurrences, what's left after trimming is busy at exactly the same
   seconds of the window, and has nothing outside it. No occurrence gets another's details, and no series
-  is left both private and shared. That every occurrence was found is only tested.
+  is left both private and shared.
 - **New starts and counts.** The rule that's written, with its narrowed lists, its new start and its count,
   falls on the original's days from the first that's kept to the last, and on no others. It names no month
   or date that it doesn't use, and no such weekday unless it has a `BYSETPOS`. The days of a rule with a
@@ -142,16 +146,16 @@ before they're turned into text. They cover the runs that give a slice or a prev
 - **Busy blocks.** A private occurrence or series has the title "Busy", times in digits, and perhaps a
   rule made from numbers and weekdays. If it has a zone, that has only your own zone's offsets, and is
   called `Zone-` and 12 hex digits. Every other event has only times, and the details of an occurrence in
-  the window. All events also get the window's start as their `DTSTAMP`, and a UID that's made from their
-  own part of the slice and a number.
+  the window. A shared series' times may have their zone's name. All events also get the window's start as their
+  `DTSTAMP`, and a UID that's made from their own part of the slice and a number.
 - That slice, or the preview, is all that's printed, and only after the whole export has been read and sliced.
 
 ## What's only tested
 
 - Reading and writing the text of lines, times and rules, grouping events by UID, and what's refused.
 - An event's start and length, and that a private label on a calendar reaches its events.
-- Which occurrence a date or a midnight names, if that isn't its start.
-- Which exceptions are copies of each other, if their series is missing.
+- Which occurrence is named by a time in another zone, or by a date or a midnight that isn't its start.
+- Which exceptions are copies of each other, if they're named in those ways or their series is missing.
 - Which days a rule chooses, where it ends, how far around the window to look, `RDATE`, `EXDATE`, and
   how far a change to "this and all later" occurrences moves them.
 - Which broken series are far from the window, and so that skipping them loses no busy time.
