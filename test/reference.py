@@ -113,10 +113,23 @@ class Series:
         return f"{EPOCH + timedelta(seconds=self.zone.instant(wall)):%Y%m%dT%H%M%SZ}"
 
     def naming(self, name, wall):
-        """Names an occurrence as the series' start is named, or in UTC."""
+        """Names an occurrence as the series' start is named, or on another clock."""
         if self.kind == "zoned" and self.rng.random() < 0.3:
             return f"{name}:{self.in_utc(wall)}"
+        if self.kind == "date" and self.rng.random() < 0.6:
+            return name + self.time_for(wall)
         return self.stamp(name, wall)
+
+    def time_for(self, day):
+        """A time in any zone that names this day: its 00:00, or another that's in the owner's day."""
+        zone = self.rng.choice([UTC, *ZONES, *OWN_ZONES])
+        first, last = self.zone.instant(day), self.zone.instant(day + DAY) - 1
+        walls = [zone.wall(at) for at in (first, self.rng.randint(first, last), last)]
+        wall = self.rng.choice(
+            [day] + [each for each in walls if each.time() != day.time() and first <= zone.instant(each) <= last])
+        if zone is UTC and self.rng.random() < 0.5:
+            return f":{wall:%Y%m%dT%H%M%SZ}"
+        return f';TZID="{zone.name}":{wall:%Y%m%dT%H%M%S}'
 
     def meaning(self, name, wall):
         """Names an occurrence by its start, or by a date or a midnight that means it."""
