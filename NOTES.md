@@ -16,7 +16,8 @@
 5. A private occurrence reveals no title, place or attendee, even within a shared series.
 6. A trimmed rule repeats on the same days of the window as the rule that it came from.
 7. An export that can't be understood gives an error and no slice, never a slice that's wrong.
-8. The slice is the same whether an occurrence is named by its start, or by a date or midnight that means it.
+8. Two ways of naming the same occurrence give the same slice, such as its start and a date or midnight that
+   means it.
 9. Revising one occurrence never moves or reveals another.
 10. Skipping a broken series never loses a busy minute of the window.
 11. The preview has exactly the slice's occurrences, and details just where the slice has them.
@@ -82,7 +83,10 @@ What's busy:
 
 Series:
 - An event's exceptions may stand anywhere in the export.
-- In an all-day series, any time names its day's all-day occurrence, unless an added period starts then.
+- In an all-day series, a time names an added period that starts then, and otherwise a day, as README.md says.
+  If that day has only added periods, it takes a date or the owner's midnight to name the earliest.
+- An all-day series' `UNTIL` counts for its written date, unless it's the first or the last second of the
+  owner's day, given in UTC.
 - A date can name an occurrence that an `EXDATE` removed, since some exports give both for one occurrence.
   So if the day also has an added time, a private exception for the date doesn't hide that one.
 - If the series is missing, a date is a copy of every exception that names a time on that day, and a

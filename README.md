@@ -80,6 +80,10 @@ date or a midnight means the one at the series' usual time, or else the earliest
 day with no occurrence, replaces nothing.** So if a private exception names 11:00 for a 9:00 meeting,
 the client still sees that meeting.
 
+In an all-day series, a `RECURRENCE-ID`, `EXDATE` or added date that's written as 00:00 names its written date,
+whatever its zone. So does any time in an unknown zone. Any other time names the day on which it falls on your
+clock. **So if you're in London, a Berlin midnight that's given in UTC still names the day before.**
+
 **If the export has exceptions without their series,** its occurrences aren't known. A date then counts as a
 copy of every exception that names a time on that day, and a midnight is a time like any other. So a private
 revision that's named by midnight doesn't replace a shared one that's named by 9:00, and the client still

@@ -1,6 +1,6 @@
 // Tells whether a series that can't be sliced is too far from the window to matter.
 import tzdata
-import ./event { AddedDate, Ending, Event, latest }
+import ./event { Ending, Event, latest }
 import ./naming { planned_starts }
 import ./occurrence { Occurrence }
 import ./pattern { nearest_day }
@@ -12,7 +12,7 @@ import ./zoned_event { ZonedEvent }
 import ./zones { Zones }
 
 // Times in an unknown zone are read as UTC here. That can put a start and a length out, but no real
-// zones make the two add up to this.
+// zones make the two add up to this. One that names a whole day keeps its written date instead.
 const margin = 2 * day_seconds
 
 // `events` are all those with one UID.
@@ -94,7 +94,13 @@ fn copies_of_exceptions(
   edit zones: Zones,
 ) -> List<List<Event>> {
   names = events.filter_map(event => event.replaces)
-  guesses = names.map(name => in_known_zone(name, edit zones))
+  periods = main.event.timing.added.filter(date => date.ending is not none)
+  period_starts = Set.of(periods.map(period => period.start))
+  guesses = names.map(name => {
+    guess = in_known_zone(name, edit zones)
+    if frame is :date and not period_starts.has(guess) { name } else { guess }
+  })
+
   starts = planned_starts(main, guesses, edit zones)
   var copies = Map<(Frame, Instant), List<Event>>()
   for index, event in events.filter(event => event.replaces is not none) {
@@ -110,10 +116,11 @@ fn in_known_zones(take event: Event, edit zones: Zones) -> Event {
   edit timing = event.timing
   timing.start = in_known_zone(timing.start, edit zones)
   timing.ending = ending_in_known_zone(timing.ending, edit zones)
-  timing.added = timing.added.map(date => AddedDate {
-    start: in_known_zone(date.start, edit zones),
-    ending: date.ending.map(ending => ending_in_known_zone(ending, edit zones)),
-  })
+  for edit date in timing.added {
+    if timing.start.frame is :date and date.ending is none { continue }
+    date.start = in_known_zone(date.start, edit zones)
+    date.ending = date.ending.map(ending => ending_in_known_zone(ending, edit zones))
+  }
 
   event
 }

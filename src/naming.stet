@@ -17,8 +17,9 @@ pub fn planned_starts(series: ZonedEvent, stamps: [Stamp], edit zones: Zones) ->
 
   // An added period has a time of day, even in an all-day series.
   added = series.event.timing.added
-  has_periods = added.any(date => date.ending is not none)
-  names = stamps.map(stamp => Name(stamp, series, has_periods, edit zones))
+  periods = added.filter(date => date.ending is not none)
+  period_starts = Set.of(periods.map(period => series.resolve(period.start, edit zones).at))
+  names = stamps.map(stamp => Name(stamp, series, period_starts, edit zones))
   prove every index, stamp in stamps {
     if is_exact(stamp, series) {
       series.zone.reads(stamp.wall, names[index].exact) and names[index].is_exact_in(series)
@@ -39,26 +40,32 @@ pub fn planned_starts(series: ZonedEvent, stamps: [Stamp], edit zones: Zones) ->
 // it stands for. Otherwise it replaces nothing, and counts as planned for `otherwise`.
 data Name { exact: Instant, day: Int?, otherwise: Instant }
 
-fn Name.new(stamp: Stamp, series: ZonedEvent, has_periods: Bool, edit zones: Zones) -> Name {
+fn Name.new(
+  stamp: Stamp,
+  series: ZonedEvent,
+  period_starts: Set<Instant>,
+  edit zones: Zones,
+) -> Name {
   claim if succeeds and is_exact(stamp, series) {
     series.zone.reads(stamp.wall, result.exact) and result.is_exact_in(series)
   }
 
   named = series.named_start(stamp, edit zones)
-  exact = if has_periods and stamp.frame is not :date and zones.knows(stamp.frame) {
+  timed = if not period_starts.is_empty()
+      and stamp.frame is not :date
+      and zones.knows(stamp.frame) {
     series.resolve(stamp, edit zones)
   } else {
     named
   }
 
   // Where the clocks skip midnight, they show another time at that instant.
-  day = day_of(exact.wall)
-  is_midnight = second_of(exact.wall) == 0
+  is_midnight = second_of(timed.wall) == 0
     or (stamp.frame != series.event.timing.start.frame
-      and exact.at == series.start_at(day * day_seconds).at)
+      and timed.at == series.start_at(day_of(timed.wall) * day_seconds).at)
   Name {
-    exact: exact.at,
-    day: if stamp.frame is :date or is_midnight { day } else { none },
+    exact: if period_starts.has(timed.at) { timed.at } else { named.at },
+    day: if stamp.frame is :date or is_midnight { day_of(named.wall) } else { none },
     otherwise: named.at,
   }
 }

@@ -45,3 +45,36 @@ test "00:00 names its written date, and any other time the owner's day" with sce
     expect run_in("Australia/Sydney", "--mark-moves --preview", events) == agenda(expected)
   })
 }
+
+test "00:00 names its date even a whole day from the owner, and beside a period" with scenarios {
+  series = workshop("0301", "RRULE:FREQ=DAILY\n" + each("", "RDATE:20270320T090000/PT1H"))
+  with_tool(() => {
+    expect run_in("Pacific/Honolulu", "", ["{series}\nEXDATE;TZID=Etc/GMT-14:20270304T000000"])
+      == run_in("Pacific/Honolulu", "", ["{series}\nEXDATE:20270304"])
+  })
+}
+
+test "a time names an added period that starts then, and not its whole day" with scenarios {
+  series = workshop("0301", "RRULE:FREQ=DAILY")
+  start = each("20270304T000000Z", "20270304T233000Z")
+  with_tool(() => {
+    expect run("", ["{series}\nRDATE:{start}/PT1H\nEXDATE:{start}"]) == run("", [series])
+  })
+}
+
+test "in an unknown zone, any time names its written date" with scenarios {
+  series = workshop("0301", each("RDATE", "RRULE:FREQ=DAILY\nEXDATE"))
+  with_tool(() => {
+    expect run("", ["{series};TZID=Office:20270304T233000"]) == run("", ["{series}:20270304"])
+  })
+}
+
+test "a broken all-day series is judged by those written dates too" with scenarios {
+  series = workshop("0101", "DTEND;TZID=Office:20270101T000001\nRDATE;TZID=Office:20270403T233000")
+  moved = workshop("0310", "RECURRENCE-ID;TZID=Office:20270101T233000")
+  canceled = "UID:a\nSEQUENCE:1\nRECURRENCE-ID;TZID=Office:20270102T090000\nSTATUS:CANCELLED"
+  with_tool(() => {
+    expect run("", [series]).exit_code == 1
+    expect run("", [workshop("0101", "RRULE:FREQ=DAILY;COUNT=2"), moved, canceled]).exit_code == 1
+  })
+}

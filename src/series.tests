@@ -48,10 +48,16 @@ test "an occurrence may be named in any zone, or by its date" {
 }
 
 test "an all-day occurrence may be named by a time" {
-  name = each("20270203", "20270203T000000", "20270202T230000Z", "20270203T235959Z")
+  name = each("20270203", "20270203T000000", "20270202T230000Z", "20270203T225959Z")
   daily = "DTSTART:20270202\nRRULE:FREQ=DAILY;UNTIL={name}"
   expect week([daily]) == "Mon23+24 Tue23+24"
   expect week(["{daily}\nEXDATE:{name}"]) == "Mon23+24"
+}
+
+test "a day's last second in UTC is that day in an UNTIL, and Berlin's next day in an EXDATE" {
+  daily = "DTSTART:20270202\nRRULE:FREQ=DAILY"
+  expect week(["{daily};UNTIL=20270203T235959Z"]) == "Mon23+24 Tue23+24"
+  expect week(["{daily};COUNT=4\nEXDATE:20270203T235959Z"]) == "Mon23+24 Thu23+24 Tue23+24"
 }
 
 test "a start that the rule doesn't choose is the first occurrence" {

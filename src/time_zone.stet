@@ -27,8 +27,8 @@ pub fn TimeZone.instant(self, wall: Wall) -> Instant {
   wall - (shown - moment).seconds()
 }
 
-// The day that a stamp stands for, where only its day counts. The first or the last second of a
-// local day may be given in UTC, where the date differs.
+// The day that an UNTIL stands for, or a RECURRENCE-ID whose series is missing. The first or the
+// last second of a local day may be given in UTC, where the date differs.
 pub fn TimeZone.named_day(self, stamp: Stamp) -> Int {
   if stamp.frame is not :utc { return day_of(stamp.wall) }
   local = @wall(stamp.wall)

@@ -64,7 +64,11 @@ pub fn ZonedEvent.planned_wall(self, at: Instant) -> Wall {
 pub fn ZonedEvent.named_start(self, stamp: Stamp, edit zones: Zones) -> Start {
   claim if succeeds and @is_own_form(stamp) { @zone.reads(stamp.wall, result.at) }
 
-  if @goes_by_day(stamp) { @start_on(@zone.named_day(stamp)) } else { @resolve(stamp, edit zones) }
+  if not @goes_by_day(stamp) { return @resolve(stamp, edit zones) }
+
+  // An all-day event's clock is the owner's, but 00:00 is a way to write a date in any zone.
+  is_as_written = second_of(stamp.wall) == 0 or not zones.knows(stamp.frame)
+  @start_on(day_of(if is_as_written { stamp.wall } else { @resolve(stamp, edit zones).wall }))
 }
 
 // Exports often give a date where the event has a time, or a time where it has a date, and then
