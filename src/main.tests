@@ -1,7 +1,7 @@
 // These tests run the real main on a simulated machine.
 import tasks
 import server/scenarios { CommandResult, run_command, start_command }
-import ./samples { ann }
+import ./samples { ann, block, with_ann }
 
 const export: [u8] = embed "../example/work.ics"
 const expected: [u8] = embed "../example/february.ics"
@@ -50,6 +50,17 @@ test "mistakes on the command line" with scenarios {
     expect run_command("--from 2027-02-02 --to 2027-02-01").stderr.contains("--to is before --from")
     expect run_command("{february} --client ann").stderr.contains("must be an address")
     expect run_command("--help").stdout.contains("usage")
+  })
+}
+
+test "without --zone there's no slice" with scenarios {
+  start = "DTSTART;TZID=America/Vancouver:20270301T000000"
+  launch = block("VEVENT", "UID:a\n{start}\nDURATION:PT1H\nSUMMARY:Launch\n{with_ann}")
+  options = "--from 2027-02-01 --to 2027-02-28 --client ann@client.example {each("", "--preview")}"
+  with_tool(() => {
+    outcome = run_command(options, input: block("VCALENDAR", launch))
+    expect outcome.exit_code == 2 and outcome.stdout.is_empty()
+    expect outcome.stderr.lines()[0].contains("--zone")
   })
 }
 
