@@ -70,7 +70,8 @@ fn main() -> u8 {
   0
 }
 
-fn print_slice(options: Options, hiding: Hiding) {
+// A slice is the same on every machine, so this may read no setting and no clock.
+fn print_slice(options: Options, hiding: Hiding) uses files.read, Stdin, Stdout {
   // Nothing is printed unless the whole export was understood.
   claim before io.with_stdout(_) { Slicer.finish returned _ }
   claim if succeeds {
