@@ -28,6 +28,7 @@
 15. A note is true: the series planned that meeting for that day, and it now starts on another.
 16. Marking only adds notes. Every occurrence keeps its times, its verdict and its other details.
 17. The preview has the same notes as the slice.
+18. The same export and arguments give the same slice on every machine.
 
 ## Other rules
 What's shown:

@@ -46,7 +46,7 @@ Last, leave out `--preview` to get the **slice** that you send:
 | `FILE` | The export. Without it, standard input is read. |
 | `--from`, `--to` | The first and the last day to share. |
 | `--client` | The client's address, or `@client.example` for everyone there. It may be repeated. Without it, the slice has only busy blocks. |
-| `--zone` | Your time zone, which decides when a day starts. The default is the machine's. |
+| `--zone` | Your time zone, which decides when a day starts. It's required. The zone data is built in, so every machine gives the same slice. |
 | `--preview` | Prints an agenda in place of the slice. It has the titles of busy blocks too, so don't send it. |
 | `--hide TEXT` | Hides each occurrence that has TEXT in its title or in one detail, in any case. No match is no error. It may be repeated. |
 | `--hide-at WHEN` | Hides each occurrence whose start the preview prints as WHEN, or for a date, all that start on it. It's an error if the preview without hiding has none. It may be repeated. |

@@ -1,4 +1,4 @@
-// calslice [FILE] --from DATE --to DATE [--client ADDRESS]... [--zone NAME] [--preview]
+// calslice [FILE] --from DATE --to DATE --zone NAME [--client ADDRESS]... [--preview]
 //   [--hide TEXT]... [--hide-at WHEN]... [--mark-moves]
 import cli
 import io
@@ -20,7 +20,7 @@ data Options {
   from: Date,                  // the first day to share, as YYYY-MM-DD
   to: Date,                    // the last day to share
   clients: List<Client>,       // the client's address, or @domain for all who have one there
-  zone: Text?,                 // your time zone, such as Europe/Berlin (default: this machine's)
+  zone: Text,                  // your time zone, such as Europe/Berlin
   preview: Bool,               // print an agenda of the slice instead, for you alone
   hide: List<Phrase>,          // make private what has this in its title or details, in any case
   hide_at: List<cli.AnyText>,  // make private what starts then in the preview, or on that date
@@ -94,9 +94,8 @@ fn print_slice(options: Options, hiding: Hiding) uses files.read, Stdin, Stdout 
   io.with_stdout(print => print(slice))
 }
 
-fn home_zone(name: Str?) -> TimeZone {
-  setting = name else return TimeZone(zone.local(system.time_zone()))
-  TimeZone(tzdata.load(setting) else fail zone.UnknownZone { setting })
+fn home_zone(name: Str) -> TimeZone {
+  TimeZone(tzdata.load(name) else fail zone.UnknownZone { setting: name })
 }
 
 fn report(exit_code: u8, message: Str) -> u8 {

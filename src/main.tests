@@ -45,9 +45,10 @@ test "mistakes on the command line" with scenarios {
   with_tool(() => {
     expect run_command("x {february}") == refused(2, `"x": no such file or folder`)
     expect run_command("{february}er") == refused(2, `unknown time zone "Europe/Berliner"`)
-    expect run_command("--from 2027-02-01 --to 9999-12-31")
+    expect run_command("--from 2027-02-01 --to 9999-12-31 --zone UTC")
       == refused(2, "dates must be in the years 1 to 9998")
-    expect run_command("--from 2027-02-02 --to 2027-02-01").stderr.contains("--to is before --from")
+    expect run_command("--from 2027-02-02 --to 2027-02-01 --zone UTC").stderr
+      .contains("--to is before --from")
     expect run_command("{february} --client ann").stderr.contains("must be an address")
     expect run_command("--help").stdout.contains("usage")
   })

@@ -19,12 +19,15 @@ expect_text() {
 }
 
 example=$(dirname "$0")/../example
-february='--from 2027-02-01 --to 2027-02-28'
+february='--from 2027-02-01 --to 2027-02-28 --zone Europe/Berlin'
 
-# With no --zone, the machine's own is used.
-export TZ=CET-1CEST,M3.5.0,M10.5.0/3
+# The machine's own zone plays no part.
+export TZ=PST8PDT,M3.2.0,M11.1.0
 expect_exit 0 "$PROGRAM" $february --client ann@client.example < "$example/work.ics"
 diff "$example/february.ics" out
+
+expect_exit 2 "$PROGRAM" --from 2027-02-01 --to 2027-02-28 < "$example/work.ics"
+expect_text err --zone
 
 echo 'Subject,Start Date' > export.csv
 expect_exit 1 "$PROGRAM" $february export.csv
