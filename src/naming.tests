@@ -78,3 +78,41 @@ test "a broken all-day series is judged by those written dates too" with scenari
     expect run("", [workshop("0101", "RRULE:FREQ=DAILY;COUNT=2"), moved, canceled]).exit_code == 1
   })
 }
+
+const private_meeting: [u8] = embed "golden/private_meeting.ics"
+
+fn steering(start: Str, rest: Str) -> Text {
+  "UID:a\nDTSTART{start}\nRRULE:FREQ=WEEKLY;COUNT=4\nSUMMARY:Steering\n{with_ann}\n{rest}"
+}
+
+test "a time with no zone may name an occurrence on the owner's clock" with scenarios {
+  events: List<Text> = [
+    steering(":20270301T080000Z", "DURATION:PT1H\nEXDATE:20270315T090000"),
+    "UID:a\nRECURRENCE-ID:20270308T090000\nDTSTART:20270308T090000\nDURATION:PT1H\nCLASS:PRIVATE",
+  ]
+  with_tool(() => {
+    expect run("", events) == CommandResult { stdout: private_meeting.utf8_lossy() }
+  })
+}
+
+test "the series' clock comes first, and is the only one for an added time" with scenarios {
+  dates = """
+    RDATE:20270303T090000,20270308T090000
+    EXDATE:20270308T090000,20270315T090000,20270322T110000
+    """
+  expected = """
+    2027-03-01T09:00 to 09:30 shown: Steering
+      ATTENDEE: mailto:ann@client.example
+    2027-03-03T10:00 to 10:30 shown: Steering
+      as on 2027-03-01T09:00
+    2027-03-08T09:00 to 09:30 shown: Steering
+      as on 2027-03-01T09:00
+    2027-03-22T09:00 to 09:30 shown: Steering
+      as on 2027-03-01T09:00
+    4 shown, 0 busy
+    """
+  with_tool(() => {
+    expect run("--preview", [steering(":20270301T080000Z", "DURATION:PT30M\n{dates}")])
+      == agenda(expected)
+  })
+}
