@@ -51,7 +51,7 @@ class Series:
         self.rng, self.uid, self.lines, self.occurrences = rng, f"secret-{rng.random()}", [], []
         self.kind = rng.choice(["zoned", "zoned", "zoned", "utc", "floating", "date"])
         self.zone = {"zoned": rng.choice(ZONES + OWN_ZONES), "utc": UTC}.get(self.kind, home)
-        self.is_private = False
+        self.home, self.is_private = home, False
 
         if has_rule:
             start = self.time_on(near - rng.choice([-3, 0, 1, 9, 40, 400]) * DAY)
@@ -135,13 +135,22 @@ class Series:
         """Names an occurrence by its start, or by a date or a midnight that means it."""
         midnight = wall.replace(hour=0, minute=0)
         that_day = [other for other in self.planned if other.date() == wall.date()]
-        names = [self.naming(name, wall)]
+        names = [self.naming(name, wall), f"{name}:{self.without_zone(wall):%Y%m%dT%H%M%S}"]
         meant = min(that_day, key=lambda other: (other.time() != self.start.time(), other))
         if wall == meant and wall.date() not in self.unclear_days:
             names.append(f"{name};VALUE=DATE:{wall:%Y%m%d}")
             if midnight not in that_day:
                 names.append(self.naming(name, midnight))
         return self.rng.choice(names)
+
+    def without_zone(self, wall):
+        """A start on the series' clock, or on the owner's if that names nothing on the series'."""
+        owners = self.home.wall(self.zone.instant(wall))
+        midnights = {other.replace(hour=0, minute=0) for other in self.planned}
+        is_taken = (owners in midnights or owners.date() in self.unclear_days or any(
+            self.zone.instant(other) == self.zone.instant(owners)
+            for other in self.planned if abs(other - owners) < DAY))
+        return wall if is_taken or self.rng.random() < 0.3 else owners
 
     def repeat(self, start, horizon):
         rng = self.rng
