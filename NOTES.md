@@ -75,8 +75,8 @@ What's busy:
 - An exception counts even if its series is missing, never had that occurrence or has an `EXDATE` for it.
 - Of an event's copies, the highest `SEQUENCE` counts. If several have it, any of them can make the event
   private, and it's an error if their timing differs. How each names its occurrence doesn't matter.
-- All-day events and times with no zone are in the owner's zone. All-day events stay all-day, unless
-  they take no time.
+- An event that's all-day, or starts at a time with no zone, is in the owner's zone. An end or an `UNTIL` with
+  no zone is on its event's clock. All-day events stay all-day, unless they take no time.
 - A zone that the export defines comes before the built-in one. A time that the clocks skip or repeat
   has the offset from before the change.
 - The export's own zones are followed for five years past the window. If "this and all later" occurrences
@@ -90,6 +90,8 @@ Series:
   owner's day, given in UTC.
 - A date can name an occurrence that an `EXDATE` removed, since some exports give both for one occurrence.
   So if the day also has an added time, a private exception for the date doesn't hide that one.
+- A time with no zone isn't tried on the owner's clock if it names a removed occurrence on the series', or is
+  midnight of a day that has one there. In an hour that the owner's clocks repeat, it names the first start.
 - If the series is missing, a date is a copy of every exception that names a time on that day, and a
   midnight is a time like any other.
 - If a rule can't be followed but stays out of the window, a midnight names none of its occurrences.

@@ -80,6 +80,10 @@ date or a midnight means the one at the series' usual time, or else the earliest
 day with no occurrence, replaces nothing.** So if a private exception names 11:00 for a 9:00 meeting,
 the client still sees that meeting.
 
+Such a time with no zone is read on the series' clock first. If it names no occurrence there, it names the one
+that starts at that time on your clock, if there is one. **An added time (`RDATE`) with no zone stays on the
+series' clock.**
+
 In an all-day series, a `RECURRENCE-ID`, `EXDATE` or added date that's written as 00:00 names its written date,
 whatever its zone. So does any time in an unknown zone. Any other time names the day on which it falls on your
 clock. **So if you're in London, a Berlin midnight that's given in UTC still names the day before.**

@@ -101,7 +101,9 @@ fn copies_of_exceptions(
     if frame is :date and not period_starts.has(guess) { name } else { guess }
   })
 
-  starts = planned_starts(main, guesses, edit zones)
+  // Nothing tells when a series on an unknown clock starts on the owner's, so that isn't tried.
+  series = if zones.knows(frame) { main } else { ZonedEvent { ..main, home: main.zone } }
+  starts = planned_starts(series, guesses, edit zones)
   var copies = Map<(Frame, Instant), List<Event>>()
   for index, event in events.filter(event => event.replaces is not none) {
     clock = if names[index].frame is :date | :floating { frame } else { names[index].frame }

@@ -6,7 +6,8 @@ import ./zoned_event { Start, ZonedEvent }
 import ./zones { Zones }
 
 // Returns the planned start that each stamp means. A date stands for its day's occurrence: the one
-// at the series' usual time, or else the earliest. So does a midnight at which none starts.
+// at the series' usual time, or else the earliest. So does a midnight at which none starts. A time
+// with no zone that names nothing on the series' clock is tried on the owner's.
 pub fn planned_starts(series: ZonedEvent, stamps: [Stamp], edit zones: Zones) -> List<Instant> {
   claim if succeeds {
     result.size == stamps.size
@@ -28,6 +29,7 @@ pub fn planned_starts(series: ZonedEvent, stamps: [Stamp], edit zones: Zones) ->
 
   // Following a rule can be slow, and without added dates the usual time can only mean itself.
   if added.is_empty()
+      and names.all(name => name.fallbacks.is_empty())
       and not names.any(name => name.day is some(day) and name.exact != series.start_on(day).at) {
     return names.map(name => name.exact)
   }
@@ -37,8 +39,9 @@ pub fn planned_starts(series: ZonedEvent, stamps: [Stamp], edit zones: Zones) ->
 }
 
 // A stamp means its `exact` start if that's an occurrence, or else the occurrence of any `day` that
-// it stands for. Otherwise it replaces nothing, and counts as planned for `otherwise`.
-data Name { exact: Instant, day: Int?, otherwise: Instant }
+// it stands for, or else the first of its `fallbacks` that's one. Otherwise it replaces nothing,
+// and counts as planned for `otherwise`.
+data Name { exact: Instant, day: Int?, fallbacks: List<Instant>, otherwise: Instant }
 
 fn Name.new(
   stamp: Stamp,
@@ -66,8 +69,18 @@ fn Name.new(
   Name {
     exact: if period_starts.has(timed.at) { timed.at } else { named.at },
     day: if stamp.frame is :date or is_midnight { day_of(named.wall) } else { none },
+    fallbacks: on_other_clocks(stamp, series).filter(at => at != named.at),
     otherwise: named.at,
   }
+}
+
+// What else a stamp may mean, if it names no occurrence on the clock that it's read on first.
+fn on_other_clocks(stamp: Stamp, series: ZonedEvent) -> List<Instant> {
+  if stamp.frame is :floating and series.event.timing.start.frame is :utc | :zoned(_) {
+    return [series.home.instant(stamp.wall), series.home.last_instant(stamp.wall)]
+  }
+
+  []
 }
 
 // Some of a series' planned starts, whether or not they were removed, and each day's earliest.
@@ -81,7 +94,10 @@ fn Plan.around(names: [Name], series: ZonedEvent, edit zones: Zones) -> Plan {
     }
   }
 
-  days = names.filter_map(name => name.day)
+  readings = names
+    .filter(name => not name.fallbacks.is_empty())
+    .flat_map(name => name.fallbacks + [name.exact])
+  days = names.filter_map(name => name.day) + readings.map(at => day_of(series.zone.wall(at)))
   starts = series.listed_starts(edit zones) + turns_around(days, series)
   var earliest = Map<Int, Instant>()
   for start in starts {
@@ -108,12 +124,20 @@ fn turns_around(days: [Int], series: ZonedEvent) -> List<Start> {
 
 fn Plan.start_for(self, name: Name, series: ZonedEvent) -> Instant {
   claim if @starts.has(name.exact) { result == name.exact }
-  claim if name.day is none { result == name.exact or result == name.otherwise }
+  claim if name.day is none {
+    result == name.exact
+      or result == name.otherwise
+      or (name.fallbacks.has(result) and @starts.has(result))
+  }
 
   if @starts.has(name.exact) { return name.exact }
-  day = name.day else return name.otherwise
-  usual = series.start_on(day).at
-  if @starts.has(usual) { usual } else { @earliest.get(day) else name.otherwise }
+  if name.day is some(day) {
+    usual = series.start_on(day).at
+    if @starts.has(usual) { return usual }
+    if @earliest.get(day) is some(earliest) { return earliest }
+  }
+
+  name.fallbacks.first_where(at => @starts.has(at)) else name.otherwise
 }
 
 // A stamp that's like the series' start means just what it says, unless it's a midnight or a date
@@ -129,6 +153,7 @@ spec fn is_exact(stamp: Stamp, series: ZonedEvent) -> Bool {
 
 spec fn Name.is_exact_in(self, series: ZonedEvent) -> Bool {
   @otherwise == @exact
+    and @fallbacks.is_empty()
     and if @day is some(day) {
       has_turn_on(series, day)
         and series.start_on(day) returns _

@@ -116,3 +116,33 @@ test "the series' clock comes first, and is the only one for an added time" with
       == agenda(expected)
   })
 }
+
+test "a midnight with no zone is the owner's only if the series' day has no occurrence"
+    with scenarios {
+  (frequency, meant) = each(("WEEKLY", "20270308T230000Z"), ("DAILY", "20270309T230000Z"))
+  series = steering(":20270308T230000Z", "EXDATE").replace("WEEKLY", frequency)
+  with_tool(() => {
+    expect run("", ["{series}:20270309T000000"]) == run("", ["{series}:{meant}"])
+  })
+}
+
+test "in an hour that the owner's clocks repeat, a time with no zone names the first start"
+    with scenarios {
+  (added, meant) = each(("", "013000Z"), ("RDATE:20271031T003000Z\n", "003000Z"))
+  series =
+    block("VCALENDAR", block("VEVENT", steering(":20271024T013000Z", "{added}EXDATE:20271031T#")))
+  october = march.replace("-03-", "-10-")
+  with_tool(() => {
+    expect run_command(october, input: series.replace("#", "023000"))
+      == run_command(october, input: series.replace("#", meant))
+  })
+}
+
+test "a series in an unknown zone isn't skipped on a guess at the owner's clock" with scenarios {
+  events: List<Text> = [
+    steering(";TZID=Office:20270104T080000", ""),
+    "UID:a\nRECURRENCE-ID:20270111T090000\nDTSTART:20270310T090000\nDURATION:PT1H",
+    "UID:a\nSEQUENCE:1\nRECURRENCE-ID;TZID=Office:20270111T080000\nSTATUS:CANCELLED",
+  ]
+  with_tool(() => { expect run("", events).exit_code == 1 })
+}

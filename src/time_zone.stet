@@ -27,6 +27,13 @@ pub fn TimeZone.instant(self, wall: Wall) -> Instant {
   wall - (shown - moment).seconds()
 }
 
+// Like `instant`, but a time that's repeated is its second pass.
+pub fn TimeZone.last_instant(self, wall: Wall) -> Instant {
+  first = @instant(wall)
+  second = wall - @offset_at(first + day_seconds)
+  if @wall(second) == wall { second } else { first }
+}
+
 // The day that an UNTIL stands for, or a RECURRENCE-ID whose series is missing. The first or the
 // last second of a local day may be given in UTC, where the date differs.
 pub fn TimeZone.named_day(self, stamp: Stamp) -> Int {

@@ -8,14 +8,15 @@ import ./zones { Zones }
 // When an occurrence starts. Where the clocks change, neither field follows from the other.
 pub data Start { wall: Wall, at: Instant }
 
-pub data ZonedEvent { event: Event, zone: TimeZone, length: Length }
+// `zone` is that of the event's start, and `home` is the owner's.
+pub data ZonedEvent { event: Event, zone: TimeZone, home: TimeZone, length: Length }
 
 // Dates and floating times are read in the `home` zone.
 pub fn ZonedEvent.new(take event: Event, edit zones: Zones, home: TimeZone) -> ZonedEvent {
   claim if succeeds { result.event == event }
 
   zone = zones.of(event.timing.start.frame, event.line) else home
-  var zoned = ZonedEvent { event, zone, length: Length {} }
+  var zoned = ZonedEvent { event, zone, home, length: Length {} }
   zoned.length = zoned.length_of(zoned.event.timing.start, zoned.event.timing.ending, edit zones)
   zoned
 }
