@@ -1,4 +1,6 @@
-import ./samples { titled }
+import server/scenarios
+import ./march_command { agenda, hour, run, with_tool }
+import ./samples { titled, with_ann }
 
 fn is_found(text: Str, title: Str) -> Bool {
   phrase = Phrase.read(text) else panic("it's blank")
@@ -16,4 +18,32 @@ test is_found {
   "attendee", "Sync"        => false
   "sync mailto", "Sync"     => false
   "no title", ""            => true
+}
+
+test "--hide finds a name with another apostrophe, or with HTML's entities" with scenarios {
+  texts: List<Text> = [
+    "Call O’Brien",
+    "L'Oréal",
+    "Pricing\nDESCRIPTION:<p>As for AT&amp\\;T</p>",
+    "Bid\nDESCRIPTION:Beat Rival&nbsp\\; Ltd",
+    "Hiring\nDESCRIPTION:Ask o&#39\\;brien",
+    "R&amp\\;D",
+    "Ann’s Q&amp\\;A",
+  ]
+  events = List.filled_by(7, n => hour("e{n}", "030{n + 1}T09", "SUMMARY:{texts[n]}\n{with_ann}"))
+  options = `--hide "O'Brien" --hide L’Oréal --hide 'AT&T' --hide 'rival ltd' --hide 'R&amp;D'`
+  expected = """
+    2027-03-01T09:00 to 10:00 busy (hidden): Call O’Brien
+    2027-03-02T09:00 to 10:00 busy (hidden): L'Oréal
+    2027-03-03T09:00 to 10:00 busy (hidden): Pricing
+    2027-03-04T09:00 to 10:00 busy (hidden): Bid
+    2027-03-05T09:00 to 10:00 busy (hidden): Hiring
+    2027-03-06T09:00 to 10:00 busy (hidden): R&amp;D
+    2027-03-07T09:00 to 10:00 shown: Ann’s Q&amp;A
+      ATTENDEE: mailto:ann@client.example
+    1 shown, 6 busy
+    """
+  with_tool(() => {
+    expect run("--preview {options}", events) == agenda(expected)
+  })
 }
