@@ -47,3 +47,29 @@ test "--hide finds a name with another apostrophe, or with HTML's entities" with
     expect run("--preview {options}", events) == agenda(expected)
   })
 }
+
+// A character as the owner may type it, and as a meeting may have it.
+fn any_spelling() -> (Str, Str) {
+  apostrophes: List<Str> = ["'", "‘", "’"]
+  if each(true, false) {
+    return (each(apostrophes), each(apostrophes + ["&apos;", "&#39;"]))
+  }
+
+  (plain, entity) =
+    each(("&", "&amp;"), ("<", "&lt;"), (">", "&gt;"), ("\"", "&quot;"), (" ", "&nbsp; &nbsp;"))
+  (plain, each(plain, entity))
+}
+
+test "a name is found however each character is spelled, and wherever it stands" {
+  (first, second) = (any_spelling(), any_spelling())
+  (typed, written) = ("a{first.0}b{second.0}c", "A{first.1}B{second.1}C")
+  places: List<Text> = [
+    written,
+    "Sync\nDESCRIPTION:<p>{written.replace(";", `\;`)}</p>",
+    "Sync\nORGANIZER;CN=\"{written.replace("\"", "^'")}\":mailto:bo@office.example",
+  ]
+  for text in places {
+    expect is_found(typed, text) and is_found(written, text)
+    expect not is_found("ab{second.0}c", text)
+  }
+}
