@@ -56,6 +56,7 @@ Previewing and hiding:
 - An occurrence that's shown as free counts as shown, in the last line and for `as on`.
 - Case is ignored by Unicode's full folding, so `STRASSE` matches `Straße`.
 - `--hide` doesn't tell `ü` from a `u` with a combining mark, but does tell it from `u`.
+- Entities are read only in lower case, and not in TEXT, so `--hide 'R&amp;D'` misses `R&D`.
 - `--hide` matches the printed `(no title)`, so `--hide title` also hides every meeting that has none.
 - A time never names an all-day occurrence. In an hour that the clocks repeat, it names both starts.
 - A `WHEN` of another form is refused before the export is read. One that names no start is refused only

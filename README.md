@@ -57,6 +57,10 @@ A hidden occurrence is treated as a private one. It becomes a busy block, or is 
 `--hide` searches just what the preview prints, less any note of a move. The slice also has parameters that
 the preview doesn't print, such as an attendee's `ROLE`.
 
+For `--hide`, the apostrophes ‘, ’ and ' are the same. A title or a detail also matches if it does after `&amp;`,
+`&lt;`, `&gt;`, `&quot;`, `&apos;`, `&#39;` and `&nbsp;` are read, once, as their characters. **Other spellings are
+missed,** such as `%20`, a tag or a soft hyphen inside a name, or `İ` for `i`, so look at the preview.
+
 With `--mark-moves`, a shown occurrence gets a note, in the slice and the preview, if its own exception starts
 it on another day than its series planned. Both days are on your clock, and the note ends its first title:
 

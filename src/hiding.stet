@@ -9,7 +9,7 @@ import ./series { Series }
 import ./time_zone { TimeZone }
 import ./times { Instant, Span }
 import ./when { When }
-import ./wording { Wording, tidied }
+import ./wording { Wording, tidied, without_entities }
 
 // Text to look for, which isn't blank.
 pub type Phrase { key: Text }
@@ -27,16 +27,25 @@ pub Phrase is Shown {
   fn text(self) -> Text { @key }
 }
 
-// Ignores case, and whether an accent is written as a character of its own.
-fn search_key(text: Str) -> Text { unicode.nfc(unicode.fold_full(text)) }
+// Ignores case, an apostrophe's shape, and whether an accent is written as a character of its own.
+fn search_key(text: Str) -> Text {
+  unicode.nfc(unicode.fold_full(text)).replace("‘", "'").replace("’", "'")
+}
 
 pub data Hiding { phrases: List<Phrase> = [], starts: Set<When> = Set() }
 
-// Whether a phrase is in the title or in one detail.
+// Whether a phrase is in the title or in one detail, as it's printed or with its entities read.
 pub fn Hiding.matches(self, shared: Details) -> Bool {
   wording = Wording(shared)
-  keys = [search_key(wording.title)] + wording.details.map(detail => search_key(detail.text))
-  keys.any(key => @phrases.any(phrase => key.contains(phrase.key)))
+  texts = [wording.title] + wording.details.map(detail => detail.text)
+  texts.any(
+    text => @has_phrase_in(text) or (text.has('&') and @has_phrase_in(without_entities(text)))
+  )
+}
+
+fn Hiding.has_phrase_in(self, text: Str) -> Bool {
+  key = search_key(text)
+  @phrases.any(phrase => key.contains(phrase.key))
 }
 
 // `events` are those that the series was made from.

@@ -8,16 +8,20 @@ fn is_found(text: Str, title: Str) -> Bool {
 }
 
 test is_found {
-  "STRASSE", "Goethestraße" => true
-  "ΟΔΟΣ", "οδοσήμανση"      => true
-  "müller", "MU\u{308}LLER" => true
-  "cafe", "Café"            => false
-  " a\u{a0}\nb ", `a\n\nb`  => true
-  `a\nb`, `a\nb`            => false
-  "mailto:ann", "Sync"      => true
-  "attendee", "Sync"        => false
-  "sync mailto", "Sync"     => false
-  "no title", ""            => true
+  "STRASSE", "Goethestraße"  => true
+  "ΟΔΟΣ", "οδοσήμανση"       => true
+  "müller", "MU\u{308}LLER"  => true
+  "cafe", "Café"             => false
+  " a\u{a0}\nb ", `a\n\nb`   => true
+  `a\nb`, `a\nb`             => false
+  "mailto:ann", "Sync"       => true
+  "attendee", "Sync"         => false
+  "sync mailto", "Sync"      => false
+  "no title", ""             => true
+  "a&lt;b", "a&amp;lt;b"     => true
+  "a<b", "a&amp;lt;b"        => false
+  "R&amp;D", "R&D"           => false
+  "rival ltd", "Rival%20Ltd" => false
 }
 
 test "--hide finds a name with another apostrophe, or with HTML's entities" with scenarios {

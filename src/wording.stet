@@ -52,7 +52,10 @@ pub fn tidied(text: Str) -> Text {
     .join(" ")
 }
 
-// Two characters, and the one that they stand for.
+// Reads HTML's commonest entities, once, as their characters.
+pub fn without_entities(text: Str) -> Text { tidied(unescaped(text, entities)) }
+
+// Some characters, and the one that they stand for.
 type Escape = (Text, Char)
 
 const value_escapes: List<Escape> = [
@@ -72,7 +75,17 @@ const parameter_escapes: List<Escape> = [
   (`\;`, ';'),
 ]
 
-const escape_marks = ascii_set(`\^`)
+const entities: List<Escape> = [
+  ("&amp;", '&'),
+  ("&lt;", '<'),
+  ("&gt;", '>'),
+  ("&quot;", '"'),
+  ("&apos;", '\''),
+  ("&#39;", '\''),
+  ("&nbsp;", '\u{a0}'),
+]
+
+const escape_marks = ascii_set(`\^&`)
 
 fn unescaped(text: Str, escapes: [Escape]) -> Text {
   var plain = "", rest = text
@@ -80,7 +93,7 @@ fn unescaped(text: Str, escapes: [Escape]) -> Text {
     plain.add(rest[..at])
     if escapes.first_where(escape => rest[at..].starts_with(escape.0)) is some(escape) {
       plain.push_char(escape.1)
-      rest = rest[at + 2..]
+      rest = rest[at + escape.0.size..]
     } else {
       plain.add(rest[at..at + 1])
       rest = rest[at + 1..]
