@@ -1,0 +1,66 @@
+// Runs the command on joined calendars. The owner lives in Berlin, and the client is Ann.
+import server/scenarios { CommandResult, run_command }
+import ./march_command { agenda, hour, with_tool }
+import ./samples { block, with_ann }
+
+const april = "--from 2027-04-01 --to 2027-04-30"
+const early_february = "--from 2027-02-01 --to 2027-02-07"
+
+// Tries the two calendars in both orders.
+fn run_joined(options: Str, one: Text, other: Text) -> CommandResult {
+  input = each(one + other, other + one)
+  run_command("{options} --zone Europe/Berlin --client ann@client.example", input: input)
+}
+
+fn calendar(zones: Str, events: [Text]) -> Text {
+  block("VCALENDAR", "VERSION:2.0\n{zones}" + events.map(body => block("VEVENT", body)).join(""))
+}
+
+fn observance(name: Str, start: Str, from: Str, to: Str) -> Text {
+  block(name, "DTSTART:{start}\nTZOFFSETFROM:{from}\nTZOFFSETTO:{to}")
+}
+
+// Berlin as a slice of February defines it.
+fn winter_only() -> Text {
+  winter = observance("STANDARD", "19700101T000000", "+0100", "+0100")
+  block("VTIMEZONE", "TZID:Europe/Berlin\n{winter}")
+}
+
+fn february_slice() -> Text {
+  sync = hour("s", "0201T14", "RRULE:FREQ=WEEKLY;COUNT=4\nSUMMARY:Project sync\n{with_ann}")
+  calendar(winter_only(), [sync])
+}
+
+test "a joined definition doesn't replace the built-in zone" with scenarios {
+  mine = calendar("", [hour("a", "0405T09", "SUMMARY:Kickoff\n{with_ann}")])
+  expected = """
+    2027-04-05T09:00 to 10:00 shown: Kickoff
+      ATTENDEE: mailto:ann@client.example
+    1 shown, 0 busy
+    """
+  with_tool(() => {
+    expect run_joined("{april} --preview", mine, february_slice()) == agenda(expected)
+  })
+}
+
+test "a joined definition doesn't replace a calendar's own" with scenarios {
+  summer = observance("DAYLIGHT", "20260329T020000", "+0100", "+0200")
+  winter = observance("STANDARD", "20261025T030000", "+0200", "+0100")
+  flight = """
+    UID:f
+    DTSTART;TZID=Europe/Berlin:20260706T090000
+    DTEND;TZID=Europe/London:20260706T100000
+    RRULE:FREQ=WEEKLY
+    SUMMARY:Flight
+    """
+  mine = calendar(block("VTIMEZONE", "TZID:Europe/Berlin\n{summer}{winter}"), [flight])
+  expected = """
+    2027-02-01T09:00 to 11:00 busy (not invited): Flight
+    2027-02-01T14:00 to 15:00 shown: Project sync
+      ATTENDEE: mailto:ann@client.example
+    1 shown, 1 busy
+    """
+  with_tool(() => {
+    expect run_joined("{early_february} --preview", mine, february_slice()) == agenda(expected)
+  })
+}
