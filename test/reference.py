@@ -47,11 +47,11 @@ def definition(rng, zone):
 class Series:
     """A random event with exceptions: its `lines`, and its `occurrences` up to `horizon`."""
 
-    def __init__(self, rng, home, near, horizon, has_rule):
+    def __init__(self, rng, home, near, horizon, has_rule, zones=ZONES + OWN_ZONES):
         self.rng, self.uid, self.lines, self.occurrences = rng, f"secret-{rng.random()}", [], []
         self.kind = rng.choice(["zoned", "zoned", "zoned", "utc", "floating", "date"])
-        self.zone = {"zoned": rng.choice(ZONES + OWN_ZONES), "utc": UTC}.get(self.kind, home)
-        self.home, self.is_private = home, False
+        self.zone = {"zoned": rng.choice(zones), "utc": UTC}.get(self.kind, home)
+        self.home, self.zones, self.is_private = home, zones, False
 
         if has_rule:
             start = self.time_on(near - rng.choice([-3, 0, 1, 9, 40, 400]) * DAY)
@@ -122,12 +122,12 @@ class Series:
 
     def time_for(self, day):
         """A time in any zone that names this day: its 00:00, or another that's in the owner's day."""
-        zone = self.rng.choice([UTC, *ZONES, *OWN_ZONES])
+        zone = self.rng.choice([UTC, *self.zones])
         first, last = self.zone.instant(day), self.zone.instant(day + DAY) - 1
         walls = [zone.wall(at) for at in (first, self.rng.randint(first, last), last)]
         wall = self.rng.choice(
             [day] + [each for each in walls if each.time() != day.time() and first <= zone.instant(each) <= last])
-        if zone is UTC and self.rng.random() < 0.5:
+        if zone is UTC and (self.rng.random() < 0.5 or UTC not in self.zones):
             return f":{wall:%Y%m%dT%H%M%SZ}"
         return f';TZID="{zone.name}":{wall:%Y%m%dT%H%M%S}'
 
@@ -259,6 +259,7 @@ def zone_of(block):
 def expand(text, home, low, high):
     """Yields all the occurrences of a slice."""
     zones = {"TZID=" + zone.name: zone for zone in map(zone_of, blocks(text, "VTIMEZONE"))}
+    assert len(zones) == text.count("BEGIN:VTIMEZONE"), "no zone is defined twice"
 
     def resolve(stamp, wall=None):
         zone = home if stamp[0] == "VALUE=DATE" else UTC if stamp[1].endswith("Z") else zones[stamp[0]]
@@ -316,9 +317,11 @@ class Export:
 
 def check(rng):
     export = Export(rng)
-    calendar, home, low, high = export.series, export.home, export.low, export.high
-    text = export.run(export.components)
+    check_slice(export, export.run(export.components))
 
+
+def check_slice(export, text):
+    calendar, home, low, high = export.series, export.home, export.low, export.high
     expected = Counter(each for series in calendar for each in clipped(series.occurrences, low, high))
     found = Counter(expand(text, home, low, high))
     assert found == expected, f"missing {expected - found}, and extra {found - expected}"
