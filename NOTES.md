@@ -29,6 +29,7 @@
 16. Marking only adds notes. Every occurrence keeps its times, its verdict and its other details.
 17. The preview has the same notes as the slice.
 18. The same export and arguments give the same slice on every machine.
+19. Joining an unrelated calendar never changes the times of my events.
 
 ## Other rules
 What's shown:
@@ -78,8 +79,7 @@ What's busy:
   private, and it's an error if their timing differs. How each names its occurrence doesn't matter.
 - An event that's all-day, or starts at a time with no zone, is in the owner's zone. An end or an `UNTIL` with
   no zone is on its event's clock. All-day events stay all-day, unless they take no time.
-- A zone that the export defines comes before the built-in one. A time that the clocks skip or repeat
-  has the offset from before the change.
+- A time that the clocks skip or repeat has the offset from before the change.
 - The export's own zones are followed for five years past the window. If "this and all later" occurrences
   were moved in from further away, and are named in another zone, they can be an hour off.
 
@@ -114,6 +114,7 @@ Series:
 What's refused:
 - An export that's cut short, isn't UTF-8, has a line or a time that can't be read, or has an `EXRULE`, or
   an event that gives its rule, UID, status or the like twice.
+- A zone in use if any calendar's definition of it can't be read, or two differ in the window or the day before.
 - A byte-order mark anywhere but at the start of a calendar. Joined exports may each have one.
 - An unknown time zone or an end before the start, if its event could touch the window. A series with either
   is skipped if it has no `THISANDFUTURE` change, and its start, `UNTIL` or `COUNT`, added dates and

@@ -97,6 +97,10 @@ copy of every exception that names a time on that day, and a midnight is a time 
 revision that's named by midnight doesn't replace a shared one that's named by 9:00, and the client still
 sees that one. The preview shows it, and `--hide-at` can hide it.
 
+You can join calendars, as `cat` does. An event's zones are those that its own calendar defines, or else the
+built-in ones. Any other is unknown, even if a joined calendar defines it. Two definitions of a zone that differ
+inside the window are refused.
+
 The exit code is 1 if the export can't be understood, with the line at fault and no output. It's 2 for
 a wrong argument, or if reading or writing fails. A series with an unknown time zone, or an end before its
 start, is skipped if it ends or starts over two days outside the window, added and moved dates included.

@@ -46,6 +46,7 @@ pub type Reader {
   unfolded_from: Int = 1,   // The number of the line on which `unfolded` began.
   open: List<Component> = [],
   calendar_due_at: Int? = 1,  // A calendar has to follow the input's start, and a byte-order mark.
+  pub readonly calendar_line: Int = 0,  // The line on which the latest calendar began.
   calendar_label: Property? = none,  // A private label on the open calendar.
   calendar_has_events: Bool = false,
 }
@@ -125,6 +126,7 @@ fn Reader.begin(edit self, name: Str, line: Int) {
 
   var component = Component { name, line }
   if @open.is_empty() {
+    @calendar_line = line
     @calendar_label = none
     @calendar_has_events = false
   } else if name == "VEVENT" {

@@ -35,7 +35,7 @@ pub fn is_far_from(window: Span, events: [Event], edit zones: Zones, home: TimeZ
   exceptions = copies_of_exceptions(events, main, frame, edit zones)
   is_clear_of(window, main.occurrence(main.first_start()))
     and main.event.timing.added.all(date => is_clear_of(window, main.added(date, edit zones).1))
-    and rule_stays_clear_of(window, main, zones.knows(frame))
+    and rule_stays_clear_of(window, main, zones.knows(frame, main.event.line))
     and exceptions_are_clear_of(window, exceptions, edit zones, home)
 }
 
@@ -97,17 +97,23 @@ fn copies_of_exceptions(
   periods = main.event.timing.added.filter(date => date.ending is not none)
   period_starts = Set.of(periods.map(period => period.start))
   guesses = names.map(name => {
-    guess = in_known_zone(name, edit zones)
+    guess = in_known_zone(name, main.event.line, edit zones)
     if frame is :date and not period_starts.has(guess) { name } else { guess }
   })
 
   // Nothing tells when a series on an unknown clock starts on the owner's, so that isn't tried.
-  series = if zones.knows(frame) { main } else { ZonedEvent { ..main, home: main.zone } }
+  series = if zones.knows(frame, main.event.line) {
+    main
+  } else {
+    ZonedEvent { ..main, home: main.zone }
+  }
+
   starts = planned_starts(series, guesses, edit zones)
   var copies = Map<(Frame, Instant), List<Event>>()
   for index, event in events.filter(event => event.replaces is not none) {
     clock = if names[index].frame is :date | :floating { frame } else { names[index].frame }
-    key: (Frame, Instant) = (if zones.knows(clock) { :utc } else { clock }, starts[index])
+    key: (Frame, Instant) =
+      (if zones.knows(clock, main.event.line) { :utc } else { clock }, starts[index])
     copies.get_or_insert(key, []).push(event)
   }
 
@@ -116,21 +122,21 @@ fn copies_of_exceptions(
 
 fn in_known_zones(take event: Event, edit zones: Zones) -> Event {
   edit timing = event.timing
-  timing.start = in_known_zone(timing.start, edit zones)
-  timing.ending = ending_in_known_zone(timing.ending, edit zones)
+  timing.start = in_known_zone(timing.start, event.line, edit zones)
+  timing.ending = ending_in_known_zone(timing.ending, event.line, edit zones)
   for edit date in timing.added {
     if timing.start.frame is :date and date.ending is none { continue }
-    date.start = in_known_zone(date.start, edit zones)
-    date.ending = date.ending.map(ending => ending_in_known_zone(ending, edit zones))
+    date.start = in_known_zone(date.start, event.line, edit zones)
+    date.ending = date.ending.map(ending => ending_in_known_zone(ending, event.line, edit zones))
   }
 
   event
 }
 
-fn ending_in_known_zone(ending: Ending, edit zones: Zones) -> Ending {
-  if ending is :at(end) { :at(in_known_zone(end, edit zones)) } else { ending }
+fn ending_in_known_zone(ending: Ending, line: Int, edit zones: Zones) -> Ending {
+  if ending is :at(end) { :at(in_known_zone(end, line, edit zones)) } else { ending }
 }
 
-fn in_known_zone(stamp: Stamp, edit zones: Zones) -> Stamp {
-  if zones.knows(stamp.frame) { stamp } else { Stamp { ..stamp, frame: :utc } }
+fn in_known_zone(stamp: Stamp, line: Int, edit zones: Zones) -> Stamp {
+  if zones.knows(stamp.frame, line) { stamp } else { Stamp { ..stamp, frame: :utc } }
 }

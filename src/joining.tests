@@ -64,3 +64,29 @@ test "a joined definition doesn't replace a calendar's own" with scenarios {
     expect run_joined("{early_february} --preview", mine, february_slice()) == agenda(expected)
   })
 }
+
+fn in_office(text: Str) -> Text { text.replace("Europe/Berlin", "Office") }
+
+fn is_refusal(outcome: CommandResult, reason: Str) -> Bool {
+  outcome.exit_code == 1 and outcome.stdout.is_empty() and outcome.stderr.contains(reason)
+}
+
+test "a zone that only a joined calendar defines is unknown" with scenarios {
+  (near, far) = (hour("a", "0405T09"), hour("a", "0104T09", "RRULE:FREQ=DAILY;COUNT=2"))
+  other = in_office(february_slice())
+  with_tool(() => {
+    expect is_refusal(
+      run_joined(april, in_office(calendar("", [near])), other),
+      "unknown time zone",
+    )
+    expect run_joined("{april} --preview", in_office(calendar("", [far])), other)
+      == agenda("0 shown, 0 busy")
+  })
+}
+
+test "two definitions that differ in the window are refused" with scenarios {
+  mine = calendar(winter_only().replace("+0100", "+0200"), [hour("a", "0405T09")])
+  with_tool(() => {
+    expect is_refusal(run_joined(april, mine, february_slice()), "is defined in two ways")
+  })
+}

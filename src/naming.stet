@@ -56,7 +56,7 @@ fn Name.new(
   named = series.named_start(stamp, edit zones)
   timed = if not period_starts.is_empty()
       and stamp.frame is not :date
-      and zones.knows(stamp.frame) {
+      and zones.knows(stamp.frame, series.event.line) {
     series.resolve(stamp, edit zones)
   } else {
     named

@@ -68,7 +68,7 @@ pub fn ZonedEvent.named_start(self, stamp: Stamp, edit zones: Zones) -> Start {
   if not @goes_by_day(stamp) { return @resolve(stamp, edit zones) }
 
   // An all-day event's clock is the owner's, but 00:00 is a way to write a date in any zone.
-  is_as_written = second_of(stamp.wall) == 0 or not zones.knows(stamp.frame)
+  is_as_written = second_of(stamp.wall) == 0 or not zones.knows(stamp.frame, @event.line)
   @start_on(day_of(if is_as_written { stamp.wall } else { @resolve(stamp, edit zones).wall }))
 }
 

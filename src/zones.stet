@@ -1,4 +1,5 @@
-// Finds the time zones that an export's events name.
+// Finds the time zones that an export's events name. An export may join several calendars, and a
+// definition serves only the one that it's in.
 import tzdata
 import ./components { Component }
 import ./content { Problem }
@@ -11,21 +12,43 @@ const days_past_window = 5 * 366
 
 pub type Zones {
   window: Span,
-  // By name and then by text, since exports that were joined may each define a zone.
-  definitions: Map<Text, Map<Text, Component>> = Map(),
-  loaded: Map<Text, TimeZone> = Map(),
+  calendar_lines: List<Int> = [],  // The line on which each calendar begins.
+  definitions: Map<Text, Definitions> = Map(),
+  built_in: Map<Text, TimeZone> = Map(),
+}
+
+type CalendarNumber = Size
+
+// The VTIMEZONEs that have one name. Many calendars may have the same one, which is kept once.
+type Definitions {
+  distinct: List<Component> = [],
+  indexes: Map<Text, Size> = Map(),  // By the definition's text.
+  owners: Set<(CalendarNumber, Size)> = Set(),
+  loaded: Map<CalendarNumber, TimeZone>? = none,
 }
 
 pub fn Zones.new(window: Span) -> Zones { Zones { window } }
 
-pub fn Zones.define(edit self, take definition: Component) {
-  name = definition.required("TZID").value.replace(`\,`, ",").replace(`\;`, ";")
-  text = definition.written()
-  @definitions.get_or_insert(name, Map())[text] = definition
+// Notes that what's read next is in the calendar that begins on this line.
+pub fn Zones.enter_calendar(edit self, line: Int) {
+  if @calendar_lines.last() != line { @calendar_lines.push(line) }
 }
 
-// Returns none for a frame that has no zone. Call this only once the whole export has been read,
-// since a definition may follow its use. `line` is blamed if the zone is unknown.
+fn Zones.calendar_at(self, line: Int) -> CalendarNumber {
+  @calendar_lines.partition_point(first => first <= line)
+}
+
+pub fn Zones.define(edit self, take definition: Component) {
+  name = definition.required("TZID").value.replace(`\,`, ",").replace(`\;`, ";")
+  calendar = @calendar_at(definition.line)
+  edit named = @definitions.get_or_insert(name, Definitions {})
+  index = named.indexes.get_or_insert(definition.written(), named.distinct.size)
+  if index == named.distinct.size { named.distinct.push(definition) }
+  named.owners.add((calendar, index))
+}
+
+// The zone that a frame means on this line, or none if it has no zone. Call this only once the
+// whole export has been read, since a definition may follow its use.
 pub fn Zones.of(edit self, frame: Frame, line: Int) -> TimeZone? {
   name = match frame {
     :date | :floating => return none
@@ -33,35 +56,50 @@ pub fn Zones.of(edit self, frame: Frame, line: Int) -> TimeZone? {
     :zoned(named) => named
   }
 
-  @load(name)
+  @load(name, line)
     else fail Problem { line, message: "unknown time zone \"{name}\"", matters_only_nearby: true }
 }
 
-// False if the frame names a zone that's neither defined nor built in.
-pub fn Zones.knows(edit self, frame: Frame) -> Bool {
+// False if the frame names a zone that's neither defined by this line's calendar nor built in.
+pub fn Zones.knows(edit self, frame: Frame, line: Int) -> Bool {
   :zoned(name) = frame else return true
-  @load(name) is not none
+  @load(name, line) is not none
 }
 
-fn Zones.load(edit self, name: Str) -> TimeZone? {
-  if @loaded.get(name) is some(known) { return known }
-  found = try (@defined(name) else tzdata.load(name).map(rules => TimeZone(copy rules)))
-  @loaded[name] = found
+fn Zones.load(edit self, name: Str, line: Int) -> TimeZone? {
+  if @defined(name, line) is some(own) { return own }
+  if @built_in.get(name) is some(known) { return known }
+  found = TimeZone(try tzdata.load(name))
+  @built_in[name] = found
   found
 }
 
-fn Zones.defined(self, name: Str) -> TimeZone? {
-  last_day = nearest_day(day_of(@window.end) + days_past_window)
-  var found: TimeZone? = none
-  for _, definition in try @definitions.get(name) {
+fn Zones.defined(edit self, name: Str, line: Int) -> TimeZone? {
+  calendar = @calendar_at(line)
+  edit named = @definitions.get(name) else return none
+  if named.loaded is none { named.loaded = named.read(name, @window) }
+  copy try (try named.loaded).get(calendar)
+}
+
+// Gives each calendar its own definition. Fails if any two differ in the window.
+fn Definitions.read(self, name: Str, window: Span) -> Map<CalendarNumber, TimeZone> {
+  last_day = nearest_day(day_of(window.end) + days_past_window)
+  var zones = Map<Size, TimeZone>(), previous: TimeZone? = none
+  for index, definition in @distinct {
     zone = TimeZone.read(definition, last_day) else continue
-    if found is some(earlier)
-        and earlier.definition(name, @window) != zone.definition(name, @window) {
+    if previous is some(earlier)
+        and earlier.definition(name, window) != zone.definition(name, window) {
       fail Problem { line: definition.line, message: "time zone \"{name}\" is defined in two ways" }
     }
 
-    found = zone
+    zones[index] = zone
+    previous = zone
   }
 
-  found
+  var owned = Map<CalendarNumber, TimeZone>()
+  for (calendar, index) in @owners {
+    if zones.get(index) is some(zone) { owned[calendar] = zone }
+  }
+
+  owned
 }
