@@ -50,6 +50,8 @@ What's shown:
   replace an earlier one, and not be imported on top of it.
 - Events that don't repeat are written in UTC. A private series is written with the offsets of the owner's
   zone, or in UTC. If its days and its time of day fit neither, its occurrences stand alone.
+- If joined calendars give two shared series different zones of one name, the later series' is called `Zone-`
+  and 12 hex digits.
 
 Previewing and hiding:
 - In a value, `\n`, `\N`, `\,`, `\;` and `\\` are escapes. In a `CN` or an `EMAIL`, they're `\,`, `\;`, `^n`,

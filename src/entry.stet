@@ -21,7 +21,8 @@ import ./times { Frame, Instant, Span, Stamp }
 pub data Entry { start: Instant, events: List<Component>, zone: Component? = none }
 
 // Trims a series to the window, and makes an entry for each single and one for the turns.
-pub fn entries_of(series: Series, window: Span, home: TimeZone) -> List<Entry> {
+// `taken` are the VTIMEZONEs that the slice already has.
+pub fn entries_of(series: Series, window: Span, home: TimeZone, taken: [Component]) -> List<Entry> {
   proved require series.follows_its_rule() and series.schedule.has_no_memos()
 
   spec trimmed = series.trimmed(window, home)
@@ -59,7 +60,7 @@ pub fn entries_of(series: Series, window: Span, home: TimeZone) -> List<Entry> {
       shown.has(turn.planned) and turn.planned.details == shown.turns[0].planned.details
     }
 
-    run = Entry.repeating(shown.turns, repetition, window, home)
+    run = Entry.repeating(shown.turns, repetition, window, home, taken)
     prove if shown.turns[0].planned.details is none {
       run.is_only_busy()
     } else {
@@ -87,7 +88,13 @@ fn Entry.single(occurrence: Occurrence, home: TimeZone) -> Entry {
 }
 
 // Writes consecutive turns as a rule that starts with the first and counts to the last.
-fn Entry.repeating(turns: [Turn], repetition: Repetition, window: Span, home: TimeZone) -> Entry {
+fn Entry.repeating(
+  turns: [Turn],
+  repetition: Repetition,
+  window: Span,
+  home: TimeZone,
+  taken: [Component],
+) -> Entry {
   require not turns.is_empty()
 
   claim if repetition.plans(turns)
@@ -106,7 +113,7 @@ fn Entry.repeating(turns: [Turn], repetition: Repetition, window: Span, home: Ti
   claim every index in 1..result.events.size { is_from_a_turn(result.events[index], turns) }
 
   first = turns[0].planned
-  frame = frame_for(repetition, first, window)
+  frame = frame_for(repetition, first, window, taken)
   start = Stamp { ..repetition.start, frame }
   var timing: List<Property> = [
     start.on(turns[0].day).property("DTSTART"),
@@ -200,20 +207,26 @@ fn start_and_end(occurrence: Occurrence, home: TimeZone) -> List<Property> {
 }
 
 // A rule needs its zone, to follow the clocks when they change. A private one gets a name for it
-// that's made from the offsets alone.
-fn frame_for(repetition: Repetition, first: Occurrence, window: Span) -> Frame {
+// that's made from the offsets alone. So does one whose name a joined calendar's zone has taken.
+fn frame_for(repetition: Repetition, first: Occurrence, window: Span, taken: [Component]) -> Frame {
   claim if first.details is none and result is :zoned(name) { is_nameless(name) }
   claim suits(result, repetition, first)
 
   if first.is_all_day { return :date }
   match repetition.start.frame {
     :utc => :utc
-    :zoned(name) if not first.is_private() => :zoned(name)
+    :zoned(name)
+      if not first.is_private() and not clashes(repetition.zone.definition(name, window), taken) =>
+        :zoned(name)
     :zoned(_) | :floating | :date => {
       offsets = repetition.zone.definition("", window).written()
       :zoned("Zone-{codec.hex(sha256.sha256(offsets)[..6])}")
     }
   }
+}
+
+fn clashes(zone: Component, taken: [Component]) -> Bool {
+  taken.any(other => other.properties == zone.properties and other.parts != zone.parts)
 }
 
 // A DTEND gives every turn the same number of seconds, so a length in days stays a DURATION.

@@ -90,3 +90,18 @@ test "two definitions that differ in the window are refused" with scenarios {
     expect is_refusal(run_joined(april, mine, february_slice()), "is defined in two ways")
   })
 }
+
+test "a slice keeps apart two zones that have one name" with scenarios {
+  weekly = "RRULE:FREQ=WEEKLY\n{with_ann}"
+  (mine, other) = (
+    calendar("", [hour("a", "0201T09", weekly)]),
+    calendar(winter_only(), [hour("s", "0201T14", weekly)]),
+  )
+  window = each(april, "--from 2027-11-01 --to 2027-11-30")  // There they differ just before it.
+  with_tool(() => {
+    slice = run_joined(window, mine, other).stdout
+    expect slice.count("TZID:Europe/Berlin") == 1 and slice.count("TZID:Zone-") == 1
+    expect run_joined("{window} --preview", slice, "")
+      == run_joined("{window} --preview", mine, other)
+  })
+}

@@ -121,7 +121,7 @@ pub fn Slicer.finish(
   }
 
   claim after Hiding.applied(_, _, _, _, _) returned left { with_notes(left, _, _, _) called }
-  claim before entries_of(series, window, home) {
+  claim before entries_of(series, window, home, _) {
     last with_notes returned left
       and identical(left.without_memos(), series)
       and window == @window
@@ -129,7 +129,7 @@ pub fn Slicer.finish(
   }
 
   claim after with_notes(_, _, _, _) returned left {
-    is_preview or entries_of(left.without_memos(), _, _) called
+    is_preview or entries_of(left.without_memos(), _, _, _) called
   }
 
   claim if succeeds and not is_preview {
@@ -139,7 +139,7 @@ pub fn Slicer.finish(
   // The slice is the calendar of those entries, all of them and no others.
   claim before calendar_of(entries, window) {
     window == @window and every entry: Entry {
-      entries.has(entry) == any entries_of(_, _, _) returned made { made.has(entry) }
+      entries.has(entry) == any entries_of(_, _, _, _) returned made { made.has(entry) }
     }
   }
 
@@ -175,10 +175,11 @@ pub fn Slicer.finish(
 
   @reader.finish()
   var entries = List<Entry>(), listed = List<Occurrence>(), found_starts = Set<When>()
+  var written_zones = List<Component>()
   for _, events in @events {
     invariant every entry in entries { is_discreet(entry, @events, marks_moves) }
     invariant every entry: Entry {
-      entries.has(entry) == any entries_of(_, _, _) returned made { made.has(entry) }
+      entries.has(entry) == any entries_of(_, _, _, _) returned made { made.has(entry) }
     }
 
     invariant every shown: Occurrence {
@@ -213,12 +214,13 @@ pub fn Slicer.finish(
     } else {
       bare = left.without_memos()
       prove bare.quotes_only(events, marks_moves)
-      own = entries_of(bare, @window, @home)
+      own = entries_of(bare, @window, @home, written_zones)
       prove every entry in own {
         entry.is_only_busy() or entry.quotes_only(events, marks_moves)
       }
 
       prove every entry in own { is_discreet(entry, @events, marks_moves) }
+      for zone in own.filter_map(entry => entry.zone) { written_zones.push_unique(zone) }
       entries.append(own)
     }
   }
