@@ -7,6 +7,10 @@
   starts it on the planned day, so a note would look false, and would tell that it starts outside (rule 2).
 - **Does a shown exception get a note if the rest of its series is private or hidden?** Yes, as the ticket
   says. The client may then guess that the busy blocks on that weekday are the same meeting.
+- **If an exception is in another calendar than its series, and their zone's name means something else there,
+  whose zone is its `RECURRENCE-ID` in?** The series' first, and its own calendar's if that names nothing. The
+  ticket gives an event only its own calendar's zones, but then a private exception that names the 9:00 meeting
+  just as its series does would leave it shown, which rule 5 forbids.
 
 ## Rules that must always hold
 1. Inside the window, I'm busy in the slice exactly when I'm busy in my calendar.

@@ -1,6 +1,6 @@
 // Tells whether a series that can't be sliced is too far from the window to matter.
 import tzdata
-import ./event { Ending, Event, latest }
+import ./event { Ending, Event, Mention, latest }
 import ./naming { planned_starts }
 import ./occurrence { Occurrence }
 import ./pattern { nearest_day }
@@ -93,12 +93,16 @@ fn copies_of_exceptions(
   frame: Frame,
   edit zones: Zones,
 ) -> List<List<Event>> {
-  names = events.filter_map(event => event.replaces)
+  names = events.filter_map(event => event.replaced())
   periods = main.event.timing.added.filter(date => date.ending is not none)
   period_starts = Set.of(periods.map(period => period.start))
   guesses = names.map(name => {
-    guess = in_known_zone(name, main.event.line, edit zones)
-    if frame is :date and not period_starts.has(guess) { name } else { guess }
+    guess = in_known_zone(name.stamp, name.line, edit zones)
+    if frame is :date and not period_starts.has(guess) {
+      name
+    } else {
+      Mention { ..name, stamp: guess }
+    }
   })
 
   // Nothing tells when a series on an unknown clock starts on the owner's, so that isn't tried.
@@ -111,9 +115,14 @@ fn copies_of_exceptions(
   starts = planned_starts(series, guesses, edit zones)
   var copies = Map<(Frame, Instant), List<Event>>()
   for index, event in events.filter(event => event.replaces is not none) {
-    clock = if names[index].frame is :date | :floating { frame } else { names[index].frame }
-    key: (Frame, Instant) =
-      (if zones.knows(clock, main.event.line) { :utc } else { clock }, starts[index])
+    own = names[index].stamp.frame
+    (clock, line) = if own is :date | :floating {
+      (frame, main.event.line)
+    } else {
+      (own, event.line)
+    }
+
+    key: (Frame, Instant) = (if zones.knows(clock, line) { :utc } else { clock }, starts[index])
     copies.get_or_insert(key, []).push(event)
   }
 

@@ -11,6 +11,9 @@ pub type Ending = at(Stamp) | after(Length)
 // An RDATE. Unless it has an ending of its own, it lasts as long as its event.
 pub data AddedDate { start: Stamp, ending: Ending? }
 
+// A RECURRENCE-ID or an EXDATE, and the line of its event, which decides what its zone means.
+pub data Mention { stamp: Stamp, line: Int }
+
 pub data Timing {
   start: Stamp,
   ending: Ending,
@@ -79,6 +82,12 @@ pub fn Event.memo(self) -> Memo {
 // The event as it is under another's private label.
 pub fn Event.labeled(take self) -> Event {
   Event { ..self, has_private_label: true, details: none }
+}
+
+pub fn Event.replaced(self) -> Mention? { Mention { stamp: try @replaces, line: @line } }
+
+pub fn Event.removed(self) -> List<Mention> {
+  @timing.removed.map(stamp => Mention { stamp, line: @line })
 }
 
 pub fn Event.repeats(self) -> Bool { @timing.rule is not none or not @timing.added.is_empty() }

@@ -1,9 +1,9 @@
 // The exceptions to one event, and what they make of its planned occurrences.
-import ./event { Event, latest }
+import ./event { Event, Mention, latest }
 import ./naming { may_mean, planned_starts }
 import ./occurrence { Occurrence }
 import ./time_zone { TimeZone }
-import ./times { Frame, Instant, Stamp, day_of, day_seconds }
+import ./times { Instant, day_of, day_seconds }
 import ./zoned_event { Start, ZonedEvent }
 import ./zones { Zones }
 
@@ -203,15 +203,12 @@ fn by_planned_start(
   }
 
   exceptions = events.filter(event => event.replaces is not none)
-  names = exceptions.map(event => event.replaces else panic("it's an exception"))
+  names = exceptions.map(event => event.replaced() else panic("it's an exception"))
   starts = match main {
     some(series) => planned_starts(series, names, edit zones)
     none => {
       missing = MissingSeries(names)
-      List.filled_by(
-        names.size,
-        index => missing.named_start(names[index], exceptions[index].line, edit zones, home),
-      )
+      names.map(name => missing.named_start(name, edit zones, home))
     }
   }
 
@@ -229,26 +226,22 @@ fn by_planned_start(
 
 // What RECURRENCE-IDs tell of a series that the export doesn't have: the days that are named by
 // a date, and its zone. An exception's own start tells nothing, since it may have been moved.
-data MissingSeries { dates: Set<Int>, frame: Frame }
+data MissingSeries { dates: Set<Int>, zoned: Mention? }
 
-fn MissingSeries.new(names: [Stamp]) -> MissingSeries {
+fn MissingSeries.new(names: [Mention]) -> MissingSeries {
+  dates = names.filter(name => name.stamp.frame is :date)
   MissingSeries {
-    dates: Set.of(names.filter(name => name.frame is :date).map(name => day_of(name.wall))),
-    frame: names.first_where(name => name.frame is :zoned(_))?.frame else :floating,
+    dates: Set.of(dates.map(date => day_of(date.stamp.wall))),
+    zoned: names.first_where(name => name.stamp.frame is :zoned(_)),
   }
 }
 
-fn MissingSeries.named_start(
-  self,
-  stamp: Stamp,
-  line: Int,
-  edit zones: Zones,
-  home: TimeZone,
-) -> Instant {
-  day = home.named_day(stamp)
+fn MissingSeries.named_start(self, name: Mention, edit zones: Zones, home: TimeZone) -> Instant {
+  day = home.named_day(name.stamp)
   if @dates.has(day) { return home.instant(day * day_seconds) }
-  zone = zones.of(if stamp.frame is :floating { @frame } else { stamp.frame }, line) else home
-  zone.instant(stamp.wall)
+  source = if name.stamp.frame is :floating { @zoned else name } else { name }
+  zone = zones.of(source.stamp.frame, source.line) else home
+  zone.instant(name.stamp.wall)
 }
 
 fn LastingChange.new(from: Instant, exception: ZonedEvent, main: ZonedEvent?) -> LastingChange {
@@ -256,13 +249,15 @@ fn LastingChange.new(from: Instant, exception: ZonedEvent, main: ZonedEvent?) ->
 
   series = main else return LastingChange { from, shift: 0, exception }  // There's nothing to move.
 
-  // A time is taken as it was written where it can be, since the clocks may skip it that day.
   to = exception.event.timing.start
-  if to.frame is :date or to.frame == series.event.timing.start.frame {
+  if to.frame is :date {
     return LastingChange { from, shift: to.wall - series.planned_wall(from), exception }
   }
 
-  shift = series.zone.wall(exception.first_start().at) - series.planned_wall(from)
+  // A time is taken as it was written where it can be, since the clocks may skip it that day.
+  at = exception.first_start().at
+  is_as_written = to.frame == series.event.timing.start.frame and series.zone.instant(to.wall) == at
+  shift = (if is_as_written { to.wall } else { series.zone.wall(at) }) - series.planned_wall(from)
   LastingChange { from, shift, exception: ZonedEvent { ..exception, zone: series.zone } }
 }
 

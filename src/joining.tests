@@ -1,6 +1,6 @@
 // Runs the command on joined calendars. The owner lives in Berlin, and the client is Ann.
 import server/scenarios { CommandResult, run_command }
-import ./march_command { agenda, hour, with_tool }
+import ./march_command { agenda, hour, moved, with_tool }
 import ./samples { block, with_ann }
 
 const april = "--from 2027-04-01 --to 2027-04-30"
@@ -103,5 +103,51 @@ test "a slice keeps apart two zones that have one name" with scenarios {
     expect slice.count("TZID:Europe/Berlin") == 1 and slice.count("TZID:Zone-") == 1
     expect run_joined("{window} --preview", slice, "")
       == run_joined("{window} --preview", mine, other)
+  })
+}
+
+const twice = "RRULE:FREQ=WEEKLY;COUNT=2\nSUMMARY:Steering\nATTENDEE:mailto:ann@client.example"
+
+test "an exception names its occurrence in its own calendar's zone, or as its series would"
+    with scenarios {
+  in_utc = "UID:a\nDTSTART:20270405T070000Z\nDURATION:PT1H\n{twice}"
+  in_berlin = hour("a", "0405T09", twice)
+  (series, name) = each((in_utc, "0412T08"), (in_berlin, "0412T08"), (in_berlin, "0412T09"))
+  other = calendar(winter_only(), [moved("a", name, "0412T08", "CLASS:PRIVATE\nSUMMARY:Pay")])
+  expected = """
+    2027-04-05T09:00 to 10:00 shown: Steering
+      ATTENDEE: mailto:ann@client.example
+    2027-04-12T09:00 to 10:00 busy (private): Pay
+    1 shown, 1 busy
+    """
+  with_tool(() => {
+    expect run_joined("{april} --preview", calendar("", [series]), other) == agenda(expected)
+  })
+}
+
+test "an exception doesn't borrow a zone from its series' calendar" with scenarios {
+  exception = "UID:s\nRECURRENCE-ID;TZID=Office:20270201T140000\nDTSTART:20270202T090000Z"
+  with_tool(() => {
+    outcome = run_joined(early_february, calendar("", [exception]), in_office(february_slice()))
+    expect is_refusal(outcome, "unknown time zone")
+  })
+}
+
+test "a lasting change in a joined calendar moves later occurrences by the series' clock"
+    with scenarios {
+  (day, times) = each(("0201", "14:00 to 15:00"), ("0329", "15:00 to 16:00"))
+  change = moved("a", "{day}T09", "{day}T14").replace("-ID", "-ID;RANGE=THISANDFUTURE")
+  mine = calendar("", [hour("a", "0201T09", "RRULE:FREQ=WEEKLY;UNTIL=20270405")])
+  with_tool(() => {
+    expect run_joined("{april} --preview", mine, calendar(winter_only(), [change]))
+      == agenda("2027-04-05T{times} busy (not invited): (no title)\n0 shown, 1 busy")
+  })
+}
+
+test "a missing series' clock is read in the calendar that names it" with scenarios {
+  first = in_office(calendar(winter_only(), [moved("a", "0405T09", "0406T09")]))
+  second = calendar("", ["UID:a\nSEQUENCE:1\nRECURRENCE-ID:20270405T090000\nSTATUS:CANCELLED"])
+  with_tool(() => {
+    expect run_joined("{april} --preview", first, second) == agenda("0 shown, 0 busy")
   })
 }

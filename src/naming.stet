@@ -1,29 +1,31 @@
 // Finds the occurrences that RECURRENCE-IDs and EXDATEs name.
 import time { DayNumber }
+import ./event { Mention }
 import ./recurrence { Recurrence, has_turn_on }
 import ./times { Instant, Stamp, day_of, day_seconds, second_of }
 import ./zoned_event { Start, ZonedEvent }
 import ./zones { Zones }
 
-// Returns the planned start that each stamp means. A date stands for its day's occurrence: the one
-// at the series' usual time, or else the earliest. So does a midnight at which none starts. A time
-// with no zone that names nothing on the series' clock is tried on the owner's.
-pub fn planned_starts(series: ZonedEvent, stamps: [Stamp], edit zones: Zones) -> List<Instant> {
+// Returns the planned start that each mention means. A date stands for its day's occurrence: the
+// one at the series' usual time, or else the earliest. So does a midnight at which none starts. A
+// time with no zone that names nothing on the series' clock is tried on the owner's.
+pub fn planned_starts(series: ZonedEvent, mentions: [Mention], edit zones: Zones) -> List<Instant> {
   claim if succeeds {
-    result.size == stamps.size
-      and every index, stamp in stamps { may_mean(stamp, result[index], series) }
+    result.size == mentions.size
+      and every index, mention in mentions { may_mean(mention.stamp, result[index], series) }
   }
 
-  if stamps.is_empty() { return [] }
+  if mentions.is_empty() { return [] }
 
   // An added period has a time of day, even in an all-day series.
   added = series.event.timing.added
   periods = added.filter(date => date.ending is not none)
-  period_starts = Set.of(periods.map(period => series.resolve(period.start, edit zones).at))
-  names = stamps.map(stamp => Name(stamp, series, period_starts, edit zones))
-  prove every index, stamp in stamps {
-    if is_exact(stamp, series) {
-      series.zone.reads(stamp.wall, names[index].exact) and names[index].is_exact_in(series)
+  period_starts =
+    Set.of(periods.map(period => series.resolve(period.start, series.event.line, edit zones).at))
+  names = mentions.map(mention => Name(mention, series, period_starts, edit zones))
+  prove every index, mention in mentions {
+    if is_exact(mention.stamp, series) {
+      series.zone.reads(mention.stamp.wall, names[index].exact) and names[index].is_exact_in(series)
     }
   }
 
@@ -44,20 +46,21 @@ pub fn planned_starts(series: ZonedEvent, stamps: [Stamp], edit zones: Zones) ->
 data Name { exact: Instant, day: Int?, fallbacks: List<Instant>, otherwise: Instant }
 
 fn Name.new(
-  stamp: Stamp,
+  mention: Mention,
   series: ZonedEvent,
   period_starts: Set<Instant>,
   edit zones: Zones,
 ) -> Name {
-  claim if succeeds and is_exact(stamp, series) {
-    series.zone.reads(stamp.wall, result.exact) and result.is_exact_in(series)
+  claim if succeeds and is_exact(mention.stamp, series) {
+    series.zone.reads(mention.stamp.wall, result.exact) and result.is_exact_in(series)
   }
 
-  named = series.named_start(stamp, edit zones)
+  Mention { stamp, line } = mention
+  named = series.named_start(stamp, line, edit zones)
   timed = if not period_starts.is_empty()
       and stamp.frame is not :date
-      and zones.knows(stamp.frame, series.event.line) {
-    series.resolve(stamp, edit zones)
+      and zones.knows(stamp.frame, line) {
+    series.resolve(stamp, line, edit zones)
   } else {
     named
   }
@@ -69,15 +72,21 @@ fn Name.new(
   Name {
     exact: if period_starts.has(timed.at) { timed.at } else { named.at },
     day: if stamp.frame is :date or is_midnight { day_of(named.wall) } else { none },
-    fallbacks: on_other_clocks(stamp, series).filter(at => at != named.at),
+    fallbacks: on_other_clocks(mention, series, edit zones).filter(at => at != named.at),
     otherwise: named.at,
   }
 }
 
 // What else a stamp may mean, if it names no occurrence on the clock that it's read on first.
-fn on_other_clocks(stamp: Stamp, series: ZonedEvent) -> List<Instant> {
-  if stamp.frame is :floating and series.event.timing.start.frame is :utc | :zoned(_) {
+fn on_other_clocks(mention: Mention, series: ZonedEvent, edit zones: Zones) -> List<Instant> {
+  (stamp, frame) = (mention.stamp, series.event.timing.start.frame)
+  if stamp.frame is :floating and frame is :utc | :zoned(_) {
     return [series.home.instant(stamp.wall), series.home.last_instant(stamp.wall)]
+  }
+
+  // In a joined calendar, the name of the series' zone may stand for another zone.
+  if stamp.frame == frame and zones.of(frame, mention.line) is some(own) {
+    return [own.instant(stamp.wall)]
   }
 
   []

@@ -164,7 +164,7 @@ fn check_repetition(exception: Event, main: ZonedEvent?, edit zones: Zones) {
   is_copied = match main {
     some(series) => (own.rule is none or own.rule == series.event.timing.rule)
       and is_subset(own.added, series.event.timing.added)
-      and are_removed(own.removed, series, edit zones)
+      and copies_removals(exception, series, edit zones)
     none => not exception.repeats() and own.removed.is_empty()
   }
 
@@ -176,12 +176,11 @@ fn check_repetition(exception: Event, main: ZonedEvent?, edit zones: Zones) {
   }
 }
 
-fn are_removed(stamps: [Stamp], series: ZonedEvent, edit zones: Zones) -> Bool {
-  removed = series.event.timing.removed
-  is_subset(stamps, removed)
+fn copies_removals(exception: Event, series: ZonedEvent, edit zones: Zones) -> Bool {
+  is_subset(exception.timing.removed, series.event.timing.removed)
     or is_subset(
-      planned_starts(series, stamps, edit zones),
-      planned_starts(series, removed, edit zones),
+      planned_starts(series, exception.removed(), edit zones),
+      planned_starts(series, series.event.removed(), edit zones),
     )
 }
 
@@ -218,7 +217,7 @@ fn planned_series(
   }
 
   timing = main.event.timing
-  removed = Set.of(planned_starts(main, timing.removed, edit zones))
+  removed = Set.of(planned_starts(main, main.event.removed(), edit zones))
 
   // An RDATE with a length of its own takes the place of any other occurrence at that time.
   var dates = placed(timing.added.filter(date => date.ending is not none), main, edit zones)

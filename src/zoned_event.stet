@@ -33,14 +33,16 @@ fn ZonedEvent.length_of(self, start: Stamp, ending: Ending, edit zones: Zones) -
     :at(end) if start.frame is :date and second_of(end.wall) == 0 => Length {
       days: day_of(end.wall - start.wall),
     }
-    :at(end) => Length { seconds: @resolve(end, edit zones).at - @resolve(start, edit zones).at }
+    :at(end) => Length {
+      seconds: @resolve(end, @event.line, edit zones).at
+        - @resolve(start, @event.line, edit zones).at,
+    }
   }
 }
 
-// A stamp with no zone of its own is in the event's.
-pub fn ZonedEvent.resolve(self, stamp: Stamp, edit zones: Zones) -> Start {
-  if stamp.frame != @event.timing.start.frame
-      and zones.of(stamp.frame, @event.line) is some(other) {
+// A stamp with no zone of its own is in the event's. `line` is that of the event that has it.
+pub fn ZonedEvent.resolve(self, stamp: Stamp, line: Int, edit zones: Zones) -> Start {
+  if stamp.frame != @event.timing.start.frame and zones.of(stamp.frame, line) is some(other) {
     at = other.instant(stamp.wall)
     return Start { wall: @zone.wall(at), at }
   }
@@ -62,14 +64,14 @@ pub fn ZonedEvent.planned_wall(self, at: Instant) -> Wall {
 }
 
 // Reads an EXDATE, RDATE or RECURRENCE-ID as a start, whether or not the event has one then.
-pub fn ZonedEvent.named_start(self, stamp: Stamp, edit zones: Zones) -> Start {
+pub fn ZonedEvent.named_start(self, stamp: Stamp, line: Int, edit zones: Zones) -> Start {
   claim if succeeds and @is_own_form(stamp) { @zone.reads(stamp.wall, result.at) }
 
-  if not @goes_by_day(stamp) { return @resolve(stamp, edit zones) }
+  if not @goes_by_day(stamp) { return @resolve(stamp, line, edit zones) }
 
   // An all-day event's clock is the owner's, but 00:00 is a way to write a date in any zone.
-  is_as_written = second_of(stamp.wall) == 0 or not zones.knows(stamp.frame, @event.line)
-  @start_on(day_of(if is_as_written { stamp.wall } else { @resolve(stamp, edit zones).wall }))
+  is_as_written = second_of(stamp.wall) == 0 or not zones.knows(stamp.frame, line)
+  @start_on(day_of(if is_as_written { stamp.wall } else { @resolve(stamp, line, edit zones).wall }))
 }
 
 // Exports often give a date where the event has a time, or a time where it has a date, and then
@@ -110,10 +112,10 @@ pub fn ZonedEvent.added(self, date: AddedDate, edit zones: Zones) -> (Start, Occ
   }
 
   if date.ending is some(ending) {
-    start = @resolve(date.start, edit zones)
+    start = @resolve(date.start, @event.line, edit zones)
     (start, @lasting(start, @length_of(date.start, ending, edit zones)))
   } else {
-    start = @named_start(date.start, edit zones)
+    start = @named_start(date.start, @event.line, edit zones)
     (start, @occurrence(start))
   }
 }
