@@ -83,6 +83,8 @@ What's busy:
 - An exception counts even if its series is missing, never had that occurrence or has an `EXDATE` for it.
 - Of an event's copies, the highest `SEQUENCE` counts. If several have it, any of them can make the event
   private, and it's an error if their timing differs. How each names its occurrence doesn't matter.
+- Copies in joined calendars each have their own calendar's zones. It's an error if that gives them different
+  times in the window, or leaves one's zone unknown.
 - An event that's all-day, or starts at a time with no zone, is in the owner's zone. An end or an `UNTIL` with
   no zone is on its event's clock. All-day events stay all-day, unless they take no time.
 - A time that the clocks skip or repeat has the offset from before the change.

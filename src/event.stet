@@ -212,18 +212,16 @@ pub fn latest(copies: [Event]) -> Event? {
   var newest = copy try copies.max_by(event => (event.revision, event.stamped_at))
   for other in copies {
     if other.revision < newest.revision { continue }
-    if not newest.agrees_with(other) {
-      fail Problem {
-        line: other.line,
-        message: "this event contradicts its copy at line {newest.line}",
-      }
-    }
-
+    if not newest.agrees_with(other) { fail other.contradiction_of(newest) }
     if other.details is none { newest.details = none }
     if other.has_private_label { newest.has_private_label = true }
   }
 
   newest
+}
+
+pub fn Event.contradiction_of(self, other: Event) -> Problem {
+  Problem { line: @line, message: "this event contradicts its copy at line {other.line}" }
 }
 
 // A canceled exception's start is just its RECURRENCE-ID, which each copy may write in its own way.

@@ -1,4 +1,5 @@
 // The exceptions to one event, and what they make of its planned occurrences.
+import ./joined_copies { check_copies }
 import ./event { Event, Mention, latest }
 import ./naming { may_mean, planned_starts }
 import ./occurrence { Occurrence }
@@ -89,6 +90,7 @@ pub fn Exceptions.of(
     prove every change in exceptions.lasting { change.from < planned_at }
     group = copies[planned_at]
     var exception = ZonedEvent(latest(group) else panic("no list is empty"), edit zones, home)
+    check_copies(exception, group, edit zones)
     var lasting = lasting_revision(exception, group, edit zones, home)
     if lasting is some(change) and change.event.has_private_label { is_series_private = true }
     if is_series_private {
@@ -129,7 +131,10 @@ fn lasting_revision(
   }
 
   if newest.event.timing.changes_later_ones { return newest }
-  ZonedEvent(try latest(copies.filter(event => event.timing.changes_later_ones)), edit zones, home)
+  changes = copies.filter(event => event.timing.changes_later_ones)
+  found = ZonedEvent(try latest(changes), edit zones, home)
+  check_copies(found, changes, edit zones)
+  found
 }
 
 spec fn is_latest_change_of(change: Event, copies: [Event]) -> Bool {

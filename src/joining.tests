@@ -151,3 +151,34 @@ test "a missing series' clock is read in the calendar that names it" with scenar
     expect run_joined("{april} --preview", first, second) == agenda("0 shown, 0 busy")
   })
 }
+
+test "copies are refused just if their calendars' zones give them other times in the window"
+    with scenarios {
+  (day, is_inside) = each(("0405", true), ("0505", false))
+  event: Text = each(
+    hour("a", "{day}T09"),
+    hour("a", "0105T09", "RRULE:FREQ=YEARLY;BYMONTH={day[..2]}"),
+    hour("a", "0105T09", "RDATE:2027{day}"),
+    "UID:a\nDTSTART:2027{day}T050000Z\nDTEND;TZID=Europe/Berlin:2027{day}T090000",
+    moved("a", "0105T09", "{day}T09"),
+    moved("a", "0105T09", "{day}T09").replace("-ID", "-ID;RANGE=THISANDFUTURE"),
+  )
+  with_tool(() => {
+    outcome =
+      run_joined("{april} --preview", calendar("", [event]), calendar(winter_only(), [event]))
+    if is_inside {
+      expect is_refusal(outcome, "contradicts its copy")
+    } else {
+      expect outcome == agenda("0 shown, 0 busy")
+    }
+  })
+}
+
+test "a copy doesn't borrow a zone from another's calendar" with scenarios {
+  slice = february_slice()
+  with_tool(() => {
+    outcome =
+      run_joined(early_february, in_office(slice), in_office(slice.replace(winter_only(), "")))
+    expect is_refusal(outcome, "unknown time zone")
+  })
+}

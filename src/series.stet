@@ -3,6 +3,7 @@ part series_rules, series_trimming
 
 import time { DayNumber }
 import ./content { Problem }
+import ./joined_copies { check_copies }
 import ./event { AddedDate, Event, are_quoted, latest }
 import ./exceptions { Exceptions }
 import ./naming { planned_starts }
@@ -79,9 +80,12 @@ pub fn Series.of(events: [Event], window: Span, edit zones: Zones, home: TimeZon
     every details: Details { not result.schedule.reveals(details) }
   }
 
-  main = latest(events.filter(event => event.replaces is none))
-    .map(event => ZonedEvent(copy event, edit zones, home))
-  if main is some(found) and found.event.timing.is_canceled { return Series {} }
+  revisions = events.filter(event => event.replaces is none)
+  main = latest(revisions).map(event => ZonedEvent(copy event, edit zones, home))
+  if main is some(found) {
+    if found.event.timing.is_canceled { return Series {} }
+    check_copies(found, revisions, edit zones)
+  }
 
   exceptions = Exceptions.of(events, main, edit zones, home)
   series = with_exceptions(main, exceptions, window, edit zones)

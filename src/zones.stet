@@ -11,7 +11,7 @@ import ./times { Frame, Span, day_of }
 const days_past_window = 5 * 366
 
 pub type Zones {
-  window: Span,
+  pub readonly window: Span,
   calendar_lines: List<Int> = [],  // The line on which each calendar begins.
   definitions: Map<Text, Definitions> = Map(),
   built_in: Map<Text, TimeZone> = Map(),
@@ -24,8 +24,10 @@ type Definitions {
   distinct: List<Component> = [],
   indexes: Map<Text, Size> = Map(),  // By the definition's text.
   owners: Set<(CalendarNumber, Size)> = Set(),
-  loaded: Map<CalendarNumber, TimeZone>? = none,
+  loaded: Map<CalendarNumber, Defined>? = none,
 }
+
+data Defined { index: Size, zone: TimeZone }
 
 pub fn Zones.new(window: Span) -> Zones { Zones { window } }
 
@@ -66,15 +68,22 @@ pub fn Zones.knows(edit self, frame: Frame, line: Int) -> Bool {
   @load(name, line) is not none
 }
 
+// Whether a frame's zone has the same definition on both lines, or none on either.
+pub fn Zones.means_the_same(edit self, frame: Frame, line: Int, other_line: Int) -> Bool {
+  :zoned(name) = frame else return true
+  @calendar_at(line) == @calendar_at(other_line)
+    or @defined(name, line)?.index == @defined(name, other_line)?.index
+}
+
 fn Zones.load(edit self, name: Str, line: Int) -> TimeZone? {
-  if @defined(name, line) is some(own) { return own }
+  if @defined(name, line) is some(own) { return own.zone }
   if @built_in.get(name) is some(known) { return known }
   found = TimeZone(try tzdata.load(name))
   @built_in[name] = found
   found
 }
 
-fn Zones.defined(edit self, name: Str, line: Int) -> TimeZone? {
+fn Zones.defined(edit self, name: Str, line: Int) -> Defined? {
   calendar = @calendar_at(line)
   edit named = @definitions.get(name) else return none
   if named.loaded is none { named.loaded = named.read(name, @window) }
@@ -82,7 +91,7 @@ fn Zones.defined(edit self, name: Str, line: Int) -> TimeZone? {
 }
 
 // Gives each calendar its own definition. Fails if any two differ in the window.
-fn Definitions.read(self, name: Str, window: Span) -> Map<CalendarNumber, TimeZone> {
+fn Definitions.read(self, name: Str, window: Span) -> Map<CalendarNumber, Defined> {
   last_day = nearest_day(day_of(window.end) + days_past_window)
   var zones = Map<Size, TimeZone>(), previous: TimeZone? = none
   for index, definition in @distinct {
@@ -96,9 +105,9 @@ fn Definitions.read(self, name: Str, window: Span) -> Map<CalendarNumber, TimeZo
     previous = zone
   }
 
-  var owned = Map<CalendarNumber, TimeZone>()
+  var owned = Map<CalendarNumber, Defined>()
   for (calendar, index) in @owners {
-    if zones.get(index) is some(zone) { owned[calendar] = zone }
+    if zones.get(index) is some(zone) { owned[calendar] = Defined { index, zone } }
   }
 
   owned
