@@ -211,6 +211,7 @@ fn start_and_end(occurrence: Occurrence, home: TimeZone) -> List<Property> {
 fn frame_for(repetition: Repetition, first: Occurrence, window: Span, taken: [Component]) -> Frame {
   claim if first.details is none and result is :zoned(name) { is_nameless(name) }
   claim suits(result, repetition, first)
+  claim if repetition.start.frame is :utc { result is not :zoned(_) }
 
   if first.is_all_day { return :date }
   match repetition.start.frame {

@@ -43,7 +43,7 @@ pub fn planned_starts(series: ZonedEvent, mentions: [Mention], edit zones: Zones
 // A stamp means its `exact` start if that's an occurrence, or else the occurrence of any `day` that
 // it stands for, or else the first of its `fallbacks` that's one. Otherwise it replaces nothing,
 // and counts as planned for `otherwise`.
-data Name { exact: Instant, day: Int?, fallbacks: List<Instant>, otherwise: Instant }
+data Name { exact: Instant, day: Int?, fallbacks: List<Instant>, otherwise: Start }
 
 fn Name.new(
   mention: Mention,
@@ -65,6 +65,10 @@ fn Name.new(
     named
   }
 
+  prove if series.is_own_form(stamp) {
+    timed == named and series.event.timing.start.on(day_of(named.wall)).wall == stamp.wall
+  }
+
   // Where the clocks skip midnight, they show another time at that instant.
   is_midnight = second_of(timed.wall) == 0
     or (stamp.frame != series.event.timing.start.frame
@@ -73,19 +77,23 @@ fn Name.new(
     exact: if period_starts.has(timed.at) { timed.at } else { named.at },
     day: if stamp.frame is :date or is_midnight { day_of(named.wall) } else { none },
     fallbacks: on_other_clocks(mention, series, edit zones).filter(at => at != named.at),
-    otherwise: named.at,
+    otherwise: named,
   }
 }
 
 // What else a stamp may mean, if it names no occurrence on the clock that it's read on first.
 fn on_other_clocks(mention: Mention, series: ZonedEvent, edit zones: Zones) -> List<Instant> {
+  claim if succeeds and series.is_own_form(mention.stamp) {
+    result.is_empty() or mention.stamp.frame is :zoned(_)
+  }
+
   (stamp, frame) = (mention.stamp, series.event.timing.start.frame)
   if stamp.frame is :floating and frame is :utc | :zoned(_) {
     return [series.home.instant(stamp.wall), series.home.last_instant(stamp.wall)]
   }
 
   // In a joined calendar, the name of the series' zone may stand for another zone.
-  if stamp.frame == frame and zones.of(frame, mention.line) is some(own) {
+  if frame is :zoned(_) and stamp.frame == frame and zones.of(frame, mention.line) is some(own) {
     return [own.instant(stamp.wall)]
   }
 
@@ -99,15 +107,39 @@ data Plan { starts: Set<Instant>, earliest: Map<Int, Instant> }
 fn Plan.around(names: [Name], series: ZonedEvent, edit zones: Zones) -> Plan {
   claim if succeeds {
     every name in names {
-      if name.is_exact_in(series) { name.day is none or result.starts.has(name.exact) }
+      if name.is_exact_in(series) {
+        (name.day is none and name.fallbacks.is_empty()) or result.starts.has(name.exact)
+      }
     }
   }
 
-  readings = names
-    .filter(name => not name.fallbacks.is_empty())
-    .flat_map(name => name.fallbacks + [name.exact])
-  days = names.filter_map(name => name.day) + readings.map(at => day_of(series.zone.wall(at)))
+  unsure = names.filter(name => not name.fallbacks.is_empty())
+  days = names.filter_map(name => name.day)
+    + unsure.map(name => day_of(name.otherwise.wall))
+    + unsure.flat_map(name => name.fallbacks).map(at => day_of(series.zone.wall(at)))
   starts = series.listed_starts(edit zones) + turns_around(days, series)
+  prove every name in names {
+    if not name.fallbacks.is_empty() { days.has(day_of(name.otherwise.wall)) }
+  }
+
+  prove every name in names {
+    if name.day is some(day) { days.has(day) }
+  }
+
+  prove every day in days {
+    every at: Instant {
+      if is_turn(at, day, series) {
+        any start in starts { start.at == at }
+      }
+    }
+  }
+
+  prove every name in names {
+    if name.is_exact_in(series) and not (name.day is none and name.fallbacks.is_empty()) {
+      any start in starts { start.at == name.exact }
+    }
+  }
+
   var earliest = Map<Int, Instant>()
   for start in starts {
     edit at = earliest.get_or_insert(day_of(start.wall), start.at)
@@ -135,7 +167,7 @@ fn Plan.start_for(self, name: Name, series: ZonedEvent) -> Instant {
   claim if @starts.has(name.exact) { result == name.exact }
   claim if name.day is none {
     result == name.exact
-      or result == name.otherwise
+      or result == name.otherwise.at
       or (name.fallbacks.has(result) and @starts.has(result))
   }
 
@@ -146,26 +178,32 @@ fn Plan.start_for(self, name: Name, series: ZonedEvent) -> Instant {
     if @earliest.get(day) is some(earliest) { return earliest }
   }
 
-  name.fallbacks.first_where(at => @starts.has(at)) else name.otherwise
+  name.fallbacks.first_where(at => @starts.has(at)) else name.otherwise.at
 }
 
-// A stamp that's like the series' start means just what it says, unless it's a midnight or a date
-// on which the rule has no turn. The others are left to the tests.
+// A stamp that's like the series' start means just what it says if the rule has a turn then. So
+// does one that's no midnight or date, if it's the start itself or names no zone. The others are
+// left to the tests.
 pub spec fn may_mean(stamp: Stamp, at: Instant, main: ZonedEvent?) -> Bool {
   if main is some(series) and is_exact(stamp, series) { series.zone.reads(stamp.wall, at) }
 }
 
 spec fn is_exact(stamp: Stamp, series: ZonedEvent) -> Bool {
+  opaque
   is_day = stamp.frame is :date or stamp.wall.floor_mod(86_400) == 0
-  series.is_own_form(stamp) and (not is_day or has_turn_on(series, stamp.wall.floor_div(86_400)))
+  has_one_reading = stamp.frame is not :zoned(_) or stamp == series.event.timing.start
+  series.is_own_form(stamp)
+    and ((not is_day and has_one_reading) or has_turn_on(series, stamp.wall.floor_div(86_400)))
 }
 
 spec fn Name.is_exact_in(self, series: ZonedEvent) -> Bool {
-  @otherwise == @exact
-    and @fallbacks.is_empty()
-    and if @day is some(day) {
-      has_turn_on(series, day)
-        and series.start_on(day) returns _
-        and series.start_on(day).at == @exact
-    }
+  opaque
+  is_first = series.first_start() returns _ and series.first_start().at == @exact
+  @otherwise.at == @exact
+    and (@fallbacks.is_empty() or is_first or is_turn(@exact, day_of(@otherwise.wall), series))
+    and if @day is some(day) { is_turn(@exact, day, series) }
+}
+
+spec fn is_turn(at: Instant, day: Int, series: ZonedEvent) -> Bool {
+  has_turn_on(series, day) and series.start_on(day) returns _ and series.start_on(day).at == at
 }

@@ -42,6 +42,10 @@ fn ZonedEvent.length_of(self, start: Stamp, ending: Ending, edit zones: Zones) -
 
 // A stamp with no zone of its own is in the event's. `line` is that of the event that has it.
 pub fn ZonedEvent.resolve(self, stamp: Stamp, line: Int, edit zones: Zones) -> Start {
+  claim if succeeds and stamp.frame == @event.timing.start.frame {
+    result.wall == stamp.wall and @zone.reads(stamp.wall, result.at)
+  }
+
   if stamp.frame != @event.timing.start.frame and zones.of(stamp.frame, line) is some(other) {
     at = other.instant(stamp.wall)
     return Start { wall: @zone.wall(at), at }
@@ -65,7 +69,9 @@ pub fn ZonedEvent.planned_wall(self, at: Instant) -> Wall {
 
 // Reads an EXDATE, RDATE or RECURRENCE-ID as a start, whether or not the event has one then.
 pub fn ZonedEvent.named_start(self, stamp: Stamp, line: Int, edit zones: Zones) -> Start {
-  claim if succeeds and @is_own_form(stamp) { @zone.reads(stamp.wall, result.at) }
+  claim if succeeds and @is_own_form(stamp) {
+    result.wall == stamp.wall and @zone.reads(stamp.wall, result.at)
+  }
 
   if not @goes_by_day(stamp) { return @resolve(stamp, line, edit zones) }
 
@@ -122,6 +128,8 @@ pub fn ZonedEvent.added(self, date: AddedDate, edit zones: Zones) -> (Start, Occ
 
 // The starts that an event plans apart from its rule, whether or not they were removed.
 pub fn ZonedEvent.listed_starts(self, edit zones: Zones) -> List<Start> {
+  claim if succeeds { result.has(@first_start()) }
+
   @event.timing.added.map(date => @added(date, edit zones).0) + [@first_start()]
 }
 
