@@ -94,6 +94,8 @@ fn copies_of_exceptions(
   edit zones: Zones,
 ) -> List<List<Event>> {
   names = events.filter_map(event => event.replaced())
+  if names.is_empty() { return [] }
+
   periods = main.event.timing.added.filter(date => date.ending is not none)
   period_starts = Set.of(periods.map(period => period.start))
   guesses = names.map(name => {

@@ -31,7 +31,7 @@ pub fn planned_starts(series: ZonedEvent, mentions: [Mention], edit zones: Zones
 
   // Following a rule can be slow, and without added dates the usual time can only mean itself.
   if added.is_empty()
-      and names.all(name => name.fallbacks.is_empty())
+      and not names.any(name => name.fallbacks.any(at => series.is_usual_time(at)))
       and not names.any(name => name.day is some(day) and name.exact != series.start_on(day).at) {
     return names.map(name => name.exact)
   }

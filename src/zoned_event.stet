@@ -67,6 +67,10 @@ pub fn ZonedEvent.planned_wall(self, at: Instant) -> Wall {
     else shown
 }
 
+pub fn ZonedEvent.is_usual_time(self, at: Instant) -> Bool {
+  second_of(@planned_wall(at)) == second_of(@event.timing.start.wall)
+}
+
 // Reads an EXDATE, RDATE or RECURRENCE-ID as a start, whether or not the event has one then.
 pub fn ZonedEvent.named_start(self, stamp: Stamp, line: Int, edit zones: Zones) -> Start {
   claim if succeeds and @is_own_form(stamp) {
