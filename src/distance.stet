@@ -96,39 +96,36 @@ fn copies_of_exceptions(
   names = events.filter_map(event => event.replaced())
   if names.is_empty() { return [] }
 
-  periods = main.event.timing.added.filter(date => date.ending is not none)
-  period_starts = Set.of(periods.map(period => period.start))
-  guesses = names.map(name => {
-    guess = in_known_zone(name.stamp, name.line, edit zones)
-    if frame is :date and not period_starts.has(guess) {
-      name
-    } else {
-      Mention { ..name, stamp: guess }
-    }
-  })
-
   // Nothing tells when a series on an unknown clock starts on the owner's, so that isn't tried.
-  series = if zones.knows(frame, main.event.line) {
-    main
-  } else {
-    ZonedEvent { ..main, home: main.zone }
-  }
-
-  starts = planned_starts(series, guesses, edit zones)
+  is_known = zones.knows(frame, main.event.line)
+  series = if is_known { main } else { ZonedEvent { ..main, home: main.zone } }
+  starts = planned_starts(series, names_in_known_zones(names, main.event, edit zones), edit zones)
+  listed = Set.of(main.listed_starts(edit zones).map(start => start.at))
   var copies = Map<(Frame, Instant), List<Event>>()
   for index, event in events.filter(event => event.replaces is not none) {
-    own = names[index].stamp.frame
-    (clock, line) = if own is :date | :floating {
-      (frame, main.event.line)
-    } else {
-      (own, event.line)
+    (own, at) = (names[index].stamp.frame, starts[index])
+    clock: Frame = match own {
+      :date | :floating if is_known => :utc
+      // It may be the owner's.
+      :floating if not listed.has(at) and not main.is_usual_time(at) => own
+      :date | :floating => frame
+      :utc | :zoned(_) => if zones.knows(own, event.line) { :utc } else { own }
     }
 
-    key: (Frame, Instant) = (if zones.knows(clock, line) { :utc } else { clock }, starts[index])
-    copies.get_or_insert(key, []).push(event)
+    copies.get_or_insert((clock, at), []).push(event)
   }
 
   copies.values()
+}
+
+fn names_in_known_zones(names: [Mention], main: Event, edit zones: Zones) -> List<Mention> {
+  periods = main.timing.added.filter(date => date.ending is not none)
+  period_starts = Set.of(periods.map(period => period.start))
+  names.map(name => {
+    guess = in_known_zone(name.stamp, name.line, edit zones)
+    is_for_a_day = main.timing.start.frame is :date and not period_starts.has(guess)
+    if is_for_a_day { name } else { Mention { ..name, stamp: guess } }
+  })
 }
 
 fn in_known_zones(take event: Event, edit zones: Zones) -> Event {

@@ -1,6 +1,6 @@
 // The exceptions to one event, and what they make of its planned occurrences.
-import ./joined_copies { check_copies }
 import ./event { Event, Mention, latest }
+import ./joined_copies { check_copies }
 import ./naming { may_mean, planned_starts }
 import ./occurrence { Occurrence }
 import ./time_zone { TimeZone }

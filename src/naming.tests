@@ -142,7 +142,7 @@ test "a series in an unknown zone isn't skipped on a guess at the owner's clock"
   events: List<Text> = [
     steering(";TZID=Office:20270104T080000", ""),
     "UID:a\nRECURRENCE-ID:20270111T090000\nDTSTART:20270310T090000\nDURATION:PT1H",
-    "UID:a\nSEQUENCE:1\nRECURRENCE-ID;TZID=Office:20270111T080000\nSTATUS:CANCELLED",
+    "UID:a\nSEQUENCE:1\nRECURRENCE-ID;TZID=Office:20270111T{each("08", "09")}0000\nSTATUS:CANCELLED",
   ]
   with_tool(() => { expect run("", events).exit_code == 1 })
 }

@@ -3,9 +3,9 @@ part series_rules, series_trimming
 
 import time { DayNumber }
 import ./content { Problem }
-import ./joined_copies { check_copies }
 import ./event { AddedDate, Event, are_quoted, latest }
 import ./exceptions { Exceptions }
+import ./joined_copies { check_copies }
 import ./naming { planned_starts }
 import ./occurrence { Occurrence }
 import ./pattern { Pattern, nearest_day, part_of_a_run }
