@@ -13,6 +13,8 @@
   just as its series does would leave it shown, which rule 5 forbids.
 
 ## Rules that must always hold
+README.md's limits give the exports for which the owner accepts that one doesn't.
+
 1. Inside the window, I'm busy in the slice exactly when I'm busy in my calendar.
 2. Nothing from outside the window appears, not even the date that a meeting was moved from or to.
 3. A meeting that was moved into the window is there, and one that was canceled or moved out isn't.
@@ -105,7 +107,8 @@ Series:
   midnight is a time like any other.
 - If a rule can't be followed but stays out of the window, a midnight names none of its occurrences.
 - An exception's own `RRULE`, `RDATE` and `EXDATE` are ignored if it's for one occurrence. If it's for "this
-  and all later" ones, they're refused unless they're copies of the series'.
+  and all later" ones, they're refused unless they're copies of the series'. With an `RRULE` or an `RDATE`, even
+  an old exception to a running series is refused if it ends before it starts.
 - An occurrence leaves its series, and stands alone, if it was planned across the window's edge, was moved
   in from outside, or is private in a shared series or shared in a private one.
 - A trimmed rule drops the days, months and positions that the window doesn't use, except for weekdays that
@@ -129,5 +132,5 @@ What's refused:
   exceptions keep all of it over two days from the window. For that, the latest revisions count, an unknown
   zone is read as UTC, and an end before the start covers the time between them. It isn't skipped if only
   cancellations or moves keep its own dates away, or if its rule runs on past the window.
-- `BYWEEKNO` or a rule that repeats within a day, unless its start or its `UNTIL` rules the window out.
+- `BYWEEKNO` or a rule that repeats within a day, unless its start or its `UNTIL` keeps it a few days from the window.
 - A window outside the years 1 to 9998.

@@ -70,6 +70,7 @@ A new time on the same day, a new length or a new room is no move. A change to "
 occurrences gets a note, but those that it only carries along don't. There's no note if the title is missing or
 blank, if the series is missing, or if it never had that occurrence. **Nor is there one if the planned day is
 outside the window,** since a slice tells of no such date, or if clipping puts the start back on that day.
+**A note can let the client guess what a series' busy blocks are,** if the rest of that series is private or hidden.
 
 With nothing hidden, [example/work.ics](example/work.ics) becomes [example/february.ics](example/february.ics):
 - A weekly meeting with Ann, 40 times from September, now runs 4 times from February 1.
@@ -84,9 +85,9 @@ date or a midnight means the one at the series' usual time, or else the earliest
 day with no occurrence, replaces nothing.** So if a private exception names 11:00 for a 9:00 meeting,
 the client still sees that meeting.
 
-Such a time with no zone is read on the series' clock first. If it names no occurrence there, it names the one
-that starts at that time on your clock, if there is one. **An added time (`RDATE`) with no zone stays on the
-series' clock.**
+A `RECURRENCE-ID` or `EXDATE` with no zone is read on the series' clock first. If it names no occurrence there, it
+names the one that starts at that time on your clock, if there is one. **An added time (`RDATE`) with no zone
+stays on the series' clock.**
 
 In an all-day series, a `RECURRENCE-ID`, `EXDATE` or added date that's written as 00:00 names its written date,
 whatever its zone. So does any time in an unknown zone. Any other time names the day on which it falls on your
@@ -105,6 +106,45 @@ The exit code is 1 if the export can't be understood, with the line at fault and
 a wrong argument, or if reading or writing fails. A series with an unknown time zone, or an end before its
 start, is skipped if it ends or starts over two days outside the window, added and moved dates included.
 [NOTES.md](NOTES.md) has the finer rules.
+
+## Limits
+
+These unusual exports give a wrong slice with no warning, so look at the preview.
+
+The client may see too much:
+- A private exception replaces nothing if it names the start that a "this and all later" change gave its meeting,
+  or your midnight when the series is on another clock.
+- If the series is missing, a time counts for its written date, unless it's your day's first or last second in
+  UTC. So a revision that's named by your date can miss its exception, or replace another day's.
+- An old exception stays shown and busy after a newer series removes its day or takes the client off, or a newer
+  change cancels "this and all later" occurrences.
+- A copy with a higher `SEQUENCE` and no label drops a private label, even a whole calendar's.
+- In a file with lone or doubled CRs, a `CLASS:PRIVATE` can be read as text, and `--hide` misses a folded word.
+- A rule's `INTERVAL` can hint at dates outside the window, and a description may state them.
+
+Times may be wrong:
+- The window goes by the built-in `--zone`. If the export defines that zone otherwise, its events seem shifted,
+  and one can cross the window's edge.
+- If a VTIMEZONE rule's `UNTIL` is the bare date of its last change, that change is lost for good.
+- An all-day event whose length is in hours, or whose end is your midnight in UTC, gets times. It can be an hour
+  off when the clocks change.
+- Skipping a series with an unknown zone can lose a meeting that was moved in, if which occurrence its exception
+  names depends on that zone, as on a day with added times in both that zone and another.
+- A canceled series cancels even a newer exception, and canceling "this and all later" occurrences a newer series'.
+- A "this and all later" change that names no occurrence still moves the later ones. After any such change, a
+  meeting that's moved back to its first planned day gets no note.
+- A series whose `UNTIL` is before its start keeps its first occurrence.
+- These count as free: an all-day event with `DURATION:P0D` or a timed `DTEND` at its first midnight, an event
+  with a `DURATION` and also a `DTEND` at its start, a series whose first meeting is just the hour that the clocks
+  skip, a `VFREEBUSY`, and the later occurrences of a "this and all later" change whose series is missing.
+
+These are refused, though they needn't be:
+- Copies that spell the same timing differently, as by `EXDATE`s in another form or order.
+- A rule that can't be followed, if it starts or ends within a few days of the window.
+- An event from 2:30 to 3:00 on the night that the clocks skip that hour.
+- However old they are: an hourly rule with a `COUNT`, a negative `DURATION`, copies whose `COUNT`s differ, a
+  `\"` in a quoted name, and a running series' exception that's in an unknown zone, or that repeats the `RRULE`
+  and ends before it starts.
 
 ## What's proved
 
@@ -170,21 +210,24 @@ comes from the series' rule, and is named by its start, in the same zone and for
 
 - Reading and writing the text of lines, times and rules, grouping events by UID, and what's refused.
 - An event's start and length, and that a private label on a calendar reaches its events.
-- Which occurrence is named by a time in another zone, or by a date or a midnight that isn't its start.
+- Which occurrence is named by a time in another zone or in none, or by a date or a midnight that isn't its start.
 - Which exceptions are copies of each other, if they're named in those ways or their series is missing.
 - Which days a rule chooses, where it ends, how far around the window to look, `RDATE`, `EXDATE`, and
   how far a change to "this and all later" occurrences moves them.
 - Which broken series are far from the window, and so that skipping them loses no busy time.
 - Time zones, reading `--zone`, and the zones' definitions in the slice.
+- That each of several joined calendars keeps its own zones, and that joining them changes no times.
 - That UIDs differ, and that they, the order of events and a private zone's hex digits tell nothing.
 - That a slice with hiding is byte for byte that of an export in which those occurrences are private.
 - The preview's titles, verdicts, details, times and order.
 
-Beside the examples, three tests cover the whole program:
+Beside the examples, four tests cover the whole program:
 - `test/reference.py` compares the slices of 500 random calendars with occurrences that it works out
   itself. They have rules, added dates, moved and canceled occurrences, "this and all later" changes,
-  revisions, occurrences named by a date or a midnight, and zones of their own. It needs only Python.
+  revisions, occurrences named by a date, a midnight or another clock, and zones of their own. It needs only Python.
   `test/plain_agrees.py` checks its rules and zones against dateutil, and is skipped where that's missing.
+- `test/joined.py` joins each of those calendars to one in which the zones' names mean other zones, and expects
+  the occurrences that the two have apart.
 - `test/preview.py` works out the previews of the same calendars, with and without random hiding and
   `--mark-moves`. It checks the slices' notes, and compares each slice with hiding to that of an export that
   was edited instead, byte for byte.
@@ -196,7 +239,7 @@ The slices haven't been tried in a calendar application.
 
 ## What's checked at run time
 
-Some 65 checks, mostly that a number or a date is in range, aren't proved. One that failed would stop
+Some 70 checks, mostly that a number or a date is in range, aren't proved. One that failed would stop
 the program before it printed anything.
 
 ## Speed
