@@ -87,6 +87,8 @@ How the slice is written:
   and 12 hex digits.
 - An occurrence leaves its series, and stands alone, if it was planned across the window's edge, was moved
   in from outside, or is private in a shared series or shared in a private one.
+- A trimmed rule drops the positions that the window doesn't use, and keeps the weekdays that its `BYSETPOS` counts
+  among.
 - No rule is written for a single busy block, or if every occurrence in the window was changed.
 
 Previewing and hiding:
