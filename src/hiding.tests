@@ -1,6 +1,6 @@
 import server/scenarios
-import ./march_command { agenda, hour, run, with_tool }
-import ./samples { titled, with_ann }
+import ./runs { agenda, run, with_tool }
+import ./samples { hour, titled, with_ann }
 
 fn is_found(text: Str, title: Str) -> Bool {
   phrase = Phrase.read(text) else panic("it's blank")

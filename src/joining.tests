@@ -1,7 +1,7 @@
 // Runs the command on joined calendars. The owner lives in Berlin, and the client is Ann.
 import server/scenarios { CommandResult, run_command }
-import ./march_command { agenda, hour, moved, with_tool }
-import ./samples { block, with_ann }
+import ./runs { agenda, with_tool }
+import ./samples { block, export_of, for_good, hour, moved, with_ann }
 
 const april = "--from 2027-04-01 --to 2027-04-30"
 const early_february = "--from 2027-02-01 --to 2027-02-07"
@@ -10,10 +10,6 @@ const early_february = "--from 2027-02-01 --to 2027-02-07"
 fn run_joined(options: Str, one: Text, other: Text) -> CommandResult {
   input = each(one + other, other + one)
   run_command("{options} --zone Europe/Berlin --client ann@client.example", input: input)
-}
-
-fn calendar(zones: Str, events: [Text]) -> Text {
-  block("VCALENDAR", "VERSION:2.0\n{zones}" + events.map(body => block("VEVENT", body)).join(""))
 }
 
 fn observance(name: Str, start: Str, from: Str, to: Str) -> Text {
@@ -28,11 +24,11 @@ fn winter_only() -> Text {
 
 fn february_slice() -> Text {
   sync = hour("s", "0201T14", "RRULE:FREQ=WEEKLY;COUNT=4\nSUMMARY:Project sync\n{with_ann}")
-  calendar(winter_only(), [sync])
+  export_of([sync], winter_only())
 }
 
 test "a joined definition doesn't replace the built-in zone" with scenarios {
-  mine = calendar("", [hour("a", "0405T09", "SUMMARY:Kickoff\n{with_ann}")])
+  mine = export_of([hour("a", "0405T09", "SUMMARY:Kickoff\n{with_ann}")])
   expected = """
     2027-04-05T09:00 to 10:00 shown: Kickoff
       ATTENDEE: mailto:ann@client.example
@@ -53,7 +49,7 @@ test "a joined definition doesn't replace a calendar's own" with scenarios {
     RRULE:FREQ=WEEKLY
     SUMMARY:Flight
     """
-  mine = calendar(block("VTIMEZONE", "TZID:Europe/Berlin\n{summer}{winter}"), [flight])
+  mine = export_of([flight], block("VTIMEZONE", "TZID:Europe/Berlin\n{summer}{winter}"))
   expected = """
     2027-02-01T09:00 to 11:00 busy (not invited): Flight
     2027-02-01T14:00 to 15:00 shown: Project sync
@@ -75,17 +71,14 @@ test "a zone that only a joined calendar defines is unknown" with scenarios {
   (near, far) = (hour("a", "0405T09"), hour("a", "0104T09", "RRULE:FREQ=DAILY;COUNT=2"))
   other = in_office(february_slice())
   with_tool(() => {
-    expect is_refusal(
-      run_joined(april, in_office(calendar("", [near])), other),
-      "unknown time zone",
-    )
-    expect run_joined("{april} --preview", in_office(calendar("", [far])), other)
+    expect is_refusal(run_joined(april, in_office(export_of([near])), other), "unknown time zone")
+    expect run_joined("{april} --preview", in_office(export_of([far])), other)
       == agenda("0 shown, 0 busy")
   })
 }
 
 test "two definitions that differ in the window are refused" with scenarios {
-  mine = calendar(winter_only().replace("+0100", "+0200"), [hour("a", "0405T09")])
+  mine = export_of([hour("a", "0405T09")], winter_only().replace("+0100", "+0200"))
   with_tool(() => {
     expect is_refusal(run_joined(april, mine, february_slice()), "is defined in two ways")
   })
@@ -94,8 +87,8 @@ test "two definitions that differ in the window are refused" with scenarios {
 test "a slice keeps apart two zones that have one name" with scenarios {
   weekly = "RRULE:FREQ=WEEKLY\n{with_ann}"
   (mine, other) = (
-    calendar("", [hour("a", "0201T09", weekly)]),
-    calendar(winter_only(), [hour("s", "0201T14", weekly)]),
+    export_of([hour("a", "0201T09", weekly)]),
+    export_of([hour("s", "0201T14", weekly)], winter_only()),
   )
   window = each(april, "--from 2027-11-01 --to 2027-11-30")  // There they differ just before it.
   with_tool(() => {
@@ -113,7 +106,7 @@ test "an exception names its occurrence in its own calendar's zone, or as its se
   in_utc = "UID:a\nDTSTART:20270405T070000Z\nDURATION:PT1H\n{twice}"
   in_berlin = hour("a", "0405T09", twice)
   (series, name) = each((in_utc, "0412T08"), (in_berlin, "0412T08"), (in_berlin, "0412T09"))
-  other = calendar(winter_only(), [moved("a", name, "0412T08", "CLASS:PRIVATE\nSUMMARY:Pay")])
+  other = export_of([moved("a", name, "0412T08", "CLASS:PRIVATE\nSUMMARY:Pay")], winter_only())
   expected = """
     2027-04-05T09:00 to 10:00 shown: Steering
       ATTENDEE: mailto:ann@client.example
@@ -121,14 +114,14 @@ test "an exception names its occurrence in its own calendar's zone, or as its se
     1 shown, 1 busy
     """
   with_tool(() => {
-    expect run_joined("{april} --preview", calendar("", [series]), other) == agenda(expected)
+    expect run_joined("{april} --preview", export_of([series]), other) == agenda(expected)
   })
 }
 
 test "an exception doesn't borrow a zone from its series' calendar" with scenarios {
   exception = "UID:s\nRECURRENCE-ID;TZID=Office:20270201T140000\nDTSTART:20270202T090000Z"
   with_tool(() => {
-    outcome = run_joined(early_february, calendar("", [exception]), in_office(february_slice()))
+    outcome = run_joined(early_february, export_of([exception]), in_office(february_slice()))
     expect is_refusal(outcome, "unknown time zone")
   })
 }
@@ -136,17 +129,17 @@ test "an exception doesn't borrow a zone from its series' calendar" with scenari
 test "a lasting change in a joined calendar moves later occurrences by the series' clock"
     with scenarios {
   (day, times) = each(("0201", "14:00 to 15:00"), ("0329", "15:00 to 16:00"))
-  change = moved("a", "{day}T09", "{day}T14").replace("-ID", "-ID;RANGE=THISANDFUTURE")
-  mine = calendar("", [hour("a", "0201T09", "RRULE:FREQ=WEEKLY;UNTIL=20270405")])
+  change = for_good(moved("a", "{day}T09", "{day}T14"))
+  mine = export_of([hour("a", "0201T09", "RRULE:FREQ=WEEKLY;UNTIL=20270405")])
   with_tool(() => {
-    expect run_joined("{april} --preview", mine, calendar(winter_only(), [change]))
+    expect run_joined("{april} --preview", mine, export_of([change], winter_only()))
       == agenda("2027-04-05T{times} busy (not invited): (no title)\n0 shown, 1 busy")
   })
 }
 
 test "a missing series' clock is read in the calendar that names it" with scenarios {
-  first = in_office(calendar(winter_only(), [moved("a", "0405T09", "0406T09")]))
-  second = calendar("", ["UID:a\nSEQUENCE:1\nRECURRENCE-ID:20270405T090000\nSTATUS:CANCELLED"])
+  first = in_office(export_of([moved("a", "0405T09", "0406T09")], winter_only()))
+  second = export_of(["UID:a\nSEQUENCE:1\nRECURRENCE-ID:20270405T090000\nSTATUS:CANCELLED"])
   with_tool(() => {
     expect run_joined("{april} --preview", first, second) == agenda("0 shown, 0 busy")
   })
@@ -161,11 +154,10 @@ test "copies are refused just if their calendars' zones give them other times in
     hour("a", "0105T09", "RDATE:2027{day}"),
     "UID:a\nDTSTART:2027{day}T050000Z\nDTEND;TZID=Europe/Berlin:2027{day}T090000",
     moved("a", "0105T09", "{day}T09"),
-    moved("a", "0105T09", "{day}T09").replace("-ID", "-ID;RANGE=THISANDFUTURE"),
+    for_good(moved("a", "0105T09", "{day}T09")),
   )
   with_tool(() => {
-    outcome =
-      run_joined("{april} --preview", calendar("", [event]), calendar(winter_only(), [event]))
+    outcome = run_joined("{april} --preview", export_of([event]), export_of([event], winter_only()))
     if is_inside {
       expect is_refusal(outcome, "contradicts its copy")
     } else {

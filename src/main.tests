@@ -1,22 +1,19 @@
 // These tests run the real main on a simulated machine.
 import tasks
 import server/scenarios { CommandResult, run_command, start_command }
-import ./samples { ann, block, with_ann }
+import ./runs { refused, slicer_for }
+import ./samples { export_of, with_ann }
 
 const export: [u8] = embed "../example/work.ics"
 const expected: [u8] = embed "../example/february.ics"
 const february = "--from 2027-02-01 --to 2027-02-28 --zone Europe/Berlin"
 
-fn with_tool(scene: fn()) {
+fn with_example(scene: fn()) {
   scenarios.run(main, autostart: false, files: [("work.ics", export.utf8_lossy())], scene)
 }
 
-fn refused(exit_code: u8, message: Str) -> CommandResult {
-  CommandResult { exit_code, stderr: "calslice: {message}\n" }
-}
-
 test "the example, from a file or from standard input" with scenarios {
-  with_tool(() => {
+  with_example(() => {
     sliced = CommandResult { stdout: expected.utf8_lossy() }
     expect run_command("work.ics {february} --client ann@client.example") == sliced
 
@@ -27,14 +24,14 @@ test "the example, from a file or from standard input" with scenarios {
 }
 
 test "with no client, everything is a busy block" with scenarios {
-  with_tool(() => {
+  with_example(() => {
     slice = run_command("work.ics {february}").stdout
     expect slice.count("SUMMARY:") == 4 and slice.count("SUMMARY:Busy\r\n") == 4
   })
 }
 
 test "an export that was cut short gives no slice" with scenarios {
-  with_tool(() => {
+  with_example(() => {
     cut_short = export.utf8_lossy().replace("END:VCALENDAR", "")
     expect run_command(february, input: cut_short)
       == refused(1, "line 1: the export ends before this VCALENDAR does")
@@ -42,7 +39,7 @@ test "an export that was cut short gives no slice" with scenarios {
 }
 
 test "mistakes on the command line" with scenarios {
-  with_tool(() => {
+  with_example(() => {
     expect run_command("x {february}") == refused(2, `"x": no such file or folder`)
     expect run_command("{february}er") == refused(2, `unknown time zone "Europe/Berliner"`)
     expect run_command("--from 2027-02-01 --to 9999-12-31 --zone UTC")
@@ -56,10 +53,10 @@ test "mistakes on the command line" with scenarios {
 
 test "without --zone there's no slice" with scenarios {
   start = "DTSTART;TZID=America/Vancouver:20270301T000000"
-  launch = block("VEVENT", "UID:a\n{start}\nDURATION:PT1H\nSUMMARY:Launch\n{with_ann}")
+  launch = "UID:a\n{start}\nDURATION:PT1H\nSUMMARY:Launch\n{with_ann}"
   options = "--from 2027-02-01 --to 2027-02-28 --client ann@client.example {each("", "--preview")}"
-  with_tool(() => {
-    outcome = run_command(options, input: block("VCALENDAR", launch))
+  with_example(() => {
+    outcome = run_command(options, input: export_of([launch]))
     expect outcome.exit_code == 2 and outcome.stdout.is_empty()
     expect outcome.stderr.lines()[0].contains("--zone")
   })
@@ -70,21 +67,17 @@ test "damaged input doesn't hang the program" (position: u16, new_byte: u8?) {
   var input = copy export
   index = Int(position) % input.size
   if new_byte is some(byte) { input[index] = byte } else { input.truncate(index) }
+  first = Date { year: 2027, month: 2, day: 1 }
   _ = tasks.isolated(
     limits: tasks.Limits { cpu: :total(1s), memory: 1 << 28 },
-    () => slice_of(input).size catch Problem(problem) { problem.line },
+    () => slicer_for(input, first, first.with_day(28), "UTC").finish().size catch Problem(problem) {
+      problem.line
+    },
   )
 }
 
-fn slice_of(input: [u8]) -> Text {
-  first = Date { year: 2027, month: 2, day: 1 }
-  var slicer = Slicer(first, first.with_day(28), TimeZone.utc(), [ann()])
-  for line in input.split('\n') { slicer.add_line(line) }
-  slicer.finish()
-}
-
 test "a reader that goes away ends the tool with 141" with scenarios {
-  with_tool(() => {
+  with_example(() => {
     process = start_command("work.ics {february}")
     process.close_output()
     expect process.wait_for_exit(1m) == 141
@@ -92,7 +85,7 @@ test "a reader that goes away ends the tool with 141" with scenarios {
 }
 
 test "the example's preview, with two meetings hidden" with scenarios {
-  with_tool(() => {
+  with_example(() => {
     options = "--client ann@client.example --hide 'room 2' --hide-at 2027-02-08T10:00 --preview"
     lines = run_command("work.ics {february} {options}").stdout.lines().map(line => "{line}")
     expect lines.filter(line => line.contains("hidden")) == [

@@ -1,36 +1,8 @@
 // Slices whole exports for March 2027. The owner lives in Berlin, and meets Ann on Mondays at 9:00.
 import time { Date }
-import tzdata
 import ./content { Problem }
-import ./samples { ann, block, with_ann }
-import ./slicer { Slicer }
-import ./time_zone { TimeZone }
-
-fn slice_export(export: Str) -> Text {
-  home = TimeZone(tzdata.load("Europe/Berlin") else panic("it's built in"))
-  first = Date { year: 2027, month: 3, day: 1 }
-  var slicer = Slicer(first, first.with_day(31), home, [ann()])
-  for line in export.lines() { slicer.add_line(line) }
-  slicer.finish()
-}
-
-fn export_of(events: [Text]) -> Text {
-  block("VCALENDAR", "VERSION:2.0\n" + events.map(body => block("VEVENT", body)).join(""))
-}
-
-fn slice(events: [Text]) -> Text { slice_export(export_of(events)) }
-
-// The times and text of a slice's events, each on one line.
-fn outline(written: Str) -> List<Text> {
-  written.split_text("BEGIN:VEVENT\r\n").list()[1..].map(event => {
-    event.lines()
-      .filter(line => line.cut(':').0 is not "UID" | "DTSTAMP" | "END" and line != "TRANSP:OPAQUE")
-      .join(" ")
-  })
-}
-
-fn berlin(time: Str) -> Text { ";TZID=Europe/Berlin:2027{time}0000" }
-fn utc(time: Str) -> Text { ":2027{time}0000Z" }
+import ./runs { outline, slice, slice_export }
+import ./samples { berlin, block, export_of, for_good, utc, with_ann }
 
 fn meeting(title: Str, start: Str, rest: Str = "") -> Text {
   "UID:a\nDTSTART{start}\nDURATION:PT1H\nSUMMARY:{title}\n{with_ann}\n{rest}"
@@ -150,10 +122,6 @@ test "a rule that's long over needn't be understood to read a midnight" {
 
 fn revision(number: Int, title: Str, start: Str, rest: Str = "") -> Text {
   meeting(title, berlin(start), "SEQUENCE:{number}\nRECURRENCE-ID{berlin("0315T09")}\n{rest}")
-}
-
-fn for_good(exception: Str) -> Text {
-  exception.replace("RECURRENCE-ID", "RECURRENCE-ID;RANGE=THISANDFUTURE")
 }
 
 test "revising a lasting change's first occurrence leaves the later ones moved and private" {

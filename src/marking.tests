@@ -1,10 +1,9 @@
 // Runs the command on exports for March 2027. The owner lives in Berlin, and the client is Ann.
 import server/scenarios { CommandResult }
-import ./march_command { agenda, berlin, hour, moved, run, with_tool }
+import ./runs { agenda, run, with_tool }
+import ./samples { ann_listed, berlin, hour, moved, with_ann_lee }
 
-const ann = "ATTENDEE;CN=Ann Lee:mailto:ann@client.example"
-const ann_listed = "  ATTENDEE: Ann Lee mailto:ann@client.example"
-const steering = "SUMMARY:Steering\n{ann}"
+const steering = "SUMMARY:Steering\n{with_ann_lee}"
 
 fn mondays() -> Text { hour("a", "0201T09", "RRULE:FREQ=WEEKLY\n{steering}") }
 
@@ -26,7 +25,7 @@ test "the preview has the note in the title, even of what's shown as free" with 
   events: List<Text> = [
     mondays(),
     moved("a", "0308T09", "0309T09", steering),
-    moved("a", "0315T09", "0315T09", "SUMMARY:Steering\nLOCATION:Room 2\n{ann}"),
+    moved("a", "0315T09", "0315T09", "SUMMARY:Steering\nLOCATION:Room 2\n{with_ann_lee}"),
     hour("a", "0326T09", "RECURRENCE-ID;VALUE=DATE:20270329\nTRANSP:TRANSPARENT\n{steering}"),
   ]
   expected = """
@@ -50,7 +49,7 @@ test "the preview has the note in the title, even of what's shown as free" with 
 
 test "both days are on the owner's clock" with scenarios {
   new_york = ";TZID=America/New_York:2027"
-  call = "UID:n\nDURATION:PT1H\nSUMMARY:Call\n{ann}"
+  call = "UID:n\nDURATION:PT1H\nSUMMARY:Call\n{with_ann_lee}"
   events: List<Text> = [
     "{call}\nDTSTART{new_york}0301T190000\nRRULE:FREQ=WEEKLY;COUNT=4",
     "{call}\nRECURRENCE-ID{new_york}0308T190000\nDTSTART{new_york}0309T080000",
@@ -78,9 +77,9 @@ test "all-day occurrences and added dates get notes" with scenarios {
   date = ";VALUE=DATE:2027"
   title = `SUMMARY;LANGUAGE=en:Workshop on prices\, terms and delivery`
   events: List<Text> = [
-    "UID:w\nDTSTART{date}0303\nRRULE:FREQ=WEEKLY;COUNT=3\nRDATE{date}0323\nSUMMARY:Workshop\n{ann}",
-    "UID:w\nRECURRENCE-ID{date}0310\nDTSTART{date}0311\n{title}\n{ann}",
-    "UID:w\nRECURRENCE-ID{date}0323\nDTSTART{date}0325\nSUMMARY:Workshop\n{ann}",
+    "UID:w\nDTSTART{date}0303\nRRULE:FREQ=WEEKLY;COUNT=3\nRDATE{date}0323\nSUMMARY:Workshop\n{with_ann_lee}",
+    "UID:w\nRECURRENCE-ID{date}0310\nDTSTART{date}0311\n{title}\n{with_ann_lee}",
+    "UID:w\nRECURRENCE-ID{date}0323\nDTSTART{date}0325\nSUMMARY:Workshop\n{with_ann_lee}",
   ]
   with_tool(() => {
     expect run("--mark-moves", events) == CommandResult { stdout: all_day_slice.utf8_lossy() }
@@ -114,9 +113,9 @@ test "a lasting change gets a note, and what it carries along doesn't" with scen
 test "there's no note without a title, a series or a planned occurrence" with scenarios {
   events: List<Text> = [
     mondays(),
-    moved("a", "0308T09", "0309T09", ann),
+    moved("a", "0308T09", "0309T09", with_ann_lee),
     moved("a", "0317T09", "0318T09", steering),
-    moved("lone", "0324T09", "0325T09", "SUMMARY:Review\n{ann}"),
+    moved("lone", "0324T09", "0325T09", "SUMMARY:Review\n{with_ann_lee}"),
   ]
   expected = """
     2027-03-01T09:00 to 10:00 shown: Steering
@@ -192,7 +191,7 @@ test "no note tells that an occurrence starts before the window" with scenarios 
 }
 
 fn noted_with(titles: Str) -> Text {
-  noted([mondays(), moved("a", "0308T09", "0309T09", "{titles}\n{ann}")])
+  noted([mondays(), moved("a", "0308T09", "0309T09", "{titles}\n{with_ann_lee}")])
 }
 
 test "only the first SUMMARY gets a note, unless it's blank" with scenarios {
@@ -206,10 +205,10 @@ test "only the first SUMMARY gets a note, unless it's blank" with scenarios {
 
 test "the note counts for the preview's order, and for `as on`" with scenarios {
   events: List<Text> = [
-    hour("a", "0308T09", "SUMMARY:Sync\n{ann}"),
-    moved("a", "0308T09", "0309T09", "SUMMARY:Sync\n{ann}"),
-    hour("b", "0309T09", "SUMMARY:Sync (a)\n{ann}"),
-    hour("c", "0310T09", "SUMMARY:Sync (moved from 2027-03-08)\n{ann}"),
+    hour("a", "0308T09", "SUMMARY:Sync\n{with_ann_lee}"),
+    moved("a", "0308T09", "0309T09", "SUMMARY:Sync\n{with_ann_lee}"),
+    hour("b", "0309T09", "SUMMARY:Sync (a)\n{with_ann_lee}"),
+    hour("c", "0310T09", "SUMMARY:Sync (moved from 2027-03-08)\n{with_ann_lee}"),
   ]
   expected = """
     2027-03-09T09:00 to 10:00 shown: Sync (a)

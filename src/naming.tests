@@ -1,14 +1,9 @@
 // Runs the command on exports that name an occurrence on another clock than its series'.
 import server/scenarios { CommandResult, run_command }
-import ./march_command { agenda, march, run, with_tool }
-import ./samples { block, with_ann }
+import ./runs { agenda, march, run, with_tool }
+import ./samples { export_of, with_ann }
 
 const private_day: [u8] = embed "golden/private_day.ics"
-
-fn run_in(home: Str, options: Str, events: [Text]) -> CommandResult {
-  export = block("VCALENDAR", events.map(body => block("VEVENT", body)).join(""))
-  run_command("{march.replace("Europe/Berlin", home)} {options}", input: export)
-}
 
 fn workshop(day: Str, rest: Str) -> Text {
   "UID:a\nDTSTART;VALUE=DATE:2027{day}\nSUMMARY:Workshop\n{with_ann}\n{rest}"
@@ -42,15 +37,15 @@ test "00:00 names its written date, and any other time the owner's day" with sce
     4 shown, 0 busy
     """
   with_tool(() => {
-    expect run_in("Australia/Sydney", "--mark-moves --preview", events) == agenda(expected)
+    expect run("--mark-moves --preview", events, home: "Australia/Sydney") == agenda(expected)
   })
 }
 
 test "00:00 names its date even a whole day from the owner, and beside a period" with scenarios {
   series = workshop("0301", "RRULE:FREQ=DAILY\n" + each("", "RDATE:20270320T090000/PT1H"))
   with_tool(() => {
-    expect run_in("Pacific/Honolulu", "", ["{series}\nEXDATE;TZID=Etc/GMT-14:20270304T000000"])
-      == run_in("Pacific/Honolulu", "", ["{series}\nEXDATE:20270304"])
+    expect run("", ["{series}\nEXDATE;TZID=Etc/GMT-14:20270304T000000"], home: "Pacific/Honolulu")
+      == run("", ["{series}\nEXDATE:20270304"], home: "Pacific/Honolulu")
   })
 }
 
@@ -129,8 +124,7 @@ test "a midnight with no zone is the owner's only if the series' day has no occu
 test "in an hour that the owner's clocks repeat, a time with no zone names the first start"
     with scenarios {
   (added, meant) = each(("", "013000Z"), ("RDATE:20271031T003000Z\n", "003000Z"))
-  series =
-    block("VCALENDAR", block("VEVENT", steering(":20271024T013000Z", "{added}EXDATE:20271031T#")))
+  series = export_of([steering(":20271024T013000Z", "{added}EXDATE:20271031T#")])
   october = march.replace("-03-", "-10-")
   with_tool(() => {
     expect run_command(october, input: series.replace("#", "023000"))

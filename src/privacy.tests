@@ -1,6 +1,4 @@
-import ./samples { component_of }
-
-const ann = "ATTENDEE:mailto:ann@client.example"
+import ./samples { component_of, with_ann }
 
 fn seen_by(client: Str, event: Str) -> Text? {
   clients = [Client.read(client) else panic("not an address")]
@@ -10,8 +8,8 @@ fn seen_by(client: Str, event: Str) -> Text? {
 
 test "a client sees the meetings that they're part of" {
   event = each(
-    ann,
-    "{ann}\nCLASS:public",
+    with_ann,
+    "{with_ann}\nCLASS:public",
     "ORGANIZER:MAILTO:Ann@Client.Example",
     "ATTENDEE;EMAIL=ann@client.example:urn:uuid:1234",
   )
@@ -27,7 +25,7 @@ test "a private label hides a meeting even from its attendees" {
     "CLASS:PUBLIC\nCLASS:PRIVATE",
     "X-CALENDARSERVER-ACCESS:CONFIDENTIAL",
   )
-  expect seen_by("ann@client.example", "{ann}\n{label}") is none
+  expect seen_by("ann@client.example", "{with_ann}\n{label}") is none
 }
 
 test "being mentioned, or having a similar address, isn't being invited" {
@@ -39,7 +37,7 @@ test "being mentioned, or having a similar address, isn't being invited" {
     "ATTENDEE:mailto:ann@other-client.example",
   )
   expect seen_by(each("ann@client.example", "@client.example"), event) is none
-  expect seen_by("nn@client.example", ann) is none
+  expect seen_by("nn@client.example", with_ann) is none
 }
 
 test "only the listed properties and parameters are shown" {
@@ -68,9 +66,9 @@ const standard_parameters = """
 
 test "just seven of the standard properties are shown" {
   event = standard_properties.words().map(name => "{name}:public\n").join("")
-  shown = seen_by("@client.example", event + ann) else panic("Ann attends")
+  shown = seen_by("@client.example", event + with_ann) else panic("Ann attends")
   expect shown.replace(":public\r\n", " ")
-    == "ATTENDEE DESCRIPTION LOCATION ORGANIZER STATUS SUMMARY URL {ann}\r\n"
+    == "ATTENDEE DESCRIPTION LOCATION ORGANIZER STATUS SUMMARY URL {with_ann}\r\n"
 }
 
 test "just six of the standard parameters are shown" {

@@ -1,6 +1,5 @@
 import time { Date }
-
-fn stamp(text: Str) -> Stamp { Stamp.parse(text) else panic("not a time") }
+import ./samples { at, stamp }
 
 fn read_rule(value: Str, start: Str = "20270201T093000") -> Rule {
   Rule.read(Property { name: "RRULE", value }, stamp(start))
@@ -8,7 +7,7 @@ fn read_rule(value: Str, start: Str = "20270201T093000") -> Rule {
 
 // Lists the first days of a rule as MMDD.
 fn first_days(start: Str, value: Str, count: Int) -> Text {
-  first = DayNumber(day_of(stamp(start).wall))
+  first = DayNumber(day_of(at(start)))
   days = read_rule(value, start).pattern.days(first, count, first, first + 5000)
   days.map(day => "{Date.from_day_number(day)}"[5..].replace("-", "")).join(" ")
 }
@@ -92,7 +91,7 @@ test "a written rule is read back with the same count and days" (
   choices: Choices,
   count: Interval,
 ) {
-  start = DayNumber(day_of(stamp("20270201").wall))
+  start = DayNumber(day_of(at("20270201")))
   pattern = Pattern {
     frequency,
     interval,

@@ -3,10 +3,10 @@ import ./samples { titled }
 // In these tests a day lasts 100, so the window has days 2 to 5.
 const window = Span { start: 200, end: 600 }
 
-fn block(start: Int, end: Int) -> Occurrence { Occurrence { span: Span { start, end } } }
+fn busy_block(start: Int, end: Int) -> Occurrence { Occurrence { span: Span { start, end } } }
 
 fn meeting(start: Int, end: Int) -> Occurrence {
-  Occurrence { ..block(start, end), details: titled("Sync") }
+  Occurrence { ..busy_block(start, end), details: titled("Sync") }
 }
 
 // A shared meeting on each of days 0 to 7.
@@ -45,10 +45,10 @@ test "turns may be moved into, within and out of the window" {
 
 test "a private turn leaves a shared series" {
   var schedule = daily()
-  schedule.turns[3].actual = block(310, 320)
+  schedule.turns[3].actual = busy_block(310, 320)
   trimmed = schedule.trimmed(window)
   expect trimmed.turns[1].actual is none
-  expect trimmed.singles == [block(310, 320)]
+  expect trimmed.singles == [busy_block(310, 320)]
 }
 
 test "a series whose every turn was changed isn't shown" {
@@ -66,7 +66,7 @@ test "what takes no busy time is shown only if it's shared" {
   singles: List<Occurrence> = [
     free,
     Occurrence { ..free, details: none },
-    block(200, 200),
+    busy_block(200, 200),
     meeting(200, 200),
     meeting(100, 200),
     meeting(600, 600),

@@ -3,38 +3,34 @@
 // hidden, and changing the second mustn't change a byte of the slice.
 import random { Rng }
 import time { Date }
-import tzdata
-import ./samples { ann, block, with_ann }
-import ./slicer { Slicer }
-import ./time_zone { TimeZone }
+import ./runs { slicer_for }
+import ./samples { at, block, with_ann }
 
 const first = Date { year: 2027, month: 9, day: 1 }
 const window_days = 61  // The clocks go back on the last of them.
 
 test "a slice depends neither on private text nor on what's outside the window" (seed: u32) {
   marks_moves = each(false, true)
-  expected = slice(made_up(seen: seed, hidden: seed), marks_moves)
+  expected = autumn_slice(made_up(seen: seed, hidden: seed), marks_moves)
   for other in 1..=3 {
-    expect slice(made_up(seen: seed, hidden: u64(seed) + u64(other)), marks_moves) == expected
+    expect autumn_slice(made_up(seen: seed, hidden: u64(seed) + u64(other)), marks_moves)
+      == expected
   }
 }
 
 test "made-up exports have something to show and something to hide" {
   exports = List.filled_by(10, seed => made_up(seen: u64(seed), hidden: u64(seed)))
-  slices = exports.map(export => slice(export)).join("")
+  slices = exports.map(export => autumn_slice(export)).join("")
   expect slices.contains(
     each("SUMMARY:Busy", "SUMMARY:Sync", "RRULE", "EXDATE", "RECURRENCE-ID", "Zone-")
   )
   expect exports[0].contains("secret") and not slices.contains("secret")
-  expect exports.any(export => slice(export, marks_moves: true).contains("(moved from"))
+  expect exports.any(export => autumn_slice(export, marks_moves: true).contains("(moved from"))
   expect made_up(seen: 0, hidden: 1) != exports[0]
 }
 
-fn slice(export: Str, marks_moves: Bool = false) -> Text {
-  home = TimeZone(tzdata.load("Europe/Berlin") else panic("it's built in"))
-  var slicer = Slicer(first, date_of(window_days - 1), home, [ann()])
-  for line in export.lines() { slicer.add_line(line) }
-  slicer.finish(marks_moves: marks_moves)
+fn autumn_slice(export: Str, marks_moves: Bool = false) -> Text {
+  slicer_for(export, first, date_of(window_days - 1)).finish(marks_moves: marks_moves)
 }
 
 // No hidden choice may decide whether a seen one is made.

@@ -1,17 +1,16 @@
-import tzdata
 import zone
-import ./samples { ann, component_of, with_ann }
 import ./occurrence
+import ./samples { at, event_of, for_good, utc, with_ann, zone_named }
 
 // Lists the occurrences in the first week of February 2027 in UTC, for someone who lives in Berlin.
 // A shared one has a star.
 fn week(bodies: [Text]) -> Text { occurrences(bodies).map(described).sorted().join(" ") }
 
 fn occurrences(bodies: [Text]) -> List<occurrence.Occurrence> {
-  start = (Stamp.parse("20270201") else panic("it's a date")).wall
+  start = at("20270201")
   window = Span { start, end: start + 7 * 86_400 }
-  home = TimeZone(tzdata.load("Europe/Berlin") else panic("it's built in"))
-  events = bodies.map(body => Event.read(component_of("VEVENT", body), [ann()]))
+  home = zone_named("Europe/Berlin")
+  events = bodies.map(body => event_of(body))
   var zones = Zones(window)
   schedule = Series.of(events, window, edit zones, home).schedule.trimmed(window)
   schedule.singles + schedule.turns.filter_map(turn => turn.actual)
@@ -22,20 +21,22 @@ fn described(shown: occurrence.Occurrence) -> Text {
   "{start}+{(shown.span.end - shown.span.start) / 3600}{if shown.is_private() { "" } else { "*" }}"
 }
 
-fn hour(start: Str, rest: Str = "") -> Text { "DTSTART:2027{start}0000Z\nDURATION:PT1H\n{rest}" }
+fn utc_hour(start: Str, rest: Str = "") -> Text { "DTSTART{utc(start)}\nDURATION:PT1H\n{rest}" }
 
-fn moved(from: Str, to: Str, rest: Str = "") -> Text {
-  hour(to, "RECURRENCE-ID:2027{from}0000Z\n{rest}")
+fn utc_moved(from: Str, to: Str, rest: Str = "") -> Text {
+  utc_hour(to, "RECURRENCE-ID{utc(from)}\n{rest}")
 }
 
-fn standup(rest: Str = "") -> Text { hour("0104T09", "RRULE:FREQ=WEEKLY;BYDAY=MO,WE,FR\n{rest}") }
+fn standup(rest: Str = "") -> Text {
+  utc_hour("0104T09", "RRULE:FREQ=WEEKLY;BYDAY=MO,WE,FR\n{rest}")
+}
 
 test "occurrences are moved in, moved out and canceled" {
   expect week([
-    moved("0601T09", "0202T15"),
+    utc_moved("0601T09", "0202T15"),
     standup(),
-    moved("0201T09", "0301T09"),
-    moved("0203T09", "0203T09", "STATUS:CANCELLED"),
+    utc_moved("0201T09", "0301T09"),
+    utc_moved("0203T09", "0203T09", "STATUS:CANCELLED"),
   ]) == "Fri09+1 Tue15+1"
 }
 
@@ -43,7 +44,7 @@ test "an occurrence may be named in any zone, or by its date" {
   name =
     each(":20270203T090000Z", ":20270203T090000", ";TZID=Asia/Tokyo:20270203T180000", ":20270203")
   expect week([standup("EXDATE{name}")]) == "Fri09+1 Mon09+1"
-  expect week([standup(with_ann), hour("0203T09", "RECURRENCE-ID{name}")])
+  expect week([standup(with_ann), utc_hour("0203T09", "RECURRENCE-ID{name}")])
     == "Fri09+1* Mon09+1* Wed09+1"
 }
 
@@ -61,12 +62,12 @@ test "a day's last second in UTC is that day in an UNTIL, and Berlin's next day 
 }
 
 test "a start that the rule doesn't choose is the first occurrence" {
-  expect week([hour("0201T09", "RRULE:FREQ=WEEKLY;BYDAY=TU,WE;COUNT=2")]) == "Mon09+1 Tue09+1"
+  expect week([utc_hour("0201T09", "RRULE:FREQ=WEEKLY;BYDAY=TU,WE;COUNT=2")]) == "Mon09+1 Tue09+1"
 }
 
 test "added dates count once, and can be replaced" {
-  added = hour("0201T09", "RDATE:20270201T090000Z,20270202T100000Z/PT3H,20270203T110000Z")
-  expect week([added, moved("0203T11", "0203T12")]) == "Mon09+1 Tue10+3 Wed12+1"
+  added = utc_hour("0201T09", "RDATE:20270201T090000Z,20270202T100000Z/PT3H,20270203T110000Z")
+  expect week([added, utc_moved("0203T11", "0203T12")]) == "Mon09+1 Tue10+3 Wed12+1"
 }
 
 test "an added period changes the length of the occurrence at its start" {
@@ -75,22 +76,22 @@ test "an added period changes the length of the occurrence at its start" {
 }
 
 test "an exception counts without its series, and beside an EXDATE" {
-  expect week([moved("0101T09", "0202T09")]) == "Tue09+1"
-  expect week([standup("EXDATE:20270201"), moved("0201T09", "0201T10")])
+  expect week([utc_moved("0101T09", "0202T09")]) == "Tue09+1"
+  expect week([standup("EXDATE:20270201"), utc_moved("0201T09", "0201T10")])
     == "Fri09+1 Mon10+1 Wed09+1"
 }
 
 test "a series' private label and its cancellation cover its exceptions" {
-  invited = moved("0201T09", "0201T09", "CLASS:PUBLIC\n{with_ann}")
+  invited = utc_moved("0201T09", "0201T09", "CLASS:PUBLIC\n{with_ann}")
   expect week([standup(), invited]) == "Fri09+1 Mon09+1* Wed09+1"
   expect week([standup("CLASS:PRIVATE"), invited]) == "Fri09+1 Mon09+1 Wed09+1"
   expect week([standup("STATUS:CANCELLED"), invited]) == ""
 }
 
 test "what can't be understood is refused only if it could touch the window" {
-  expect week([hour("0101T09", "RRULE:FREQ=HOURLY")]) fails Problem { .. }
-  expect week([hour("0101T09", "RRULE:FREQ=HOURLY;UNTIL=20270110")]) == ""
-  expect week([hour("0301T09", "RRULE:FREQ=HOURLY")]) == ""
+  expect week([utc_hour("0101T09", "RRULE:FREQ=HOURLY")]) fails Problem { .. }
+  expect week([utc_hour("0101T09", "RRULE:FREQ=HOURLY;UNTIL=20270110")]) == ""
+  expect week([utc_hour("0301T09", "RRULE:FREQ=HOURLY")]) == ""
   expect week(["DTSTART:20270203\nDTEND:20270102"]) fails Problem { .. }
   expect week(["DTSTART:20270103\nDTEND:20270102"]) == ""
 }
@@ -101,14 +102,16 @@ test "an event may outlast the calendar" {
 }
 
 fn moved_for_good(from: Str, to: Str, rest: Str = "") -> Text {
-  moved(from, to, rest).replace("RECURRENCE-ID", "RECURRENCE-ID;RANGE=THISANDFUTURE")
+  for_good(utc_moved(from, to, rest))
 }
 
 test "a change to this and later occurrences moves them, however far" {
   expect week([standup(), moved_for_good("0203T09", "0203T14")]) == "Fri14+1 Mon09+1 Wed14+1"
-  expect week([hour("0104T09", "RRULE:FREQ=DAILY;COUNT=2"), moved_for_good("0104T09", "0202T10")])
-    == "Tue10+1 Wed10+1"
-  expect week([hour("0601T09", "RRULE:FREQ=DAILY"), moved_for_good("0602T09", "0206T10")])
+  expect week([
+    utc_hour("0104T09", "RRULE:FREQ=DAILY;COUNT=2"),
+    moved_for_good("0104T09", "0202T10"),
+  ]) == "Tue10+1 Wed10+1"
+  expect week([utc_hour("0601T09", "RRULE:FREQ=DAILY"), moved_for_good("0602T09", "0206T10")])
     == "Sat10+1 Sun10+1"
 }
 
@@ -116,7 +119,7 @@ test "a lasting change gives way to a later one, and to an occurrence's own exce
   changes: List<Text> = [
     moved_for_good("0118T09", "0118T11"),
     moved_for_good("0111T09", "0111T10"),
-    moved("0205T09", "0205T07"),
+    utc_moved("0205T09", "0205T07"),
   ]
   expect week(changes + [standup("EXDATE:20270203")]) == "Fri07+1 Mon11+1"
 }
@@ -125,13 +128,14 @@ test "a lasting change can cancel or hide the rest of a series" {
   expect week([standup(), moved_for_good("0203T09", "0203T09", "STATUS:CANCELLED")]) == "Mon09+1"
 
   hidden = moved_for_good("0111T09", "0111T09", "CLASS:PRIVATE\n{with_ann}")
-  expect week([standup(with_ann), moved("0205T09", "0205T07", with_ann), hidden])
+  expect week([standup(with_ann), utc_moved("0205T09", "0205T07", with_ann), hidden])
     == "Fri07+1 Mon09+1 Wed09+1"
 }
 
 test "a lasting private label covers later exceptions even if the series is missing" {
   hidden = moved_for_good("0203T09", "0203T09", "CLASS:PRIVATE")
-  (before, after) = (moved("0201T09", "0201T07", with_ann), moved("0205T09", "0205T07", with_ann))
+  (before, after) =
+    (utc_moved("0201T09", "0201T07", with_ann), utc_moved("0205T09", "0205T07", with_ann))
   expect week([after, hidden, before]) == "Fri07+1 Mon07+1* Wed09+1"
 }
 
@@ -142,7 +146,7 @@ test "a cancellation needs no start of its own" {
 
 test "a private revision of an exception replaces the shared one, even if the series is missing" {
   id = "RECURRENCE-ID:20270203T090000Z\n{with_ann}"
-  expect week([hour("0203T09", id), "DTSTART:20270203\nSEQUENCE:1\nCLASS:PRIVATE\n{id}"])
+  expect week([utc_hour("0203T09", id), "DTSTART:20270203\nSEQUENCE:1\nCLASS:PRIVATE\n{id}"])
     == "Tue23+24"
 }
 
@@ -183,9 +187,9 @@ fn ending_at(end_hour: Str) -> List<Text> {
   times = "DTSTART:2027{day}T090000Z\nDTEND:2027{day}T{end_hour}0000Z"
   period = "RDATE;VALUE=PERIOD:20270203T090000Z/20270203T{end_hour}0000Z"
   (monthly, name) = ("RRULE:FREQ=MONTHLY", "RECURRENCE-ID;RANGE=THISANDFUTURE:20270103T090000Z")
-  var ways: List<List<Text>> = [["{times}\nRDATE:20270203T090000Z"], [hour("{day}T09", period)]]
+  var ways: List<List<Text>> = [["{times}\nRDATE:20270203T090000Z"], [utc_hour("{day}T09", period)]]
   if day != "0303" {
-    ways.append([["{times}\n{monthly}"], [hour("0103T09", monthly), "{times}\n{name}"]])
+    ways.append([["{times}\n{monthly}"], [utc_hour("0103T09", monthly), "{times}\n{name}"]])
   }
 
   each(ways)
@@ -209,10 +213,10 @@ test "a lasting change may copy its series' rule and dates, and is refused if it
   line = each("RRULE:FREQ=DAILY", "RDATE:20270202T090000Z", "EXDATE:20270203T090000Z")
   (plain, change) =
     (moved_for_good("0104T09", "0104T10"), moved_for_good("0104T09", "0104T10", line))
-  expect week([hour("0104T09", line), change]) == week([hour("0104T09", line), plain])
+  expect week([utc_hour("0104T09", line), change]) == week([utc_hour("0104T09", line), plain])
   expect week([standup(), "{change}\nSTATUS:CANCELLED"]) == ""
 
-  series: List<Text> = each([], [hour("0104T09")], [standup()])
+  series: List<Text> = each([], [utc_hour("0104T09")], [standup()])
   expect week(series + [change]) fails Problem { .. }
 }
 
@@ -226,45 +230,45 @@ fn memos(bodies: [Text]) -> List<Text> {
 test "an occurrence's memo has its own title, and says why it's private" {
   expect memos([
     standup("SUMMARY:Standup\nSUMMARY:Second\n{with_ann}"),
-    moved("0203T09", "0203T09"),
-    moved("0205T09", "0205T09", "SUMMARY:Pay\nCLASS:PRIVATE"),
+    utc_moved("0203T09", "0203T09"),
+    utc_moved("0205T09", "0205T09", "SUMMARY:Pay\nCLASS:PRIVATE"),
   ]) == ["Standup shared", "- not_invited", "Pay labeled"]
 }
 
 test "a label is the reason for all that it covers" {
-  own = moved("0205T09", "0205T09", "SUMMARY:Own\n{each("", with_ann)}")
+  own = utc_moved("0205T09", "0205T09", "SUMMARY:Own\n{each("", with_ann)}")
   expect memos([standup("CLASS:PRIVATE"), own]) == ["- labeled", "- labeled", "Own labeled"]
 
-  change = hour("0203T09", "RECURRENCE-ID;RANGE=THISANDFUTURE:20270203T090000Z\nCLASS:PRIVATE")
-  revised = moved("0203T09", "0203T09", "SEQUENCE:1\nSUMMARY:Revised")
+  change = utc_hour("0203T09", "RECURRENCE-ID;RANGE=THISANDFUTURE:20270203T090000Z\nCLASS:PRIVATE")
+  revised = utc_moved("0203T09", "0203T09", "SEQUENCE:1\nSUMMARY:Revised")
   expect memos([standup(), change, revised, own])
     == ["- not_invited", "Revised labeled", "Own labeled"]
 
-  newer = hour("0203T09", "DTSTAMP:20270101T000000Z\nSUMMARY:Newer")
-  expect memos([hour("0203T09", "SUMMARY:Older\nCLASS:PRIVATE"), newer]) == ["Newer labeled"]
+  newer = utc_hour("0203T09", "DTSTAMP:20270101T000000Z\nSUMMARY:Newer")
+  expect memos([utc_hour("0203T09", "SUMMARY:Older\nCLASS:PRIVATE"), newer]) == ["Newer labeled"]
 }
 
 // Lists the planned starts that exceptions are known to have replaced.
 fn replaced(bodies: [Text]) -> Text {
   occurrences(bodies)
-    .filter_map(shown => if shown.memo.origin is some(:replaced(at)) { at } else { none })
+    .filter_map(shown => if shown.memo.origin is some(:replaced(start)) { start } else { none })
     .sorted()
-    .map(at => zone.format("%a%H", Moment.from_seconds(at)))
+    .map(start => zone.format("%a%H", Moment.from_seconds(start)))
     .join(" ")
 }
 
 test "an exception's memo has the start that it replaces, if the series planned one" {
-  expect replaced([standup(), moved("0203T09", "0204T10")]) == "Wed09"
-  expect replaced([standup("EXDATE:20270203T090000Z"), moved("0203T09", "0204T10")]) == "Wed09"
-  expect replaced([standup("RDATE:20270202T110000Z"), moved("0202T11", "0204T10")]) == "Tue11"
-  expect replaced([hour("0202T11"), moved("0202T11", "0204T10")]) == "Tue11"
+  expect replaced([standup(), utc_moved("0203T09", "0204T10")]) == "Wed09"
+  expect replaced([standup("EXDATE:20270203T090000Z"), utc_moved("0203T09", "0204T10")]) == "Wed09"
+  expect replaced([standup("RDATE:20270202T110000Z"), utc_moved("0202T11", "0204T10")]) == "Tue11"
+  expect replaced([utc_hour("0202T11"), utc_moved("0202T11", "0204T10")]) == "Tue11"
 
-  expect replaced([standup(), moved(each("0202T09", "0203T11"), "0204T10")]) == ""
-  expect replaced([moved("0203T09", "0204T10")]) == ""
+  expect replaced([standup(), utc_moved(each("0202T09", "0203T11"), "0204T10")]) == ""
+  expect replaced([utc_moved("0203T09", "0204T10")]) == ""
 }
 
 test "an occurrence that a lasting change only carries along replaces nothing" {
-  change = hour("0202T09", "RECURRENCE-ID;RANGE=THISANDFUTURE:20270201T090000Z")
-  expect replaced([standup("RDATE:20270202T110000Z"), change, moved("0205T09", "0207T09")])
+  change = utc_hour("0202T09", "RECURRENCE-ID;RANGE=THISANDFUTURE:20270201T090000Z")
+  expect replaced([standup("RDATE:20270202T110000Z"), change, utc_moved("0205T09", "0207T09")])
     == "Mon09 Fri09"
 }

@@ -1,9 +1,9 @@
-import ./samples { ann, component_of, with_ann }
+import ./samples { component_of, only_ann, with_ann }
 
 // The title and the details of a meeting with Ann, but for her own line.
 fn lines(body: Str) -> List<Text> {
   event = component_of("VEVENT", "{body}\n{with_ann}")
-  wording = Wording(privacy.visible_details(event.properties, [ann()]) else panic("Ann attends"))
+  wording = Wording(privacy.visible_details(event.properties, only_ann()) else panic("Ann attends"))
   details = wording.details.map(detail => "{detail.name}: {detail.text}")
   expect details.last() == "ATTENDEE: mailto:ann@client.example"
   [wording.title] + details[..details.size - 1]

@@ -1,13 +1,11 @@
 import tzdata
-import ./samples { component_of }
+import ./samples { at, event_of, zone_named }
 
-fn at(text: Str) -> Int { (Stamp.parse(text) else panic("not a time")).wall }
-fn zone_named(name: Str) -> TimeZone { TimeZone(tzdata.load(name) else panic("it's built in")) }
 fn no_zones() -> Zones { Zones(Span { start: at("20270101"), end: at("20280101") }) }
 
 fn daily_from(start: Str, home: TimeZone) -> ZonedEvent {
   var zones = no_zones()
-  event = Event.read(component_of("VEVENT", "DTSTART:{start}\nRRULE:FREQ=DAILY"), [])
+  event = event_of("DTSTART:{start}\nRRULE:FREQ=DAILY")
   ZonedEvent(event, edit zones, home)
 }
 

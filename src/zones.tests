@@ -1,7 +1,5 @@
-import ./samples { block, component_of, components_of }
-import ./times { Stamp }
+import ./samples { at, block, component_of, components_of }
 
-fn at(text: Str) -> Int { (Stamp.parse(text) else panic("not a time")).wall }
 fn year_2027() -> Span { Span { start: at("20270101"), end: at("20280101") } }
 
 fn Zones.named(edit self, name: Str) -> TimeZone {
