@@ -1,7 +1,7 @@
 // Runs the command on joined calendars. The owner lives in Berlin, and the client is Ann.
 import server/scenarios { CommandResult, run_command }
-import ./runs { agenda, with_tool }
-import ./samples { block, export_of, for_good, hour, moved, with_ann }
+import ./runs { agenda, busy_line, mondays_line, outline, slice_export, with_tool }
+import ./samples { block, dentist, export_of, for_good, hour, moved, weekly, with_ann }
 
 const april = "--from 2027-04-01 --to 2027-04-30"
 const early_february = "--from 2027-02-01 --to 2027-02-07"
@@ -173,4 +173,10 @@ test "a copy doesn't borrow a zone from another's calendar" with scenarios {
       run_joined(early_february, in_office(slice), in_office(slice.replace(winter_only(), "")))
     expect is_refusal(outcome, "unknown time zone")
   })
+}
+
+test "joined exports may each start with a byte-order mark" {
+  // The first mark is dropped as the file is read.
+  expect outline(slice_export("{export_of([dentist])}\u{feff}{export_of([weekly()])}"))
+    == [mondays_line(5), busy_line("0310T09", "0310T10")]
 }

@@ -1,4 +1,4 @@
-// Runs the command on exports for March 2027. The owner lives in Berlin, and the client is Ann.
+// Runs the command with --mark-moves.
 import server/scenarios { CommandResult }
 import ./runs { agenda, run, with_tool }
 import ./samples { ann_listed, berlin, hour, moved, with_ann_lee }

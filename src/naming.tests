@@ -1,7 +1,104 @@
-// Runs the command on exports that name an occurrence on another clock than its series'.
+// Slices exports that name an occurrence by a date, by a midnight or on another clock.
 import server/scenarios { CommandResult, run_command }
-import ./runs { agenda, march, run, with_tool }
-import ./samples { export_of, with_ann }
+import ./runs { agenda, busy_line, march, mondays_line, outline, run, shown_line, slice, with_tool }
+import ./samples { berlin, canceled, export_of, meeting, utc, weekly, with_ann }
+
+test "a private occurrence that's named by its midnight is hidden" {
+  name = "RECURRENCE-ID{berlin("0315T00")}"
+  hidden = meeting("Salary talk", berlin("0315T09"), "{name}\nCLASS:PRIVATE")
+  expect outline(slice([weekly(), hidden]))
+    == [mondays_line(5, ["0315T09"]), busy_line("0315T08", "0315T09")]
+}
+
+test "midnight cancels that day's occurrence, and another time replaces nothing" {
+  extra = meeting("Extra", berlin("0308T11"), "RECURRENCE-ID{berlin("0308T11")}")
+  expect outline(slice([weekly("EXDATE{berlin("0322T00")}"), canceled(utc("0314T23")), extra]))
+    == [mondays_line(5, ["0315T09", "0322T09"]), shown_line("Extra", "0308T10", "0308T11")]
+}
+
+test "a date names the earliest of that day's added times" {
+  added = weekly("RDATE{berlin("0317T16")},20270317T140000")
+  hidden =
+    meeting("Salary talk", berlin("0317T14"), "RECURRENCE-ID;VALUE=DATE:20270317\nCLASS:PRIVATE")
+  expect outline(slice([added, hidden])) == [
+    mondays_line(5),
+    busy_line("0317T13", "0317T14"),
+    shown_line("Weekly", "0317T15", "0317T16"),
+  ]
+}
+
+// A series, and the hour of its occurrence on March 15 that the date means.
+fn any_series_on_the_15th() -> (Text, Str) {
+  period = "RDATE;VALUE=PERIOD{berlin("0315T14")}/PT2H"
+  added = "RDATE{berlin("0315T16")}\n{period}"
+  each(
+    (weekly(), "09"),
+    (weekly("RDATE{berlin("0315T07")}\n{added}"), "09"),
+    (weekly("EXDATE{berlin("0315T09")}\n{added}"), "09"),
+    (weekly(added).replace("WEEKLY", "WEEKLY;COUNT=7"), "09"),
+    (weekly(added).replace("WEEKLY", "WEEKLY;COUNT=6"), "14"),
+    (weekly(added).replace("WEEKLY", "WEEKLY;UNTIL=20270315T080000Z"), "09"),
+    (weekly(added).replace("WEEKLY", "WEEKLY;UNTIL=20270315T075959Z"), "14"),
+    (meeting("Early", berlin("0315T15"), "RRULE:FREQ=WEEKLY;BYDAY=TU\n{added}"), "15"),
+    (meeting("Later", berlin("0322T09"), "RRULE:FREQ=WEEKLY\n{added}"), "14"),
+    (meeting("Night", berlin("0302T00"), "RRULE:FREQ=WEEKLY\n{added}"), "14"),
+    ("UID:a\nDTSTART:20270302\nRRULE:FREQ=WEEKLY\n{period}\n{with_ann}", "14"),
+  )
+}
+
+// The ways to use an occurrence's name, some of them beside its exact start.
+fn uses_of(name: Str, exact: Str, series: Text) -> List<List<Text>> {
+  moved = meeting("Moved", berlin("0316T11"), "RECURRENCE-ID")
+  lasting = "{moved};RANGE=THISANDFUTURE"
+  [
+    ["{series}\nEXDATE{name}"],
+    [series, "{moved}{name}\nCLASS:PRIVATE"],
+    [series, "{moved}{exact}", "{moved}{name}\nSEQUENCE:1\nCLASS:PRIVATE"],
+    [series, "{lasting}{name}"],
+    [series, canceled(name), canceled(exact)],
+    ["{series}\nEXDATE{exact}", "{lasting}{exact}\nEXDATE{name}"],
+  ]
+}
+
+test "a slice is the same whether an occurrence is named by its start, its date or midnight" {
+  (series, hour) = any_series_on_the_15th()
+  exact = berlin("0315T{hour}")
+  name: Text = each(":20270315", ":20270315T000000", berlin("0315T00"), utc("0314T23"))
+  expect uses_of(name, exact, series).map(events => slice(events))
+    == uses_of(exact, exact, series).map(events => slice(events))
+  expect slice([series, canceled(name)]) != slice([series.replace("EXDATE", "X-UNUSED")])
+}
+
+test "midnight names an occurrence that starts then, and the date names the usual one" {
+  series = weekly("RDATE{berlin("0315T00")}")
+  expect slice([series, canceled(berlin("0315T00"))]) == slice([weekly()])
+  expect outline(slice([series, canceled(":20270315")]))
+    == [mondays_line(5, ["0315T09"]), shown_line("Weekly", "0314T23", "0315T00")]
+}
+
+test "midnight on another clock, or on a day with no occurrence, replaces nothing" {
+  name: Text = each(utc("0315T00"), berlin("0316T00"), ":20270316")
+  expect slice([weekly("EXDATE{name}"), canceled(name)]) == slice([weekly()])
+}
+
+test "a lasting change that's named by midnight counts from that day's occurrence, if it has one" {
+  (day, hour) = each(("0208", "02"), ("0209", "11"))
+  name = "RECURRENCE-ID;RANGE=THISANDFUTURE{berlin("{day}T00")}"
+  dates = ["01", "08", "15", "22", "29"].map(date => "202703{date}").join(",")
+  expect slice([weekly(), meeting("Weekly", berlin("{day}T02"), name)])
+    == slice([meeting("Weekly", berlin("0301T{hour}"), "RDATE:{dates}")])
+}
+
+test "an all-day occurrence may be named in an unknown zone, even beside an added period" {
+  series = "UID:a\nDTSTART:20270226\nRRULE:FREQ=DAILY\nRDATE:20270403T090000/PT5H"
+  expect slice(["{series}\nEXDATE;TZID=Office:20270315T000000"])
+    == slice(["{series}\nEXDATE:20270315"])
+}
+
+test "a rule that's long over needn't be understood to read a midnight" {
+  over = weekly("EXDATE{berlin("0208T00")}").replace("WEEKLY", "HOURLY;UNTIL=20270210")
+  expect slice([over, canceled(berlin("0209T00"))]) == slice([])
+}
 
 const private_day: [u8] = embed "golden/private_day.ics"
 

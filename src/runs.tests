@@ -4,7 +4,7 @@ import time { Date }
 import server/scenarios { CommandResult, run_command }
 import ./main as command
 import ./slicer { Slicer }
-import ./samples { export_of, only_ann, zone_named }
+import ./samples { berlin, export_of, only_ann, utc, with_ann, zone_named }
 
 // A Slicer that has read the export.
 pub fn slicer_for(export: [u8], from: Date, to: Date, home: Str = "Europe/Berlin") -> Slicer {
@@ -28,6 +28,21 @@ pub fn outline(written: Str) -> List<Text> {
       .filter(line => line.cut(':').0 is not "UID" | "DTSTAMP" | "END" and line != "TRANSP:OPAQUE")
       .join(" ")
   })
+}
+
+// These three give lines of an outline.
+pub fn busy_line(start: Str, end: Str) -> Text {
+  "DTSTART{utc(start)} DTEND{utc(end)} SUMMARY:Busy"
+}
+
+pub fn shown_line(title: Str, start: Str, end: Str) -> Text {
+  "DTSTART{utc(start)} DTEND{utc(end)} SUMMARY:{title} {with_ann}"
+}
+
+pub fn mondays_line(count: Int, except: [Str] = []) -> Text {
+  "DTSTART{berlin("0301T09")} DTEND{berlin("0301T10")} RRULE:FREQ=WEEKLY;COUNT={count};BYDAY=MO "
+    + except.map(time => "EXDATE{berlin(time)} ").join("")
+    + "SUMMARY:Weekly {with_ann}"
 }
 
 pub const march =

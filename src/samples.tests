@@ -69,3 +69,23 @@ pub fn moved(uid: Str, from: Str, to: Str, rest: Str = "") -> Text {
 pub fn for_good(exception: Str) -> Text {
   exception.replace("RECURRENCE-ID", "RECURRENCE-ID;RANGE=THISANDFUTURE")
 }
+
+// An hour with Ann, in the series that `weekly` starts. `start` is what follows the name DTSTART.
+pub fn meeting(title: Str, start: Str, rest: Str = "") -> Text {
+  "UID:a\nDTSTART{start}\nDURATION:PT1H\nSUMMARY:{title}\n{with_ann}\n{rest}"
+}
+
+// The owner meets Ann on Mondays at 9:00.
+pub fn weekly(rest: Str = "") -> Text {
+  meeting("Weekly", berlin("0201T09"), "RRULE:FREQ=WEEKLY\n{rest}")
+}
+
+pub fn canceled(name: Str) -> Text { "UID:a\nRECURRENCE-ID{name}\nSTATUS:CANCELLED" }
+
+pub const dentist = "UID:b\nDTSTART:20270310T090000Z\nDURATION:PT1H\nSUMMARY:Dentist"
+
+// A weekly meeting with details that the client may see, and others that they may not.
+pub fn full_steering(rest: Str = "") -> Text {
+  text = "SUMMARY:Steering\nLOCATION:Room 4\nDESCRIPTION:\n{ann_accepts}\nCATEGORIES:Big accounts"
+  hour("a", "0201T09", "RRULE:FREQ=WEEKLY\n{text}\n{rest}")
+}

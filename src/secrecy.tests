@@ -3,8 +3,8 @@
 // hidden, and changing the second mustn't change a byte of the slice.
 import random { Rng }
 import time { Date }
-import ./runs { slicer_for }
-import ./samples { at, block, with_ann }
+import ./runs { slice, slicer_for }
+import ./samples { at, berlin, block, meeting, weekly, with_ann }
 
 const first = Date { year: 2027, month: 9, day: 1 }
 const window_days = 61  // The clocks go back on the last of them.
@@ -27,6 +27,12 @@ test "made-up exports have something to show and something to hide" {
   expect exports[0].contains("secret") and not slices.contains("secret")
   expect exports.any(export => autumn_slice(export, marks_moves: true).contains("(moved from"))
   expect made_up(seen: 0, hidden: 1) != exports[0]
+}
+
+test "a private series doesn't show which occurrence has another title, or a label" {
+  private = weekly().replace(with_ann, "")
+  own = meeting("Other", berlin("0315T09"), "RECURRENCE-ID{berlin("0315T09")}")
+  expect slice([private, own.replace(with_ann, each("", "CLASS:PRIVATE"))]) == slice([private])
 }
 
 fn autumn_slice(export: Str, marks_moves: Bool = false) -> Text {
