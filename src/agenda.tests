@@ -1,7 +1,9 @@
 // Runs the command with --preview.
-import server/scenarios
+import server/scenarios { run_command }
 import ./runs { agenda, run, with_tool }
-import ./samples { ann_accepts, ann_listed, berlin, full_steering, hour, moved }
+import ./samples {
+  ann_accepts, ann_listed, berlin, block, export_of, full_steering, hour, meeting, moved, outlook,
+}
 
 test "the preview lists each occurrence, after moves and clipping" with scenarios {
   notes = `DESCRIPTION:Budget\, dates\n\nand risks`
@@ -105,5 +107,26 @@ test "an empty slice has an empty preview, and a refused export has none" with s
 
     broken: List<Text> = [full_steering(), hour("b", "0302T09", "RRULE:FREQ=HOURLY")]
     expect run("", broken).exit_code == 1 and run("--preview", broken) == run("", broken)
+  })
+}
+
+test "the preview follows the weeks in which only the owner's clocks have changed" with scenarios {
+  name = "W. Europe Standard Time"
+  call = meeting("Call", ";TZID={name}:20270104T150000", "RRULE:FREQ=WEEKLY")
+  export = export_of([call], block("VTIMEZONE", outlook.replace(`Berlin\, Rome`, name)))
+  options = "--from 2027-03-08 --to 2027-03-31 --zone America/New_York --client ann@client.example"
+  expected = """
+    2027-03-08T09:00 to 10:00 shown: Call
+      ATTENDEE: mailto:ann@client.example
+    2027-03-15T10:00 to 11:00 shown: Call
+      as on 2027-03-08T09:00
+    2027-03-22T10:00 to 11:00 shown: Call
+      as on 2027-03-08T09:00
+    2027-03-29T09:00 to 10:00 shown: Call
+      as on 2027-03-08T09:00
+    4 shown, 0 busy
+    """
+  with_tool(() => {
+    expect run_command("{options} --preview", input: export) == agenda(expected)
   })
 }

@@ -1,7 +1,10 @@
 // Runs the command on joined calendars. The owner lives in Berlin, and the client is Ann.
+import time { Date }
 import server/scenarios { CommandResult, run_command }
-import ./runs { agenda, busy_line, mondays_line, outline, slice_export, with_tool }
-import ./samples { block, dentist, export_of, for_good, hour, moved, weekly, with_ann }
+import ./runs { agenda, busy_line, mondays_line, outline, slice_export, slicer_for, with_tool }
+import ./samples {
+  berlin, block, canceled, dentist, export_of, for_good, hour, meeting, moved, weekly, with_ann,
+}
 
 const april = "--from 2027-04-01 --to 2027-04-30"
 const early_february = "--from 2027-02-01 --to 2027-02-07"
@@ -179,4 +182,67 @@ test "joined exports may each start with a byte-order mark" {
   // The first mark is dropped as the file is read.
   expect outline(slice_export("{export_of([dentist])}\u{feff}{export_of([weekly()])}"))
     == [mondays_line(5), busy_line("0310T09", "0310T10")]
+}
+
+test "a calendar's label covers only its own events, and what's canceled is left out"
+    with scenarios {
+  lunch = hour("p", "0303T12", "SUMMARY:Lunch\nCLASS:PUBLIC\n{with_ann}")
+  design = "SUMMARY:Design\n{with_ann}"
+  events = [
+    meeting("Steering", berlin("0201T09"), "RRULE:FREQ=WEEKLY"),
+    for_good(canceled(berlin("0315T09"))),
+    hour("b", "0202T14", "RRULE:FREQ=WEEKLY\nSTATUS:CANCELLED\n{design}"),
+    moved("b", "0309T14", "0310T14", design),
+  ]
+  expected = """
+    2027-03-01T09:00 to 10:00 shown: Steering
+      ATTENDEE: mailto:ann@client.example
+    2027-03-03T12:00 to 13:00 busy (private): Lunch
+    2027-03-08T09:00 to 10:00 shown: Steering
+      as on 2027-03-01T09:00
+    2 shown, 1 busy
+    """
+  labeled = export_of([lunch], "X-CALENDARSERVER-ACCESS:PRIVATE\n")
+  with_tool(() => {
+    expect run_joined("--from 2027-03-01 --to 2027-03-31 --preview", labeled, export_of(events))
+      == agenda(expected)
+  })
+}
+
+test "one calendar's exceptions may name their occurrences in both zones" with scenarios {
+  series = meeting("Steering", berlin("0405T09"), "RRULE:FREQ=WEEKLY;COUNT=3")
+  exceptions = [
+    moved("a", "0412T09", "0412T13", "CLASS:PRIVATE\nSUMMARY:Pay"),
+    canceled(berlin("0419T08")),
+  ]
+  expected = """
+    2027-04-05T09:00 to 10:00 shown: Steering
+      ATTENDEE: mailto:ann@client.example
+    2027-04-12T14:00 to 15:00 busy (private): Pay
+    1 shown, 1 busy
+    """
+  with_tool(() => {
+    expect run_joined(
+      "{april} --preview",
+      export_of([series]),
+      export_of(exceptions, winter_only()),
+    ) == agenda(expected)
+  })
+}
+
+test "a slice is refused too if two calendars' zones give a meeting two times" with scenarios {
+  kickoff = meeting("Kickoff", berlin("0405T09"))
+  with_tool(() => {
+    outcome = run_joined(april, export_of([kickoff]), export_of([kickoff], winter_only()))
+    expect is_refusal(outcome, "contradicts")
+  })
+}
+
+const two_berlins: [u8] = embed "golden/two_berlins.ics"
+
+test "of two zones with one name, the later series' gets another" {
+  design = hour("b", "0406T14", twice.replace("Steering", "Design"))
+  export = export_of([hour("a", "0405T09", twice)]) + export_of([design], winter_only())
+  first = Date { year: 2027, month: 4, day: 1 }
+  expect slicer_for(export, first, first.with_day(30)).finish() == two_berlins.utf8_lossy()
 }

@@ -1,8 +1,8 @@
 // These tests run the real main on a simulated machine.
 import tasks
 import server/scenarios { CommandResult, run_command, start_command }
-import ./runs { refused, slicer_for }
-import ./samples { export_of, with_ann }
+import ./runs { refused, slicer_for, with_tool }
+import ./samples { berlin, export_of, hour, utc, with_ann }
 
 const export: [u8] = embed "../example/work.ics"
 const expected: [u8] = embed "../example/february.ics"
@@ -93,5 +93,43 @@ test "the example's preview, with two meetings hidden" with scenarios {
       "2027-02-25T10:00 to 11:00 busy (hidden): Project sync",
     ]
     expect lines.last() == "2 shown, 6 busy"
+  })
+}
+
+const monthly_slice: [u8] = embed "golden/monthly.ics"
+
+test "monthly rules are trimmed for everyone at a domain, and not for one like it" with scenarios {
+  month_end = """
+    UID:a
+    DTSTART:20250131T140000Z
+    DURATION:PT1H
+    RRULE:FREQ=MONTHLY;BYDAY=MO,TU,WE,TH,FR;BYSETPOS=-1;COUNT=27
+    SUMMARY:Month end
+    ATTENDEE:mailto:joe@client.example
+    """
+  invoices = """
+    UID:b
+    DTSTART:20260115T090000Z
+    DURATION:PT30M
+    RRULE:FREQ=MONTHLY;BYMONTHDAY=15,30
+    SUMMARY:Invoices
+    ORGANIZER:mailto:Ann@Client.Example
+    """
+  lookalike = "UID:c\nDTSTART{utc("0210T09")}\nDURATION:PT1H\nSUMMARY:Lookalike\n{with_ann}.org"
+  options = "--from 2027-02-01 --to 2027-04-30 --zone Europe/Berlin --client @client.example"
+  with_tool(() => {
+    expect run_command(options, input: export_of([month_end, invoices, lookalike]))
+      == CommandResult { stdout: monthly_slice.utf8_lossy() }
+  })
+}
+
+const no_client_slice: [u8] = embed "golden/no_client.ics"
+
+test "with no client, a busy series still follows the owner's clocks" with scenarios {
+  rule = "RRULE:FREQ=DAILY;INTERVAL=3;COUNT=31\nEXDATE{berlin("0326T09")}"
+  physio = hour("a", "0101T09", "{rule}\nSUMMARY:Physio\nLOCATION:Clinic\n{with_ann}")
+  scenarios.run(main, autostart: false, files: [("work.ics", export_of([physio]))], () => {
+    expect run_command("work.ics --from 2027-03-22 --to 2027-04-11 --zone Europe/Berlin")
+      == CommandResult { stdout: no_client_slice.utf8_lossy() }
   })
 }

@@ -1,7 +1,7 @@
 // Slices exports that name an occurrence by a date, by a midnight or on another clock.
 import server/scenarios { CommandResult, run_command }
 import ./runs { agenda, busy_line, march, mondays_line, outline, run, shown_line, slice, with_tool }
-import ./samples { berlin, canceled, export_of, meeting, utc, weekly, with_ann }
+import ./samples { berlin, canceled, export_of, meeting, moved, utc, weekly, with_ann }
 
 test "a private occurrence that's named by its midnight is hidden" {
   name = "RECURRENCE-ID{berlin("0315T00")}"
@@ -236,4 +236,21 @@ test "a series in an unknown zone isn't skipped on a guess at the owner's clock"
     "UID:a\nSEQUENCE:1\nRECURRENCE-ID;TZID=Office:20270111T{each("08", "09")}0000\nSTATUS:CANCELLED",
   ]
   with_tool(() => { expect run("", events).exit_code == 1 })
+}
+
+test "a private exception may name an added date by its start" with scenarios {
+  added = "RDATE{berlin("0310T09")}\nRDATE;VALUE=PERIOD{berlin("0308T09")}/PT3H"
+  events = [
+    meeting("Steering", berlin("0301T09"), "RRULE:FREQ=WEEKLY;COUNT=2\n{added}"),
+    moved("a", "0310T09", "0310T09", "CLASS:PRIVATE\nSUMMARY:Pay"),
+  ]
+  expected = """
+    2027-03-01T09:00 to 10:00 shown: Steering
+      ATTENDEE: mailto:ann@client.example
+    2027-03-08T09:00 to 12:00 shown: Steering
+      as on 2027-03-01T09:00
+    2027-03-10T09:00 to 10:00 busy (private): Pay
+    2 shown, 1 busy
+    """
+  with_tool(() => { expect run("--preview", events) == agenda(expected) })
 }

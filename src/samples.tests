@@ -89,3 +89,20 @@ pub fn full_steering(rest: Str = "") -> Text {
   text = "SUMMARY:Steering\nLOCATION:Room 4\nDESCRIPTION:\n{ann_accepts}\nCATEGORIES:Big accounts"
   hour("a", "0201T09", "RRULE:FREQ=WEEKLY\n{text}\n{rest}")
 }
+
+// Central European time, as Outlook writes it.
+pub const outlook = """
+  TZID:Berlin\\, Rome
+  BEGIN:STANDARD
+  DTSTART:16010101T030000
+  TZOFFSETFROM:+0200
+  TZOFFSETTO:+0100
+  RRULE:FREQ=YEARLY;INTERVAL=1;BYDAY=-1SU;BYMONTH=10
+  END:STANDARD
+  BEGIN:DAYLIGHT
+  DTSTART:16010101T020000
+  TZOFFSETFROM:+0100
+  TZOFFSETTO:+0200
+  RRULE:FREQ=YEARLY;INTERVAL=1;BYDAY=-1SU;BYMONTH=3
+  END:DAYLIGHT
+  """

@@ -1,27 +1,10 @@
-import ./samples { at, block, component_of, components_of }
+import ./samples { at, block, component_of, components_of, outlook }
 
 fn year_2027() -> Span { Span { start: at("20270101"), end: at("20280101") } }
 
 fn Zones.named(edit self, name: Str) -> TimeZone {
   @of(:zoned(name), 7) else panic("it has a zone")
 }
-
-// Central European time, as Outlook writes it.
-const outlook = """
-  TZID:Berlin\\, Rome
-  BEGIN:STANDARD
-  DTSTART:16010101T030000
-  TZOFFSETFROM:+0200
-  TZOFFSETTO:+0100
-  RRULE:FREQ=YEARLY;INTERVAL=1;BYDAY=-1SU;BYMONTH=10
-  END:STANDARD
-  BEGIN:DAYLIGHT
-  DTSTART:16010101T020000
-  TZOFFSETFROM:+0100
-  TZOFFSETTO:+0200
-  RRULE:FREQ=YEARLY;INTERVAL=1;BYDAY=-1SU;BYMONTH=3
-  END:DAYLIGHT
-  """
 
 fn fixed(name: Str, offset: Str) -> Component {
   observance = "DTSTART:19700101T000000\nTZOFFSETFROM:{offset}\nTZOFFSETTO:{offset}"
