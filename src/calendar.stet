@@ -2,7 +2,7 @@
 // came from the export, they could tie a busy block to a series that the client knows.
 import sha256
 import uuid
-import ./components { Component }
+import ./components { CalendarId, Component }
 import ./content { Property }
 import ./entry { Entry }
 import ./times { Span, Stamp }
@@ -118,10 +118,13 @@ spec fn has_parts(calendar: Component, named: [Named], stamp: Property) -> Bool 
 }
 
 spec fn Named.has_event(self, written: Component, stamp: Property) -> Bool {
-  written.line == 0 and written.parts.is_empty() and any event in @entry.events {
-    written.name == event.name
-      and written.properties == [Property { name: "UID", value: @uid }, stamp] + event.properties
-  }
+  written.line == 0
+    and written.calendar == CalendarId {}
+    and written.parts.is_empty()
+    and any event in @entry.events {
+      written.name == event.name
+        and written.properties == [Property { name: "UID", value: @uid }, stamp] + event.properties
+    }
 }
 
 // Whether the UID is made from the entry and a number alone.

@@ -3,10 +3,15 @@
 import ./content { Problem, Property }
 import ./privacy { has_private_label }
 
-// `parts` are the components directly inside this one, such as an event's alarms.
+// One of the calendars that an export joins. They're numbered from 1.
+pub data CalendarId { number: Int = 0 }
+
+// `parts` are the components directly inside this one, such as an event's alarms. One that wasn't
+// read from the export has 0 for its line and its calendar.
 pub data Component {
   name: Text,
   line: Int = 0,
+  calendar: CalendarId = CalendarId {},
   properties: List<Property> = [],
   parts: List<Component> = [],
 }
@@ -46,7 +51,7 @@ pub type Reader {
   unfolded_from: Int = 1,   // The number of the line on which `unfolded` began.
   open: List<Component> = [],
   calendar_due_at: Int? = 1,  // A calendar has to follow the input's start, and a byte-order mark.
-  pub readonly calendar_line: Int = 0,  // The line on which the latest calendar began.
+  calendar: CalendarId = CalendarId {},  // The latest to begin.
   calendar_label: Property? = none,  // A private label on the open calendar.
   calendar_has_events: Bool = false,
 }
@@ -124,12 +129,14 @@ fn Reader.begin(edit self, name: Str, line: Int) {
     fail Problem { line, message: "expected END:{@open[@open.size - 1].name}" }
   }
 
-  var component = Component { name, line }
   if @open.is_empty() {
-    @calendar_line = line
+    @calendar.number += 1
     @calendar_label = none
     @calendar_has_events = false
-  } else if name == "VEVENT" {
+  }
+
+  var component = Component { name, line, calendar: @calendar }
+  if name == "VEVENT" {
     if @calendar_label is some(label) { component.properties.push(label) }
     @calendar_has_events = true
   }

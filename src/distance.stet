@@ -1,13 +1,13 @@
 // Tells whether a series that can't be sliced is too far from the window to matter.
 import tzdata
-import ./event { Ending, Event, Mention, latest }
+import ./event { AddedDate, Ending, Event, Mention, Timing, latest }
 import ./naming { planned_starts }
 import ./occurrence { Occurrence }
 import ./pattern { nearest_day }
 import ./recurrence { Recurrence }
 import ./rule
 import ./time_zone { TimeZone }
-import ./times { Frame, Instant, Span, Stamp, day_of, day_seconds }
+import ./times { Frame, Instant, Span, day_of, day_seconds }
 import ./zoned_event { ZonedEvent }
 import ./zones { Zones }
 
@@ -30,12 +30,11 @@ pub fn is_far_from(window: Span, events: [Event], edit zones: Zones, home: TimeZ
       home,
     )
 
-  frame = written.timing.start.frame
   main = ZonedEvent(in_known_zones(written, edit zones), edit zones, home)
-  exceptions = copies_of_exceptions(events, main, frame, edit zones)
+  exceptions = copies_of_exceptions(events, main, written.start(), edit zones)
   is_clear_of(window, main.occurrence(main.first_start()))
     and main.event.timing.added.all(date => is_clear_of(window, main.added(date, edit zones).1))
-    and rule_stays_clear_of(window, main, zones.knows(frame, main.event.line))
+    and rule_stays_clear_of(window, main, zones.knows(written.start()))
     and exceptions_are_clear_of(window, exceptions, edit zones, home)
 }
 
@@ -86,21 +85,21 @@ fn last_day(main: ZonedEvent, end: Instant) -> Int? {
 }
 
 // Groups the exceptions by the occurrence that they name. A name on an unknown clock can only be
-// compared with others on that clock. `frame` is the series' own, as it was written.
+// compared with others on that clock. `start` is the series' own, as it was written.
 fn copies_of_exceptions(
   events: [Event],
   main: ZonedEvent,
-  frame: Frame,
+  start: Mention,
   edit zones: Zones,
 ) -> List<List<Event>> {
   names = events.filter_map(event => event.replaced())
   if names.is_empty() { return [] }
 
   // Nothing tells when a series on an unknown clock starts on the owner's, so that isn't tried.
-  is_known = zones.knows(frame, main.event.line)
+  is_known = zones.knows(start)
   series = if is_known { main } else { ZonedEvent { ..main, home: main.zone } }
   starts = planned_starts(series, names_in_known_zones(names, main.event, edit zones), edit zones)
-  listed = Set.of(main.listed_starts(edit zones).map(start => start.at))
+  listed = Set.of(main.listed_starts(edit zones).map(each => each.at))
   var copies = Map<(Frame, Instant), List<Event>>()
   for index, event in events.filter(event => event.replaces is not none) {
     (own, at) = (names[index].stamp.frame, starts[index])
@@ -108,8 +107,8 @@ fn copies_of_exceptions(
       :date | :floating if is_known => :utc
       // It may be the owner's.
       :floating if not listed.has(at) and not main.is_usual_time(at) => own
-      :date | :floating => frame
-      :utc | :zoned(_) => if zones.knows(own, event.line) { :utc } else { own }
+      :date | :floating => start.stamp.frame
+      :utc | :zoned(_) => if zones.knows(names[index]) { :utc } else { own }
     }
 
     copies.get_or_insert((clock, at), []).push(event)
@@ -119,32 +118,35 @@ fn copies_of_exceptions(
 }
 
 fn names_in_known_zones(names: [Mention], main: Event, edit zones: Zones) -> List<Mention> {
-  periods = main.timing.added.filter(date => date.ending is not none)
-  period_starts = Set.of(periods.map(period => period.start))
+  period_starts = Set.of(main.period_starts().map(start => start.stamp))
   names.map(name => {
-    guess = in_known_zone(name.stamp, name.line, edit zones)
-    is_for_a_day = main.timing.start.frame is :date and not period_starts.has(guess)
-    if is_for_a_day { name } else { Mention { ..name, stamp: guess } }
+    guess = in_known_zone(name, edit zones)
+    is_for_a_day = main.timing.start.frame is :date and not period_starts.has(guess.stamp)
+    if is_for_a_day { name } else { guess }
   })
 }
 
-fn in_known_zones(take event: Event, edit zones: Zones) -> Event {
-  edit timing = event.timing
-  timing.start = in_known_zone(timing.start, event.line, edit zones)
-  timing.ending = ending_in_known_zone(timing.ending, event.line, edit zones)
-  for edit date in timing.added {
-    if timing.start.frame is :date and date.ending is none { continue }
-    date.start = in_known_zone(date.start, event.line, edit zones)
-    date.ending = date.ending.map(ending => ending_in_known_zone(ending, event.line, edit zones))
-  }
+fn in_known_zones(event: Event, edit zones: Zones) -> Event {
+  start = in_known_zone(event.start(), edit zones).stamp
+  ending = ending_in_known_zone(event.timing.ending, event, edit zones)
+  added = event.timing.added.map(date => {
+    if start.frame is :date and date.ending is none { return date }
+    AddedDate {
+      start: in_known_zone(event.mention(date.start), edit zones).stamp,
+      ending: date.ending.map(own => ending_in_known_zone(own, event, edit zones)),
+    }
+  })
 
-  event
+  Event { ..event, timing: Timing { ..event.timing, start, ending, added } }
 }
 
-fn ending_in_known_zone(ending: Ending, line: Int, edit zones: Zones) -> Ending {
-  if ending is :at(end) { :at(in_known_zone(end, line, edit zones)) } else { ending }
+fn ending_in_known_zone(ending: Ending, event: Event, edit zones: Zones) -> Ending {
+  proved require if ending is :at(end) { event.has_stamp(end) }
+
+  :at(end) = ending else return ending
+  :at(in_known_zone(event.mention(end), edit zones).stamp)
 }
 
-fn in_known_zone(stamp: Stamp, line: Int, edit zones: Zones) -> Stamp {
-  if zones.knows(stamp.frame, line) { stamp } else { Stamp { ..stamp, frame: :utc } }
+fn in_known_zone(take time: Mention, edit zones: Zones) -> Mention {
+  if zones.knows(time) { time } else { time.as_utc() }
 }

@@ -1,6 +1,6 @@
 // What's kept of a VEVENT: when it happens, its title, and the details that the client may see.
 import time { Date }
-import ./components { Component }
+import ./components { CalendarId, Component }
 import ./content { Problem, Property }
 import ./occurrence { Memo, Occurrence }
 import ./privacy { Client, Details }
@@ -11,8 +11,18 @@ pub type Ending = at(Stamp) | after(Length)
 // An RDATE. Unless it has an ending of its own, it lasts as long as its event.
 pub data AddedDate { start: Stamp, ending: Ending? }
 
-// A RECURRENCE-ID or an EXDATE, and the line of its event, which decides what its zone means.
-pub data Mention { stamp: Stamp, line: Int }
+// A time as one event gives it. That event's calendar decides what its zone means, and its line is
+// for an error about the zone. Only this module can make one, so they're never another event's.
+pub type Mention {
+  pub readonly stamp: Stamp,
+  pub readonly calendar: CalendarId,
+  pub readonly line: Int,
+}
+
+// The same digits, read in UTC.
+pub fn Mention.as_utc(self) -> Mention {
+  Mention { stamp: Stamp { wall: @stamp.wall, frame: :utc }, calendar: @calendar, line: @line }
+}
 
 pub data Timing {
   start: Stamp,
@@ -26,6 +36,7 @@ pub data Timing {
 }
 
 pub data Event {
+  calendar: CalendarId,
   line: Int,
   revision: Int,
   stamped_at: Instant,
@@ -61,6 +72,7 @@ pub fn Event.read(source: Component, clients: [Client]) -> Event {
   }
 
   Event {
+    calendar: source.calendar,
     line: source.line,
     revision: read_revision(source),
     stamped_at: read_stamped_at(source),
@@ -84,10 +96,28 @@ pub fn Event.labeled(take self) -> Event {
   Event { ..self, has_private_label: true, details: none }
 }
 
-pub fn Event.replaced(self) -> Mention? { Mention { stamp: try @replaces, line: @line } }
+pub fn Event.mention(self, stamp: Stamp) -> Mention {
+  proved require @has_stamp(stamp)
 
-pub fn Event.removed(self) -> List<Mention> {
-  @timing.removed.map(stamp => Mention { stamp, line: @line })
+  Mention { stamp, calendar: @calendar, line: @line }
+}
+
+pub fn Event.start(self) -> Mention { @mention(@timing.start) }
+pub fn Event.replaced(self) -> Mention? { @mention(try @replaces) }
+pub fn Event.removed(self) -> List<Mention> { @timing.removed.map(stamp => @mention(stamp)) }
+
+// The starts of the added dates that have a length of their own.
+pub fn Event.period_starts(self) -> List<Mention> {
+  @timing.added.filter_map(date => if date.ending is none { none } else { @mention(date.start) })
+}
+
+// Every time in the event's timing.
+pub fn Event.times(self) -> List<Mention> {
+  endings = [@timing.ending] + @timing.added.filter_map(date => date.ending)
+  [@start()]
+    + @timing.added.map(date => @mention(date.start))
+    + endings.filter_map(ending => if ending is :at(end) { @mention(end) } else { none })
+    + @removed()
 }
 
 pub fn Event.repeats(self) -> Bool { @timing.rule is not none or not @timing.added.is_empty() }
@@ -239,6 +269,14 @@ fn Event.agrees_with(self, other: Event) -> Bool {
   Timing { ..ours, start: theirs.start, ending: theirs.ending } == theirs
     and (ours.ending == theirs.ending
       or (lengthless.has(ours.ending) and lengthless.has(theirs.ending)))
+}
+
+pub spec fn Event.has_stamp(self, stamp: Stamp) -> Bool {
+  @replaces == stamp
+    or @timing.start == stamp
+    or @timing.ending == :at(stamp)
+    or @timing.removed.has(stamp)
+    or any date in @timing.added { date.start == stamp or date.ending == :at(stamp) }
 }
 
 spec fn states(source: Component, name: Str, keyword: Str) -> Bool {

@@ -245,7 +245,7 @@ fn MissingSeries.named_start(self, name: Mention, edit zones: Zones, home: TimeZ
   day = home.named_day(name.stamp)
   if @dates.has(day) { return home.instant(day * day_seconds) }
   source = if name.stamp.frame is :floating { @zoned else name } else { name }
-  zone = zones.of(source.stamp.frame, source.line) else home
+  zone = zones.of(source) else home
   zone.instant(name.stamp.wall)
 }
 

@@ -4,33 +4,26 @@ import ./event { Event }
 import ./naming { planned_starts }
 import ./pattern { nearest_day }
 import ./recurrence { Recurrence }
-import ./times { Frame, Span, day_of }
+import ./times { Span, day_of }
 import ./zoned_event { Start, ZonedEvent }
 import ./zones { Zones }
 
 // Refuses a copy that has the chosen one's revision, but other times in the window.
 pub fn check_copies(chosen: ZonedEvent, copies: [Event], edit zones: Zones) {
-  line = chosen.event.line
+  calendar = chosen.event.calendar
   for other in copies {
-    if other.line == line or other.revision != chosen.event.revision or other.timing.is_canceled {
+    if other.calendar == calendar
+        or other.revision != chosen.event.revision
+        or other.timing.is_canceled {
       continue
     }
 
-    if frames_of(other).all(frame => zones.means_the_same(frame, line, other.line)) { continue }
+    if other.times().all(time => zones.means_the_same_in(calendar, time)) { continue }
     zoned = ZonedEvent(other, edit zones, chosen.home)
     if spans_in_window(zoned, edit zones) != spans_in_window(chosen, edit zones) {
       fail other.contradiction_of(chosen.event)
     }
   }
-}
-
-fn frames_of(event: Event) -> List<Frame> {
-  timing = event.timing
-  endings = [timing.ending] + timing.added.filter_map(date => date.ending)
-  ends = endings.filter_map(ending => if ending is :at(end) { end } else { none })
-  ([timing.start] + timing.added.map(date => date.start) + ends + timing.removed).map(
-    stamp => stamp.frame
-  )
 }
 
 // The times that an event takes by itself, with no exceptions.

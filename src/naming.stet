@@ -19,9 +19,8 @@ pub fn planned_starts(series: ZonedEvent, mentions: [Mention], edit zones: Zones
 
   // An added period has a time of day, even in an all-day series.
   added = series.event.timing.added
-  periods = added.filter(date => date.ending is not none)
   period_starts =
-    Set.of(periods.map(period => series.resolve(period.start, series.event.line, edit zones).at))
+    Set.of(series.event.period_starts().map(start => series.resolve(start, edit zones).at))
   names = mentions.map(mention => Name(mention, series, period_starts, edit zones))
   prove every index, mention in mentions {
     if is_exact(mention.stamp, series) {
@@ -55,12 +54,10 @@ fn Name.new(
     series.zone.reads(mention.stamp.wall, result.exact) and result.is_exact_in(series)
   }
 
-  Mention { stamp, line } = mention
-  named = series.named_start(stamp, line, edit zones)
-  timed = if not period_starts.is_empty()
-      and stamp.frame is not :date
-      and zones.knows(stamp.frame, line) {
-    series.resolve(stamp, line, edit zones)
+  stamp = mention.stamp
+  named = series.named_start(mention, edit zones)
+  timed = if not period_starts.is_empty() and stamp.frame is not :date and zones.knows(mention) {
+    series.resolve(mention, edit zones)
   } else {
     named
   }
@@ -93,7 +90,7 @@ fn on_other_clocks(mention: Mention, series: ZonedEvent, edit zones: Zones) -> L
   }
 
   // In a joined calendar, the name of the series' zone may stand for another zone.
-  if frame is :zoned(_) and stamp.frame == frame and zones.of(frame, mention.line) is some(own) {
+  if frame is :zoned(_) and stamp.frame == frame and zones.of(mention) is some(own) {
     return [own.instant(stamp.wall)]
   }
 

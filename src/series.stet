@@ -266,6 +266,8 @@ fn planned_series(
 }
 
 fn placed(dates: [AddedDate], main: ZonedEvent, edit zones: Zones) -> List<(Start, Occurrence)> {
+  proved require every date in dates { main.event.timing.added.has(date) }
+
   claim if succeeds and not main.event.timing.is_canceled {
     every date in result { main.event.gives(date.1) and date.1.span.start == date.0.at }
   }

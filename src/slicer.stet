@@ -46,7 +46,6 @@ pub fn Slicer.add_line(edit self, line: [u8]) {
   claim @window == old @window and @clients == old @clients and identical(@home, old @home)
 
   component = @reader.add_line(line) else return
-  @zones.enter_calendar(@reader.calendar_line)
   match component.name {
     "VTIMEZONE" => @zones.define(component)
     "VEVENT" => @add_event(component)

@@ -1,5 +1,5 @@
 // Turns the times that an event names into instants.
-import ./event { AddedDate, Ending, Event }
+import ./event { AddedDate, Ending, Event, Mention }
 import ./occurrence { Occurrence }
 import ./time_zone { TimeZone }
 import ./times { Instant, Length, Span, Stamp, Wall, day_of, day_seconds, second_of }
@@ -15,18 +15,20 @@ pub data ZonedEvent { event: Event, zone: TimeZone, home: TimeZone, length: Leng
 pub fn ZonedEvent.new(take event: Event, edit zones: Zones, home: TimeZone) -> ZonedEvent {
   claim if succeeds { result.event == event }
 
-  zone = zones.of(event.timing.start.frame, event.line) else home
+  zone = zones.of(event.start()) else home
   var zoned = ZonedEvent { event, zone, home, length: Length {} }
   zoned.length = zoned.length_of(zoned.event.timing.start, zoned.event.timing.ending, edit zones)
   zoned
 }
 
 fn ZonedEvent.length_of(self, start: Stamp, ending: Ending, edit zones: Zones) -> Length {
+  proved require @event.has_stamp(start) and if ending is :at(end) { @event.has_stamp(end) }
+
   match ending {
     :after(length) if length.days == 0 or start.frame == @event.timing.start.frame => length
     // Days are counted on the clock that they start by.
     :after(length) => {
-      zone = zones.of(start.frame, @event.line) else return length
+      zone = zones.of(@event.mention(start)) else return length
       end = zone.instant(start.wall + length.days * day_seconds) + length.seconds
       Length { seconds: end - zone.instant(start.wall) }
     }
@@ -34,19 +36,20 @@ fn ZonedEvent.length_of(self, start: Stamp, ending: Ending, edit zones: Zones) -
       days: day_of(end.wall - start.wall),
     }
     :at(end) => Length {
-      seconds: @resolve(end, @event.line, edit zones).at
-        - @resolve(start, @event.line, edit zones).at,
+      seconds: @resolve(@event.mention(end), edit zones).at
+        - @resolve(@event.mention(start), edit zones).at,
     }
   }
 }
 
-// A stamp with no zone of its own is in the event's. `line` is that of the event that has it.
-pub fn ZonedEvent.resolve(self, stamp: Stamp, line: Int, edit zones: Zones) -> Start {
-  claim if succeeds and stamp.frame == @event.timing.start.frame {
-    result.wall == stamp.wall and @zone.reads(stamp.wall, result.at)
+// Puts a time on the event's clock. One with no zone of its own is on that clock already.
+pub fn ZonedEvent.resolve(self, time: Mention, edit zones: Zones) -> Start {
+  claim if succeeds and time.stamp.frame == @event.timing.start.frame {
+    result.wall == time.stamp.wall and @zone.reads(time.stamp.wall, result.at)
   }
 
-  if stamp.frame != @event.timing.start.frame and zones.of(stamp.frame, line) is some(other) {
+  stamp = time.stamp
+  if stamp.frame != @event.timing.start.frame and zones.of(time) is some(other) {
     at = other.instant(stamp.wall)
     return Start { wall: @zone.wall(at), at }
   }
@@ -72,16 +75,17 @@ pub fn ZonedEvent.is_usual_time(self, at: Instant) -> Bool {
 }
 
 // Reads an EXDATE, RDATE or RECURRENCE-ID as a start, whether or not the event has one then.
-pub fn ZonedEvent.named_start(self, stamp: Stamp, line: Int, edit zones: Zones) -> Start {
-  claim if succeeds and @is_own_form(stamp) {
-    result.wall == stamp.wall and @zone.reads(stamp.wall, result.at)
+pub fn ZonedEvent.named_start(self, time: Mention, edit zones: Zones) -> Start {
+  claim if succeeds and @is_own_form(time.stamp) {
+    result.wall == time.stamp.wall and @zone.reads(time.stamp.wall, result.at)
   }
 
-  if not @goes_by_day(stamp) { return @resolve(stamp, line, edit zones) }
+  stamp = time.stamp
+  if not @goes_by_day(stamp) { return @resolve(time, edit zones) }
 
   // An all-day event's clock is the owner's, but 00:00 is a way to write a date in any zone.
-  is_as_written = second_of(stamp.wall) == 0 or not zones.knows(stamp.frame, line)
-  @start_on(day_of(if is_as_written { stamp.wall } else { @resolve(stamp, line, edit zones).wall }))
+  is_as_written = second_of(stamp.wall) == 0 or not zones.knows(time)
+  @start_on(day_of(if is_as_written { stamp.wall } else { @resolve(time, edit zones).wall }))
 }
 
 // Exports often give a date where the event has a time, or a time where it has a date, and then
@@ -117,15 +121,17 @@ pub spec fn ZonedEvent.starts(self, occurrence: Occurrence) -> Bool {
 
 // Returns the start that an RDATE names, and its occurrence.
 pub fn ZonedEvent.added(self, date: AddedDate, edit zones: Zones) -> (Start, Occurrence) {
+  proved require @event.timing.added.has(date)
+
   claim if succeeds and not @event.timing.is_canceled {
     @event.gives(result.1) and result.1.span.start == result.0.at
   }
 
   if date.ending is some(ending) {
-    start = @resolve(date.start, @event.line, edit zones)
+    start = @resolve(@event.mention(date.start), edit zones)
     (start, @lasting(start, @length_of(date.start, ending, edit zones)))
   } else {
-    start = @named_start(date.start, @event.line, edit zones)
+    start = @named_start(@event.mention(date.start), edit zones)
     (start, @occurrence(start))
   }
 }

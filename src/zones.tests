@@ -1,9 +1,10 @@
-import ./samples { at, block, component_of, components_of, outlook }
+import ./samples { at, block, component_of, components_of, event_of, outlook }
 
 fn year_2027() -> Span { Span { start: at("20270101"), end: at("20280101") } }
 
 fn Zones.named(edit self, name: Str) -> TimeZone {
-  @of(:zoned(name), 7) else panic("it has a zone")
+  event = event_of("DTSTART;TZID=\"{name}\":20270101T000000")
+  @of(event.start()) else panic("it has a zone")
 }
 
 fn fixed(name: Str, offset: Str) -> Component {
@@ -57,7 +58,7 @@ test "the export's definition comes before the built-in one" {
 test "a zone that's unknown or contradictory is refused" {
   var zones = Zones(year_2027())
   expect zones.named("Office") fails Problem {
-    line: 7,
+    line: 2,
     message: `unknown time zone "Office"`,
     matters_only_nearby: true,
   }
