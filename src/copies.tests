@@ -1,6 +1,3 @@
-// Chooses among the copies of an event.
-import ./content { Problem }
-import ./event { latest }
 import ./runs { outline, shown_line, slice_export }
 import ./samples { event_of, export_of, meeting, titled, utc, with_ann }
 
@@ -8,15 +5,15 @@ const at_nine = "DTSTART:20270201T090000Z"
 
 test "the latest revision counts, wherever it stands" {
   (first, second) = (event_of(at_nine), event_of("DTSTART:20270202\nSEQUENCE:1"))
-  expect latest([first, second]) == second
-  expect latest([second, first]) == second
+  expect latest_as_written([first, second]) == second
+  expect latest_as_written([second, first]) == second
 }
 
 test "copies of one revision have to agree on the time, and any of them can hide it" {
   (open, hidden) =
     (event_of("{at_nine}\n{with_ann}"), event_of("{at_nine}\n{with_ann}\nCLASS:PRIVATE"))
-  expect latest([open, hidden, open]) == hidden
-  expect latest([open, event_of("DTSTART:20270202")]) fails Problem { .. }
+  expect latest_as_written([open, hidden, open]) == hidden
+  expect latest_as_written([open, event_of("DTSTART:20270202")]) fails Problem { .. }
 }
 
 // Lines that give a copy its DTSTAMP, and a number that's larger for a later one.
@@ -40,9 +37,9 @@ test "the text is that of the first copy with the latest DTSTAMP, unless any hid
   )
   newest = stamps.find_where(one => stamps.all(other => other.1 <= one.1)) else panic("one is")
   superseded = event_of("{at_nine}\nDTSTAMP:20300101T000000Z\n{with_ann}")
-  expect latest([superseded] + copies)?.details == titled("{newest}")
-  expect latest(copies + [event_of("{at_nine}\nSEQUENCE:1")])?.details is none
-  expect latest(copies + [event_of("DTSTART:20270202\nSEQUENCE:1")]) fails Problem { .. }
+  expect latest_as_written([superseded] + copies)?.details == titled("{newest}")
+  expect latest_as_written(copies + [event_of("{at_nine}\nSEQUENCE:1")])?.details is none
+  expect latest_as_written(copies + [event_of("DTSTART:20270202\nSEQUENCE:1")]) fails Problem { .. }
 }
 
 fn price_talk(description: Str, rest: Str) -> Text {

@@ -1,6 +1,7 @@
 // Tells whether a series that can't be sliced is too far from the window to matter.
 import tzdata
-import ./event { AddedDate, Ending, Event, Mention, Timing, latest }
+import ./copies { latest_as_written }
+import ./event { AddedDate, Ending, Event, Mention, Timing }
 import ./naming { planned_starts }
 import ./occurrence { Occurrence }
 import ./pattern { nearest_day }
@@ -22,7 +23,7 @@ pub fn is_far_from(window: Span, events: [Event], edit zones: Zones, home: TimeZ
   }
 
   if events.any(event => event.timing.changes_later_ones) { return false }
-  written = latest(events.filter(event => event.replaces is none))
+  written = latest_as_written(events.filter(event => event.replaces is none))
     else return exceptions_are_clear_of(
       window,
       events.group_by(event => event.replaces).values(),
@@ -44,7 +45,7 @@ fn exceptions_are_clear_of(
   edit zones: Zones,
   home: TimeZone,
 ) -> Bool {
-  exceptions.filter_map(copies => latest(copies)).all(newest => {
+  exceptions.filter_map(copies => latest_as_written(copies)).all(newest => {
     exception = ZonedEvent(in_known_zones(newest, edit zones), edit zones, home)
     newest.timing.is_canceled or is_clear_of(window, exception.occurrence(exception.first_start()))
   })

@@ -1,7 +1,7 @@
 // What's kept of a VEVENT: when it happens, its title, and the details that the client may see.
 import time { Date }
 import ./components { CalendarId, Component }
-import ./content { Problem, Property }
+import ./content { Property }
 import ./occurrence { Memo, Occurrence }
 import ./privacy { Client, Details }
 import ./times { Instant, Length, Span, Stamp, day_seconds, read_stamp }
@@ -191,7 +191,8 @@ fn read_ending(source: Component, start: Stamp) -> Ending {
   implied_ending(start)
 }
 
-fn implied_ending(start: Stamp) -> Ending {
+// The ending of an event that gives none.
+pub fn implied_ending(start: Stamp) -> Ending {
   :after(Length { days: if start.frame is :date { 1 } else { 0 } })
 }
 
@@ -211,64 +212,6 @@ fn read_added(property: Property, text: Str) -> AddedDate {
   }
 
   AddedDate { start, ending }
-}
-
-// Chooses among the copies of one event or one exception. The highest revision counts. Copies that
-// share it have to agree on the time, and the event is private if any of them is. Otherwise it has
-// the text of the first with the latest DTSTAMP.
-pub fn latest(copies: [Event]) -> Event? {
-  claim if succeeds and result is some(chosen) {
-    every other in copies {
-      other.revision <= chosen.revision
-        and if other.revision == chosen.revision and other.details is none {
-          chosen.details is none
-        }
-    }
-  }
-
-  // No text is shown that a later copy has replaced.
-  claim if succeeds and result?.details is some(details) {
-    any source in copies {
-      source.details == details and every other in copies {
-        other.revision < source.revision
-          or (other.revision == source.revision and other.stamped_at <= source.stamped_at)
-      }
-    }
-  }
-
-  claim if succeeds { (result is none) == copies.is_empty() }
-  claim if succeeds and result is some(chosen) { chosen.is_latest_of(copies) }
-
-  var newest = copy try copies.max_by(event => (event.revision, event.stamped_at))
-  for other in copies {
-    if other.revision < newest.revision { continue }
-    if not newest.agrees_with(other) { fail other.contradiction_of(newest) }
-    if other.details is none { newest.details = none }
-    if other.has_private_label { newest.has_private_label = true }
-  }
-
-  newest
-}
-
-pub fn Event.contradiction_of(self, other: Event) -> Problem {
-  Problem { line: @line, message: "this event contradicts its copy at line {other.line}" }
-}
-
-// A canceled exception's start is just its RECURRENCE-ID, which each copy may write in its own way.
-fn Event.agrees_with(self, other: Event) -> Bool {
-  (ours, theirs) = (@timing, other.timing)
-  if @replaces is none or not ours.is_canceled { return ours == theirs }
-
-  // Its lack of a length is read in a way that depends on that, too.
-  lengthless: List<Ending> = [
-    :at(ours.start),
-    :at(theirs.start),
-    implied_ending(ours.start),
-    implied_ending(theirs.start),
-  ]
-  Timing { ..ours, start: theirs.start, ending: theirs.ending } == theirs
-    and (ours.ending == theirs.ending
-      or (lengthless.has(ours.ending) and lengthless.has(theirs.ending)))
 }
 
 pub spec fn Event.has_stamp(self, stamp: Stamp) -> Bool {

@@ -1,3 +1,4 @@
+import ./content { Problem }
 import ./samples { event_of, stamp }
 
 const at_nine = "DTSTART:20270201T090000Z"

@@ -1,6 +1,6 @@
 // The exceptions to one event, and what they make of its planned occurrences.
-import ./event { Event, Mention, latest }
-import ./joined_copies { check_copies }
+import ./copies { latest }
+import ./event { Event, Mention }
 import ./naming { may_mean, planned_starts }
 import ./occurrence { Occurrence }
 import ./time_zone { TimeZone }
@@ -89,8 +89,7 @@ pub fn Exceptions.of(
     prove every at, _ in exceptions.by_start { at < planned_at }
     prove every change in exceptions.lasting { change.from < planned_at }
     group = copies[planned_at]
-    var exception = ZonedEvent(latest(group) else panic("no list is empty"), edit zones, home)
-    check_copies(exception, group, edit zones)
+    var exception = latest(group, edit zones, home) else panic("no list is empty")
     var lasting = lasting_revision(exception, group, edit zones, home)
     if lasting is some(change) and change.event.has_private_label { is_series_private = true }
     if is_series_private {
@@ -131,10 +130,7 @@ fn lasting_revision(
   }
 
   if newest.event.timing.changes_later_ones { return newest }
-  changes = copies.filter(event => event.timing.changes_later_ones)
-  found = ZonedEvent(try latest(changes), edit zones, home)
-  check_copies(found, changes, edit zones)
-  found
+  latest(copies.filter(event => event.timing.changes_later_ones), edit zones, home)
 }
 
 spec fn is_latest_change_of(change: Event, copies: [Event]) -> Bool {

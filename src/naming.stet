@@ -153,9 +153,7 @@ fn turns_around(days: [Int], series: ZonedEvent) -> List<Start> {
   }
 
   if days.is_empty() { return [] }
-
-  // A rule that can't be followed is refused later, unless it stays out of the window.
-  recurrence = (Recurrence.of(series) catch _ { none }) else return []
+  recurrence = Recurrence.if_followable(series) else return []
   around = (days + days.map(day => day - 1)).filter_map(day => DayNumber.of(day))
   recurrence.days_among(series, around).map(day => series.start_on(day))
 }

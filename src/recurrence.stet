@@ -22,6 +22,12 @@ pub fn Recurrence.of(main: ZonedEvent) -> Recurrence? {
   Recurrence { pattern: rule.pattern, first, count, until }
 }
 
+// Returns none for a rule that can't be followed, too. Such a rule is refused when its series is
+// made, unless it stays out of the window, and nothing else should refuse it sooner.
+pub fn Recurrence.if_followable(main: ZonedEvent) -> Recurrence? {
+  Recurrence.of(main) catch _ { none }
+}
+
 fn latest_start(main: ZonedEvent, until: Stamp) -> Instant {
   if main.goes_by_day(until) { return main.start_on(main.zone.named_day(until)).at }
   if until.frame is :utc { until.wall } else { main.start_at(until.wall).at }

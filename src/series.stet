@@ -3,19 +3,20 @@ part series_rules, series_trimming
 
 import time { DayNumber }
 import ./content { Problem }
-import ./event { AddedDate, Event, are_quoted, latest }
+import ./copies { latest }
+import ./event { Event, are_quoted }
 import ./exceptions { Exceptions }
-import ./joined_copies { check_copies }
 import ./naming { planned_starts }
 import ./occurrence { Occurrence }
-import ./pattern { Pattern, nearest_day, part_of_a_run }
+import ./pattern { Pattern, part_of_a_run }
+import ./plan { days_that_reach, placed, removed_starts }
 import ./privacy { Details }
 import ./recurrence { Recurrence, has_turn_on }
 import ./rule
 import ./schedule { Schedule, Turn, kept_run }
 import ./time_zone { TimeZone }
 import ./times { Frame, Instant, Length, Span, Stamp, day_of, day_seconds }
-import ./zoned_event { Start, ZonedEvent }
+import ./zoned_event { ZonedEvent }
 import ./zones { Zones }
 
 // What it takes to write a schedule's turns as a rule again.
@@ -80,12 +81,8 @@ pub fn Series.of(events: [Event], window: Span, edit zones: Zones, home: TimeZon
     every details: Details { not result.schedule.reveals(details) }
   }
 
-  revisions = events.filter(event => event.replaces is none)
-  main = latest(revisions).map(event => ZonedEvent(copy event, edit zones, home))
-  if main is some(found) {
-    if found.event.timing.is_canceled { return Series {} }
-    check_copies(found, revisions, edit zones)
-  }
+  main = latest(events.filter(event => event.replaces is none), edit zones, home)
+  if main is some(found) and found.event.timing.is_canceled { return Series {} }
 
   exceptions = Exceptions.of(events, main, edit zones, home)
   series = with_exceptions(main, exceptions, window, edit zones)
@@ -221,7 +218,7 @@ fn planned_series(
   }
 
   timing = main.event.timing
-  removed = Set.of(planned_starts(main, main.event.removed(), edit zones))
+  removed = removed_starts(main, edit zones)
 
   // An RDATE with a length of its own takes the place of any other occurrence at that time.
   var dates = placed(timing.added.filter(date => date.ending is not none), main, edit zones)
@@ -230,7 +227,7 @@ fn planned_series(
   dates.push((main.first_start(), main.occurrence(main.first_start())))
 
   var series = Series {}
-  (from, to) = days_that_reach(window, main, exceptions)
+  (from, to) = days_to_follow(window, main, exceptions)
   if timing.rule is some(value)
       and day_of(timing.start.wall) <= to
       and not rule.ends_before(value, from)
@@ -265,16 +262,6 @@ fn planned_series(
   series
 }
 
-fn placed(dates: [AddedDate], main: ZonedEvent, edit zones: Zones) -> List<(Start, Occurrence)> {
-  proved require every date in dates { main.event.timing.added.has(date) }
-
-  claim if succeeds and not main.event.timing.is_canceled {
-    every date in result { main.event.gives(date.1) and date.1.span.start == date.0.at }
-  }
-
-  dates.map(date => main.added(date, edit zones))
-}
-
 fn turn_on(
   day: DayNumber,
   main: ZonedEvent,
@@ -303,17 +290,17 @@ fn Series.turn_starts(self) -> Set<Instant> {
   Set.of(@schedule.turns.map(turn => turn.planned.span.start))
 }
 
-// The first and the last day for which an occurrence could be planned and still touch the window.
-fn days_that_reach(
+// The days whose turns could touch the window, as they were planned or after a lasting change.
+fn days_to_follow(
   window: Span,
   main: ZonedEvent,
   exceptions: Exceptions,
 ) -> (DayNumber, DayNumber) {
-  var earliest = window.start - main.length.rough_seconds(), last = window.end
+  var days = days_that_reach(window, main.length)
   for change in exceptions.lasting {
-    earliest = min(earliest, window.start - change.shift - change.exception.length.rough_seconds())
-    last = max(last, window.end - change.shift)
+    (from, to) = days_that_reach(window, change.exception.length, change.shift)
+    days = (min(days.0, from), max(days.1, to))
   }
 
-  (nearest_day(day_of(earliest) - 1), nearest_day(day_of(last) + 1))  // No zone is a day from UTC.
+  days
 }

@@ -11,6 +11,12 @@ pub type Instant = Int
 // From `start` up to `end`, which isn't included.
 pub data Span { start: Instant, end: Instant }
 
+// Returns none if the span neither starts in the window nor reaches into it.
+pub fn Span.part_in(self, window: Span) -> Span? {
+  if @start >= window.end or (@start < window.start and @end <= window.start) { return none }
+  Span { start: max(@start, window.start), end: min(@end, window.end) }
+}
+
 // What a clock on the wall shows, as seconds from when it showed the start of 1970. It takes a time
 // zone to turn this into an Instant.
 pub type Wall = Int
