@@ -1,14 +1,15 @@
 // Tells whether a series that can't be sliced is too far from the window to matter.
 import tzdata
 import ./copies { latest_as_written }
-import ./event { AddedDate, Ending, Event, Mention, Timing }
-import ./naming { planned_starts }
+import ./event { Event }
+import ./guessing { guessed_event }
+import ./naming { grouped_as_written, grouped_despite_unknown_zones }
 import ./occurrence { Occurrence }
 import ./pattern { nearest_day }
 import ./recurrence { Recurrence }
 import ./rule
 import ./time_zone { TimeZone }
-import ./times { Frame, Instant, Span, day_of, day_seconds }
+import ./times { Instant, Span, day_of, day_seconds }
 import ./zoned_event { ZonedEvent }
 import ./zones { Zones }
 
@@ -24,15 +25,15 @@ pub fn is_far_from(window: Span, events: [Event], edit zones: Zones, home: TimeZ
 
   if events.any(event => event.timing.changes_later_ones) { return false }
   written = latest_as_written(events.filter(event => event.replaces is none))
-    else return exceptions_are_clear_of(
-      window,
-      events.group_by(event => event.replaces).values(),
-      edit zones,
-      home,
-    )
+    else return exceptions_are_clear_of(window, grouped_as_written(events), edit zones, home)
 
-  main = ZonedEvent(in_known_zones(written, edit zones), edit zones, home)
-  exceptions = copies_of_exceptions(events, main, written.start(), edit zones)
+  main = ZonedEvent(guessed_event(written, edit zones), edit zones, home)
+  exceptions = grouped_despite_unknown_zones(
+    events.filter(event => event.replaces is not none),
+    main,
+    written.start(),
+    edit zones,
+  )
   is_clear_of(window, main.occurrence(main.first_start()))
     and main.event.timing.added.all(date => is_clear_of(window, main.added(date, edit zones).1))
     and rule_stays_clear_of(window, main, zones.knows(written.start()))
@@ -46,7 +47,7 @@ fn exceptions_are_clear_of(
   home: TimeZone,
 ) -> Bool {
   exceptions.filter_map(copies => latest_as_written(copies)).all(newest => {
-    exception = ZonedEvent(in_known_zones(newest, edit zones), edit zones, home)
+    exception = ZonedEvent(guessed_event(newest, edit zones), edit zones, home)
     newest.timing.is_canceled or is_clear_of(window, exception.occurrence(exception.first_start()))
   })
 }
@@ -83,71 +84,4 @@ fn last_day(main: ZonedEvent, end: Instant) -> Int? {
   days = recurrence.days(main, recurrence.first, nearest_day(day_of(end) + 1))
   has_run_out = recurrence.count == days.size or (recurrence.until is some(until) and until <= end)
   if has_run_out { days.last() else recurrence.first } else { none }
-}
-
-// Groups the exceptions by the occurrence that they name. A name on an unknown clock can only be
-// compared with others on that clock. `start` is the series' own, as it was written.
-fn copies_of_exceptions(
-  events: [Event],
-  main: ZonedEvent,
-  start: Mention,
-  edit zones: Zones,
-) -> List<List<Event>> {
-  names = events.filter_map(event => event.replaced())
-  if names.is_empty() { return [] }
-
-  // Nothing tells when a series on an unknown clock starts on the owner's, so that isn't tried.
-  is_known = zones.knows(start)
-  series = if is_known { main } else { ZonedEvent { ..main, home: main.zone } }
-  starts = planned_starts(series, names_in_known_zones(names, main.event, edit zones), edit zones)
-  listed = Set.of(main.listed_starts(edit zones).map(each => each.at))
-  var copies = Map<(Frame, Instant), List<Event>>()
-  for index, event in events.filter(event => event.replaces is not none) {
-    (own, at) = (names[index].stamp.frame, starts[index])
-    clock: Frame = match own {
-      :date | :floating if is_known => :utc
-      // It may be the owner's.
-      :floating if not listed.has(at) and not main.is_usual_time(at) => own
-      :date | :floating => start.stamp.frame
-      :utc | :zoned(_) => if zones.knows(names[index]) { :utc } else { own }
-    }
-
-    copies.get_or_insert((clock, at), []).push(event)
-  }
-
-  copies.values()
-}
-
-fn names_in_known_zones(names: [Mention], main: Event, edit zones: Zones) -> List<Mention> {
-  period_starts = Set.of(main.period_starts().map(start => start.stamp))
-  names.map(name => {
-    guess = in_known_zone(name, edit zones)
-    is_for_a_day = main.timing.start.frame is :date and not period_starts.has(guess.stamp)
-    if is_for_a_day { name } else { guess }
-  })
-}
-
-fn in_known_zones(event: Event, edit zones: Zones) -> Event {
-  start = in_known_zone(event.start(), edit zones).stamp
-  ending = ending_in_known_zone(event.timing.ending, event, edit zones)
-  added = event.timing.added.map(date => {
-    if start.frame is :date and date.ending is none { return date }
-    AddedDate {
-      start: in_known_zone(event.mention(date.start), edit zones).stamp,
-      ending: date.ending.map(own => ending_in_known_zone(own, event, edit zones)),
-    }
-  })
-
-  Event { ..event, timing: Timing { ..event.timing, start, ending, added } }
-}
-
-fn ending_in_known_zone(ending: Ending, event: Event, edit zones: Zones) -> Ending {
-  proved require if ending is :at(end) { event.has_stamp(end) }
-
-  :at(end) = ending else return ending
-  :at(in_known_zone(event.mention(end), edit zones).stamp)
-}
-
-fn in_known_zone(take time: Mention, edit zones: Zones) -> Mention {
-  if zones.knows(time) { time } else { time.as_utc() }
 }

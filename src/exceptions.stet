@@ -1,7 +1,7 @@
 // The exceptions to one event, and what they make of its planned occurrences.
 import ./copies { latest }
-import ./event { Event, Mention }
-import ./naming { may_mean, planned_starts }
+import ./event { Event }
+import ./naming { may_mean, planned_starts, starts_without_series }
 import ./occurrence { Occurrence }
 import ./time_zone { TimeZone }
 import ./times { Instant, day_of, day_seconds }
@@ -155,15 +155,15 @@ spec fn is_exception_in(kept: Event, events: [Event]) -> Bool {
 
 // Whether this event, if it's an exception, was kept or gave way to a later revision.
 pub spec fn Exceptions.account_for(self, event: Event, main: ZonedEvent?) -> Bool {
-  stamp = event.replaces else return true
-  any at, kept in @by_start { kept.event.overrides(event) and may_mean(stamp, at, main) }
+  name = event.replaced() else return true
+  any at, kept in @by_start { kept.event.overrides(event) and may_mean(name, at, main) }
 }
 
 // Whether this event, if it's a lasting change, applies or gave way to another that does.
 spec fn Exceptions.keep_applying(self, event: Event, main: ZonedEvent?) -> Bool {
-  if event.replaces is some(stamp) and event.timing.changes_later_ones {
+  if event.replaced() is some(name) and event.timing.changes_later_ones {
     any change in @lasting {
-      change.exception.event.overrides(event) and may_mean(stamp, change.from, main)
+      change.exception.event.overrides(event) and may_mean(name, change.from, main)
     }
   }
 }
@@ -197,8 +197,8 @@ fn by_planned_start(
 
   claim if succeeds {
     every event in events {
-      if event.replaces is some(stamp) {
-        any at, group in result { group.has(event) and may_mean(stamp, at, main) }
+      if event.replaced() is some(name) {
+        any at, group in result { group.has(event) and may_mean(name, at, main) }
       }
     }
   }
@@ -207,10 +207,7 @@ fn by_planned_start(
   names = exceptions.map(event => event.replaced() else panic("it's an exception"))
   starts = match main {
     some(series) => planned_starts(series, names, edit zones)
-    none => {
-      missing = MissingSeries(names)
-      names.map(name => missing.named_start(name, edit zones, home))
-    }
+    none => starts_without_series(names, edit zones, home)
   }
 
   var copies = Map<Instant, List<Event>>()
@@ -223,26 +220,6 @@ fn by_planned_start(
   }
 
   copies
-}
-
-// What RECURRENCE-IDs tell of a series that the export doesn't have: the days that are named by
-// a date, and its zone. An exception's own start tells nothing, since it may have been moved.
-data MissingSeries { dates: Set<Int>, zoned: Mention? }
-
-fn MissingSeries.new(names: [Mention]) -> MissingSeries {
-  dates = names.filter(name => name.stamp.frame is :date)
-  MissingSeries {
-    dates: Set.of(dates.map(date => day_of(date.stamp.wall))),
-    zoned: names.first_where(name => name.stamp.frame is :zoned(_)),
-  }
-}
-
-fn MissingSeries.named_start(self, name: Mention, edit zones: Zones, home: TimeZone) -> Instant {
-  day = home.named_day(name.stamp)
-  if @dates.has(day) { return home.instant(day * day_seconds) }
-  source = if name.stamp.frame is :floating { @zoned else name } else { name }
-  zone = zones.of(source) else home
-  zone.instant(name.stamp.wall)
 }
 
 fn LastingChange.new(from: Instant, exception: ZonedEvent, main: ZonedEvent?) -> LastingChange {

@@ -1,48 +1,46 @@
-// Finds the occurrences that RECURRENCE-IDs and EXDATEs name.
+// Decides which occurrence a RECURRENCE-ID or an EXDATE names. An occurrence is known by the
+// instant at which it was planned to start.
+part naming_rules
+
 import time { DayNumber }
-import ./event { Mention }
+import ./event { Event, Mention }
+import ./guessing { guessed_names }
 import ./recurrence { Recurrence, has_turn_on }
-import ./times { Instant, Stamp, day_of, day_seconds, second_of }
+import ./time_zone { TimeZone }
+import ./times { Frame, Instant, Stamp, day_of, day_seconds, second_of }
 import ./zoned_event { Start, ZonedEvent }
 import ./zones { Zones }
 
-// Returns the planned start that each mention means. A date stands for its day's occurrence: the
-// one at the series' usual time, or else the earliest. So does a midnight at which none starts. A
-// time with no zone that names nothing on the series' clock is tried on the owner's.
+// A mention means its `written` start if that's an occurrence, or else the first occurrence among
+// its alternatives. If there's none, it replaces nothing, and keeps its written start.
+data Name { written: Start, alternatives: List<Alternative> }
+
+type Alternative =
+  | day(Int)          // The day's occurrence at the series' usual time, or else its earliest.
+  | instant(Instant)  // The same time on another clock.
+
+// Returns the planned start that each mention means.
 pub fn planned_starts(series: ZonedEvent, mentions: [Mention], edit zones: Zones) -> List<Instant> {
   claim if succeeds {
     result.size == mentions.size
-      and every index, mention in mentions { may_mean(mention.stamp, result[index], series) }
+      and every index, mention in mentions { may_mean(mention, result[index], series) }
   }
 
   if mentions.is_empty() { return [] }
-
-  // An added period has a time of day, even in an all-day series.
-  added = series.event.timing.added
   period_starts =
     Set.of(series.event.period_starts().map(start => series.resolve(start, edit zones).at))
   names = mentions.map(mention => Name(mention, series, period_starts, edit zones))
-  prove every index, mention in mentions {
-    if is_exact(mention.stamp, series) {
-      series.zone.reads(mention.stamp.wall, names[index].exact) and names[index].is_exact_in(series)
-    }
+  listed = Listed(series, edit zones)
+  choices = names.map(name => name.choice(listed, series))
+
+  // Following a rule can be slow, and where there's nothing to choose it would decide nothing.
+  var occurring = take listed.starts
+  if choices.any(choice => not choice.rivals.is_empty()) {
+    occurring.extend(turns_around(names.flat_map(name => name.days(series)), series))
   }
 
-  // Following a rule can be slow, and without added dates the usual time can only mean itself.
-  if added.is_empty()
-      and not names.any(name => name.fallbacks.any(at => series.is_usual_time(at)))
-      and not names.any(name => name.day is some(day) and name.exact != series.start_on(day).at) {
-    return names.map(name => name.exact)
-  }
-
-  plan = Plan.around(names, series, edit zones)
-  names.map(name => plan.start_for(name, series))
+  choices.map(choice => choice.among(occurring))
 }
-
-// A stamp means its `exact` start if that's an occurrence, or else the occurrence of any `day` that
-// it stands for, or else the first of its `fallbacks` that's one. Otherwise it replaces nothing,
-// and counts as planned for `otherwise`.
-data Name { exact: Instant, day: Int?, fallbacks: List<Instant>, otherwise: Start }
 
 fn Name.new(
   mention: Mention,
@@ -50,38 +48,50 @@ fn Name.new(
   period_starts: Set<Instant>,
   edit zones: Zones,
 ) -> Name {
-  claim if succeeds and is_exact(mention.stamp, series) {
-    series.zone.reads(mention.stamp.wall, result.exact) and result.is_exact_in(series)
-  }
+  claim if succeeds and series.is_own_form(mention.stamp) { result.is_read_from(mention, series) }
 
+  // An added period has a time of day, even in an all-day series.
   stamp = mention.stamp
-  named = series.named_start(mention, edit zones)
+  written = written_start(mention, series, edit zones)
   timed = if not period_starts.is_empty() and stamp.frame is not :date and zones.knows(mention) {
     series.resolve(mention, edit zones)
   } else {
-    named
-  }
-
-  prove if series.is_own_form(stamp) {
-    timed == named and series.event.timing.start.on(day_of(named.wall)).wall == stamp.wall
+    written
   }
 
   // Where the clocks skip midnight, they show another time at that instant.
   is_midnight = second_of(timed.wall) == 0
     or (stamp.frame != series.event.timing.start.frame
       and timed.at == series.start_at(day_of(timed.wall) * day_seconds).at)
-  Name {
-    exact: if period_starts.has(timed.at) { timed.at } else { named.at },
-    day: if stamp.frame is :date or is_midnight { day_of(named.wall) } else { none },
-    fallbacks: on_other_clocks(mention, series, edit zones).filter(at => at != named.at),
-    otherwise: named,
+
+  var alternatives = List<Alternative>()
+  if stamp.frame is :date or is_midnight { alternatives.push(:day(day_of(written.wall))) }
+  for at in on_other_clocks(mention, series, edit zones) {
+    if at != written.at { alternatives.push(:instant(at)) }
   }
+
+  Name { written: if period_starts.has(timed.at) { timed } else { written }, alternatives }
 }
 
-// What else a stamp may mean, if it names no occurrence on the clock that it's read on first.
-fn on_other_clocks(mention: Mention, series: ZonedEvent, edit zones: Zones) -> List<Instant> {
+// Reads a name or an RDATE as a start of the series, whether or not that has one then.
+pub fn written_start(mention: Mention, series: ZonedEvent, edit zones: Zones) -> Start {
   claim if succeeds and series.is_own_form(mention.stamp) {
-    result.is_empty() or mention.stamp.frame is :zoned(_)
+    result.wall == mention.stamp.wall and series.zone.reads(mention.stamp.wall, result.at)
+  }
+
+  stamp = mention.stamp
+  if not series.goes_by_day(stamp) { return series.resolve(mention, edit zones) }
+
+  // An all-day event's clock is the owner's, but 00:00 is a way to write a date in any zone.
+  has_its_date = second_of(stamp.wall) == 0 or not zones.knows(mention)
+  wall = if has_its_date { stamp.wall } else { series.resolve(mention, edit zones).wall }
+  series.start_on(day_of(wall))
+}
+
+// What else a time may mean, if it names no occurrence on the clock that it's read on first.
+fn on_other_clocks(mention: Mention, series: ZonedEvent, edit zones: Zones) -> List<Instant> {
+  claim if succeeds and series.is_own_form(mention.stamp) and has_one_clock(mention, series) {
+    result.is_empty()
   }
 
   (stamp, frame) = (mention.stamp, series.event.timing.start.frame)
@@ -90,115 +100,168 @@ fn on_other_clocks(mention: Mention, series: ZonedEvent, edit zones: Zones) -> L
   }
 
   // In a joined calendar, the name of the series' zone may stand for another zone.
-  if frame is :zoned(_) and stamp.frame == frame and zones.of(mention) is some(own) {
+  if mention.calendar != series.event.calendar
+      and frame is :zoned(_)
+      and stamp.frame == frame
+      and zones.of(mention) is some(own) {
     return [own.instant(stamp.wall)]
   }
 
   []
 }
 
-// Some of a series' planned starts, whether or not they were removed, and each day's earliest.
-data Plan { starts: Set<Instant>, earliest: Map<Int, Instant> }
+// The starts that a series has apart from its rule, removed or not, and each day's earliest.
+data Listed { starts: Set<Instant>, earliest: Map<Int, Instant> }
 
-// Finds the starts that decide what these names mean.
-fn Plan.around(names: [Name], series: ZonedEvent, edit zones: Zones) -> Plan {
+fn Listed.new(series: ZonedEvent, edit zones: Zones) -> Listed {
   claim if succeeds {
-    every name in names {
-      if name.is_exact_in(series) {
-        (name.day is none and name.fallbacks.is_empty()) or result.starts.has(name.exact)
+    every stamp: Stamp {
+      if series.lists(stamp) {
+        any at in result.starts { series.zone.reads(stamp.wall, at) }
       }
     }
   }
 
-  unsure = names.filter(name => not name.fallbacks.is_empty())
-  days = names.filter_map(name => name.day)
-    + unsure.map(name => day_of(name.otherwise.wall))
-    + unsure.flat_map(name => name.fallbacks).map(at => day_of(series.zone.wall(at)))
-  starts = series.listed_starts(edit zones) + turns_around(days, series)
-  prove every name in names {
-    if not name.fallbacks.is_empty() { days.has(day_of(name.otherwise.wall)) }
-  }
-
-  prove every name in names {
-    if name.day is some(day) { days.has(day) }
-  }
-
-  prove every day in days {
-    every at: Instant {
-      if is_turn(at, day, series) {
-        any start in starts { start.at == at }
-      }
-    }
-  }
-
-  prove every name in names {
-    if name.is_exact_in(series) and not (name.day is none and name.fallbacks.is_empty()) {
-      any start in starts { start.at == name.exact }
-    }
-  }
-
+  starts = series.listed_starts(edit zones)
   var earliest = Map<Int, Instant>()
   for start in starts {
     edit at = earliest.get_or_insert(day_of(start.wall), start.at)
     at = min(at, start.at)
   }
 
-  Plan { starts: Set.of(starts.map(start => start.at)), earliest }
+  Listed { starts: Set.of(starts.map(start => start.at)), earliest }
+}
+
+// False if the series has no occurrence then, whichever days its rule chooses.
+fn Listed.allows(self, at: Instant, series: ZonedEvent) -> Bool {
+  day = day_of(series.zone.wall(at))  // A skipped time just before midnight is shown a day later.
+  @starts.has(at) or series.start_on(day).at == at or series.start_on(day - 1).at == at
+}
+
+// A name's written start, and the other starts that it could mean, in order.
+data Choice { written: Instant, rivals: List<Instant> }
+
+fn Name.choice(self, listed: Listed, series: ZonedEvent) -> Choice {
+  claim result.written == @written.at
+  claim if @alternatives.is_empty() { result.rivals.is_empty() }
+
+  var rivals = List<Instant>()
+  for alternative in @alternatives {
+    match alternative {
+      :day(day) => {
+        rivals.push(series.start_on(day).at)
+        if listed.earliest.get(day) is some(earliest) { rivals.push(earliest) }
+      }
+      :instant(at) => if listed.allows(at, series) { rivals.push(at) }
+    }
+  }
+
+  rivals.retain(at => at != @written.at)
+  Choice { written: @written.at, rivals }
+}
+
+fn Choice.among(self, occurring: Set<Instant>) -> Instant {
+  claim if occurring.has(@written) or @rivals.is_empty() { result == @written }
+  claim result == @written or (@rivals.has(result) and occurring.has(result))
+
+  if occurring.has(@written) { return @written }
+  @rivals.first_where(at => occurring.has(at)) else @written
+}
+
+// The days whose turns decide what a name means.
+fn Name.days(self, series: ZonedEvent) -> List<Int> {
+  claim if @has_no_other_day() and not @alternatives.is_empty() {
+    result.has(day_of(@written.wall))
+  }
+
+  var days = List<Int>()
+  for alternative in @alternatives {
+    match alternative {
+      :day(day) => days.push(day)
+      :instant(at) => days.extend([day_of(@written.wall), day_of(series.zone.wall(at))])
+    }
+  }
+
+  days
 }
 
 // Includes the days before, since a time that the clocks skip may start at the next midnight.
-fn turns_around(days: [Int], series: ZonedEvent) -> List<Start> {
+fn turns_around(days: [Int], series: ZonedEvent) -> List<Instant> {
   claim every day in days {
-    if has_turn_on(series, day) { result.has(series.start_on(day)) }
+    if has_turn_on(series, day) { result.has(series.start_on(day).at) }
   }
 
-  if days.is_empty() { return [] }
   recurrence = Recurrence.if_followable(series) else return []
   around = (days + days.map(day => day - 1)).filter_map(day => DayNumber.of(day))
-  recurrence.days_among(series, around).map(day => series.start_on(day))
+  recurrence.days_among(series, around).map(day => series.start_on(day).at)
 }
 
-fn Plan.start_for(self, name: Name, series: ZonedEvent) -> Instant {
-  claim if @starts.has(name.exact) { result == name.exact }
-  claim if name.day is none {
-    result == name.exact
-      or result == name.otherwise.at
-      or (name.fallbacks.has(result) and @starts.has(result))
+// Like `planned_starts`, for a series that the export doesn't have. Only the names tell which of
+// its days go by a date, and what its zone is, since an exception's own start may have been moved.
+pub fn starts_without_series(names: [Mention], edit zones: Zones, home: TimeZone) -> List<Instant> {
+  claim if succeeds { result.size == names.size }
+
+  dates =
+    Set.of(names.filter(name => name.stamp.frame is :date).map(date => day_of(date.stamp.wall)))
+  zoned = names.first_where(name => name.stamp.frame is :zoned(_))
+  names.map(name => {
+    day = home.named_day(name.stamp)
+    if dates.has(day) { return home.instant(day * day_seconds) }
+    with_zone = if name.stamp.frame is :floating { zoned else name } else { name }
+    (zones.of(with_zone) else home).instant(name.stamp.wall)
+  })
+}
+
+// The clock on which a name's start was worked out. Starts on different ones can't be compared.
+type NamingClock =
+  | known            // Any known one, since they all give true instants.
+  | unknown(Frame)   // This unknown zone's, for which UTC stood in.
+  | series_or_owner  // The series' unknown one, or else the owner's.
+
+// Groups the exceptions to a series whose zones may be unknown. Those in a group name the same
+// occurrence. `guessed` is the series as `guessed_event` has it, and `start` is as it was written.
+pub fn grouped_despite_unknown_zones(
+  exceptions: [Event],
+  guessed: ZonedEvent,
+  start: Mention,
+  edit zones: Zones,
+) -> List<List<Event>> {
+  if exceptions.is_empty() { return [] }
+  names = exceptions.map(event => event.replaced() else panic("it's an exception"))
+
+  // Nothing tells when a series on an unknown clock starts on the owner's, so that isn't tried.
+  series_clock = clock_of(start, edit zones)
+  series = if series_clock is :known {
+    guessed
+  } else {
+    ZonedEvent { ..guessed, home: guessed.zone }
   }
 
-  if @starts.has(name.exact) { return name.exact }
-  if name.day is some(day) {
-    usual = series.start_on(day).at
-    if @starts.has(usual) { return usual }
-    if @earliest.get(day) is some(earliest) { return earliest }
+  starts = planned_starts(series, guessed_names(names, series.event, edit zones), edit zones)
+
+  var groups = Map<(NamingClock, Instant), List<Event>>()
+  listed = Listed(series, edit zones)
+  for index, name in names {
+    at = starts[index]
+    clock: NamingClock = match name.stamp.frame {
+      // A time with no zone that names nothing on the series' clock may name something on the
+      // owner's, so it's a copy only of names that are written like it.
+      :floating if series_clock is not :known and not listed.allows(at, series) => :series_or_owner
+      :date | :floating => series_clock
+      :utc | :zoned(_) => clock_of(name, edit zones)
+    }
+
+    groups.get_or_insert((clock, at), []).push(exceptions[index])
   }
 
-  name.fallbacks.first_where(at => @starts.has(at)) else name.otherwise.at
+  groups.values()
 }
 
-// A stamp that's like the series' start means just what it says if the rule has a turn then. So
-// does one that's no midnight or date, if it's the start itself or names no zone. The others are
-// left to the tests.
-pub spec fn may_mean(stamp: Stamp, at: Instant, main: ZonedEvent?) -> Bool {
-  if main is some(series) and is_exact(stamp, series) { series.zone.reads(stamp.wall, at) }
+fn clock_of(time: Mention, edit zones: Zones) -> NamingClock {
+  if zones.knows(time) { :known } else { :unknown(time.stamp.frame) }
 }
 
-spec fn is_exact(stamp: Stamp, series: ZonedEvent) -> Bool {
-  opaque
-  is_day = stamp.frame is :date or stamp.wall.floor_mod(86_400) == 0
-  has_one_reading = stamp.frame is not :zoned(_) or stamp == series.event.timing.start
-  series.is_own_form(stamp)
-    and ((not is_day and has_one_reading) or has_turn_on(series, stamp.wall.floor_div(86_400)))
-}
-
-spec fn Name.is_exact_in(self, series: ZonedEvent) -> Bool {
-  opaque
-  is_first = series.first_start() returns _ and series.first_start().at == @exact
-  @otherwise.at == @exact
-    and (@fallbacks.is_empty() or is_first or is_turn(@exact, day_of(@otherwise.wall), series))
-    and if @day is some(day) { is_turn(@exact, day, series) }
-}
-
-spec fn is_turn(at: Instant, day: Int, series: ZonedEvent) -> Bool {
-  has_turn_on(series, day) and series.start_on(day) returns _ and series.start_on(day).at == at
+// With neither the series nor its zone, only names that are written alike count as the same.
+pub fn grouped_as_written(exceptions: [Event]) -> List<List<Event>> {
+  exceptions.group_by(event => event.replaces).values()
 }

@@ -1,5 +1,6 @@
 // Turns the times that an event names into instants.
 import ./event { AddedDate, Ending, Event, Mention }
+import ./naming { written_start }
 import ./occurrence { Occurrence }
 import ./time_zone { TimeZone }
 import ./times { Instant, Length, Span, Stamp, Wall, day_of, day_seconds, second_of }
@@ -70,24 +71,6 @@ pub fn ZonedEvent.planned_wall(self, at: Instant) -> Wall {
     else shown
 }
 
-pub fn ZonedEvent.is_usual_time(self, at: Instant) -> Bool {
-  second_of(@planned_wall(at)) == second_of(@event.timing.start.wall)
-}
-
-// Reads an EXDATE, RDATE or RECURRENCE-ID as a start, whether or not the event has one then.
-pub fn ZonedEvent.named_start(self, time: Mention, edit zones: Zones) -> Start {
-  claim if succeeds and @is_own_form(time.stamp) {
-    result.wall == time.stamp.wall and @zone.reads(time.stamp.wall, result.at)
-  }
-
-  stamp = time.stamp
-  if not @goes_by_day(stamp) { return @resolve(time, edit zones) }
-
-  // An all-day event's clock is the owner's, but 00:00 is a way to write a date in any zone.
-  is_as_written = second_of(stamp.wall) == 0 or not zones.knows(time)
-  @start_on(day_of(if is_as_written { stamp.wall } else { @resolve(time, edit zones).wall }))
-}
-
 // Exports often give a date where the event has a time, or a time where it has a date, and then
 // it's the day that counts.
 pub fn ZonedEvent.goes_by_day(self, stamp: Stamp) -> Bool {
@@ -99,6 +82,12 @@ pub spec fn ZonedEvent.is_own_form(self, stamp: Stamp) -> Bool {
   start = @event.timing.start
   stamp.frame == start.frame
     and stamp.wall.floor_mod(day_seconds) == start.wall.floor_mod(day_seconds)
+}
+
+// Whether a stamp in that form is the event's start, or one of its added dates.
+pub spec fn ZonedEvent.lists(self, stamp: Stamp) -> Bool {
+  @is_own_form(stamp)
+    and (stamp == @event.timing.start or any date in @event.timing.added { date.start == stamp })
 }
 
 pub spec fn ZonedEvent.takes_whole_days(self) -> Bool {
@@ -127,11 +116,13 @@ pub fn ZonedEvent.added(self, date: AddedDate, edit zones: Zones) -> (Start, Occ
     @event.gives(result.1) and result.1.span.start == result.0.at
   }
 
+  claim if succeeds and @is_own_form(date.start) { @zone.reads(date.start.wall, result.0.at) }
+
   if date.ending is some(ending) {
     start = @resolve(@event.mention(date.start), edit zones)
     (start, @lasting(start, @length_of(date.start, ending, edit zones)))
   } else {
-    start = @named_start(@event.mention(date.start), edit zones)
+    start = written_start(@event.mention(date.start), self, edit zones)
     (start, @occurrence(start))
   }
 }
@@ -139,6 +130,13 @@ pub fn ZonedEvent.added(self, date: AddedDate, edit zones: Zones) -> (Start, Occ
 // The starts that an event plans apart from its rule, whether or not they were removed.
 pub fn ZonedEvent.listed_starts(self, edit zones: Zones) -> List<Start> {
   claim if succeeds { result.has(@first_start()) }
+  claim if succeeds {
+    every stamp: Stamp {
+      if @lists(stamp) {
+        any start in result { @zone.reads(stamp.wall, start.at) }
+      }
+    }
+  }
 
   @event.timing.added.map(date => @added(date, edit zones).0) + [@first_start()]
 }

@@ -12,7 +12,7 @@ fn daily_from(start: Str, home: TimeZone) -> ZonedEvent {
 fn ZonedEvent.wall_named_in_utc(self, instant: Instant) -> Wall {
   var zones = no_zones()
   exception = Event { ..@event, replaces: Stamp { wall: instant, frame: :utc } }
-  @named_start(exception.replaced() else panic("it has a name"), edit zones).wall
+  written_start(exception.replaced() else panic("it has a name"), self, edit zones).wall
 }
 
 test "Cairo's day that starts at 1:00 may be named by that instant" {
