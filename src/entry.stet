@@ -23,7 +23,7 @@ pub data Entry { start: Instant, events: List<Component>, zone: Component? = non
 // Trims a series to the window, and makes an entry for each single and one for the turns.
 // `taken` are the VTIMEZONEs that the slice already has.
 pub fn entries_of(series: Series, window: Span, home: TimeZone, taken: [Component]) -> List<Entry> {
-  proved require series.follows_its_rule() and series.schedule.has_no_memos()
+  proved require series.follows_its_rule() and series.schedule.is_stripped()
 
   spec trimmed = series.trimmed(window, home)
   spec left = trimmed.schedule

@@ -257,11 +257,11 @@ pub fn Exceptions.applied(self, start: Start, planned: Occurrence?) -> Occurrenc
   }
 
   // Only an occurrence's own exception is said to have replaced it.
-  claim if result is some(actual) and planned?.memo.origin is none {
+  claim if result is some(actual) and planned?.origin is none {
     if @by_start.has(start.at) {
-      actual.memo.origin == :replaced(start.at)
+      actual.origin == :replaced(start.at)
     } else {
-      actual.memo.origin is none
+      actual.origin is none
     }
   }
 

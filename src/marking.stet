@@ -47,7 +47,7 @@ fn marked(occurrence: Occurrence, window: Span, home: TimeZone) -> Occurrence {
 
   // Nothing is told of one that was planned outside the window.
   claim result == occurrence
-    or (occurrence.memo.origin is some(:replaced(at)) and window.start <= at < window.end)
+    or (occurrence.origin is some(:replaced(at)) and window.start <= at < window.end)
 
   details = occurrence.details else return occurrence
   day = day_left(occurrence, window, home) else return occurrence
@@ -58,7 +58,7 @@ fn marked(occurrence: Occurrence, window: Span, home: TimeZone) -> Occurrence {
 
 // The day that an occurrence was moved from, if it was and the client may know.
 fn day_left(occurrence: Occurrence, window: Span, home: TimeZone) -> Int? {
-  :replaced(planned_at) = try occurrence.memo.origin else return none
+  :replaced(planned_at) = try occurrence.origin else return none
   if not (window.start <= planned_at < window.end) { return none }
 
   // If clipping puts it back on its day, a note would tell that it starts before the window.
@@ -83,8 +83,7 @@ spec fn is_marked_turn(noted: Turn, plain: Turn, window: Span, home: TimeZone) -
 
 // Whether an occurrence is as it was, but for a note if it's due one.
 spec fn is_marked(noted: Occurrence, plain: Occurrence, window: Span, home: TimeZone) -> Bool {
-  (some(details), some(:replaced(at))) =
-    (plain.details, plain.memo.origin) else return noted == plain
+  (some(details), some(:replaced(at))) = (plain.details, plain.origin) else return noted == plain
   if not is_told_as_moved(plain, at, window, home) or not has_title(details) {
     return noted == plain
   }

@@ -2,42 +2,48 @@
 import ./privacy { Details }
 import ./times { Instant, Span }
 
-// A private occurrence has no details.
+// A private occurrence has no details. `memo` and `origin` are dropped before a slice is trimmed.
 pub data Occurrence {
   span: Span,
   is_all_day: Bool = false,
   is_busy: Bool = true,
   details: Details? = none,
   memo: Memo = Memo {},
+  origin: Origin? = none,
 }
 
-// What's known of an occurrence for the owner alone. `title` is its first SUMMARY, as it was
-// written.
-pub data Memo { title: Frozen<Text>? = none, reason: Reason? = none, origin: Origin? = none }
-
-// The start that a series planned for an occurrence, before any change.
-pub type Origin =
-  | added(Instant)     // It's an added date, with no exception of its own.
-  | replaced(Instant)  // It's the exception for that start.
+// What the preview tells the owner of an occurrence. Nothing in a slice depends on it. `title` is
+// its first SUMMARY, as it was written.
+pub data Memo { title: Frozen<Text>? = none, reason: Reason? = none }
 
 // Why an occurrence is private.
 pub type Reason = labeled | not_invited | hidden
 
+// The start that a series planned for an occurrence, before any change. It decides the date in a
+// note of a move, and which turn a hidden period is written as an exception to.
+pub type Origin =
+  | listed(Instant)    // It's the event's own start or an added date, with no exception of its own.
+  | replaced(Instant)  // It's the exception for that start.
+
 // What's already private stays as it is.
 pub fn Occurrence.hidden(self) -> Occurrence {
-  claim result.without_memo()
-    == Occurrence { span: @span, is_all_day: @is_all_day, is_busy: @is_busy }
+  claim result.stripped() == Occurrence { span: @span, is_all_day: @is_all_day, is_busy: @is_busy }
 
   if @is_private() { return self }
   Occurrence { ..self, details: none, memo: Memo { ..@memo, reason: :hidden } }
 }
 
 pub fn Occurrence.with_origin(take self, origin: Origin) -> Occurrence {
-  @memo.origin = origin
+  @origin = origin
   self
 }
 
-pub fn Occurrence.without_memo(self) -> Occurrence { Occurrence { ..self, memo: Memo {} } }
+// Leaves just what a slice says of the occurrence.
+pub fn Occurrence.stripped(self) -> Occurrence {
+  Occurrence { ..self, memo: Memo {}, origin: none }
+}
+
+pub spec fn Occurrence.is_stripped(self) -> Bool { @memo == Memo {} and @origin is none }
 
 pub fn Occurrence.is_private(self) -> Bool { @details is none }
 

@@ -1,6 +1,6 @@
 // The occurrences of one event, and how they're trimmed to the window.
 import time { DayNumber }
-import ./occurrence { Memo, Occurrence }
+import ./occurrence { Occurrence }
 import ./privacy { Details }
 import ./times { Instant, Span }
 
@@ -54,7 +54,7 @@ pub fn Schedule.add_as_exception(edit self, occurrence: Occurrence) {
   }
 
   vacated = @turns.find_where(
-    turn => turn.actual is none and occurrence.memo.origin == :added(turn.planned.span.start)
+    turn => turn.actual is none and occurrence.origin == :listed(turn.planned.span.start)
   )
   if vacated is some(index) { @turns[index].actual = occurrence } else { @singles.push(occurrence) }
 }
@@ -65,19 +65,19 @@ pub spec fn Schedule.has_the_plan_of(self, other: Schedule) -> Bool {
   }
 }
 
-pub spec fn Schedule.has_no_memos(self) -> Bool {
-  (every single in @singles { single.memo == Memo {} }) and every turn in @turns {
-    turn.planned.memo == Memo {} and if turn.actual is some(actual) { actual.memo == Memo {} }
+pub spec fn Schedule.is_stripped(self) -> Bool {
+  (every single in @singles { single.is_stripped() }) and every turn in @turns {
+    turn.planned.is_stripped() and if turn.actual is some(actual) { actual.is_stripped() }
   }
 }
 
-pub spec fn Schedule.is_but_for_memos(self, other: Schedule) -> Bool {
+pub spec fn Schedule.is_stripped_from(self, other: Schedule) -> Bool {
   (every source: Occurrence {
-    if other.has(source) { @has(source.without_memo()) }
+    if other.has(source) { @has(source.stripped()) }
   })
     and every bare: Occurrence {
       if @has(bare) {
-        any source: Occurrence { other.has(source) and source.without_memo() == bare }
+        any source: Occurrence { other.has(source) and source.stripped() == bare }
       }
     }
 }
@@ -185,9 +185,9 @@ pub proof fn preview_is_of_the_slice(
   window: Span,
   shown: Occurrence,
 ) {
-  require sliced.is_but_for_memos(previewed)
+  require sliced.is_stripped_from(previewed)
   claim sliced.trimmed(window).has(shown)
-    == any listed in previewed.clipped(window) { listed.without_memo() == shown }
+    == any listed in previewed.clipped(window) { listed.stripped() == shown }
 }
 
 // Chooses the turns, `first..end`, that the trimmed rule will have.

@@ -106,7 +106,7 @@ fn with_exceptions(
   // An exception that's no turn's replaced a planned start only if the series lists that start.
   claim if succeeds {
     every single in result.schedule.singles {
-      if single.memo.origin is some(:replaced(at)) {
+      if single.origin is some(:replaced(at)) {
         any ZonedEvent.listed_starts(_, _) returned starts { starts.any(start => start.at == at) }
       }
     }
@@ -145,7 +145,7 @@ fn with_exceptions(
     check_length(exception, window)
     if not turn_starts.has(planned_at) {
       var single = exception.occurrence(exception.first_start())
-      if listed_starts.has(planned_at) { single.memo.origin = :replaced(planned_at) }
+      if listed_starts.has(planned_at) { single.origin = :replaced(planned_at) }
       series.schedule.singles.push(single)
     }
   }
@@ -214,7 +214,7 @@ fn planned_series(
   claim if succeeds { result.follows_its_rule() and result.repeats_from(main) }
   claim if succeeds { result.obeys(main, exceptions) }
   claim if succeeds {
-    every single in result.schedule.singles { single.memo.origin is some(:added(_)) }
+    every single in result.schedule.singles { single.origin is some(:listed(_)) }
   }
 
   timing = main.event.timing
@@ -253,7 +253,7 @@ fn planned_series(
 
     if exceptions.applied(start, planned) is some(actual) {
       check_span(actual.span, main.event.line, window)
-      series.schedule.singles.push(actual.with_origin(:added(start.at)))
+      series.schedule.singles.push(actual.with_origin(:listed(start.at)))
     }
 
     listed.add(start.at)

@@ -251,13 +251,13 @@ test "a label is the reason for all that it covers" {
 // Lists the planned starts that exceptions are known to have replaced.
 fn replaced(bodies: [Text]) -> Text {
   occurrences(bodies)
-    .filter_map(shown => if shown.memo.origin is some(:replaced(start)) { start } else { none })
+    .filter_map(shown => if shown.origin is some(:replaced(start)) { start } else { none })
     .sorted()
     .map(start => zone.format("%a%H", Moment.from_seconds(start)))
     .join(" ")
 }
 
-test "an exception's memo has the start that it replaces, if the series planned one" {
+test "an exception's origin is the start that it replaces, if the series planned one" {
   expect replaced([standup(), utc_moved("0203T09", "0204T10")]) == "Wed09"
   expect replaced([standup("EXDATE:20270203T090000Z"), utc_moved("0203T09", "0204T10")]) == "Wed09"
   expect replaced([standup("RDATE:20270202T110000Z"), utc_moved("0202T11", "0204T10")]) == "Tue11"

@@ -14,13 +14,11 @@ spec fn turn_obeys(turn: Turn, main: ZonedEvent, exceptions: Exceptions) -> Bool
   at = turn.planned.span.start
   if not main.event.gives(turn.planned) { return false }
   if exceptions.by_start.get(at) is some(own) and not own.event.timing.is_canceled {
-    return turn.actual is some(actual)
-      and own.starts(actual)
-      and actual.memo.origin == :replaced(at)
+    return turn.actual is some(actual) and own.starts(actual) and actual.origin == :replaced(at)
   }
 
   actual = turn.actual else return true
-  if actual.memo.origin is not none { return false }
+  if actual.origin is not none { return false }
   if exceptions.governing(at) is some(change) {
     change.gives(actual)
   } else {
@@ -29,7 +27,7 @@ spec fn turn_obeys(turn: Turn, main: ZonedEvent, exceptions: Exceptions) -> Bool
 }
 
 spec fn single_obeys(single: Occurrence, main: ZonedEvent?, exceptions: Exceptions) -> Bool {
-  if single.memo.origin is some(:replaced(at)) {
+  if single.origin is some(:replaced(at)) {
     return main is not none and exceptions.by_start.get(at) is some(own) and own.starts(single)
   }
 
@@ -87,6 +85,7 @@ spec fn is_planned(main: ZonedEvent, day: DayNumber, planned: Occurrence) -> Boo
     and planned.is_busy == main.event.timing.is_busy
     and planned.details == main.event.details
     and planned.memo == main.event.memo()
+    and planned.origin is none
 }
 
 spec fn Series.repeats_from(self, main: ZonedEvent?) -> Bool {

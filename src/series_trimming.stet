@@ -1,17 +1,18 @@
 // Trims a series to the window, and takes out of its rule what would tell the client too much.
 part of series
 
-// Trimming compares occurrences, so with their memos a slice would show which busy blocks differ.
-pub fn Series.without_memos(take self) -> Series {
-  claim result.schedule.has_no_memos()
+// Trimming compares occurrences, so with their memos and origins a slice would show which busy
+// blocks differ.
+pub fn Series.stripped(take self) -> Series {
+  claim result.schedule.is_stripped()
   claim if (old self).follows_its_rule() { result.follows_its_rule() }
   claim every details: Details {
     result.schedule.reveals(details) == (old @schedule).reveals(details)
   }
 
-  claim result.schedule.is_but_for_memos(old @schedule)
+  claim result.schedule.is_stripped_from(old @schedule)
 
-  @schedule.change_each(occurrence => occurrence.without_memo())
+  @schedule.change_each(occurrence => occurrence.stripped())
   self
 }
 

@@ -122,13 +122,13 @@ pub fn Slicer.finish(
   claim after Hiding.applied(_, _, _, _, _) returned left { with_notes(left, _, _, _) called }
   claim before entries_of(series, window, home, _) {
     last with_notes returned left
-      and identical(left.without_memos(), series)
+      and identical(left.stripped(), series)
       and window == @window
       and identical(home, @home)
   }
 
   claim after with_notes(_, _, _, _) returned left {
-    is_preview or entries_of(left.without_memos(), _, _, _) called
+    is_preview or entries_of(left.stripped(), _, _, _) called
   }
 
   claim if succeeds and not is_preview {
@@ -211,7 +211,7 @@ pub fn Slicer.finish(
     if is_preview {
       listed.append(left.schedule.clipped(@window))
     } else {
-      bare = left.without_memos()
+      bare = left.stripped()
       prove bare.quotes_only(events, marks_moves)
       own = entries_of(bare, @window, @home, written_zones)
       prove every entry in own {
