@@ -7,25 +7,40 @@ import ./content { Property }
 import ./entry { Entry }
 import ./times { Span, Stamp }
 
+// A slice's entries so far, and once each, the VTIMEZONEs that they need.
+pub type Draft { pub readonly entries: List<Entry> = [], pub readonly zones: List<Component> = [] }
+  claim every zone: Component {
+    @zones.has(zone) == any entry in @entries { entry.zone == zone }
+  }
+
+pub fn Draft.new() -> Draft { Draft {} }
+
+pub fn Draft.add(edit self, take entries: List<Entry>) {
+  claim @entries == old @entries + old entries
+
+  for entry in entries {
+    if entry.zone is some(zone) { @zones.push_unique(zone) }
+  }
+
+  @entries.append(entries)
+}
+
 data Named { entry: Entry, uid: Text }
 
-pub fn calendar_of(take entries: List<Entry>, window: Span) -> Component {
-  claim is_calendar_of(result, old entries, window)
+pub fn calendar_of(take draft: Draft, window: Span) -> Component {
+  claim is_calendar_of(result, old draft.entries, window)
 
+  Draft { entries, zones: needed } = take draft
   named = named_in_order(entries)
+  zones = in_order_of_use(needed, named)
   spec all = named
   stamp = Stamp { wall: window.start, frame: :utc }.property("DTSTAMP")
-  var zones = List<Component>(), events = List<Component>()
+  var events = List<Component>()
   for index, each in take named {
-    invariant every zone: Component {
-      zones.has(zone) == any done in all[..index] { done.entry.zone == zone }
-    }
-
     invariant every event: Component {
       events.has(event) == any done in all[..index] { done.has_event(event, stamp) }
     }
 
-    if each.entry.zone is some(zone) { zones.push_unique(zone) }
     events.append(each.events(stamp))
   }
 
@@ -40,6 +55,14 @@ pub fn calendar_of(take entries: List<Entry>, window: Span) -> Component {
 
   prove has_parts(calendar, all, stamp)
   calendar
+}
+
+fn in_order_of_use(take zones: List<Component>, named: [Named]) -> List<Component> {
+  claim every zone: Component { result.has(zone) == (old zones).has(zone) }
+
+  used = named.filter_map(each => each.entry.zone)
+  zones.sort_by_int(zone => used.find(zone) else panic("an entry needs it"))
+  zones
 }
 
 fn named_in_order(take entries: List<Entry>) -> List<Named> {

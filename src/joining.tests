@@ -244,5 +244,5 @@ test "of two zones with one name, the later series' gets another" {
   design = hour("b", "0406T14", twice.replace("Steering", "Design"))
   export = export_of([hour("a", "0405T09", twice)]) + export_of([design], winter_only())
   first = Date { year: 2027, month: 4, day: 1 }
-  expect slicer_for(export, first, first.with_day(30)).finish() == two_berlins.utf8_lossy()
+  expect slicer_for(export, first, first.with_day(30)).slice() == two_berlins.utf8_lossy()
 }

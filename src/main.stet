@@ -9,7 +9,7 @@ import zone
 import ./content { Problem }
 import ./hiding { Hiding, Phrase, UnknownStarts }
 import ./privacy { Client }
-import ./slicer { Slicer }
+import ./slicer { Edits, Slicer }
 import ./time_zone { TimeZone }
 import ./when { When }
 
@@ -73,13 +73,15 @@ fn main() -> u8 {
 // A slice is the same on every machine, so this may read no setting and no clock.
 fn print_slice(options: Options, hiding: Hiding) uses files.read, Stdin, Stdout {
   // Nothing is printed unless the whole export was understood.
-  claim before io.with_stdout(_) { Slicer.finish returned _ }
-  claim if succeeds {
-    any Slicer.finish(_, asked, is_preview, marks_moves) returned slice {
-      asked == hiding
-        and is_preview == options.preview
-        and marks_moves == options.mark_moves
-        and io.printed() == slice.bytes
+  claim before io.with_stdout(_) { Slicer.slice returned _ or Slicer.preview returned _ }
+  spec wanted = Edits { hiding, marks_moves: options.mark_moves }
+  claim if succeeds and not options.preview {
+    any Slicer.slice(_, asked) returned slice { asked == wanted and io.printed() == slice.bytes }
+  }
+
+  claim if succeeds and options.preview {
+    any Slicer.preview(_, asked) returned agenda {
+      asked == wanted and io.printed() == agenda.bytes
     }
   }
 
@@ -90,8 +92,9 @@ fn print_slice(options: Options, hiding: Hiding) uses files.read, Stdin, Stdout 
 
   var slicer = Slicer(options.from, options.to, home_zone(options.zone), options.clients)
   io.reader_or_stdin(options.file?.path()).each_line(line => slicer.add_line(line))
-  slice = slicer.finish(hiding, options.preview, options.mark_moves)
-  io.with_stdout(print => print(slice))
+  edits = Edits { hiding, marks_moves: options.mark_moves }
+  output = if options.preview { slicer.preview(edits) } else { slicer.slice(edits) }
+  io.with_stdout(print => print(output))
 }
 
 fn home_zone(name: Str) -> TimeZone {

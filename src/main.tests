@@ -70,7 +70,7 @@ test "damaged input doesn't hang the program" (position: u16, new_byte: u8?) {
   first = Date { year: 2027, month: 2, day: 1 }
   _ = tasks.isolated(
     limits: tasks.Limits { cpu: :total(1s), memory: 1 << 28 },
-    () => slicer_for(input, first, first.with_day(28), "UTC").finish().size catch Problem(problem) {
+    () => slicer_for(input, first, first.with_day(28), "UTC").slice().size catch Problem(problem) {
       problem.line
     },
   )

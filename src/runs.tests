@@ -16,7 +16,7 @@ pub fn slicer_for(export: [u8], from: Date, to: Date, home: Str = "Europe/Berlin
 // The month has to have 31 days.
 pub fn slice_export(export: Str, month: Int = 3) -> Text {
   first = Date.of(2027, month, 1) else panic("not a month")
-  slicer_for(export, first, first.with_day(31)).finish()
+  slicer_for(export, first, first.with_day(31)).slice()
 }
 
 pub fn slice(events: [Text]) -> Text { slice_export(export_of(events)) }

@@ -5,6 +5,7 @@ import random { Rng }
 import time { Date }
 import ./runs { slice, slicer_for }
 import ./samples { at, berlin, block, meeting, weekly, with_ann }
+import ./slicer { Edits }
 
 const first = Date { year: 2027, month: 9, day: 1 }
 const window_days = 61  // The clocks go back on the last of them.
@@ -36,7 +37,7 @@ test "a private series doesn't show which occurrence has another title, or a lab
 }
 
 fn autumn_slice(export: Str, marks_moves: Bool = false) -> Text {
-  slicer_for(export, first, date_of(window_days - 1)).finish(marks_moves: marks_moves)
+  slicer_for(export, first, date_of(window_days - 1)).slice(Edits { marks_moves })
 }
 
 // No hidden choice may decide whether a seen one is made.

@@ -1,7 +1,7 @@
 // Takes an export's lines, and gives the slice or its preview.
 import time { Date }
 import ./agenda { agenda_of }
-import ./calendar { calendar_of }
+import ./calendar { Draft, calendar_of }
 import ./components { Component, Reader }
 import ./distance { is_far_from }
 import ./entry { Entry, entries_of }
@@ -24,6 +24,9 @@ pub type Slicer {
   zones: Zones,
   events: Map<Identity, List<Event>> = Map(),
 }
+
+// What the owner asks to have changed in the occurrences.
+pub data Edits { hiding: Hiding = Hiding {}, marks_moves: Bool = false }
 
 // What an event shares with its exceptions. One with no UID has none.
 type Identity = uid(Text) | line(Int)
@@ -80,16 +83,84 @@ fn Slicer.add_event(edit self, source: Component) {
   prove every other: Event { @holds(other) == ((old self).holds(other) or other == added) }
 }
 
-pub fn Slicer.finish(
-  take self,
-  hiding: Hiding = Hiding {},
-  is_preview: Bool = false,
-  marks_moves: Bool = false,
-) -> Text {
+pub fn Slicer.slice(take self, edits: Edits = Edits {}) -> Text {
+  claim if succeeds { Slicer.each_series.calls.size == 1 }
+  claim before Slicer.each_series(slicer, asked, _) {
+    identical(slicer, old self) and asked == edits
+  }
+
+  // Each series is stripped, and trimmed and made into entries just once.
+  claim before entries_of(series, window, home, _) {
+    last Edits.applied returned left
+      and identical(left.stripped(), series)
+      and window == @window
+      and identical(home, @home)
+  }
+
+  claim after Edits.applied(_, _, _, _, _) returned left {
+    entries_of(left.stripped(), _, _, _) called
+  }
+
+  claim if succeeds { entries_of.calls.size == Edits.applied.calls.size }
+
+  // The slice is the calendar of those entries, all of them and no others.
+  claim before calendar_of(draft, window) {
+    window == @window and every entry: Entry {
+      draft.entries.has(entry) == any entries_of(_, _, _, _) returned made { made.has(entry) }
+    }
+  }
+
+  claim if succeeds {
+    any calendar_of(_, _) returned slice { result == slice.written() }
+  }
+
+  // Whatever those steps do, each entry is a bare busy block, or has only details that were kept,
+  // and any note that was asked for.
+  claim before calendar_of(draft, _) {
+    every entry in draft.entries { is_discreet(entry, @events, edits.marks_moves) }
+  }
+
+  (window, home) = (@window, @home)
+  var draft = Draft()
+  @each_series(edits, series => draft.add(entries_of(series.stripped(), window, home, draft.zones)))
+  calendar_of(draft, window).written()
+}
+
+pub fn Slicer.preview(take self, edits: Edits = Edits {}) -> Text {
+  claim if succeeds { Slicer.each_series.calls.size == 1 }
+  claim before Slicer.each_series(slicer, asked, _) {
+    identical(slicer, old self) and asked == edits
+  }
+
+  // It lists what shows of the same series as the slice.
+  claim before agenda_of(occurrences, home) {
+    identical(home, @home) and every shown: Occurrence {
+      occurrences.has(shown)
+        == any Edits.applied(_, _, _, _, _) returned left {
+          left.schedule.clipped(@window).has(shown)
+        }
+    }
+  }
+
+  claim if succeeds {
+    any agenda_of(_, _) returned agenda { result == agenda }
+  }
+
+  (window, home) = (@window, @home)
+  var shown = List<Occurrence>()
+  @each_series(edits, series => shown.append(series.schedule.clipped(window)))
+  agenda_of(shown, home)
+}
+
+// Ends the export, and hands over each series near the window, edited. They come one at a time,
+// since all of their turns together could take far more memory than the slice.
+fn Slicer.each_series(edit self, edits: Edits, use: fn(take Series)) {
   // Each event that could touch the window is made a series, with all of its exceptions. One that
   // can't be is left out only if it was found to be far from the window.
   claim before Series.of(events, window, _, home) {
-    (any _, group in @events { group == events }) and window == @window and identical(home, @home)
+    (any _, group in old @events { group == events })
+      and window == old @window
+      and identical(home, old @home)
   }
 
   claim if succeeds {
@@ -100,132 +171,75 @@ pub fn Slicer.finish(
     }
   }
 
-  // Each series is trimmed and made into entries, just as it was returned but for what's hidden,
-  // any notes that were asked for, and its memos.
-  claim before Hiding.applied(asked, series, _, window, home) {
+  // Each series is edited once, just as it was made.
+  claim before Edits.applied(asked, series, _, window, home) {
     last Series.of returned made
       and identical(made, series)
-      and asked == hiding
-      and window == @window
-      and identical(home, @home)
+      and asked == edits
+      and window == old @window
+      and identical(home, old @home)
   }
 
-  claim after Series.of(_, _, _, _) returned made { Hiding.applied(_, made, _, _, _) called }
-  claim before with_notes(series, is_asked, window, home) {
-    last Hiding.applied returned left
-      and identical(left, series)
-      and is_asked == marks_moves
-      and window == @window
-      and identical(home, @home)
-  }
-
-  claim after Hiding.applied(_, _, _, _, _) returned left { with_notes(left, _, _, _) called }
-  claim before entries_of(series, window, home, _) {
-    last with_notes returned left
-      and identical(left.stripped(), series)
-      and window == @window
-      and identical(home, @home)
-  }
-
-  claim after with_notes(_, _, _, _) returned left {
-    is_preview or entries_of(left.stripped(), _, _, _) called
-  }
-
-  claim if succeeds and not is_preview {
-    entries_of.calls.size + is_far_from.calls.size == Series.of.calls.size
-  }
-
-  // The slice is the calendar of those entries, all of them and no others.
-  claim before calendar_of(entries, window) {
-    window == @window and every entry: Entry {
-      entries.has(entry) == any entries_of(_, _, _, _) returned made { made.has(entry) }
-    }
-  }
-
-  claim if succeeds and not is_preview {
-    any calendar_of(_, _) returned slice { result == slice.written() }
-  }
-
-  // Whatever those steps do, each entry is a bare busy block, or has only details that were kept,
-  // and any note that was asked for.
-  claim before calendar_of(entries, _) {
-    every entry in entries { is_discreet(entry, @events, marks_moves) }
-  }
-
-  // The preview lists what shows of the same series, with the same things hidden and the same
-  // notes.
-  claim before agenda_of(occurrences, home) {
-    identical(home, @home) and every shown: Occurrence {
-      occurrences.has(shown)
-        == any with_notes(_, _, _, _) returned left { left.schedule.clipped(@window).has(shown) }
-    }
-  }
-
-  claim if succeeds and is_preview {
-    any agenda_of(_, _) returned agenda { result == agenda }
+  claim after Series.of(_, _, _, _) returned made { Edits.applied(_, made, _, _, _) called }
+  claim if succeeds {
+    Edits.applied.calls.size + is_far_from.calls.size == Series.of.calls.size
   }
 
   // Each start that's to be hidden is an occurrence's, before any hiding.
   claim if succeeds {
-    every start in hiding.starts {
+    every start in edits.hiding.starts {
       any Series.of(_, _, _, _) returned made { is_start_in(start, made, @window, @home) }
     }
   }
 
   @reader.finish()
-  var entries = List<Entry>(), listed = List<Occurrence>(), found_starts = Set<When>()
-  var written_zones = List<Component>()
+  var found_starts = Set<When>()
   for _, events in @events {
-    invariant every entry in entries { is_discreet(entry, @events, marks_moves) }
-    invariant every entry: Entry {
-      entries.has(entry) == any entries_of(_, _, _, _) returned made { made.has(entry) }
-    }
-
-    invariant every shown: Occurrence {
-      if is_preview {
-        listed.has(shown)
-          == any with_notes(_, _, _, _) returned left { left.schedule.clipped(@window).has(shown) }
-      }
-    }
-
-    invariant every start in found_starts {
-      any Series.of(_, _, _, _) returned made { is_start_in(start, made, @window, @home) }
-    }
-
-    invariant is_preview or entries_of.calls.size + is_far_from.calls.size == Series.of.calls.size
-    invariant every identity, group in @events {
-      if not _rest.has(identity) and group.any(event => event.could_touch(@window)) {
-        Series.of(group, _, _, _) returned _ or is_far_from(@window, group, _, _) returned true
-      }
-    }
-
-    if not events.any(event => event.could_touch(@window)) { continue }
-    series = Series.of(events, @window, edit @zones, @home) catch problem {
-      if not problem.matters_only_nearby { fail problem }
-      if is_far_from(@window, events, edit @zones, @home) { continue }
-      fail problem
-    }
-
-    found_starts.extend(hiding.starts_in(series, @window, @home))
-    left = with_notes(hiding.applied(series, events, @window, @home), marks_moves, @window, @home)
-    if is_preview {
-      listed.append(left.schedule.clipped(@window))
-    } else {
-      bare = left.stripped()
-      prove bare.quotes_only(events, marks_moves)
-      own = entries_of(bare, @window, @home, written_zones)
-      prove every entry in own {
-        entry.is_only_busy() or entry.quotes_only(events, marks_moves)
-      }
-
-      prove every entry in own { is_discreet(entry, @events, marks_moves) }
-      for zone in own.filter_map(entry => entry.zone) { written_zones.push_unique(zone) }
-      entries.append(own)
-    }
+    series = series_near(@window, events, edit @zones, @home) else continue
+    found_starts.extend(edits.hiding.starts_in(series, @window, @home))
+    use(edits.applied(series, events, @window, @home))
   }
 
-  hiding.check_starts(found_starts)
-  if is_preview { agenda_of(listed, @home) } else { calendar_of(entries, @window).written() }
+  edits.hiding.check_starts(found_starts)
+}
+
+// Returns none for events that can't touch the window, and for broken ones that are far from it.
+fn series_near(window: Span, events: [Event], edit zones: Zones, home: TimeZone) -> Series? {
+  if not events.any(event => event.could_touch(window)) { return none }
+  Series.of(events, window, edit zones, home) catch problem {
+    if problem.matters_only_nearby and is_far_from(window, events, edit zones, home) { return none }
+    fail problem
+  }
+}
+
+// `events` are those that the series was made from.
+fn Edits.applied(
+  self,
+  take series: Series,
+  events: [Event],
+  window: Span,
+  home: TimeZone,
+) -> Series {
+  proved require series.follows_its_rule() and series.has_details_only_from(events)
+
+  claim result.follows_its_rule() and result.quotes_only(events, @marks_moves)
+
+  // The series is hidden and then marked, as was asked, and nothing else is done to it.
+  claim before Hiding.applied(asked, given, _, span, zone) {
+    asked == @hiding and identical(given, old series) and span == window and identical(zone, home)
+  }
+
+  claim before with_notes(given, is_asked, span, zone) {
+    last Hiding.applied returned left
+      and identical(left, given)
+      and is_asked == @marks_moves
+      and span == window
+      and identical(zone, home)
+  }
+
+  claim last with_notes returned noted and identical(noted, result)
+
+  with_notes(@hiding.applied(series, events, window, home), @marks_moves, window, home)
 }
 
 spec fn Slicer.holds(self, event: Event) -> Bool {
