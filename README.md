@@ -196,8 +196,10 @@ time, show a meeting beside its private exception, or make a note false.
 - **A private exception stays private.** It never borrows its series' details. A private label on the series, or on
   "this and all later" occurrences, covers the exceptions under it. Such a change is replaced only by a later one of
   its kind, so revising its first occurrence leaves it in force.
-- **The plainest exceptions replace the right meeting.** That's proved if the occurrence comes from the series' rule,
-  and is named by its start, in the same zone and form as the series' start.
+- **The plainest exceptions are matched to the right meeting.** That's proved for one that names a start just as the
+  series gives its own, with the same zone and time of day. The start may be the first, one from the series' rule, or
+  an added date that's written that way too. If the series has no such start, the exception isn't matched to another,
+  unless it names a date or a midnight, or names a zone from a joined calendar.
 - **The latest revision of a meeting counts.** It's private if any copy of that revision is. Otherwise its text is
   chosen from a copy with the latest `DTSTAMP`.
 - **A shortened series repeats on the right days.** Its new rule falls on the original's days from the first that's
@@ -225,9 +227,9 @@ failed would stop it before it printed anything.
 - **Series.** Tests cover which days a rule chooses, where it ends, how far around the window to look, added and
   removed dates, and how far a "this and all later" change moves its occurrences. The old rule and the new one are
   read by the same code, so it's only tested that other calendars read them that way.
-- **Exceptions.** Tests cover which occurrence is named by a time in another zone or in none, or by a date or a
-  midnight that isn't its start. They also cover which exceptions are copies of each other, if they're named in those
-  ways or their series is missing.
+- **Exceptions.** Tests cover which occurrence is named in any other way, such as in another zone, at another time of
+  day, or by a date or a midnight that isn't its start. They also cover which exceptions are copies of each other, if
+  they're named in those ways or their series is missing.
 - **Copies.** Tests check that the first copy wins a tie, and that no later step takes another copy's text.
 - **Time zones.** Tests cover converting times, the zones that the slice defines, and that an all-day event starts
   and ends at your midnights. They check that each joined calendar keeps its own zones, and its events their times.

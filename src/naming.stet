@@ -33,10 +33,43 @@ pub fn planned_starts(series: ZonedEvent, mentions: [Mention], edit zones: Zones
   listed = Listed(series, edit zones)
   choices = names.map(name => name.choice(listed, series))
 
+  prove every index, mention in mentions {
+    if series.is_own_form(mention.stamp) { names[index].is_read_from(mention, series) }
+  }
+
+  prove every index, name in names {
+    choices[index].written == name.written.at
+      and if name.alternatives.is_empty() { choices[index].rivals.is_empty() }
+  }
+
+  prove every index, mention in mentions {
+    if series.lists(mention.stamp) { listed.starts.has(choices[index].written) }
+  }
+
   // Following a rule can be slow, and where there's nothing to choose it would decide nothing.
   var occurring = take listed.starts
   if choices.any(choice => not choice.rivals.is_empty()) {
-    occurring.extend(turns_around(names.flat_map(name => name.days(series)), series))
+    days = names.flat_map(name => name.days(series))
+    prove every name in names {
+      if name.has_no_other_day() and not name.alternatives.is_empty() {
+        days.has(day_of(name.written.wall))
+      }
+    }
+
+    occurring.extend(turns_around(days, series))
+    prove every index, mention in mentions {
+      if series.is_own_form(mention.stamp)
+          and has_turn_on(series, mention.stamp.wall.floor_div(86_400)) {
+        choices[index].rivals.is_empty() or occurring.has(choices[index].written)
+      }
+    }
+  }
+
+  prove every index, mention in mentions {
+    if is_exact(mention, series) {
+      series.zone.reads(mention.stamp.wall, choices[index].written)
+        and (choices[index].rivals.is_empty() or occurring.has(choices[index].written))
+    }
   }
 
   choices.map(choice => choice.among(occurring))

@@ -84,7 +84,12 @@ fn Slicer.add_event(edit self, source: Component) {
 }
 
 pub fn Slicer.slice(take self, edits: Edits = Edits {}) -> Text {
-  claim if succeeds { Slicer.each_series.calls.size == 1 }
+  // The series are just those that `each_series` hands over.
+  claim if succeeds {
+    Slicer.each_series.calls.size == 1 and Slicer.each_series returned _
+  }
+
+  claim never uses Edits.applied except [Slicer.each_series]
   claim before Slicer.each_series(slicer, asked, _) {
     identical(slicer, old self) and asked == edits
   }
@@ -122,12 +127,27 @@ pub fn Slicer.slice(take self, edits: Edits = Edits {}) -> Text {
 
   (window, home) = (@window, @home)
   var draft = Draft()
-  @each_series(edits, series => draft.add(entries_of(series.stripped(), window, home, draft.zones)))
+  spec kept = @events
+  @each_series(edits, series => {
+    invariant every entry in draft.entries { is_discreet(entry, kept, edits.marks_moves) }
+
+    bare = series.stripped()
+    prove any _, group in kept { bare.quotes_only(group, edits.marks_moves) }
+    own = entries_of(bare, window, home, draft.zones)
+    prove every entry in own { is_discreet(entry, kept, edits.marks_moves) }
+    draft.add(own)
+  })
+
   calendar_of(draft, window).written()
 }
 
 pub fn Slicer.preview(take self, edits: Edits = Edits {}) -> Text {
-  claim if succeeds { Slicer.each_series.calls.size == 1 }
+  // The series are just those that `each_series` hands over.
+  claim if succeeds {
+    Slicer.each_series.calls.size == 1 and Slicer.each_series returned _
+  }
+
+  claim never uses Edits.applied except [Slicer.each_series]
   claim before Slicer.each_series(slicer, asked, _) {
     identical(slicer, old self) and asked == edits
   }
@@ -164,9 +184,9 @@ fn Slicer.each_series(edit self, edits: Edits, use: fn(take Series)) {
   }
 
   claim if succeeds {
-    every _, group in @events {
-      if group.any(event => event.could_touch(@window)) {
-        Series.of(group, _, _, _) returned _ or is_far_from(@window, group, _, _) returned true
+    every _, group in old @events {
+      if group.any(event => event.could_touch(old @window)) {
+        Series.of(group, _, _, _) returned _ or is_far_from(old @window, group, _, _) returned true
       }
     }
   }
@@ -188,7 +208,7 @@ fn Slicer.each_series(edit self, edits: Edits, use: fn(take Series)) {
   // Each start that's to be hidden is an occurrence's, before any hiding.
   claim if succeeds {
     every start in edits.hiding.starts {
-      any Series.of(_, _, _, _) returned made { is_start_in(start, made, @window, @home) }
+      any Series.of(_, _, _, _) returned made { is_start_in(start, made, old @window, old @home) }
     }
   }
 

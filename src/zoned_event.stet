@@ -138,7 +138,13 @@ pub fn ZonedEvent.listed_starts(self, edit zones: Zones) -> List<Start> {
     }
   }
 
-  @event.timing.added.map(date => @added(date, edit zones).0) + [@first_start()]
+  dates = @event.timing.added
+  starts = dates.map(date => @added(date, edit zones).0)
+  prove every index, date in dates {
+    if @is_own_form(date.start) { @zone.reads(date.start.wall, starts[index].at) }
+  }
+
+  starts + [@first_start()]
 }
 
 fn ZonedEvent.lasting(self, start: Start, length: Length) -> Occurrence {
