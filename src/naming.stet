@@ -182,7 +182,8 @@ fn Name.choice(self, listed: Listed, series: ZonedEvent) -> Choice {
   for alternative in @alternatives {
     match alternative {
       :day(day) => {
-        rivals.push(series.start_on(day).at)
+        usual = series.event.timing.start.on(day).wall
+        if usual != @written.wall { rivals.push(series.zone.instant(usual)) }
         if listed.earliest.get(day) is some(earliest) { rivals.push(earliest) }
       }
       :instant(at) => if listed.allows(at, series) { rivals.push(at) }

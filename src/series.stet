@@ -224,7 +224,8 @@ fn planned_series(
   var dates = placed(timing.added.filter(date => date.ending is not none), main, edit zones)
   resized = Set.of(dates.map(((start, _)) => start.at))
   dates.append(placed(timing.added.filter(date => date.ending is none), main, edit zones))
-  dates.push((main.first_start(), main.occurrence(main.first_start())))
+  first = main.first_start()
+  dates.push((first, main.occurrence(first)))
 
   var series = Series {}
   (from, to) = days_to_follow(window, main, exceptions)

@@ -14,7 +14,8 @@ const days_past_window = 5 * 366
 pub type Zones {
   pub readonly window: Span,
   definitions: Map<Text, Definitions> = Map(),
-  built_in: Map<Text, TimeZone> = Map(),
+  built_in: Map<Text, TimeZone?> = Map(),  // Also the names that were looked for in vain.
+  utc: TimeZone,
 }
 
 // The VTIMEZONEs that have one name. Many calendars may have the same one, which is kept once.
@@ -27,7 +28,7 @@ type Definitions {
 
 data Defined { index: Size, zone: TimeZone }
 
-pub fn Zones.new(window: Span) -> Zones { Zones { window } }
+pub fn Zones.new(window: Span) -> Zones { Zones { window, utc: TimeZone.utc() } }
 
 pub fn Zones.define(edit self, take definition: Component) {
   name = definition.required("TZID").value.replace(`\,`, ",").replace(`\;`, ";")
@@ -43,7 +44,7 @@ pub fn Zones.define(edit self, take definition: Component) {
 pub fn Zones.of(edit self, time: Mention) -> TimeZone? {
   name = match time.stamp.frame {
     :date | :floating => return none
-    :utc => return TimeZone.utc()
+    :utc => return @utc
     :zoned(named) => named
   }
 
@@ -68,11 +69,10 @@ pub fn Zones.means_the_same_in(edit self, other: CalendarId, time: Mention) -> B
 
 fn Zones.load(edit self, name: Str, calendar: CalendarId) -> TimeZone? {
   if @defined(name, calendar) is some(own) { return own.zone }
-  if @built_in.get(name) is some(known) { return known }
-  found = TimeZone(try tzdata.load(name))
-  @built_in[name] = found
-  found
+  @built_in.get_or_insert_by(name, () => built_in_zone(name))
 }
+
+fn built_in_zone(name: Str) -> TimeZone? { TimeZone(try tzdata.load(name)) }
 
 fn Zones.defined(edit self, name: Str, calendar: CalendarId) -> Defined? {
   edit named = @definitions.get(name) else return none
