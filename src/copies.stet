@@ -11,7 +11,11 @@ import ./zones { Zones }
 // Returns none if there are no copies.
 pub fn latest(copies: [Event], edit zones: Zones, home: TimeZone) -> ZonedEvent? {
   claim if succeeds { (result is none) == copies.is_empty() }
-  claim if succeeds and result is some(chosen) { chosen.event.is_latest_of(copies) }
+  claim if succeeds and result is some(chosen) {
+    chosen.event.is_latest_of(copies) and any latest_as_written(given) returned newest {
+      given == copies and newest == chosen.event
+    }
+  }
 
   chosen = ZonedEvent(try latest_as_written(copies), edit zones, home)
   for other in copies {

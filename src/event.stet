@@ -103,8 +103,14 @@ pub fn Event.mention(self, stamp: Stamp) -> Mention {
 }
 
 pub fn Event.start(self) -> Mention { @mention(@timing.start) }
-pub fn Event.replaced(self) -> Mention? { @mention(try @replaces) }
 pub fn Event.removed(self) -> List<Mention> { @timing.removed.map(stamp => @mention(stamp)) }
+
+pub fn Event.replaced(self) -> Mention? {
+  claim result?.stamp == @replaces
+  claim if result is some(name) { name.calendar == @calendar }
+
+  @mention(try @replaces)
+}
 
 // The starts of the added dates that have a length of their own.
 pub fn Event.period_starts(self) -> List<Mention> {

@@ -150,6 +150,13 @@ fn with_exceptions(
     }
   }
 
+  prove every turn in series.schedule.turns {
+    if exceptions.by_start.get(turn.planned.span.start) is some(own)
+        and not own.event.timing.is_canceled {
+      turn.actual is some(actual) and own.starts(actual)
+    }
+  }
+
   prove every at, own in exceptions.by_start {
     if turn_starts.has(at) and not own.event.timing.is_canceled {
       any turn in series.schedule.turns { turn.actual is some(actual) and own.starts(actual) }

@@ -215,6 +215,10 @@ fn Slicer.each_series(edit self, edits: Edits, use: fn(take Series)) {
   @reader.finish()
   var found_starts = Set<When>()
   for _, events in @events {
+    invariant every start in found_starts {
+      any Series.of(_, _, _, _) returned made { is_start_in(start, made, @window, @home) }
+    }
+
     series = series_near(@window, events, edit @zones, @home) else continue
     found_starts.extend(edits.hiding.starts_in(series, @window, @home))
     use(edits.applied(series, events, @window, @home))
