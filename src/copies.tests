@@ -1,7 +1,5 @@
 import ./runs { outline, shown_line, slice_export }
-import ./samples { event_of, export_of, meeting, titled, utc, with_ann }
-
-const at_nine = "DTSTART:20270201T090000Z"
+import ./samples { at_nine, event_of, export_of, meeting, titled, utc, with_ann }
 
 test "the latest revision counts, wherever it stands" {
   (first, second) = (event_of(at_nine), event_of("DTSTART:20270202\nSEQUENCE:1"))

@@ -1,7 +1,5 @@
 import ./content { Problem }
-import ./samples { event_of, stamp }
-
-const at_nine = "DTSTART:20270201T090000Z"
+import ./samples { at_nine, event_of, stamp }
 
 test "an event with no end takes no time, or its whole day" {
   expect event_of(at_nine).timing.ending == :after(Length {})

@@ -173,13 +173,13 @@ test "a broken all-day series is judged by those written dates too" with scenari
 
 const private_meeting: [u8] = embed "golden/private_meeting.ics"
 
-fn steering(start: Str, rest: Str) -> Text {
+fn four_weeks(start: Str, rest: Str) -> Text {
   "UID:a\nDTSTART{start}\nRRULE:FREQ=WEEKLY;COUNT=4\nSUMMARY:Steering\n{with_ann}\n{rest}"
 }
 
 test "a time with no zone may name an occurrence on the owner's clock" with scenarios {
   events: List<Text> = [
-    steering(":20270301T080000Z", "DURATION:PT1H\nEXDATE:20270315T090000"),
+    four_weeks(":20270301T080000Z", "DURATION:PT1H\nEXDATE:20270315T090000"),
     "UID:a\nRECURRENCE-ID:20270308T090000\nDTSTART:20270308T090000\nDURATION:PT1H\nCLASS:PRIVATE",
   ]
   with_tool(() => {
@@ -204,7 +204,7 @@ test "the series' clock comes first, and is the only one for an added time" with
     4 shown, 0 busy
     """
   with_tool(() => {
-    expect run("--preview", [steering(":20270301T080000Z", "DURATION:PT30M\n{dates}")])
+    expect run("--preview", [four_weeks(":20270301T080000Z", "DURATION:PT30M\n{dates}")])
       == agenda(expected)
   })
 }
@@ -212,7 +212,7 @@ test "the series' clock comes first, and is the only one for an added time" with
 test "a midnight with no zone is the owner's only if the series' day has no occurrence"
     with scenarios {
   (frequency, meant) = each(("WEEKLY", "20270308T230000Z"), ("DAILY", "20270309T230000Z"))
-  series = steering(":20270308T230000Z", "EXDATE").replace("WEEKLY", frequency)
+  series = four_weeks(":20270308T230000Z", "EXDATE").replace("WEEKLY", frequency)
   with_tool(() => {
     expect run("", ["{series}:20270309T000000"]) == run("", ["{series}:{meant}"])
   })
@@ -221,7 +221,7 @@ test "a midnight with no zone is the owner's only if the series' day has no occu
 test "in an hour that the owner's clocks repeat, a time with no zone names the first start"
     with scenarios {
   (added, meant) = each(("", "013000Z"), ("RDATE:20271031T003000Z\n", "003000Z"))
-  series = export_of([steering(":20271024T013000Z", "{added}EXDATE:20271031T#")])
+  series = export_of([four_weeks(":20271024T013000Z", "{added}EXDATE:20271031T#")])
   october = march.replace("-03-", "-10-")
   with_tool(() => {
     expect run_command(october, input: series.replace("#", "023000"))
@@ -231,7 +231,7 @@ test "in an hour that the owner's clocks repeat, a time with no zone names the f
 
 test "a series in an unknown zone isn't skipped on a guess at the owner's clock" with scenarios {
   events: List<Text> = [
-    steering(";TZID=Office:20270104T080000", ""),
+    four_weeks(";TZID=Office:20270104T080000", ""),
     "UID:a\nRECURRENCE-ID:20270111T090000\nDTSTART:20270310T090000\nDURATION:PT1H",
     "UID:a\nSEQUENCE:1\nRECURRENCE-ID;TZID=Office:20270111T{each("08", "09")}0000\nSTATUS:CANCELLED",
   ]

@@ -82,6 +82,7 @@ pub fn weekly(rest: Str = "") -> Text {
 
 pub fn canceled(name: Str) -> Text { "UID:a\nRECURRENCE-ID{name}\nSTATUS:CANCELLED" }
 
+pub const at_nine = "DTSTART:20270201T090000Z"
 pub const dentist = "UID:b\nDTSTART:20270310T090000Z\nDURATION:PT1H\nSUMMARY:Dentist"
 
 // A weekly meeting with details that the client may see, and others that they may not.

@@ -3,16 +3,16 @@ import ./samples { titled }
 // In these tests a day lasts 100, so the window has days 2 to 5.
 const window = Span { start: 200, end: 600 }
 
-fn busy_block(start: Int, end: Int) -> Occurrence { Occurrence { span: Span { start, end } } }
+fn busy_span(start: Int, end: Int) -> Occurrence { Occurrence { span: Span { start, end } } }
 
-fn meeting(start: Int, end: Int) -> Occurrence {
-  Occurrence { ..busy_block(start, end), details: titled("Sync") }
+fn shared_span(start: Int, end: Int) -> Occurrence {
+  Occurrence { ..busy_span(start, end), details: titled("Sync") }
 }
 
 // A shared meeting on each of days 0 to 7.
 fn daily(start: Int = 10, end: Int = 20) -> Schedule {
   turns = List.filled_by(8, day => {
-    planned = meeting(day * 100 + start, day * 100 + end)
+    planned = shared_span(day * 100 + start, day * 100 + end)
     Turn { day, planned, actual: planned }
   })
 
@@ -28,27 +28,28 @@ test "the turns inside the window are kept" {
 test "turns that cross an edge are cut, and stand alone" {
   trimmed = daily(90, 110).trimmed(window)
   expect trimmed.days() == "2 3 4"
-  expect trimmed.singles == [meeting(200, 210), meeting(590, 600)]
+  expect trimmed.singles == [shared_span(200, 210), shared_span(590, 600)]
 }
 
 test "turns may be moved into, within and out of the window" {
   var schedule = daily()
-  schedule.turns[0].actual = meeting(250, 260)
-  schedule.turns[2].actual = meeting(350, 360)
-  schedule.turns[3].actual = meeting(600, 610)
+  schedule.turns[0].actual = shared_span(250, 260)
+  schedule.turns[2].actual = shared_span(350, 360)
+  schedule.turns[3].actual = shared_span(600, 610)
   schedule.turns[5].actual = none
   trimmed = schedule.trimmed(window)
   expect trimmed.days() == "2 3 4"
-  expect trimmed.turns.map(turn => turn.actual) == [meeting(350, 360), none, meeting(410, 420)]
-  expect trimmed.singles == [meeting(250, 260)]
+  expect trimmed.turns.map(turn => turn.actual)
+    == [shared_span(350, 360), none, shared_span(410, 420)]
+  expect trimmed.singles == [shared_span(250, 260)]
 }
 
 test "a private turn leaves a shared series" {
   var schedule = daily()
-  schedule.turns[3].actual = busy_block(310, 320)
+  schedule.turns[3].actual = busy_span(310, 320)
   trimmed = schedule.trimmed(window)
   expect trimmed.turns[1].actual is none
-  expect trimmed.singles == [busy_block(310, 320)]
+  expect trimmed.singles == [busy_span(310, 320)]
 }
 
 test "a series whose every turn was changed isn't shown" {
@@ -62,14 +63,14 @@ test "a series whose every turn was changed isn't shown" {
 }
 
 test "what takes no busy time is shown only if it's shared" {
-  free = Occurrence { ..meeting(300, 310), is_busy: false }
+  free = Occurrence { ..shared_span(300, 310), is_busy: false }
   singles: List<Occurrence> = [
     free,
     Occurrence { ..free, details: none },
-    busy_block(200, 200),
-    meeting(200, 200),
-    meeting(100, 200),
-    meeting(600, 600),
+    busy_span(200, 200),
+    shared_span(200, 200),
+    shared_span(100, 200),
+    shared_span(600, 600),
   ]
-  expect Schedule { singles }.trimmed(window).singles == [free, meeting(200, 200)]
+  expect Schedule { singles }.trimmed(window).singles == [free, shared_span(200, 200)]
 }

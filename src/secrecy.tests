@@ -3,9 +3,9 @@
 // hidden, and changing the second mustn't change a byte of the slice.
 import random { Rng }
 import time { Date }
+import ./slicer { Edits }
 import ./runs { slice, slicer_for }
 import ./samples { at, berlin, block, meeting, weekly, with_ann }
-import ./slicer { Edits }
 
 const first = Date { year: 2027, month: 9, day: 1 }
 const window_days = 61  // The clocks go back on the last of them.

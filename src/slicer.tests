@@ -13,7 +13,7 @@ fn october(events: [Text]) -> Text {
 
 fn october_outline(events: [Text]) -> List<Text> { outline(october(events)) }
 
-const mondays = "UID:1\nDTSTART:20270104T090000Z\nDURATION:PT1H\nRRULE:FREQ=WEEKLY"
+const utc_mondays = "UID:1\nDTSTART:20270104T090000Z\nDURATION:PT1H\nRRULE:FREQ=WEEKLY"
 const shared = "SUMMARY:Sync\nATTENDEE:mailto:ann@client.example"
 const sync = "SUMMARY:Sync ATTENDEE:mailto:ann@client.example"
 
@@ -23,7 +23,7 @@ fn moved_monday(from: Str, to: Str, rest: Str) -> Text {
 
 test "a rule gets a new start and count, and keeps the exceptions inside the window" {
   expect october_outline([
-    "{mondays}\n{shared}\nEXDATE:20270906T090000Z,20271011T090000Z",
+    "{utc_mondays}\n{shared}\nEXDATE:20270906T090000Z,20271011T090000Z",
     moved_monday("1018", "1019", shared),
     moved_monday("1025", "1102", shared),
     moved_monday("1101", "1029", shared),
@@ -38,8 +38,10 @@ test "a rule gets a new start and count, and keeps the exceptions inside the win
 
 test "a private occurrence of a shared series looks like any other busy block" {
   hidden = moved_monday("1011", "1011", "{shared}\nLOCATION:Secret\nCLASS:PRIVATE")
-  expect october(["{mondays}\n{shared}", hidden])
-    == october(["DTSTART:20271011T090000Z\nDURATION:PT1H", "{mondays}\n{shared}\nEXDATE:20271011"])
+  expect october(["{utc_mondays}\n{shared}", hidden]) == october([
+    "DTSTART:20271011T090000Z\nDURATION:PT1H",
+    "{utc_mondays}\n{shared}\nEXDATE:20271011",
+  ])
 }
 
 test "nothing of a private event is left but its times" {
@@ -97,7 +99,7 @@ test "a lasting change from or to a skipped time moves later occurrences by the 
 
 test "a series that became all-day in winter still takes the owner's whole days in summer" {
   change = "UID:1\nRECURRENCE-ID;RANGE=THISANDFUTURE:20270111T090000Z\nDTSTART:20270111"
-  expect october([mondays, change])
+  expect october([utc_mondays, change])
     == october(["DTSTART:20271004\nRDATE:20271011,20271018,20271025"])
 }
 
@@ -134,13 +136,13 @@ test "a private anniversary looks like any other busy day" {
 }
 
 test "Apple's private label counts where its servers put it, on the calendar" {
-  expect october_of(export_of(["{mondays}\n{shared}"], "X-CALENDARSERVER-ACCESS:PRIVATE\n"))
-    == october([mondays])
+  expect october_of(export_of(["{utc_mondays}\n{shared}"], "X-CALENDARSERVER-ACCESS:PRIVATE\n"))
+    == october([utc_mondays])
 }
 
 test "wherever a label stands, it hides just its own events, or the export is refused" {
   other = export_of(["DTSTART:20271005\n{shared}"])
-  calendar = export_of(["{mondays}\n{shared}"])
+  calendar = export_of(["{utc_mondays}\n{shared}"])
   lines = calendar.lines()
   at = each(1..lines.size)
   label = each("CLASS", "X-CALENDARSERVER-ACCESS") + ":CONFIDENTIAL"
@@ -203,6 +205,6 @@ test "an added period takes the same time as an event of its own would" {
 
 test "a series that became all-day takes the whole day of an added time too" {
   change = "UID:1\nRECURRENCE-ID;RANGE=THISANDFUTURE:20270111T090000Z\nDTSTART:20270111"
-  expect october(["{mondays};COUNT=2\nRDATE:20271006T150000Z", change])
+  expect october(["{utc_mondays};COUNT=2\nRDATE:20271006T150000Z", change])
     == october(["DTSTART:20271006"])
 }
