@@ -60,8 +60,16 @@ pub fn calendar_of(take draft: Draft, window: Span) -> Component {
 fn in_order_of_use(take zones: List<Component>, named: [Named]) -> List<Component> {
   claim every zone: Component { result.has(zone) == (old zones).has(zone) }
 
-  used = named.filter_map(each => each.entry.zone)
-  zones.sort_by_int(zone => used.find(zone) else panic("an entry needs it"))
+  // Most entries have no zone, and copying the others' would take much memory.
+  var users = List<Size>()
+  for index, each in named {
+    if each.entry.zone is not none { users.push(index) }
+  }
+
+  zones.sort_by_int(
+    zone => users.find_where(index => named[index].entry.zone == zone)
+      else panic("an entry needs it")
+  )
   zones
 }
 
