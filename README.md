@@ -199,7 +199,7 @@ time, show a meeting beside its private exception, or make a note false.
 - **The plainest exceptions are matched to the right meeting.** That's proved for one that names a start just as the
   series gives its own, with the same zone and time of day. The start may be the first, one from the series' rule, or
   an added date that's written that way too. If the series has no such start, the exception isn't matched to another,
-  unless it names a date or a midnight, or names a zone from a joined calendar.
+  unless it gives a date or a midnight, or gives a zone and is in another calendar than its series.
 - **The latest revision of a meeting counts.** It's private if any copy of that revision is. Otherwise its text is
   chosen from a copy with the latest `DTSTAMP`.
 - **A shortened series repeats on the right days.** Its new rule falls on the original's days from the first that's
@@ -235,11 +235,13 @@ failed would stop it before it printed anything.
   and ends at your midnights. They check that each joined calendar keeps its own zones, and its events their times.
 - **Broken series.** Tests cover which ones are far from the window, and so that skipping them loses no busy time.
 - **Privacy.** Tests check that a label on a calendar reaches its events, and that no step drops a meeting's details
-  needlessly. They check that UIDs differ, and that the UIDs, the order of events and a private zone's name tell nothing.
+  needlessly. They check that UIDs differ, and that the UIDs, the order of events and a private zone's name tell
+  nothing.
 - **Hiding.** Tests cover which text matches, and that no good `--hide-at` is refused. They check that the slice is
   byte for byte that of an export in which the hidden occurrences are private.
 - **Notes.** Tests cover the notes for added dates and for an event that doesn't repeat, and which titles are blank.
-- **The preview.** Tests cover its text and its order, and that it has as many of two identical occurrences as the slice.
+- **The preview.** Tests cover its text and its order, and that it has as many of two identical occurrences as the
+  slice.
 
 Run the proofs with `stet prove`, and the tests with `stet test --scripts`. Beside the examples, four tests cover the
 whole program:
@@ -261,4 +263,4 @@ whole program:
 An export of 200,000 events (440 MB) takes about a second and 100 MB of memory for one month, also with
 a preview, hiding or notes. With all of them in the window, it takes 6 to 12 seconds and 2 GB. A rule with a
 `COUNT` is followed from its start, so a yearly one with a `BYSETPOS` that starts in the year 1 can take 15 seconds.
-Skipping 200,000 series in an unknown zone takes about 6 seconds.
+Skipping 200,000 series in an unknown zone takes 2 to 3 seconds.
